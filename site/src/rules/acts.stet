@@ -1,0 +1,53 @@
+// What a trainer can record, and what each act physically does.
+import json { Json }
+import ./site_rules { Remedy, SiteRules, Spot }
+
+pub type Hand = left | right
+
+pub table Hand.other(self) -> Hand {
+  :left  => :right
+  :right => :left
+}
+
+// Somewhere that contamination can be.
+pub type Place = glove(Hand) | thing(Spot)
+
+pub type Act =
+  | touch(hand: Hand, spot: Spot)
+  | join  // The gloves touch each other.
+  | clean(Hand)
+  | change(Hand)
+  | renew(Spot)  // A tool or a surface is wiped down, or a product is replaced by the next one.
+
+pub Act is Json
+
+// A touch of a source, which leaves contamination on the glove.
+pub data Exposure { hand: Hand, source: Spot, remedy: Remedy }
+
+pub fn Act.exposure(self, rules: SiteRules) -> Exposure? {
+  :touch(hand, source) = self else return none
+  Exposure { hand, source, remedy: try rules.role(source).remedy }
+}
+
+// The two places that this act brings together, which then share whatever is on either. A source
+// takes nothing on, since its own rule already says what a touch of it calls for.
+pub fn Act.contact(self, rules: SiteRules) -> (Place, Place)? {
+  match self {
+    :touch(hand, spot) if not rules.role(spot).is_source() => (Place.glove(hand), Place.thing(spot))
+    :join => (Place.glove(:left), Place.glove(:right))
+    else => none
+  }
+}
+
+// Whether this act takes contamination that needs `remedy` off a place.
+pub fn Act.clears(self, place: Place, remedy: Remedy) -> Bool {
+  // Changing a glove clears that glove, and neither the other glove nor any tool.
+  claim if self is :change(hand) { result == (place == :glove(hand)) }
+
+  match self {
+    :clean(hand) => place == :glove(hand) and remedy == :clean
+    :change(hand) => place == :glove(hand)
+    :renew(spot) => place == :thing(spot)
+    :touch(_, _) | :join => false
+  }
+}
