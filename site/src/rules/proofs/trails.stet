@@ -1,0 +1,103 @@
+// Why the stays that `follow` finds are just those that `is_on` describes.
+part of trails
+
+spec fn is_held(stays: [Stay], place: Place, moment: Int) -> Bool {
+  stays.any(stay => stay.covers(place, moment))
+}
+
+// A stay ends at the first act that clears its place.
+spec fn ends_when_cleared(acts: [Act], remedy: Remedy, stay: Stay) -> Bool {
+  stay.arrived < stay.cleared <= acts.size
+    and (stay.cleared == acts.size or acts[stay.cleared].clears(stay.place, remedy))
+    and every step in stay.arrived + 1..stay.cleared { not acts[step].clears(stay.place, remedy) }
+}
+
+// No stay is made up.
+spec fn is_sound(
+  rules: SiteRules,
+  acts: [Act],
+  origin: Int,
+  exposure: Exposure,
+  stays: [Stay],
+) -> Bool {
+  stays.size > 0
+    and stays[0].arrived == origin
+    and stays[0].place == :glove(exposure.hand)
+    and stays[0].came_from is none
+    and every stay in stays { ends_when_cleared(acts, exposure.remedy, stay) }
+    and every index in 1..stays.size {
+      stays[index].arrived > origin and is_explained(rules, acts, stays, index)
+    }
+}
+
+// No stay is left out: after a contact, both places have what either had.
+spec fn is_shared(rules: SiteRules, acts: [Act], stays: [Stay], step: Int) -> Bool {
+  (a, b) = acts[step].contact(rules) else return true
+  if is_held(stays, a, step) or is_held(stays, b, step) {
+    is_held(stays, a, step + 1) and is_held(stays, b, step + 1)
+  } else {
+    true
+  }
+}
+
+proof fn stays_match_the_rule(
+  rules: SiteRules,
+  acts: [Act],
+  origin: Int,
+  exposure: Exposure,
+  stays: [Stay],
+  moment: Int,
+) {
+  require 0 <= moment <= acts.size and is_sound(rules, acts, origin, exposure, stays)
+  require every step in origin + 1..acts.size { is_shared(rules, acts, stays, step) }
+  claim every place: Place {
+    is_held(stays, place, moment) == is_on(rules, acts, origin, exposure, place, moment)
+  }
+
+  if moment > origin + 1 {
+    step = moment - 1
+    stays_match_the_rule(rules, acts, origin, exposure, stays, step)
+    prove every place: Place {
+      is_held(stays, place, moment) == is_on(rules, acts, origin, exposure, place, moment)
+    } by {
+      one_step(rules, acts, origin, exposure, stays, step, place)
+    }
+  }
+}
+
+proof fn one_step(
+  rules: SiteRules,
+  acts: [Act],
+  origin: Int,
+  exposure: Exposure,
+  stays: [Stay],
+  step: Int,
+  place: Place,
+) {
+  require origin < step < acts.size and is_sound(rules, acts, origin, exposure, stays)
+  require is_shared(rules, acts, stays, step)
+  claim is_held(stays, place, step + 1) == match acts[step].contact(rules) {
+    some((a, b)) if place == a or place == b => is_held(stays, a, step) or is_held(stays, b, step)
+    else => is_held(stays, place, step) and not acts[step].clears(place, exposure.remedy)
+  }
+}
+
+proof fn only_the_past_matters(
+  rules: SiteRules,
+  acts: [Act],
+  other_acts: [Act],
+  origin: Int,
+  exposure: Exposure,
+  moment: Size,
+) {
+  require moment <= acts.size and moment <= other_acts.size
+  require every step in 0..moment { acts[step] == other_acts[step] }
+  claim every place: Place {
+    is_on(rules, acts, origin, exposure, place, moment)
+      == is_on(rules, other_acts, origin, exposure, place, moment)
+  }
+
+  if moment > 0 {
+    only_the_past_matters(rules, acts, other_acts, origin, exposure, moment - 1)
+  }
+}
