@@ -77,6 +77,8 @@ pub fn SiteRules.new() -> SiteRules {
 }
 
 pub fn SiteRules.thing(self, spot: Spot) -> Thing {
+  claim never panics
+
   @things.get(spot) else panic("every spot has a thing")
 }
 

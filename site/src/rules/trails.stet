@@ -69,6 +69,12 @@ pub spec fn are_in_contact(rules: SiteRules, act: Act, a: Place, b: Place) -> Bo
   act.contact(rules) == (a, b) or act.contact(rules) == (b, a)
 }
 
+pub spec fn are_in_order(stays: [Stay]) -> Bool {
+  every later in 0..stays.size {
+    every earlier in 0..later { stays[earlier].arrived < stays[later].arrived }
+  }
+}
+
 pub fn follow(rules: SiteRules, acts: [Act], origin: Size, exposure: Exposure) -> Trail {
   require origin < acts.size
   claim result.origin == origin and result.exposure == exposure
@@ -81,12 +87,13 @@ pub fn follow(rules: SiteRules, acts: [Act], origin: Size, exposure: Exposure) -
   claim result.stays.size > 0 and result.stays[0].arrived == origin
   claim result.stays[0].place == :glove(exposure.hand) and result.stays[0].came_from is none
   claim every index in 1..result.stays.size { is_explained(rules, acts, result.stays, index) }
+  claim are_in_order(result.stays)
 
   var stays: List<Stay> = [begin_stay(acts, exposure.remedy, :glove(exposure.hand), origin, none)]
   for step in origin + 1..acts.size {
     invariant is_sound(rules, acts, origin, exposure, stays)
     invariant every earlier in origin + 1..step { is_shared(rules, acts, stays, earlier) }
-    invariant every stay in stays { stay.arrived < step }
+    invariant are_in_order(stays) and every stay in stays { stay.arrived < step }
 
     (a, b) = acts[step].contact(rules) else continue
     on_a = stays.find_last_where(stay => stay.covers(a, step))
