@@ -1,0 +1,108 @@
+// Judges a whole record: what each step amounted to, and how many cleanings were needed.
+import ./acts { Act, Hand, Place }
+import ./misses { Miss }
+import ./site_rules { Remedy, SiteRules }
+import ./trails { Trail }
+
+pub type Verdict =
+  | plain
+  | exposed(Remedy)
+  | spread  // A contact with contamination that hasn't reached a product or a tool yet.
+  | missed(miss: Size)
+  | affected(misses: List<Size>)  // A contact with what these earlier misses left.
+  | in_time
+  | not_enough  // A cleaning, where the site asks for a change.
+  | late        // It only removed what had already been counted as a miss.
+  | routine     // There was nothing on the glove.
+
+pub data Tally { in_time: Int, missed: Int }
+
+pub fn Tally.needed(self) -> Int { @in_time + @missed }
+
+// This rounds down, so that 100% means that nothing was missed.
+pub fn Tally.percent_in_time(self) -> Int? {
+  if @needed() == 0 { none } else { @in_time * 100 / @needed() }
+}
+
+pub type Findings {
+  pub readonly rules: SiteRules,
+  pub readonly acts: List<Act>,
+  pub readonly trails: List<Trail>,
+  pub readonly misses: List<Miss>,
+}
+  claim @trails == trails.follow_all(@rules, @acts)
+  claim @misses == misses.misses_in(@rules, @acts)
+
+pub fn Findings.new(rules: SiteRules, acts: [Act]) -> Findings {
+  claim result.rules == rules and result.acts == acts
+
+  all = trails.follow_all(rules, acts)
+  Findings { rules, acts, misses: misses.find_misses(rules, acts, all), trails: all }
+}
+
+// What it would take to clear a place at a moment, or none if nothing is on it.
+pub fn Findings.load(self, place: Place, moment: Int) -> Remedy? {
+  claim (result is none) == every trail in @trails { not trail.is_on(place, moment) }
+
+  strongest(@trails, trail => trail.is_on(place, moment))
+}
+
+// What a glove needs at a moment to avoid a miss. That leaves out whatever has been counted
+// already.
+pub fn Findings.due(self, hand: Hand, moment: Int) -> Remedy? {
+  strongest(@trails, trail => {
+    trail.is_on(:glove(hand), moment) and moment <= (misses.breach(@rules, trail) else moment)
+  })
+}
+
+fn strongest(all: [Trail], counts: fn(Trail) -> Bool) -> Remedy? {
+  var found: Remedy? = none
+  for trail in all {
+    if not counts(trail) { continue }
+    if trail.exposure.remedy == :change { return :change }
+    found = :clean
+  }
+
+  found
+}
+
+pub fn Findings.verdict(self, step: Size) -> Verdict {
+  act = @acts[step]
+  if act.exposure(@rules) is some(exposure) { return :exposed(exposure.remedy) }
+  if act.contact(@rules) is some((glove, _)) { return @judge_contact(glove, step) }
+  match act {
+    :clean(hand) | :change(hand) => @judge_cleaning(hand, step)
+    else => :plain
+  }
+}
+
+// After a contact, the glove has all that either side had, so it's enough to look there.
+fn Findings.judge_contact(self, glove: Place, step: Size) -> Verdict {
+  if @misses.find_where(miss => miss.step == step) is some(index) { return :missed(index) }
+
+  var behind = List<Size>()
+  for index, miss in @misses {
+    if miss.step > step { break }
+    if miss.causes.any(trail => trail.is_on(glove, step + 1)) { behind.push(index) }
+  }
+
+  if not behind.is_empty() { return :affected(behind) }
+  if @load(glove, step + 1) is none { :plain } else { :spread }
+}
+
+fn Findings.judge_cleaning(self, hand: Hand, step: Size) -> Verdict {
+  if @due(hand, step) is not none and @due(hand, step + 1) is none { return :in_time }
+  if @load(:glove(hand), step + 1) is not none { return :not_enough }
+  if @load(:glove(hand), step) is none { :routine } else { :late }
+}
+
+pub fn Findings.tally(self) -> Tally {
+  claim result.missed == @misses.size
+
+  var in_time = 0
+  for step, act in @acts {
+    if act is :clean(_) | :change(_) and @verdict(step) == :in_time { in_time += 1 }
+  }
+
+  Tally { in_time, missed: @misses.size }
+}
