@@ -49,7 +49,14 @@ pub fn Stay.covers(self, place: Place, moment: Int) -> Bool {
 }
 
 // The stays are in the order that they began, and the first is on the glove that was exposed.
-pub data Trail { origin: Size, exposure: Exposure, stays: List<Stay> }
+pub type Trail {
+  pub readonly origin: Size,
+  pub readonly exposure: Exposure,
+  pub readonly stays: List<Stay>,
+}
+  claim every index, stay in @stays {
+    if stay.came_from is some(from) { from < index }
+  }
 
 pub fn Trail.is_on(self, place: Place, moment: Int) -> Bool {
   @stays.any(stay => stay.covers(place, moment))
