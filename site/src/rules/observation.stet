@@ -1,0 +1,49 @@
+// One sitting in which a trainer watches an assembler, as it's saved.
+import json { Json }
+import ./acts { Act }
+import ./findings { Findings }
+import ./site_rules { SiteRules }
+
+pub data Entry { at: Moment, act: Act }
+
+// The order of the entries is what counts, and the times only ever agree with it.
+pub type Record { pub readonly entries: List<Entry> = [] }
+  claim every step in 1..@entries.size { @entries[step - 1].at <= @entries[step].at }
+
+pub Record is Json
+
+pub fn Record.new() -> Record { Record {} }
+
+pub fn Record.acts(self) -> List<Act> { @entries.map(entry => entry.act) }
+
+// If the device's clock has been put back, the entry gets the time of the one before it.
+pub fn Record.add(edit self, act: Act, now: Moment) {
+  claim @acts() == old @acts() + [act]
+
+  at = if @entries.last() is some(last) and last.at > now { last.at } else { now }
+  @entries.push(Entry { at, act })
+}
+
+// The time from the first step to this one.
+pub fn Record.elapsed(self, step: Size) -> Duration { @entries[step].at - @entries[0].at }
+
+pub fn Record.length(self) -> Duration {
+  if @entries.is_empty() { 0s } else { @elapsed(@entries.size - 1) }
+}
+
+// An observation keeps its own copy of the rules, so that editing them doesn't rewrite old reports.
+pub data Observation {
+  created: Moment,
+  rules: SiteRules,
+  record: Record = Record(),
+  assembler: Text = "",
+  station: Text = "",
+  notes: Text = "",
+  is_finished: Bool = false,
+}
+
+pub Observation is Json
+
+pub fn Observation.started(self) -> Moment { @record.entries.first()?.at else @created }
+
+pub fn Observation.findings(self) -> Findings { Findings(@rules, @record.acts()) }

@@ -1,0 +1,20 @@
+import json
+
+fn second(n: Int) -> Moment {
+  (Moment.checked_from_ms(0) else panic("that's a time")) + 1s * n
+}
+
+test "a clock that's put back doesn't put a step out of order" {
+  var record = Record()
+  record.add(:touch(:left, :face), second(100))
+  record.add(:touch(:left, :device), second(107))
+  record.add(:change(:left), second(40))
+  expect record.acts() == [:touch(:left, :face), :touch(:left, :device), :change(:left)]
+  expect [record.elapsed(0), record.elapsed(1), record.elapsed(2)] == [0s, 7s, 7s]
+}
+
+test "an observation reads back as it was saved" (acts: [Act], notes: Text) {
+  var observation = Observation { created: second(0), rules: SiteRules(), notes }
+  for step, act in acts { observation.record.add(act, second(step)) }
+  expect json.decode<Observation>(json.encode(observation)) == observation
+}
