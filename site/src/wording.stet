@@ -1,0 +1,16 @@
+// The words that the page uses for gloves, things and rules.
+import ./rules/acts { Hand }
+import ./rules/site_rules { Role }
+
+pub table glove_name(hand: Hand) -> Str {
+  :left  => "Left glove"
+  :right => "Right glove"
+}
+
+pub table role_title(role: Role) -> Str {
+  :change_after => "Change gloves after"
+  :clean_after  => "Clean gloves after"
+  :product      => "Product"
+  :tool         => "Tool"
+  :shared       => "Shared surface"
+}
