@@ -14,3 +14,5 @@
 
 [data-load="clean"] { --load: var(--clean); --load-ink: var(--clean-ink); --on-load: #2e1c00; }
 [data-load="change"] { --load: var(--change); --load-ink: var(--change-ink); --on-load: white; }
+
+.logo { width: 28px; height: 28px; }

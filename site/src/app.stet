@@ -1,9 +1,15 @@
-import ./rules/findings { Findings }
-import ./rules/site_rules { SiteRules }
-import ./views/bench { Bench }
+import ./saved
+import ./views/bench { GlovePicture }
+import ./views/observe { ObserveScreen }
 
 view Page() {
-  <main style.height="34rem">
-    <Bench findings={Findings(SiteRules(), [])} moment={0}/>
-  </main>
+  <div class="shell">
+    <header>
+      <a class="brand" href="/">
+        <span class="logo"><GlovePicture hand={:right}/></span>"Glove Touch Observer"
+      </a>
+    </header>
+    // A tap before the observations have been read would begin a second one.
+    if not saved.is_loading { <ObserveScreen/> }
+  </div>
 }

@@ -73,7 +73,8 @@
 }
 
 .art { position: relative; width: 100%; transition: scale 0.1s; }
-.art img, .specks { position: absolute; inset: 0; width: 100%; height: 100%; object-fit: contain; }
+img, .specks { width: 100%; height: 100%; object-fit: contain; }
+.art img, .specks { position: absolute; inset: 0; }
 .art img { filter: drop-shadow(0 2px 1.5px #2b3d4c38); }
 [data-load] .art img { filter: drop-shadow(0 0 7px var(--load)); }
 .specks { fill: var(--load); stroke: white; stroke-width: 1.2; animation: appear 0.3s; }

@@ -1,0 +1,36 @@
+// The two taps that record a touch: a hand, and then a thing.
+import ./rules/acts { Act, Hand }
+import ./rules/findings { Findings }
+import ./rules/site_rules { Spot }
+import ./saved
+
+// What the next tap on the bench records. A hand stays chosen, since it often touches several
+// things in a row.
+pub type Choice = nothing | hand(Hand) | renewal
+
+// Why the last tap on the bench recorded nothing.
+pub type Refusal = no_hand(Spot) | always_dirty(Spot)
+
+pub var choice = Choice.nothing
+pub var refusal: Refusal? = none
+
+pub live findings = saved.on_pad?.findings() else Findings(saved.rules, [])
+
+pub fn choose(next: Choice) {
+  @choice = next
+  @refusal = none
+}
+
+pub fn record(acts: [Act]) {
+  saved.record(acts)
+  choose(if @choice == :renewal { :nothing } else { @choice })
+}
+
+pub fn tap(spot: Spot) {
+  match @choice {
+    :nothing => @refusal = :no_hand(spot)
+    :hand(hand) => record([:touch(hand, spot)])
+    :renewal if @findings.rules.role(spot).is_source() => @refusal = :always_dirty(spot)
+    :renewal => record([:renew(spot)])
+  }
+}

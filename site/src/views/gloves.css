@@ -1,0 +1,44 @@
+.gloves { display: grid; grid-template-columns: 1fr auto 1fr; gap: 12px; user-select: none; }
+.glove, .both { display: grid; grid-template-columns: 1fr 1fr; gap: 6px; }
+button { min-height: 44px; touch-action: manipulation; }
+.both button { height: auto; }
+.both [aria-pressed="true"] { border-color: var(--glove); background: var(--glove); color: white; }
+
+.pick {
+  grid-column: 1 / -1;
+  display: flex;
+  align-items: center;
+  justify-content: center;
+  gap: 10px;
+  padding: 6px 10px;
+  border: 2px solid var(--input);
+  border-radius: 14px;
+  background: var(--card);
+  text-align: start;
+}
+
+.pick[aria-pressed="true"] { border-color: var(--glove); background: var(--glove); color: white; }
+.pick strong { display: block; font-size: 1.35rem; line-height: 1.2; }
+.art { position: relative; flex: none; width: 64px; height: 64px; }
+
+.state {
+  display: block;
+  width: 7.6rem;
+  padding: 1px 0;
+  border-radius: 1em;
+  background: var(--load, var(--success-soft));
+  color: var(--on-load, var(--success));
+  font-size: 0.8rem;
+  font-weight: 600;
+  text-align: center;
+}
+
+@media (width < 46rem) {
+  .gloves { grid-template-columns: 1fr 1fr; gap: 8px; }
+  .both { order: 1; grid-column: 1 / -1; grid-template-columns: repeat(4, 1fr); }
+  .both button { padding-inline: 4px; font-size: 0.8rem; line-height: 1.1; white-space: normal; }
+  .glove > button { padding-inline: 4px; }
+  .pick { gap: 2px; }
+  .art { width: 48px; height: 48px; }
+  .state { width: 6.6rem; font-size: 0.75rem; }
+}

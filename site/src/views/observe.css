@@ -1,0 +1,20 @@
+/* The pad fits the window, so that the trainer never scrolls while she watches. */
+.observe {
+  display: grid;
+  grid-template: minmax(0, 1fr) / minmax(0, 1fr) 21rem;
+  gap: 20px;
+  width: 100%;
+  max-width: 92rem;
+  height: max(calc(100dvh - var(--look-bars)), 34rem);
+  margin-inline: auto;
+  padding: 12px 20px 16px;
+}
+
+.pad { display: grid; grid-template: auto minmax(0, 1fr) auto / minmax(0, 1fr); gap: 10px; }
+.prompt { display: flex; align-items: center; min-height: 2.25rem; margin: 0; font-weight: 600; line-height: 1.15; }
+.prompt.refused { color: var(--change-ink); }
+
+@media (width < 62rem) {
+  .observe { grid-template: none / minmax(0, 1fr); height: auto; padding: 4px 10px 16px; }
+  .pad { height: clamp(30rem, 100dvh - var(--look-bars) - 12px, 48rem); gap: 6px; }
+}
