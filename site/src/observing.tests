@@ -1,5 +1,5 @@
-import test_tabs { css, open_tab }
-import ./steps { contaminated, glove_states, left, right }
+import test_tabs { css, open_tab, wait }
+import ./steps { contaminated, figures, glove_states, left, logged, right }
 
 with test_tabs
 
@@ -62,4 +62,59 @@ test "an observation outlasts a reload, and goes on from another tab" {
   left(other, ["Pouch"])
   right(tab, ["Pouch", "Device"])
   expect contaminated(tab) == ["Device", "Pouch"] and contaminated(other) == ["Device", "Pouch"]
+}
+
+test "the log gives each step its time and its verdict" {
+  tab = open_tab("/")
+  expect figures(tab) == ["0", "0", "0"] and logged(tab).is_empty()
+  left(tab, ["Face"])
+  wait(65s)
+  tab.click("Clean left glove")
+  left(tab, ["Tweezers"])
+  tab.click("Change left glove")
+  right(tab, ["Cart"])
+  tab.click("Clean both")
+  wait(4s)
+  right(tab, ["Tweezers", "Device"])
+  tab.click("Wipe or replace")
+  tab.click("Device")
+
+  expect logged(tab) == [
+    "Left glove → Face", "Left glove cleaned", "Left glove → Tweezers", "Left glove changed",
+    "Right glove → Cart", "Left glove cleaned", "Right glove cleaned", "Right glove → Tweezers",
+    "Right glove → Device", "Device replaced",
+  ]
+  expect tab.texts(css(".log .verdict")).reversed() == [
+    "Calls for a change",
+    "Not enough: it needs a change",
+    "Miss 1: not changed first",
+    "Late: the miss had happened",
+    "Calls for a cleaning",
+    "Routine",
+    "In time",
+    "Follows from miss 1",
+    "Follows from miss 1",
+  ]
+  times = tab.texts(css(".log .time")).reversed()
+  expect [times[0], times[1], times[9]] == ["0:00", "1:05", "1:09"]
+  expect figures(tab) == ["2", "1", "1"]
+}
+
+test "the count of misses stays put while one miss goes on spreading" {
+  tab = open_tab("/")
+  left(tab, ["Cart", "Driver", "Device", "Parts tray"])
+  right(tab, ["Driver", "Pouch"])
+  expect figures(tab) == ["1", "0", "1"]
+  right(tab, ["Phone", "Device", "Pouch"])
+  expect figures(tab) == ["2", "0", "2"]
+  expect tab.texts(css(".log .verdict"))[0] == "Follows from misses 1, 2"
+}
+
+test "a long log begins with its newest steps, and can show the rest" {
+  tab = open_tab("/")
+  left(tab, ["Gown"])
+  for _ in 0..20 { tab.click("Clean both") }
+  expect logged(tab).size == 40 and logged(tab)[0] == "Left glove cleaned"
+  tab.click("Show earlier steps")
+  expect logged(tab).size == 41 and logged(tab)[0] == "Left glove → Gown"
 }

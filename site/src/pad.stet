@@ -1,6 +1,7 @@
 // The two taps that record a touch: a hand, and then a thing.
 import ./rules/acts { Act, Hand }
 import ./rules/findings { Findings }
+import ./rules/observation { Record }
 import ./rules/site_rules { Spot }
 import ./saved
 
@@ -14,6 +15,7 @@ pub type Refusal = no_hand(Spot) | always_dirty(Spot)
 pub var choice = Choice.nothing
 pub var refusal: Refusal? = none
 
+pub live recorded = saved.on_pad?.record else Record()
 pub live findings = saved.on_pad?.findings() else Findings(saved.rules, [])
 
 pub fn choose(next: Choice) {

@@ -14,3 +14,9 @@ fn touch(tab: BrowserTab, glove: Str, things: [Str]) {
 pub fn glove_states(tab: BrowserTab) -> List<Text> { tab.texts(css(".glove .state")) }
 
 pub fn contaminated(tab: BrowserTab) -> List<Text> { tab.texts(css(".thing[data-load] .name")) }
+
+// The cleanings that were needed, done in time and missed.
+pub fn figures(tab: BrowserTab) -> List<Text> { tab.texts(css(".figures dd")) }
+
+// The pad's log, from the oldest step.
+pub fn logged(tab: BrowserTab) -> List<Text> { tab.texts(css(".log .act")).reversed() }

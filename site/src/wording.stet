@@ -1,6 +1,7 @@
-// The words that the page uses for gloves, things and rules.
-import ./rules/acts { Hand }
-import ./rules/site_rules { Remedy, Role }
+// The words that the page uses for gloves, things, rules and findings.
+import ./rules/acts { Act, Hand }
+import ./rules/findings { Findings, Verdict }
+import ./rules/site_rules { Remedy, Role, SiteRules }
 
 pub table glove_name(hand: Hand) -> Str {
   :left  => "Left glove"
@@ -19,4 +20,44 @@ pub table glove_state(load: Remedy?) -> Str {
   none          => "Clear"
   some(:clean)  => "Needs cleaning"
   some(:change) => "Needs changing"
+}
+
+// A time on a stopwatch, such as 4:07 or 1:04:07.
+pub fn stopwatch(elapsed: Duration) -> Text {
+  total = elapsed.ms() / 1000
+  (hours, minutes, seconds) = (total / 3600, total / 60 % 60, total % 60)
+  if hours == 0 { return "{minutes}:{seconds.zero_pad(2)}" }
+  "{hours}:{minutes.zero_pad(2)}:{seconds.zero_pad(2)}"
+}
+
+expect [0s, 59.9s, 247s, 3847s].map(it => stopwatch(it)) == ["0:00", "0:59", "4:07", "1:04:07"]
+
+pub fn describe_act(rules: SiteRules, act: Act) -> Text {
+  match act {
+    :touch(hand, spot) => "{glove_name(hand)} → {rules.thing(spot).name}"
+    :join => "Gloves touched each other"
+    :clean(hand) => "{glove_name(hand)} cleaned"
+    :change(hand) => "{glove_name(hand)} changed"
+    :renew(spot) if rules.role(spot) == :product => "{rules.thing(spot).name} replaced"
+    :renew(spot) => "{rules.thing(spot).name} wiped down"
+  }
+}
+
+pub fn describe_verdict(findings: Findings, verdict: Verdict) -> Text {
+  match verdict {
+    :plain => ""
+    :exposed(:clean) => "Calls for a cleaning"
+    :exposed(:change) => "Calls for a change"
+    :spread => "May pass contamination on"
+    :missed(index) => match findings.misses[index].remedy() {
+      :clean => "Miss {index + 1}: not cleaned first"
+      :change => "Miss {index + 1}: not changed first"
+    }
+    :affected([only]) => "Follows from miss {only + 1}"
+    :affected(several) => "Follows from misses {several.map(index => "{index + 1}").join(", ")}"
+    :in_time => "In time"
+    :not_enough => "Not enough: it needs a change"
+    :late => "Late: the miss had happened"
+    :routine => "Routine"
+  }
 }

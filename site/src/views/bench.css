@@ -2,7 +2,7 @@
 .scene {
   container-type: size;
   display: grid;
-  grid-template-rows: 41fr 59fr;
+  grid-template-rows: auto minmax(0, 1fr);
   height: 100%;
   overflow: hidden;
   border: 1px solid #c5d5dd;
@@ -19,6 +19,7 @@
 
 .room {
   grid-template: "cart bin face phone computer" 3fr "cart bin gown phone computer" 2fr / 1fr 1fr 1.5fr 1fr 1fr;
+  height: min(41cqh, 32cqw);
   padding-top: 2cqh;
 }
 
@@ -65,7 +66,7 @@
   touch-action: manipulation;
 }
 
-.room .thing { margin-block: 5cqh 2cqh; }
+.room .thing { margin-block: min(5cqh, 3cqw) 2cqh; }
 .thing:enabled:active .art { scale: 0.92; }
 
 @media (hover: hover) {
@@ -83,7 +84,7 @@ img, .specks { width: 100%; height: 100%; object-fit: contain; }
   z-index: 1;
   max-width: 100%;
   overflow: hidden;
-  padding: 1px 0.6em;
+  padding: 1px clamp(3px, 0.9cqw, 8px);
   border-radius: 1em;
   background: white;
   font-size: clamp(10px, 1.7cqw, 14px);
@@ -102,7 +103,7 @@ img, .specks { width: 100%; height: 100%; object-fit: contain; }
 .at-face img { z-index: 1; height: 112%; object-position: bottom; }
 .at-gown img { object-position: bottom; }
 .at-face .name, .at-gown .name { position: absolute; z-index: 2; }
-.at-face .name { top: 0; left: calc(50% + min(7cqh, 5cqw)); }
+.at-face .name { top: 0; left: calc(50% + min(7cqh, 6cqw)); }
 .at-gown .name { bottom: 1.5cqh; }
 
 /* The device lies on a mat, and the bench's front edge stands for its top. */

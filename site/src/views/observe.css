@@ -14,7 +14,10 @@
 .prompt { display: flex; align-items: center; min-height: 2.25rem; margin: 0; font-weight: 600; line-height: 1.15; }
 .prompt.refused { color: var(--change-ink); }
 
+.side { display: flex; flex-direction: column; gap: 12px; min-height: 0; }
+
 @media (width < 62rem) {
   .observe { grid-template: none / minmax(0, 1fr); height: auto; padding: 4px 10px 16px; }
   .pad { height: clamp(30rem, 100dvh - var(--look-bars) - 12px, 48rem); gap: 6px; }
+  .side { height: 38rem; }
 }

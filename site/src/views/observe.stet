@@ -1,7 +1,9 @@
 // The screen that a trainer taps while she watches.
 import ../pad
 import ./bench { Bench }
+import ./figures { Figures }
 import ./gloves { Gloves }
+import ./step_log { StepLog }
 
 pub view ObserveScreen() {
   <main class="observe">
@@ -13,6 +15,10 @@ pub view ObserveScreen() {
       </div>
       <Gloves/>
     </div>
+    <aside class="side" aria-label="This observation">
+      <Figures tally={pad.findings.tally()}/>
+      <StepLog/>
+    </aside>
   </main>
 }
 

@@ -1,0 +1,38 @@
+// What has been recorded on the pad, with the newest step first.
+import ../pad
+import ../wording
+import ./figures { VerdictText }
+
+const steps_at_a_time = 40
+
+pub view StepLog() {
+  var most_shown = steps_at_a_time
+  live count = pad.findings.acts.size
+
+  <div class="log">
+    if @count == 0 {
+      <p class="empty">"Each touch is listed here, along with any cleaning that it calls for."</p>
+    } else {
+      <ol aria-label="Steps, newest first" tabindex="-1">
+        for step in List.filled_by(min(@count, @most_shown), back => @count - 1 - back) {
+          <LogRow step={step}/>
+        }
+      </ol>
+      if @count > @most_shown {
+        <button class="ghost earlier" on.click={@most_shown += steps_at_a_time}>
+          "Show earlier steps"
+        </button>
+      }
+    }
+  </div>
+}
+
+view LogRow(step: Size) {
+  <li class="step">
+    <span class="time">{wording.stopwatch(pad.recorded.elapsed(step))}</span>
+    <div>
+      <p class="act">{wording.describe_act(pad.findings.rules, pad.findings.acts[step])}</p>
+      <VerdictText findings={pad.findings} step={step}/>
+    </div>
+  </li>
+}
