@@ -24,7 +24,8 @@ pub fn choose(next: Choice) {
 }
 
 pub fn record(acts: [Act]) {
-  saved.record(acts)
+  now = Clock.now()
+  saved.change_record(it => for act in acts { it.add(act, now) })
   choose(if @choice == :renewal { :nothing } else { @choice })
 }
 

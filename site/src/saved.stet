@@ -1,16 +1,22 @@
 // What the browser keeps: the site's rules, and every observation.
 import page
 import storage
-import ./rules/acts { Act }
-import ./rules/observation { Observation }
+import extra/undo
+import ./rules/observation { Observation, Record }
 import ./rules/site_rules { SiteRules }
 
 live site = storage.slot("site-rules", SiteRules())
-live store = storage.records<Observation>("observations")
+live store = storage.records<Observation>("observations", on.outside_change: @history.clear())
+
+// The earlier versions of the record on the pad. They're forgotten when another tab saves, so that
+// Undo can't erase that tab's work.
+var history = undo.History<Record>.new(max_steps: 100)
 
 pub live rules = @site.value
 pub live observations = @store.all
 pub live is_loading = @store.is_loading
+pub live can_undo = @history.can_undo()
+pub live can_redo = @history.can_redo()
 
 // The observation that's in progress. Two tabs could each begin one at once, so take the latest.
 pub live pad_id: Text? = @observations.keys()
@@ -30,7 +36,15 @@ pub fn change_pad(make_change: fn(edit Observation)) {
   }
 }
 
-pub fn record(acts: [Act]) {
-  now = Clock.now()
-  change_pad(it => for act in acts { it.record.add(act, now) })
+// Makes a change that Undo takes back as one.
+pub fn change_record(make_change: fn(edit Record)) {
+  change_pad(it => @history.change(edit it.record, make_change))
+}
+
+pub fn undo_change() {
+  if @can_undo { change_pad(it => _ = @history.undo(edit it.record)) }
+}
+
+pub fn redo_change() {
+  if @can_redo { change_pad(it => _ = @history.redo(edit it.record)) }
 }

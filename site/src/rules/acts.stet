@@ -21,6 +21,16 @@ pub type Act =
 
 pub Act is Json
 
+// The same act, done by the other hand.
+pub fn Act.mirrored(self) -> Act {
+  match self {
+    :touch(hand, spot) => :touch(hand.other(), spot)
+    :clean(hand) => :clean(hand.other())
+    :change(hand) => :change(hand.other())
+    :join | :renew(_) => self
+  }
+}
+
 // A touch of a source, which leaves contamination on the glove.
 pub data Exposure { hand: Hand, source: Spot, remedy: Remedy }
 

@@ -24,6 +24,29 @@ pub fn Record.add(edit self, act: Act, now: Moment) {
   @entries.push(Entry { at, act })
 }
 
+// The slips that a trainer makes: the wrong hand, two taps out of order, or a stray tap.
+pub type Correction = other_hand | earlier | remove
+
+pub fn Record.can_correct(self, step: Size, correction: Correction) -> Bool {
+  entry = @entries.get(step) else return false
+  match correction {
+    :other_hand => entry.act.mirrored() != entry.act
+    :earlier => step > 0
+    :remove => true
+  }
+}
+
+pub fn Record.correct(edit self, step: Size, correction: Correction) {
+  if not @can_correct(step, correction) { return }
+  match correction {
+    :other_hand => @entries[step].act = @entries[step].act.mirrored()
+    // The two acts change places, and the times stay where they are.
+    :earlier =>
+      (@entries[step - 1].act, @entries[step].act) = (@entries[step].act, @entries[step - 1].act)
+    :remove => _ = @entries.remove(step)
+  }
+}
+
 // The time from the first step to this one.
 pub fn Record.elapsed(self, step: Size) -> Duration { @entries[step].at - @entries[0].at }
 

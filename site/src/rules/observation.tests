@@ -18,3 +18,18 @@ test "an observation reads back as it was saved" (acts: [Act], notes: Text) {
   for step, act in acts { observation.record.add(act, second(step)) }
   expect json.decode<Observation>(json.encode(observation)) == observation
 }
+
+test "a correction changes just its own step, and moves no time" {
+  var record = Record()
+  for step, act in [Act.touch(:left, :face), Act.change(:left), Act.join] {
+    record.add(act, second(step))
+  }
+
+  record.correct(1, :other_hand)
+  record.correct(2, :earlier)
+  expect record.acts() == [:touch(:left, :face), :join, :change(:right)] and record.elapsed(2) == 2s
+  record.correct(1, :remove)
+  record.correct(0, :earlier)
+  record.correct(9, :remove)
+  expect record.acts() == [:touch(:left, :face), :change(:right)]
+}

@@ -11,7 +11,8 @@
 }
 
 .pad { display: grid; grid-template: auto minmax(0, 1fr) auto / minmax(0, 1fr); gap: 10px; }
-.prompt { display: flex; align-items: center; min-height: 2.25rem; margin: 0; font-weight: 600; line-height: 1.15; }
+.bar { display: flex; align-items: center; gap: 2px; min-height: 2.5rem; }
+.prompt { flex: 1; margin: 0; font-weight: 600; line-height: 1.15; }
 .prompt.refused { color: var(--change-ink); }
 
 .side { display: flex; flex-direction: column; gap: 12px; min-height: 0; }

@@ -1,5 +1,7 @@
 // The screen that a trainer taps while she watches.
+import icons { Icon }
 import ../pad
+import ../saved
 import ./bench { Bench }
 import ./figures { Figures }
 import ./gloves { Gloves }
@@ -9,7 +11,20 @@ pub view ObserveScreen() {
   <main class="observe">
     <h1 class="sr-only">"Observe"</h1>
     <div class="pad">
-      <p class="prompt" class.refused={pad.refusal is not none} role="status">{prompt()}</p>
+      <div class="bar">
+        <p class="prompt" class.refused={pad.refusal is not none} role="status">{prompt()}</p>
+        <button class="ghost" disabled={not saved.can_undo} on.click={saved.undo_change()}>
+          <Icon name={icons.undo_2}/>"Undo"
+        </button>
+        <button
+          class="ghost icon"
+          aria-label="Redo"
+          disabled={not saved.can_redo}
+          on.click={saved.redo_change()}
+        >
+          <Icon name={icons.redo_2}/>
+        </button>
+      </div>
       <div class="stage">
         <Bench findings={pad.findings} moment={pad.findings.acts.size} on.pick={pad.tap(value)}/>
       </div>

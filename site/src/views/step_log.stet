@@ -1,5 +1,9 @@
 // What has been recorded on the pad, with the newest step first.
+import icons { Icon }
+import widgets/menus
 import ../pad
+import ../rules/observation { Correction }
+import ../saved
 import ../wording
 import ./figures { VerdictText }
 
@@ -34,5 +38,19 @@ view LogRow(step: Size) {
       <p class="act">{wording.describe_act(pad.findings.rules, pad.findings.acts[step])}</p>
       <VerdictText findings={pad.findings} step={step}/>
     </div>
+    <menus.Menu class="ghost icon" aria-label="Correct step {step + 1}">
+      view label() { <Icon name={icons.ellipsis_vertical}/> }
+      for correction in Correction.all if pad.recorded.can_correct(step, correction) {
+        <menus.MenuItem on.click={saved.change_record(it => it.correct(step, correction))}>
+          {correction_label(correction)}
+        </menus.MenuItem>
+      }
+    </menus.Menu>
   </li>
+}
+
+table correction_label(correction: Correction) -> Str {
+  :other_hand => "It was the other hand"
+  :earlier    => "It came one step earlier"
+  :remove     => "Remove this step"
 }

@@ -1,0 +1,57 @@
+import test_tabs { BrowserTab, open_tab }
+import ./steps { contaminated, figures, left, logged, right }
+
+with test_tabs
+
+fn correct(tab: BrowserTab, step: Int, how: Str) {
+  tab.click("Correct step {step}")
+  tab.click(how)
+}
+
+test "Undo takes back one tap, even one that recorded both gloves" {
+  tab = open_tab("/")
+  expect tab.is_disabled("Undo")
+  left(tab, ["Cart"])
+  tab.click("Clean both")
+  expect figures(tab) == ["1", "1", "0"]
+  tab.click("Undo")
+  expect logged(tab) == ["Left glove → Cart"] and figures(tab) == ["0", "0", "0"]
+  tab.click("Redo")
+  expect logged(tab).size == 3 and tab.is_disabled("Redo")
+}
+
+test "correcting the hand works everything out again" {
+  tab = open_tab("/")
+  left(tab, ["Face", "Device"])
+  expect figures(tab) == ["1", "0", "1"]
+  correct(tab, 1, "It was the other hand")
+  expect logged(tab) == ["Right glove → Face", "Left glove → Device"]
+  expect figures(tab) == ["0", "0", "0"] and contaminated(tab).is_empty()
+}
+
+test "a cleaning that was tapped late can be moved to where it happened" {
+  tab = open_tab("/")
+  right(tab, ["Cart", "Device"])
+  tab.click("Clean right glove")
+  correct(tab, 3, "It came one step earlier")
+  expect logged(tab) == ["Right glove → Cart", "Right glove cleaned", "Right glove → Device"]
+  expect figures(tab) == ["1", "1", "0"]
+}
+
+test "a step can be removed, and brought back" {
+  tab = open_tab("/")
+  left(tab, ["Face", "Device"])
+  correct(tab, 2, "Remove this step")
+  correct(tab, 1, "Remove this step")
+  expect logged(tab).is_empty()
+  tab.click("Undo")
+  expect logged(tab) == ["Left glove → Face"]
+}
+
+test "Undo can't erase what another tab recorded" {
+  tab = open_tab("/")
+  left(tab, ["Face"])
+  expect not tab.is_disabled("Undo")
+  right(open_tab("/"), ["Cart"])
+  expect tab.is_disabled("Undo") and logged(tab).size == 2
+}
