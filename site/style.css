@@ -16,3 +16,7 @@
 [data-load="change"] { --load: var(--change); --load-ink: var(--change-ink); --on-load: white; }
 
 .logo { width: 28px; height: 28px; }
+
+@media print {
+  .screen-only { display: none !important; }
+}

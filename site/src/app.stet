@@ -1,15 +1,30 @@
+import icons { Icon }
 import ./saved
 import ./views/bench { GlovePicture }
 import ./views/observe { ObserveScreen }
+import ./views/report { ReportScreen }
 
-view Page() {
+type Screen = observe | reports
+
+// The screen is in the query and not the path, so that any static host can serve the page.
+view Page(screen: Screen = :observe, report: Text = "") at "/" {
   <div class="shell">
     <header>
       <a class="brand" href="/">
         <span class="logo"><GlovePicture hand={:right}/></span>"Glove Touch Observer"
       </a>
+      <nav>
+        <a href="/" aria-current={if screen == :observe { "page" }}>
+          <Icon name={icons.hand}/>"Observe"
+        </a>
+      </nav>
     </header>
     // A tap before the observations have been read would begin a second one.
-    if not saved.is_loading { <ObserveScreen/> }
+    if not saved.is_loading {
+      match screen {
+        :observe => <ObserveScreen/>
+        :reports => <ReportScreen key={report} id={report}/>
+      }
+    }
   </div>
 }

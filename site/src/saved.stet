@@ -36,6 +36,23 @@ pub fn change_pad(make_change: fn(edit Observation)) {
   }
 }
 
+pub fn change(id: Str, make_change: fn(edit Observation)) { @store.change(id, make_change) }
+
+// Takes the observation off the pad, which is then ready for the next.
+pub fn finish() {
+  for id in @observations.keys() {
+    if @observations.get(id)?.is_finished == false { change(id, it => it.is_finished = true) }
+  }
+
+  @history.clear()
+}
+
+// Puts an observation back on the pad, and finishes the one that was there.
+pub fn reopen(id: Str) {
+  finish()
+  change(id, it => it.is_finished = false)
+}
+
 // Makes a change that Undo takes back as one.
 pub fn change_record(make_change: fn(edit Record)) {
   change_pad(it => @history.change(edit it.record, make_change))

@@ -1,11 +1,28 @@
 // The words that the page uses for gloves, things, rules and findings.
-import ./rules/acts { Act, Hand }
+import locale
+import ./rules/acts { Act, Hand, Place }
 import ./rules/findings { Findings, Verdict }
-import ./rules/site_rules { Remedy, Role, SiteRules }
+import ./rules/observation { Observation }
+import ./rules/site_rules { Remedy, Role, SiteRules, Spot }
 
 pub table glove_name(hand: Hand) -> Str {
   :left  => "Left glove"
   :right => "Right glove"
+}
+
+pub fn place_name(rules: SiteRules, place: Place) -> Text {
+  match place {
+    :glove(hand) => glove_name(hand)
+    :thing(spot) => rules.thing(spot).name
+  }
+}
+
+pub fn thing_names(rules: SiteRules, spots: [Spot]) -> Text {
+  locale.list(spots.map(spot => rules.thing(spot).name))
+}
+
+pub fn assembler_name(observation: Observation) -> Text {
+  if observation.assembler.is_blank() { "Unnamed assembler" } else { observation.assembler.trim() }
 }
 
 pub table role_title(role: Role) -> Str {

@@ -1,7 +1,7 @@
 // Judges a whole record: what each step amounted to, and how many cleanings were needed.
 import ./acts { Act, Hand, Place }
 import ./misses { Miss }
-import ./site_rules { Remedy, SiteRules }
+import ./site_rules { Remedy, SiteRules, Spot }
 import ./trails { Trail }
 
 pub type Verdict =
@@ -94,6 +94,38 @@ fn Findings.judge_cleaning(self, hand: Hand, step: Size) -> Verdict {
   if @due(hand, step) is not none and @due(hand, step + 1) is none { return :in_time }
   if @load(:glove(hand), step + 1) is not none { return :not_enough }
   if @load(:glove(hand), step) is none { :routine } else { :late }
+}
+
+// How many later contacts involved what a miss left behind.
+pub fn Findings.touches_affected(self, miss: Size) -> Int {
+  var count = 0
+  for step in @misses[miss].step + 1..@acts.size {
+    (glove, _) = @acts[step].contact(@rules) else continue
+    if @misses[miss].causes.any(trail => trail.is_on(glove, step + 1)) { count += 1 }
+  }
+
+  count
+}
+
+// The last cleaning that left a miss's contamination on the glove, because it needed a change.
+pub fn Findings.cleaning_in_vain(self, miss: Miss) -> Size? {
+  stays = miss.causes.flat_map(trail => trail.stays)
+  on_glove = stays.filter(stay => stay.covers(:glove(miss.hand), miss.step))
+  step = try @acts[..miss.step].find_last_where(act => act == :clean(miss.hand))
+  if on_glove.any(stay => stay.arrived < step) { step } else { none }
+}
+
+// The things that may be contaminated at a moment.
+pub fn Findings.contaminated(self, moment: Int) -> List<Spot> {
+  Spot.all.filter(spot => @load(:thing(spot), moment) is not none)
+}
+
+// The products that contamination may have reached at any time, even those since replaced.
+pub fn Findings.products_reached(self) -> List<Spot> {
+  Spot.all.filter(spot => {
+    @rules.role(spot) == :product
+      and @trails.any(trail => trail.stays.any(stay => stay.place == :thing(spot)))
+  })
 }
 
 pub fn Findings.tally(self) -> Tally {

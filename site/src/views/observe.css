@@ -16,6 +16,9 @@
 .prompt.refused { color: var(--change-ink); }
 
 .side { display: flex; flex-direction: column; gap: 12px; min-height: 0; }
+.names { display: grid; grid-template-columns: 3fr 2fr; gap: 8px; }
+.names input { width: 100%; }
+.finish { min-height: 44px; }
 
 @media (width < 62rem) {
   .observe { grid-template: none / minmax(0, 1fr); height: auto; padding: 4px 10px 16px; }

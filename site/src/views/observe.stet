@@ -1,5 +1,6 @@
 // The screen that a trainer taps while she watches.
 import icons { Icon }
+import router
 import ../pad
 import ../saved
 import ./bench { Bench }
@@ -31,10 +32,42 @@ pub view ObserveScreen() {
       <Gloves/>
     </div>
     <aside class="side" aria-label="This observation">
+      <Names/>
       <Figures tally={pad.findings.tally()}/>
       <StepLog/>
+      <button class="primary finish" disabled={pad.findings.acts.is_empty()} on.click={finish()}>
+        "Finish and see the report"
+      </button>
     </aside>
   </main>
+}
+
+view Names() {
+  <div class="names">
+    <label>
+      "Assembler"
+      <input
+        autocomplete="off"
+        value={saved.on_pad?.assembler else ""}
+        on.input={saved.change_pad(it => it.assembler = value)}
+      />
+    </label>
+    <label>
+      "Station"
+      <input
+        autocomplete="off"
+        value={saved.on_pad?.station else ""}
+        on.input={saved.change_pad(it => it.station = value)}
+      />
+    </label>
+  </div>
+}
+
+fn finish() {
+  id = saved.pad_id else return
+  saved.finish()
+  pad.choose(:nothing)
+  router.push("/?screen=reports&report={id}")
 }
 
 fn prompt() -> Text {

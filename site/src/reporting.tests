@@ -1,0 +1,104 @@
+import test_tabs { BrowserTab, css, open_tab, wait }
+import ./steps { figures, left, logged, right }
+
+with test_tabs
+
+fn finish(tab: BrowserTab) { tab.click("Finish and see the report") }
+
+test "a report gives each miss with the chain of touches behind it" {
+  tab = open_tab("/")
+  tab.type("Assembler", "Mara")
+  wait(1m)
+  left(tab, ["Face"])
+  wait(5s)
+  tab.click("Clean left glove")
+  wait(5s)
+  left(tab, ["Tweezers"])
+  tab.click("Change left glove")
+  left(tab, ["Cart"])
+  tab.click("Clean left glove")
+  wait(10s)
+  right(tab, ["Tweezers"])
+  wait(3s)
+  right(tab, ["Device"])
+  left(tab, ["Gown", "Cutters"])
+  finish(tab)
+
+  expect tab.texts(css("h1")) == ["Mara"] and tab.has_text(css("hgroup"), "10 steps in 0:23")
+  expect figures(tab) == ["3", "1", "2"]
+  expect tab.texts(css(".summary p")) == [
+    "33% of the needed cleanings were done in time.",
+    "Contamination may have reached product: Device.",
+  ]
+  expect tab.texts(css(".concern h3")) == ["Left glove wasn't changed", "Left glove wasn't cleaned"]
+  expect tab.texts(css(".account")) == [
+    "It may have carried contamination from Face, and needed changing before it touched Tweezers at 0:10. It was cleaned at 0:05, but the site's rules ask for a change.",
+    "It may have carried contamination from Gown, and needed cleaning before it touched Cutters at 0:23.",
+  ]
+  expect tab.texts(css("[data-load=change] .node"))
+    == ["Face", "Left glove", "Tweezers", "Right glove", "Device"]
+  expect tab.texts(css("[data-load=change] .arrow span"))
+    == ["0:00", "0:10", "missed", "0:20", "0:23"]
+  expect tab.texts(css(".effect")) == [
+    "It may have reached Tweezers and Device. It affected 2 later touches, and is counted once.",
+    "It may have reached Cutters. No later touch was affected.",
+  ]
+  expect tab.texts(css(".jobs li")) == [
+    "Clean the left glove.",
+    "Change the right glove.",
+    "Wipe down Tweezers and Cutters.",
+    "Set aside Device for review.",
+  ]
+}
+
+test "a report with no misses says so" {
+  tab = open_tab("/")
+  expect tab.is_disabled("Finish and see the report")
+  left(tab, ["Cart"])
+  tab.click("Clean both")
+  left(tab, ["Device"])
+  finish(tab)
+  expect tab.texts(css(".summary p")) == [
+    "Every cleaning that was needed was done in time.",
+    "No recorded touch brought contamination to product.",
+  ]
+  expect tab.count(css(".concern")) == 0
+  expect tab.is_visible("The record ends with the gloves and the bench clear.")
+}
+
+test "a cleaning that's still due at the end is neither done nor missed" {
+  tab = open_tab("/")
+  right(tab, ["Device", "Face"])
+  finish(tab)
+  expect figures(tab) == ["0", "0", "0"]
+    and tab.texts(css(".jobs li")) == ["Change the right glove."]
+}
+
+test "a product that was replaced is still reported as reached" {
+  tab = open_tab("/")
+  right(tab, ["Cart", "Pouch"])
+  tab.click("Wipe or replace")
+  tab.click("Pouch")
+  finish(tab)
+  expect tab.is_visible("Contamination may have reached product: Pouch.")
+  expect tab.texts(css(".jobs li")) == ["Clean the right glove."]
+}
+
+test "finishing clears the pad, and a report can be reopened on it" {
+  tab = open_tab("/")
+  left(tab, ["Face"])
+  finish(tab)
+  tab.type("Coaching notes", "Goggles slip.")
+  tab.click("Observe")
+  expect logged(tab).is_empty() and tab.is_disabled("Undo")
+  right(tab, ["Cart"])
+  tab.back()
+  tab.reload()
+  expect tab.value("Coaching notes") == "Goggles slip."
+  tab.click("Reopen on the pad")
+  expect logged(tab) == ["Left glove → Face"]
+}
+
+test "an address for a report that isn't here says so" {
+  expect open_tab("/?screen=reports&report=gone").is_visible("No such report")
+}

@@ -1,0 +1,72 @@
+// One missed cleaning, with the chains of touches behind it.
+import ../rules/acts { Place }
+import ../rules/chains { Chain }
+import ../rules/findings { Findings }
+import ../rules/misses { Miss }
+import ../rules/observation { Record }
+import ../rules/site_rules { SiteRules }
+import ../wording
+import ./bench { GlovePicture, ThingPicture }
+
+pub view Concern(findings: Findings, record: Record, index: Size) {
+  live miss = findings.misses[index]
+  live reached = wording.thing_names(findings.rules, chains.reached(findings.rules, @miss))
+
+  <article class="concern" data-load={@miss.remedy()}>
+    <header>
+      <span class="number">"Miss {index + 1}"</span>
+      <h3>
+        "{wording.glove_name(@miss.hand)} wasn't "
+        if @miss.remedy() == :change { "changed" } else { "cleaned" }
+      </h3>
+    </header>
+    <p class="account">{account(findings, record, @miss)}</p>
+    for i, chain in chains.explain(findings.rules, @miss) key i {
+      <ChainStrip rules={findings.rules} record={record} chain={chain} missed_step={@miss.step}/>
+    }
+    <p class="effect muted">
+      "It may have reached {@reached}. "
+      match findings.touches_affected(index) {
+        0 => "No later touch was affected."
+        count => "It affected {count.with_noun("later touch", "later touches")}, and is counted once."
+      }
+    </p>
+  </article>
+}
+
+fn account(findings: Findings, record: Record, miss: Miss) -> Text {
+  sources = wording.thing_names(findings.rules, chains.sources(miss))
+  need = if miss.remedy() == :change { "changing" } else { "cleaning" }
+  thing = findings.rules.thing(miss.spot).name
+  time = wording.stopwatch(record.elapsed(miss.step))
+  told = "It may have carried contamination from {sources}, and needed {need} before it touched {thing} at {time}."
+  cleaned = findings.cleaning_in_vain(miss) else return told
+  "{told} It was cleaned at {wording.stopwatch(record.elapsed(cleaned))}, but the site's rules ask for a change."
+}
+
+view ChainStrip(rules: SiteRules, record: Record, chain: Chain, missed_step: Size) {
+  <ol class="chain" aria-label="Chain of touches">
+    <li><Node rules={rules} place={:thing(chain.source)}/></li>
+    for stay in chain.stays key stay.arrived {
+      <li>
+        <span class="arrow" class.missed={stay.arrived == missed_step}>
+          <span>{wording.stopwatch(record.elapsed(stay.arrived))}</span>
+          if stay.arrived == missed_step { <span>"missed"</span> }
+        </span>
+        <Node rules={rules} place={stay.place}/>
+      </li>
+    }
+  </ol>
+}
+
+view Node(rules: SiteRules, place: Place) {
+  <span class="node" class.product={place is :thing(spot) and rules.role(spot) == :product}>
+    <span class="picture">
+      match place {
+        :glove(hand) => <GlovePicture hand={hand}/>
+        :thing(spot) => <ThingPicture picture={rules.thing(spot).picture}/>
+      }
+    </span>
+    <span>{wording.place_name(rules, place)}</span>
+  </span>
+}

@@ -1,0 +1,16 @@
+.summary {
+  --figure-size: 2.4rem;
+  display: grid;
+  grid-template-columns: 1fr 22rem;
+  align-items: center;
+  gap: 16px 32px;
+}
+
+.summary p { margin: 0; }
+.summary .headline { margin-bottom: 6px; font-size: 1.4rem; font-weight: 700; line-height: 1.25; }
+.jobs { display: grid; gap: 4px; margin: 0; padding-inline-start: 1.2em; }
+textarea { width: 100%; min-height: 5.5rem; }
+
+@media (width < 46rem) {
+  .summary { grid-template-columns: 1fr; }
+}

@@ -1,0 +1,144 @@
+// What an observation found, for the trainer to go through with the assembler.
+import icons { Icon }
+import locale
+import router
+import ../pad
+import ../rules/acts { Hand }
+import ../rules/findings { Findings }
+import ../rules/observation { Observation }
+import ../saved
+import ../wording
+import ./concern { Concern }
+import ./figures { Figures }
+
+pub view ReportScreen(id: Text) {
+  <main class="flow report">
+    if saved.observations.get(id) is some(observation) {
+      <Report id={id} observation={observation}/>
+    } else {
+      <h1>"No such report"</h1>
+      <p>"It was deleted, or it's kept in another browser."</p>
+    }
+  </main>
+}
+
+view Report(id: Text, observation: Observation) {
+  // These are apart, so that typing a note doesn't work the findings out again.
+  live rules = observation.rules
+  live record = observation.record
+  live findings = Findings(@rules, @record.acts())
+
+  <Heading id={id} observation={observation}/>
+  <Summary findings={@findings}/>
+  if not @findings.misses.is_empty() {
+    <section>
+      <h2>"Missed cleanings"</h2>
+      for index in 0..@findings.misses.size {
+        <Concern findings={@findings} record={@record} index={index}/>
+      }
+    </section>
+  }
+  <div class="columns">
+    <LeftOver findings={@findings}/>
+    <section>
+      <h2>"Coaching notes"</h2>
+      <textarea
+        aria-label="Coaching notes"
+        placeholder="What went well, and what to practice"
+        value={observation.notes}
+        on.input={saved.change(id, it => it.notes = value)}
+      ></textarea>
+    </section>
+  </div>
+}
+
+view Heading(id: Text, observation: Observation) {
+  fn reopen() {
+    saved.reopen(id)
+    pad.choose(:nothing)
+    router.push("/")
+  }
+
+  <title>"{wording.assembler_name(observation)}: glove report"</title>
+  <header>
+    <hgroup>
+      <h1>{wording.assembler_name(observation)}</h1>
+      <p>{particulars(observation)}</p>
+    </hgroup>
+    <div class="row screen-only">
+      <button class="ghost" on.click={reopen()}>
+        <Icon name={icons.pencil}/>"Reopen on the pad"
+      </button>
+      <button class="primary" on.click={Window.print()}><Icon name={icons.printer}/>"Print"</button>
+    </div>
+  </header>
+}
+
+fn particulars(observation: Observation) -> Text {
+  steps = observation.record.entries.size.with_noun("step", "steps")
+  parts: List<Text> = [
+    observation.station.trim(),
+    locale.date_time(observation.started()),
+    "{steps} in {wording.stopwatch(observation.record.length())}",
+  ]
+  parts.filter(part => not part.is_empty()).join(" · ")
+}
+
+view Summary(findings: Findings) {
+  live tally = findings.tally()
+  live products = findings.products_reached()
+
+  <div class="summary">
+    <div>
+      <p class="headline">
+        match @tally.percent_in_time() {
+          none => "No cleaning had to be done during this observation."
+          some(100) => "Every cleaning that was needed was done in time."
+          some(percent) => "{percent}% of the needed cleanings were done in time."
+        }
+      </p>
+      if @products.is_empty() {
+        <p class="products success">"No recorded touch brought contamination to product."</p>
+      } else {
+        <p class="products danger">
+          "Contamination may have reached product: {wording.thing_names(findings.rules, @products)}."
+        </p>
+      }
+    </div>
+    <Figures tally={@tally}/>
+  </div>
+}
+
+view LeftOver(findings: Findings) {
+  live jobs = jobs_left(findings)
+
+  <section>
+    <h2>"Before work goes on"</h2>
+    if @jobs.is_empty() {
+      <p>"The record ends with the gloves and the bench clear."</p>
+    } else {
+      <ul class="jobs">
+        for job in @jobs { <li>{job}</li> }
+      </ul>
+    }
+  </section>
+}
+
+// What it would take to clear all that's still contaminated when the record ends.
+fn jobs_left(findings: Findings) -> List<Text> {
+  (rules, end) = (findings.rules, findings.acts.size)
+  var jobs = List<Text>()
+  for hand in Hand.all {
+    remedy = findings.load(:glove(hand), end) else continue
+    jobs.push("{if remedy == :change { "Change" } else { "Clean" }} the {hand.name} glove.")
+  }
+
+  products = findings.contaminated(end).filter(spot => rules.role(spot) == :product)
+  others = findings.contaminated(end).filter(spot => rules.role(spot) != :product)
+  if not others.is_empty() { jobs.push("Wipe down {wording.thing_names(rules, others)}.") }
+  if not products.is_empty() {
+    jobs.push("Set aside {wording.thing_names(rules, products)} for review.")
+  }
+
+  jobs
+}
