@@ -9,6 +9,7 @@
   --clean-ink: light-dark(#855000, #f7c566);
   --change: #d1264f;
   --change-ink: light-dark(#ab1239, #ff97ae);
+  --product: #0b6b72;
   --glove: #2b67bd;
 }
 

@@ -1,8 +1,13 @@
 import icons { Icon }
+import widgets/dialog
 import ./saved
 import ./views/bench { GlovePicture }
+import ./views/history { HistoryScreen }
 import ./views/observe { ObserveScreen }
 import ./views/report { ReportScreen }
+
+// Nothing deletes an observation without asking first.
+claim before saved.delete(_) { dialog.confirm returned true }
 
 type Screen = observe | reports
 
@@ -17,14 +22,19 @@ view Page(screen: Screen = :observe, report: Text = "") at "/" {
         <a href="/" aria-current={if screen == :observe { "page" }}>
           <Icon name={icons.hand}/>"Observe"
         </a>
+        <a href="/?screen=reports" aria-current={if screen == :reports { "page" }}>
+          <Icon name={icons.clipboard_list}/>"Reports"
+        </a>
       </nav>
     </header>
     // A tap before the observations have been read would begin a second one.
     if not saved.is_loading {
       match screen {
         :observe => <ObserveScreen/>
+        :reports if report.is_empty() => <HistoryScreen/>
         :reports => <ReportScreen key={report} id={report}/>
       }
     }
+    <dialog.ConfirmDialog/>
   </div>
 }

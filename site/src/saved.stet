@@ -2,6 +2,7 @@
 import page
 import storage
 import extra/undo
+import ./rules/example { example }
 import ./rules/observation { Observation, Record }
 import ./rules/site_rules { SiteRules }
 
@@ -37,6 +38,18 @@ pub fn change_pad(make_change: fn(edit Observation)) {
 }
 
 pub fn change(id: Str, make_change: fn(edit Observation)) { @store.change(id, make_change) }
+
+pub fn delete(id: Str) {
+  if @pad_id == id { @history.clear() }
+  @store.remove(id)
+}
+
+// Gives the example's id. If it's there already, it's left as it is, with any notes.
+pub fn add_example() -> Text {
+  id = "example"
+  if not @observations.has(id) { @store.set(id, example(Clock.now())) }
+  id
+}
 
 // Takes the observation off the pad, which is then ready for the next.
 pub fn finish() {

@@ -95,7 +95,7 @@ img, .specks { width: 100%; height: 100%; object-fit: contain; }
 
 [data-role="change_after"] .name { color: var(--change-ink); box-shadow: inset 0 0 0 1.5px var(--change); }
 [data-role="clean_after"] .name { color: var(--clean-ink); box-shadow: inset 0 0 0 1.5px var(--clean); }
-[data-role="product"] .name { background: #0b6b72; color: white; }
+[data-role="product"] .name { background: var(--product); color: white; }
 .thing[data-load] .name { background: var(--load); color: var(--on-load); }
 
 /* The face sits on the gown, and the two make one figure. */

@@ -9,6 +9,7 @@ import ./gloves { Gloves }
 import ./step_log { StepLog }
 
 pub view ObserveScreen() {
+  <title>"Glove Touch Observer"</title>
   <main class="observe">
     <h1 class="sr-only">"Observe"</h1>
     <div class="pad">

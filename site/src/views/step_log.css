@@ -10,7 +10,13 @@
 
 ol { margin: 0; padding: 0; list-style: none; }
 .earlier { width: 100%; }
-.empty { height: 100%; border: 0; }
+
+.introduction { display: grid; gap: 14px; padding: 18px; }
+.introduction :is(h2, p, dl, dd) { margin: 0; }
+dl { display: grid; grid-template-columns: auto 1fr; align-items: center; gap: 10px; font-size: 0.85rem; line-height: 1.25; }
+dt { padding: 3px 10px; border-radius: 1em; font-weight: 600; text-align: center; }
+.outlined { color: var(--load-ink); box-shadow: inset 0 0 0 1.5px var(--load); }
+.product { background: var(--product); color: white; }
 
 .step {
   display: grid;

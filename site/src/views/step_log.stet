@@ -6,6 +6,7 @@ import ../rules/observation { Correction }
 import ../saved
 import ../wording
 import ./figures { VerdictText }
+import ./history { ExampleButton }
 
 const steps_at_a_time = 40
 
@@ -15,7 +16,7 @@ pub view StepLog() {
 
   <div class="log">
     if @count == 0 {
-      <p class="empty">"Each touch is listed here, along with any cleaning that it calls for."</p>
+      <Introduction/>
     } else {
       <ol aria-label="Steps, newest first" tabindex="-1">
         for step in List.filled_by(min(@count, @most_shown), back => @count - 1 - back) {
@@ -28,6 +29,23 @@ pub view StepLog() {
         </button>
       }
     }
+  </div>
+}
+
+view Introduction() {
+  <div class="introduction">
+    <h2>"Watch, and tap"</h2>
+    <p>
+      "Record each touch, cleaning and change. The page works out which cleanings were missed, and why."
+    </p>
+    <dl>
+      <dt class="outlined" data-load="change">"Change"</dt>
+      <dd>"Change the glove after touching it."</dd>
+      <dt class="outlined" data-load="clean">"Clean"</dt>
+      <dd>"Clean the glove after touching it."</dd>
+      <dt class="product">"Product"</dt><dd>"Only a clean glove may touch it, or a tool."</dd>
+    </dl>
+    <ExampleButton/>
   </div>
 }
 

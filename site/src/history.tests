@@ -1,0 +1,53 @@
+import test_tabs { css, open_tab, role, wait }
+import ./steps { figures, left, logged, right }
+
+with test_tabs
+
+test "the example's report has the figures that were worked out by hand" {
+  tab = open_tab("/")
+  tab.click("See an example report")
+  expect figures(tab) == ["5", "3", "2"]
+  expect tab.texts(css(".concern[data-load=clean] .node"))
+    == ["Computer", "Right glove", "Logbook", "Left glove", "Pouch"]
+  expect tab.texts(css(".jobs li"))
+    == ["Wipe down Driver and Logbook.", "Set aside Pouch for review."]
+
+  tab.click("Observe")
+  expect logged(tab).is_empty()
+  tab.click("See an example report")
+  tab.click("Reports")
+  expect tab.texts(css(".row-link")) == ["Example: Dana R."]
+}
+
+test "the reports are listed newest first, each with its own figures" {
+  tab = open_tab("/")
+  tab.type("Assembler", "Ann")
+  tab.type("Station", "Line 1")
+  left(tab, ["Cart", "Device", "Cart", "Device", "Face"])
+  tab.click("Change left glove")
+  tab.click("Finish and see the report")
+  wait(10m)
+  tab.click("Observe")
+  right(tab, ["Device"])
+  tab.click("Reports")
+
+  expect tab.texts(css(".row-link")) == ["Unnamed assembler", "Ann"]
+  expect tab.texts(css("tbody tr:has(.badge) td"))[3..7] == ["1", "0", "0", "–"]
+  expect tab.texts(css("tbody tr:not(:has(.badge)) td"))[3..7] == ["6", "3", "2", "33%"]
+  tab.click("Ann")
+  expect tab.has_text(css("hgroup"), "Line 1")
+}
+
+test "a report is deleted only after a yes, and takes its Undo with it" {
+  tab = open_tab("/")
+  left(tab, ["Face", "Device"])
+  tab.click("Reports")
+  tab.click("Delete Unnamed assembler")
+  tab.click("Cancel")
+  expect tab.count(css(".row-link")) == 1
+  tab.click("Delete Unnamed assembler")
+  tab.click(role(:button, "Delete"))
+  expect tab.is_visible("There are no reports yet. Each observation that you make is listed here.")
+  tab.click("Observe")
+  expect logged(tab).is_empty() and tab.is_disabled("Undo")
+}

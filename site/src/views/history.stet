@@ -1,0 +1,108 @@
+// Every observation that this browser has kept.
+import fields
+import icons { Icon }
+import locale
+import router
+import extra/data_table { DataTable }
+import widgets/dialog
+import ../rules/observation { Observation }
+import ../saved
+import ../wording
+
+data Row {
+  id: Text,
+  assembler: Text,
+  station: Text,
+  started: Moment,
+  steps: Int,
+  needed: Int,
+  missed: Int,
+  percent: Int?,
+}
+
+pub Row is fields.Fields
+
+fn row_for(id: Str, observation: Observation) -> Row {
+  tally = observation.findings().tally()
+  Row {
+    id,
+    assembler: wording.assembler_name(observation),
+    station: observation.station.trim(),
+    started: observation.started(),
+    steps: observation.record.entries.size,
+    needed: tally.needed(),
+    missed: tally.missed,
+    percent: tally.percent_in_time(),
+  }
+}
+
+pub view HistoryScreen() {
+  live rows = saved.observations.map((id, observation) => row_for(id, observation))
+  live columns = [
+    data_table.column("assembler", "Assembler"),
+    data_table.column("station", "Station"),
+    data_table.column("started", "Started", searchable: false),
+    data_table.column("steps", "Steps", searchable: false),
+    data_table.column("needed", "Needed", searchable: false),
+    data_table.column("missed", "Missed", searchable: false),
+    data_table.column("percent", "In time", searchable: false),
+    data_table.actions_column("Delete"),
+  ]
+  live table = data_table.table(@rows, row => row.id, @columns, default_sort: "-started")
+
+  <title>"Reports: Glove Touch Observer"</title>
+  <main class="flow">
+    <header>
+      <hgroup>
+        <h1>"Reports"</h1><p>"They're kept in this browser, and are never sent anywhere."</p>
+      </hgroup>
+    </header>
+    if @rows.is_empty() {
+      <div class="empty">
+        <p>"There are no reports yet. Each observation that you make is listed here."</p>
+        <ExampleButton/>
+      </div>
+    } else {
+      <DataTable table={@table} label="Reports">
+        view cell(row, field) {
+          match field {
+            "assembler" => {
+              <a class="row-link" href="/?screen=reports&report={row.id}">{row.assembler}</a>
+              if saved.pad_id == row.id { " " <span class="badge primary">"On the pad"</span> }
+            }
+            "started" => "{locale.date_time(row.started)}"
+            "percent" => if row.percent is some(percent) { "{percent}%" } else { "–" }
+            "actions" => <DeleteButton row={row}/>
+            else => "{@table.cell_text(row, field)}"
+          }
+        }
+      </DataTable>
+    }
+  </main>
+}
+
+view DeleteButton(row: Row) {
+  <button class="ghost icon" aria-label="Delete {row.assembler}" on.click={ask_to_delete(row)}>
+    <Icon name={icons.trash}/>
+  </button>
+}
+
+action ask_to_delete(row: Row) {
+  skip if running
+
+  detail = "{row.assembler}, {locale.date_time(row.started)}. This can't be undone."
+  if await dialog.confirm(
+    "Delete this report?",
+    detail: detail,
+    accept: "Delete",
+    is_destructive: true,
+  ) {
+    saved.delete(row.id)
+  }
+}
+
+pub view ExampleButton() {
+  <button on.click={router.push("/?screen=reports&report={saved.add_example()}")}>
+    "See an example report"
+  </button>
+}
