@@ -16,6 +16,18 @@
 [data-load="clean"] { --load: var(--clean); --load-ink: var(--clean-ink); --on-load: #2e1c00; }
 [data-load="change"] { --load: var(--change); --load-ink: var(--change-ink); --on-load: white; }
 
+.glove .state {
+  display: block;
+  width: 7.6rem;
+  padding: 1px 0;
+  border-radius: 1em;
+  background: var(--load, var(--success-soft));
+  color: var(--on-load, var(--success));
+  font-size: 0.8rem;
+  font-weight: 600;
+  text-align: center;
+}
+
 .logo { width: 28px; height: 28px; }
 
 @media print {

@@ -7,13 +7,19 @@ import ../wording
 const room_spots: List<Spot> = [:cart, :bin, :face, :gown, :phone, :computer]
 const bench_spots = Spot.all.filter(spot => not room_spots.has(spot))
 
-pub view Bench(findings: Findings, moment: Size, on.pick: Spot) {
+pub view Bench(findings: Findings, moment: Size, is_still: Bool = false, on.pick: Spot) {
   // The room is always lit, whatever the device's color scheme is.
   <div class="scene light" role="group" aria-label="The bench">
     for i, spots in [room_spots, bench_spots] key i {
       <div class={if i == 0 { "room" } else { "bench" }}>
         for spot in spots if findings.rules.thing(spot).is_present {
-          <ThingButton findings={findings} moment={moment} spot={spot} on.click={on.pick(spot)}/>
+          <ThingButton
+            findings={findings}
+            moment={moment}
+            spot={spot}
+            disabled={is_still}
+            on.click={on.pick(spot)}
+          />
         }
       </div>
     }

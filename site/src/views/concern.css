@@ -1,6 +1,7 @@
 .concern {
   display: grid;
-  gap: 12px;
+  grid-template: "title title" auto "account chains" auto "effect chains" 1fr / minmax(0, 2fr) minmax(0, 3fr);
+  gap: 10px 28px;
   padding: 16px 18px;
   border: 1px solid var(--border);
   border-radius: 14px;
@@ -9,9 +10,12 @@
   print-color-adjust: exact;
 }
 
-header { display: flex; flex-wrap: wrap; align-items: center; gap: 10px; }
+.account { grid-area: account; }
+.effect { grid-area: effect; }
+.chains { grid-area: chains; display: grid; align-content: start; gap: 12px; }
+.title { grid-area: title; display: flex; flex-wrap: wrap; align-items: center; gap: 10px; }
 h3, p { margin: 0; }
-h3 { font-size: 1.1rem; }
+h3 { flex: 1; font-size: 1.1rem; }
 .number { padding: 2px 10px; border-radius: 1em; background: var(--load); color: var(--on-load); font-weight: 700; }
 
 .chain { display: flex; flex-wrap: wrap; row-gap: 8px; margin: 0; padding: 0; list-style: none; }
@@ -43,6 +47,10 @@ h3 { font-size: 1.1rem; }
 }
 
 .arrow.missed { color: var(--load-ink); font-weight: 700; }
+
+@media (width < 66rem) {
+  .concern { grid-template: "title" "account" "chains" "effect" / minmax(0, 1fr); }
+}
 
 @media (width < 46rem) {
   .concern { padding: 12px; }

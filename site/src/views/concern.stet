@@ -1,4 +1,5 @@
 // One missed cleaning, with the chains of touches behind it.
+import icons { Icon }
 import ../rules/acts { Place }
 import ../rules/chains { Chain }
 import ../rules/findings { Findings }
@@ -8,22 +9,26 @@ import ../rules/site_rules { SiteRules }
 import ../wording
 import ./bench { GlovePicture, ThingPicture }
 
-pub view Concern(findings: Findings, record: Record, index: Size) {
+pub view Concern(findings: Findings, record: Record, index: Size, on.replay: Size) {
   live miss = findings.misses[index]
   live reached = wording.thing_names(findings.rules, chains.reached(findings.rules, @miss))
 
   <article class="concern" data-load={@miss.remedy()}>
-    <header>
+    <div class="title">
       <span class="number">"Miss {index + 1}"</span>
       <h3>
         "{wording.glove_name(@miss.hand)} wasn't "
         if @miss.remedy() == :change { "changed" } else { "cleaned" }
       </h3>
-    </header>
+      <button
+        class="ghost small screen-only"
+        aria-label="Replay miss {index + 1}"
+        on.click={on.replay(@miss.causes[0].origin)}
+      >
+        <Icon name={icons.history}/>"Replay"
+      </button>
+    </div>
     <p class="account">{account(findings, record, @miss)}</p>
-    for i, chain in chains.explain(findings.rules, @miss) key i {
-      <ChainStrip rules={findings.rules} record={record} chain={chain} missed_step={@miss.step}/>
-    }
     <p class="effect muted">
       "It may have reached {@reached}. "
       match findings.touches_affected(index) {
@@ -31,6 +36,11 @@ pub view Concern(findings: Findings, record: Record, index: Size) {
         count => "It affected {count.with_noun("later touch", "later touches")}, and is counted once."
       }
     </p>
+    <div class="chains">
+      for i, chain in chains.explain(findings.rules, @miss) key i {
+        <ChainStrip rules={findings.rules} record={record} chain={chain} missed_step={@miss.step}/>
+      }
+    </div>
   </article>
 }
 

@@ -21,18 +21,6 @@ button { min-height: 44px; touch-action: manipulation; }
 .pick strong { display: block; font-size: 1.35rem; line-height: 1.2; }
 .art { position: relative; flex: none; width: 64px; height: 64px; }
 
-.state {
-  display: block;
-  width: 7.6rem;
-  padding: 1px 0;
-  border-radius: 1em;
-  background: var(--load, var(--success-soft));
-  color: var(--on-load, var(--success));
-  font-size: 0.8rem;
-  font-weight: 600;
-  text-align: center;
-}
-
 @media (width < 46rem) {
   .gloves { grid-template-columns: 1fr 1fr; gap: 8px; }
   .both { order: 1; grid-column: 1 / -1; grid-template-columns: repeat(4, 1fr); }
@@ -40,5 +28,5 @@ button { min-height: 44px; touch-action: manipulation; }
   .glove > button { padding-inline: 4px; }
   .pick { gap: 2px; }
   .art { width: 48px; height: 48px; }
-  .state { width: 6.6rem; font-size: 0.75rem; }
+  .pick .state { width: 6.6rem; font-size: 0.75rem; }
 }

@@ -10,6 +10,7 @@ import ../saved
 import ../wording
 import ./concern { Concern }
 import ./figures { Figures }
+import ./replay { Replay }
 
 pub view ReportScreen(id: Text) {
   <main class="flow report">
@@ -23,10 +24,17 @@ pub view ReportScreen(id: Text) {
 }
 
 view Report(id: Text, observation: Observation) {
+  var position: Size = 0
+
   // These are apart, so that typing a note doesn't work the findings out again.
   live rules = observation.rules
   live record = observation.record
   live findings = Findings(@rules, @record.acts())
+
+  fn replay_from(step: Size) {
+    @position = step
+    Window.scroll_to("replay")
+  }
 
   <Heading id={id} observation={observation}/>
   <Summary findings={@findings}/>
@@ -34,8 +42,19 @@ view Report(id: Text, observation: Observation) {
     <section>
       <h2>"Missed cleanings"</h2>
       for index in 0..@findings.misses.size {
-        <Concern findings={@findings} record={@record} index={index}/>
+        <Concern
+          findings={@findings}
+          record={@record}
+          index={index}
+          on.replay={replay_from(value)}
+        />
       }
+    </section>
+  }
+  if not @findings.acts.is_empty() {
+    <section id="replay">
+      <h2>"Step by step"</h2>
+      <Replay findings={@findings} record={@record} position={edit @position}/>
     </section>
   }
   <div class="columns">

@@ -1,0 +1,74 @@
+import test_tabs { BrowserTab, css, open_tab, wait }
+import ./steps { contaminated, glove_states, left, right }
+
+with test_tabs
+
+fn report_of_five_steps() -> BrowserTab {
+  tab = open_tab("/")
+  right(tab, ["Device"])
+  left(tab, ["Face", "Tweezers"])
+  tab.click("Change left glove")
+  right(tab, ["Tweezers"])
+  tab.click("Finish and see the report")
+  tab
+}
+
+fn attributes(tab: BrowserTab, target: Str, names: [Str]) -> List<Text> {
+  names.map(name => tab.attribute(css(target), name) else "")
+}
+
+test "the replay shows the bench and the gloves as they were after each step" {
+  tab = report_of_five_steps()
+  tab.click("Replay miss 1")
+  expect tab.texts(css(".caption p"))
+    == ["Step 2 of 5, at 0:00", "Left glove → Face", "Calls for a change"]
+  expect glove_states(tab) == ["Needs changing", "Clear"] and contaminated(tab).is_empty()
+  tab.click("Next step")
+  expect contaminated(tab) == ["Tweezers"]
+  tab.type("Step", "4")
+  expect glove_states(tab) == ["Clear", "Needs changing"] and tab.is_disabled("Next step")
+}
+
+test "playing can be paused, stops at the end, and starts over from there" {
+  tab = report_of_five_steps()
+  tab.click("Play")
+  wait(2500ms)
+  tab.click("Pause")
+  wait(5s)
+  expect tab.value("Step") == "2"
+  tab.click("Play")
+  wait(5s)
+  expect tab.value("Step") == "4"
+  tab.click("Play")
+  expect tab.value("Step") == "0"
+}
+
+test "the timeline draws each span and miss in its own lane and columns" {
+  tab = report_of_five_steps()
+  expect tab.texts(css(".labels li")) == ["Face", "Left glove", "Right glove", "Tweezers", "Device"]
+
+  // Five columns have their middles at 10%, 30% and so on, and the lanes at 13, 39 and so on.
+  expect tab.count(css(".span")) == 3
+  expect attributes(tab, ".span[y1='39']", ["x1", "x2", "data-load"]) == ["30%", "70%", "change"]
+  expect attributes(tab, ".span[y1='65']", ["x1", "x2"]) == ["90%", "100%"]
+  expect attributes(tab, ".span[y1='91']", ["x1", "x2"]) == ["50%", "100%"]
+  expect attributes(tab, "circle.miss", ["cx", "cy"]) == ["50%", "91"]
+  expect attributes(tab, ".cleared.changed", ["cx", "cy"]) == ["70%", "39"]
+  expect attributes(tab, ".touch:not([data-load]) line", ["x1", "y1", "y2"]) == ["10%", "65", "117"]
+}
+
+test "a click on the timeline goes to that step" {
+  tab = report_of_five_steps()
+  tab.click(css(".scroller svg"))
+  expect tab.value("Step") == "2"
+}
+
+test "the replay outlasts the record being shortened in another tab" {
+  tab = report_of_five_steps()
+  tab.type("Step", "4")
+  other = open_tab(tab.address())
+  other.click("Reopen on the pad")
+  other.click("Correct step 5")
+  other.click("Remove this step")
+  expect tab.texts(css(".caption p"))[..2] == ["Step 4 of 4, at 0:00", "Left glove changed"]
+}

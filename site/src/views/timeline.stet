@@ -1,0 +1,105 @@
+// A whole observation at a glance, with a lane for each place and a column for each step.
+import ../rules/acts { Place }
+import ../rules/findings { Findings }
+import ../rules/lanes
+import ../wording
+
+const lane_height = 26
+const least_step_width = 20
+
+pub view Timeline(findings: Findings, current: Size, on.pick: Size) {
+  live places = lanes.lanes(findings)
+  live count = findings.acts.size
+
+  task keep_current_in_view {
+    restart on current
+
+    Window.scroll("timeline", max(0, current - 8) * least_step_width, 0)
+  }
+
+  <figure class="timeline">
+    <ul class="labels" style.line-height="{lane_height}px" aria-hidden="true">
+      for i, place in @places key i {
+        <li class.glove={place is :glove(_)}>{wording.place_name(findings.rules, place)}</li>
+      }
+    </ul>
+    <div id="timeline" class="scroller">
+      <svg
+        role="img"
+        aria-label="Where contamination may have been at each step"
+        height={@places.size * lane_height}
+        style.min-width="{@count * least_step_width}px"
+        on.click={on.pick((event.x / event.width * F64(@count)).to_int_clamped(0, @count - 1))}
+      >
+        <rect
+          class="current"
+          x="{across(current, @count) - across(0, @count)}%"
+          width="{100.0 / F64(@count)}%"
+          height="100%"
+          rx="5"
+        />
+        for i, place in @places key i {
+          <Lane findings={findings} place={place} y={middle(@places, place)}/>
+        }
+        for step in 0..@count {
+          <Mark findings={findings} places={@places} step={step}/>
+        }
+      </svg>
+    </div>
+    <Legend/>
+  </figure>
+}
+
+// How far across the middle of a step's column is, as a percentage.
+fn across(step: Int, count: Int) -> F64 { min(100.0, (F64(step) + 0.5) * 100.0 / F64(count)) }
+
+fn middle(places: [Place], place: Place) -> Int {
+  (places.find(place) else panic("every place that's touched has a lane")) * lane_height
+    + lane_height / 2
+}
+
+view Lane(findings: Findings, place: Place, y: Int) {
+  live count = findings.acts.size
+
+  <line class="lane" class.glove={place is :glove(_)} x1="0" x2="100%" y1={y} y2={y}/>
+  for span in lanes.spans(findings, place) key span.from {
+    <line
+      class="span"
+      data-load={span.load}
+      x1="{across(span.from, @count)}%"
+      x2="{across(span.to, @count)}%"
+      y1={y}
+      y2={y}
+    />
+  }
+}
+
+view Mark(findings: Findings, places: [Place], step: Size) {
+  act = findings.acts[step]
+  (from, to) = lanes.ends(act)
+  (x, y1, y2) = (across(step, findings.acts.size), middle(places, from), middle(places, to))
+
+  if from == to {
+    <circle class="cleared" class.changed={act is :change(_)} cx="{x}%" cy={y1} r="5.5"/>
+  } else {
+    <g class="touch" data-load={findings.load(from, step + 1)}>
+      <line x1="{x}%" x2="{x}%" y1={y1} y2={y2}/>
+      <circle cx="{x}%" cy={y1} r="3.5"/>
+      <circle cx="{x}%" cy={y2} r="3.5"/>
+      if findings.misses.find_where(miss => miss.step == step) is some(index) {
+        <circle class="miss" cx="{x}%" cy={y2} r="10"/>
+        <text x="{x}%" y={y2}>{index + 1}</text>
+      }
+    </g>
+  }
+}
+
+view Legend() {
+  <figcaption>
+    <span><i class="key bar" data-load="clean"></i>"Comes off with a cleaning"</span>
+    <span><i class="key bar" data-load="change"></i>"Takes a glove change"</span>
+    <span><i class="key ring"></i>"Cleaned, wiped or replaced"</span>
+    <span><i class="key ring changed"></i>"Glove changed"</span>
+    <span><i class="key number">"1"</i>"Miss"</span>
+  </figcaption>
+}
