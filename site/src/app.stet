@@ -5,11 +5,12 @@ import ./views/bench { GlovePicture }
 import ./views/history { HistoryScreen }
 import ./views/observe { ObserveScreen }
 import ./views/report { ReportScreen }
+import ./views/rules_screen { RulesScreen }
 
 // Nothing deletes an observation without asking first.
 claim before saved.delete(_) { dialog.confirm returned true }
 
-type Screen = observe | reports
+type Screen = observe | reports | rules
 
 // The screen is in the query and not the path, so that any static host can serve the page.
 view Page(screen: Screen = :observe, report: Text = "") at "/" {
@@ -25,6 +26,9 @@ view Page(screen: Screen = :observe, report: Text = "") at "/" {
         <a href="/?screen=reports" aria-current={if screen == :reports { "page" }}>
           <Icon name={icons.clipboard_list}/>"Reports"
         </a>
+        <a href="/?screen=rules" aria-current={if screen == :rules { "page" }}>
+          <Icon name={icons.sliders_horizontal}/>"Site rules"
+        </a>
       </nav>
     </header>
     // A tap before the observations have been read would begin a second one.
@@ -33,6 +37,7 @@ view Page(screen: Screen = :observe, report: Text = "") at "/" {
         :observe => <ObserveScreen/>
         :reports if report.is_empty() => <HistoryScreen/>
         :reports => <ReportScreen key={report} id={report}/>
+        :rules => <RulesScreen/>
       }
     }
     <dialog.ConfirmDialog/>

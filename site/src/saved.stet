@@ -4,7 +4,7 @@ import storage
 import extra/undo
 import ./rules/example { example }
 import ./rules/observation { Observation, Record }
-import ./rules/site_rules { SiteRules }
+import ./rules/site_rules { SiteRules, Spot, Thing }
 
 live site = storage.slot("site-rules", SiteRules())
 live store = storage.records<Observation>("observations", on.outside_change: @history.clear())
@@ -25,6 +25,10 @@ pub live pad_id: Text? = @observations.keys()
   .max_by(id => @observations.get(id)?.created.ms() else 0)
 
 pub live on_pad: Observation? = if @pad_id is some(id) { @observations.get(id) } else { none }
+
+pub fn set_thing(spot: Spot, thing: Thing) { @site.change(it => it.set(spot, copy thing)) }
+
+pub fn replace_rules(next: SiteRules) { @site.set(next) }
 
 // There's no step for beginning an observation. The first thing that's entered begins one.
 pub fn change_pad(make_change: fn(edit Observation)) {

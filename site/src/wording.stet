@@ -33,6 +33,14 @@ pub table role_title(role: Role) -> Str {
   :shared       => "Shared surface"
 }
 
+pub table role_meaning(role: Role) -> Str {
+  :change_after => "Always dirty. Cleaning the glove isn't enough."
+  :clean_after  => "Always dirty. A cleaning or a change will do."
+  :product      => "Only a clean glove may touch it. It's named in the report if anything reaches it."
+  :tool         => "Only a clean glove may touch it. It holds what's left on it until it's wiped."
+  :shared       => "Any glove may touch it, but it passes on what's left there."
+}
+
 pub table glove_state(load: Remedy?) -> Str {
   none          => "Clear"
   some(:clean)  => "Needs cleaning"

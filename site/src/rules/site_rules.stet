@@ -1,5 +1,6 @@
 // What stands at a site's bench, and what the site asks of a glove that touches each thing.
 import json { Json }
+import unicode
 
 // What it takes to get contamination off a glove. A change removes all that a cleaning does.
 pub type Remedy = clean | change
@@ -87,6 +88,13 @@ pub fn SiteRules.role(self, spot: Spot) -> Role { @thing(spot).role }
 pub fn SiteRules.set(edit self, spot: Spot, take thing: Thing) {
   // allow(slow-guard): there are only sixteen spots to check.
   @things[spot] = thing
+}
+
+// Whether something in another spot has this name, which would make a report ambiguous.
+pub fn SiteRules.is_name_taken(self, name: Str, spot: Spot) -> Bool {
+  @things.any(
+    (other, thing) => other != spot and unicode.name_key(thing.name) == unicode.name_key(name)
+  )
 }
 
 fn usual_thing(spot: Spot) -> Thing {

@@ -67,6 +67,7 @@
 }
 
 .room .thing { margin-block: min(5cqh, 3cqw) 2cqh; }
+.thing.absent { opacity: 0.35; filter: grayscale(1); }
 .thing:enabled:active .art { scale: 0.92; }
 
 @media (hover: hover) {
@@ -95,6 +96,7 @@ img, .specks { width: 100%; height: 100%; object-fit: contain; }
 
 [data-role="change_after"] .name { color: var(--change-ink); box-shadow: inset 0 0 0 1.5px var(--change); }
 [data-role="clean_after"] .name { color: var(--clean-ink); box-shadow: inset 0 0 0 1.5px var(--clean); }
+[data-role="shared"] .name { background: #e9eff3; font-weight: 400; }
 [data-role="product"] .name { background: var(--product); color: white; }
 .thing[data-load] .name { background: var(--load); color: var(--on-load); }
 

@@ -7,12 +7,18 @@ import ../wording
 const room_spots: List<Spot> = [:cart, :bin, :face, :gown, :phone, :computer]
 const bench_spots = Spot.all.filter(spot => not room_spots.has(spot))
 
-pub view Bench(findings: Findings, moment: Size, is_still: Bool = false, on.pick: Spot) {
+pub view Bench(
+  findings: Findings,
+  moment: Size,
+  is_still: Bool = false,
+  shows_absent: Bool = false,
+  on.pick: Spot,
+) {
   // The room is always lit, whatever the device's color scheme is.
   <div class="scene light" role="group" aria-label="The bench">
     for i, spots in [room_spots, bench_spots] key i {
       <div class={if i == 0 { "room" } else { "bench" }}>
-        for spot in spots if findings.rules.thing(spot).is_present {
+        for spot in spots if shows_absent or findings.rules.thing(spot).is_present {
           <ThingButton
             findings={findings}
             moment={moment}
@@ -36,6 +42,7 @@ view ThingButton(findings: Findings, moment: Size, spot: Spot, ...button) {
     aria-description={
       if @load is none { wording.role_title(@thing.role) } else { "May be contaminated" }
     }
+    class.absent={not @thing.is_present}
     data-role={@thing.role}
     data-load={@load}
     ...

@@ -18,6 +18,8 @@
 .side { display: flex; flex-direction: column; gap: 12px; min-height: 0; }
 .names { display: grid; grid-template-columns: 3fr 2fr; gap: 8px; }
 .names input { width: 100%; }
+.older { display: grid; justify-items: start; gap: 6px; }
+.older p { margin: 0; }
 .finish { min-height: 44px; }
 
 @media (width < 62rem) {

@@ -34,6 +34,7 @@ pub view ObserveScreen() {
     </div>
     <aside class="side" aria-label="This observation">
       <Names/>
+      if pad.findings.rules != saved.rules { <OlderRules/> }
       <Figures tally={pad.findings.tally()}/>
       <StepLog/>
       <button class="primary finish" disabled={pad.findings.acts.is_empty()} on.click={finish()}>
@@ -61,6 +62,18 @@ view Names() {
         on.input={saved.change_pad(it => it.station = value)}
       />
     </label>
+  </div>
+}
+
+view OlderRules() {
+  fn use_new_rules() {
+    rules = saved.rules
+    saved.change_pad(it => it.rules = copy rules)
+  }
+
+  <div class="alert warning older">
+    <p>"The site's rules have changed since this observation began."</p>
+    <button class="small" on.click={use_new_rules()}>"Use the new rules for it"</button>
   </div>
 }
 

@@ -43,7 +43,7 @@ view Introduction() {
       <dd>"Change the glove after touching it."</dd>
       <dt class="outlined" data-load="clean">"Clean"</dt>
       <dd>"Clean the glove after touching it."</dd>
-      <dt class="product">"Product"</dt><dd>"Only a clean glove may touch it, or a tool."</dd>
+      <dt class="product">"Product"</dt><dd>"Only a clean glove may touch product or tools."</dd>
     </dl>
     <ExampleButton/>
   </div>

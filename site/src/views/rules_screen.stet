@@ -1,0 +1,69 @@
+// Where a site says what's at its bench, and what each thing calls for.
+import widgets/dialog
+import ../rules/findings { Findings }
+import ../rules/site_rules { Role, SiteRules, Spot }
+import ../saved
+import ../wording
+import ./bench { Bench }
+import ./thing_dialog { ThingDialog }
+
+pub view RulesScreen() {
+  var editing: Spot? = none
+
+  <title>"Site rules: Glove Touch Observer"</title>
+  <main class="flow">
+    <header>
+      <hgroup>
+        <h1>"Site rules"</h1>
+        <p>
+          "Tap anything to rename it or change its rule. The starting rules are only an example, so check them against your own procedure."
+        </p>
+      </hgroup>
+      <div class="row">
+        <button class="ghost" disabled={saved.rules == SiteRules()} on.click={ask_to_reset()}>
+          "Start over"
+        </button>
+      </div>
+    </header>
+    <div class="rules">
+      <div class="stage">
+        <Bench
+          findings={Findings(saved.rules, [])}
+          moment={0}
+          shows_absent
+          on.pick={@editing = value}
+        />
+      </div>
+      <dl class="roles">
+        for role in Role.all { <RoleSummary role={role}/> }
+      </dl>
+    </div>
+    if @editing is some(spot) {
+      <ThingDialog key={spot} spot={spot} on.close={@editing = none}/>
+    }
+  </main>
+}
+
+view RoleSummary(role: Role) {
+  live spots =
+    Spot.all.filter(spot => saved.rules.role(spot) == role and saved.rules.thing(spot).is_present)
+
+  <div data-role={role}>
+    <dt>{wording.role_title(role)}</dt>
+    <dd class="members">
+      if @spots.is_empty() { "Nothing" } else { {wording.thing_names(saved.rules, @spots)} }
+    </dd>
+    <dd class="muted">{wording.role_meaning(role)}</dd>
+  </div>
+}
+
+action ask_to_reset() {
+  skip if running
+
+  if await confirm_replacing("Go back to the starting rules?") { saved.replace_rules(SiteRules()) }
+}
+
+fn confirm_replacing(question: Str) -> Bool {
+  detail = "Your present rules will be lost. Reports keep the rules that they were made with."
+  await dialog.confirm(question, detail: detail, accept: "Replace the rules", is_destructive: true)
+}

@@ -1,0 +1,78 @@
+// The form for one thing in the site's rules.
+import widgets/dialog
+import ../rules/site_rules { Name, Picture, Role, Spot, Thing }
+import ../saved
+import ../wording
+import ./bench { ThingPicture }
+
+pub view ThingDialog(spot: Spot, on.close) {
+  var name: Text = saved.rules.thing(spot).name
+  var picture = saved.rules.thing(spot).picture
+  var role = saved.rules.thing(spot).role
+  var is_present = saved.rules.thing(spot).is_present
+  var problem: Text? = none
+
+  fn save() {
+    valid_name = Name.of(@name.trim()) else {
+      @problem = "Give it a name."
+      return
+    }
+
+    if saved.rules.is_name_taken(valid_name, spot) {
+      @problem = "Something else is already called that."
+      return
+    }
+
+    saved.set_thing(spot, Thing {
+      name: valid_name,
+      picture: @picture,
+      role: @role,
+      is_present: @is_present,
+    })
+
+    on.close()
+  }
+
+  <dialog.Dialog aria-label="Edit {saved.rules.thing(spot).name}" on.close={on.close()}>
+    <form class="thing-form" on.submit={save()}>
+      <div class="top">
+        <span class="picture"><ThingPicture picture={@picture}/></span>
+        <label>"Name" <input maxlength="24" value={edit @name} on.input={@problem = none}/></label>
+        if not is_built_in(spot) {
+          <label>
+            "Picture"
+            <select value={edit @picture}>
+              for choice in Picture.all { <option value={choice.name}>{choice.label}</option> }
+            </select>
+          </label>
+        }
+      </div>
+      if @problem is some(message) { <p class="danger" role="alert">{message}</p> }
+      <fieldset>
+        <legend>"Rule"</legend>
+        for choice in Role.all {
+          <label>
+            <input
+              type="radio"
+              name="role"
+              aria-label={wording.role_title(choice)}
+              checked={@role == choice}
+              on.change={@role = choice}
+            />
+            <span>{wording.role_title(choice)}<small>{wording.role_meaning(choice)}</small></span>
+          </label>
+        }
+      </fieldset>
+      <label>
+        <input type="checkbox" role="switch" checked={edit @is_present}/>"Show it on the pad"
+      </label>
+      <footer>
+        <button type="button" on.click={on.close()}>"Cancel"</button>
+        <button class="primary">"Save"</button>
+      </footer>
+    </form>
+  </dialog.Dialog>
+}
+
+// These are part of the scene, and no other picture would fit their places.
+fn is_built_in(spot: Spot) -> Bool { spot is :face | :gown | :bench_top }
