@@ -23,10 +23,15 @@ pub view Timeline(findings: Findings, current: Size, on.pick: Size) {
         <li class.glove={place is :glove(_)}>{wording.place_name(findings.rules, place)}</li>
       }
     </ul>
-    <div id="timeline" class="scroller">
+    <div
+      id="timeline"
+      class="scroller"
+      role="img"
+      aria-label="Where contamination may have been at each step"
+    >
+      // A click is only a shortcut here. The replay's slider does the same by the keys.
       <svg
-        role="img"
-        aria-label="Where contamination may have been at each step"
+        role="presentation"
         height={@places.size * lane_height}
         style.min-width="{@count * least_step_width}px"
         on.click={on.pick((event.x / event.width * F64(@count)).to_int_clamped(0, @count - 1))}
