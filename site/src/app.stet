@@ -1,5 +1,6 @@
 import icons { Icon }
 import widgets/dialog
+import widgets/toasts
 import ./saved
 import ./views/bench { GlovePicture }
 import ./views/history { HistoryScreen }
@@ -41,5 +42,6 @@ view Page(screen: Screen = :observe, report: Text = "") at "/" {
       }
     }
     <dialog.ConfirmDialog/>
+    <toasts.ToastList/>
   </div>
 }

@@ -1,4 +1,5 @@
 // What an observation found, for the trainer to go through with the assembler.
+import browser
 import icons { Icon }
 import locale
 import router
@@ -7,6 +8,7 @@ import ../rules/acts { Hand }
 import ../rules/findings { Findings }
 import ../rules/observation { Observation }
 import ../saved
+import ../spreadsheet
 import ../wording
 import ./concern { Concern }
 import ./figures { Figures }
@@ -87,6 +89,14 @@ view Heading(id: Text, observation: Observation) {
     <div class="row screen-only">
       <button class="ghost" on.click={reopen()}>
         <Icon name={icons.pencil}/>"Reopen on the pad"
+      </button>
+      <button
+        class="ghost"
+        on.click={Files.download(
+          File([spreadsheet.steps_csv(observation)], spreadsheet.file_name(observation))
+        )}
+      >
+        <Icon name={icons.download}/>"Download steps"
       </button>
       <button class="primary" on.click={Window.print()}><Icon name={icons.printer}/>"Print"</button>
     </div>

@@ -1,5 +1,10 @@
 // Where a site says what's at its bench, and what each thing calls for.
+import browser
+import icons { Icon }
+import json
+import uploads
 import widgets/dialog
+import widgets/toasts
 import ../rules/findings { Findings }
 import ../rules/site_rules { Role, SiteRules, Spot }
 import ../saved
@@ -20,6 +25,16 @@ pub view RulesScreen() {
         </p>
       </hgroup>
       <div class="row">
+        <button on.click={Files.download(File([json.encode(saved.rules)], "site-rules.json"))}>
+          <Icon name={icons.download}/>"Save to a file"
+        </button>
+        <uploads.FileButton
+          accept=".json,application/json"
+          multiple={false}
+          on.files={for file in value { load(file) }}
+        >
+          <Icon name={icons.upload}/>"Load a file"
+        </uploads.FileButton>
         <button class="ghost" disabled={saved.rules == SiteRules()} on.click={ask_to_reset()}>
           "Start over"
         </button>
@@ -55,6 +70,22 @@ view RoleSummary(role: Role) {
     </dd>
     <dd class="muted">{wording.role_meaning(role)}</dd>
   </div>
+}
+
+// A file is how one site's rules get onto all of its trainers' tablets.
+action load(file: File) {
+  queue if running
+
+  text = await Files.read_text(file) else ""
+  rules = json.try_decode<SiteRules>(text) else {
+    toasts.show("That isn't a file of site rules, so nothing has changed.", kind: :error)
+    return
+  }
+
+  if await confirm_replacing("Use the rules in this file?") {
+    saved.replace_rules(rules)
+    toasts.show("The rules are loaded.", kind: :success)
+  }
 }
 
 action ask_to_reset() {

@@ -1,0 +1,52 @@
+import test_tabs { BrowserTab, css, open_tab, wait }
+import ./steps { left }
+
+with test_tabs
+
+fn load(tab: BrowserTab, text: Str) {
+  tab.add_file("rules.json", "application/json", text.bytes)
+  tab.click("Load a file")
+  tab.type(css("input[type=file]"), "rules.json")
+}
+
+test "a report's steps download as a spreadsheet, in which no name can run as a formula" {
+  tab = open_tab("/")
+  tab.type("Assembler", "=Mara")
+  tab.type("Station", "Line 1")
+  left(tab, ["Cart"])
+  wait(75s)
+  left(tab, ["Device"])
+  tab.click("Finish and see the report")
+  tab.click("Download steps")
+
+  [file] = tab.downloads() else panic("one file")
+  expect file.name == "glove-steps-2027-03-01.csv"
+  expect file.body.starts_with("\u{feff}")
+  expect file.body.utf8_lossy().replace("\"", "").lines() == [
+    "Assembler,Station,Date,Step,Seconds,Act,Finding",
+    "'=Mara,Line 1,2027-03-01,1,0,Left glove → Cart,Calls for a cleaning",
+    "'=Mara,Line 1,2027-03-01,2,75,Left glove → Device,Miss 1: not cleaned first",
+  ]
+}
+
+test "a site's rules go to another tablet in a file" {
+  tab = open_tab("/?screen=rules")
+  tab.click("Phone")
+  tab.click("Change gloves after")
+  tab.click("Save")
+  tab.click("Save to a file")
+
+  tablet = open_tab("/?screen=rules", browser: "tablet")
+  load(tablet, tab.downloads()[0].body.utf8_lossy())
+  expect tablet.texts(css(".members"))[0] == "Face and Waste bin"
+  tablet.click("Replace the rules")
+  expect tablet.texts(css(".members"))[0] == "Face, Waste bin, and Phone"
+}
+
+test "a file that isn't a whole set of rules changes nothing" {
+  text = each("", "hello", `{"things": []}`)
+  tab = open_tab("/?screen=rules")
+  load(tab, text)
+  expect tab.is_visible("That isn't a file of site rules, so nothing has changed.")
+  expect tab.is_disabled("Start over")
+}

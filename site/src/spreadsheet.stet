@@ -1,0 +1,35 @@
+// An observation's steps as CSV, for a training record.
+import csv
+import locale
+import time
+import ./rules/observation { Observation }
+import ./wording
+
+// Without this at the start, Excel garbles every letter that isn't ASCII.
+const byte_order_mark = "\u{feff}"
+
+pub fn steps_csv(observation: Observation) -> Text {
+  findings = observation.findings()
+  date = local_date(observation)
+  var out = csv.Writer.for_people(',')
+  out.write_row(["Assembler", "Station", "Date", "Step", "Seconds", "Act", "Finding"])
+  for step, act in findings.acts {
+    out.write_row([
+      wording.assembler_name(observation),
+      observation.station.trim(),
+      "{date}",
+      "{step + 1}",
+      "{observation.record.elapsed(step).ms() / 1000}",
+      wording.describe_act(observation.rules, act),
+      wording.describe_verdict(findings, findings.verdict(step)),
+    ])
+  }
+
+  byte_order_mark + out.take_text()
+}
+
+pub fn file_name(observation: Observation) -> Text { "glove-steps-{local_date(observation)}.csv" }
+
+fn local_date(observation: Observation) -> time.Date {
+  locale.local_date(observation.started()) else time.date(observation.started())
+}
