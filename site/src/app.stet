@@ -1,9 +1,11 @@
 import icons { Icon }
 import widgets/dialog
 import widgets/toasts
+import widgets/tooltips
 import ./saved
 import ./views/bench { GlovePicture }
 import ./views/history { HistoryScreen }
+import ./views/keys
 import ./views/observe { ObserveScreen }
 import ./views/report { ReportScreen }
 import ./views/rules_screen { RulesScreen }
@@ -15,7 +17,7 @@ type Screen = observe | reports | rules
 
 // The screen is in the query and not the path, so that any static host can serve the page.
 view Page(screen: Screen = :observe, report: Text = "") at "/" {
-  <div class="shell">
+  <div class="shell" on.keydown={if screen == :observe and not saved.is_loading { keys.press(event) }}>
     <header>
       <a class="brand" href="/">
         <span class="logo"><GlovePicture hand={:right}/></span>"Glove Touch Observer"
@@ -43,5 +45,6 @@ view Page(screen: Screen = :observe, report: Text = "") at "/" {
     }
     <dialog.ConfirmDialog/>
     <toasts.ToastList/>
+    <tooltips.Tooltips/>
   </div>
 }

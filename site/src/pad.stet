@@ -1,4 +1,5 @@
 // The two taps that record a touch: a hand, and then a thing.
+import storage
 import ./rules/acts { Act, Hand }
 import ./rules/findings { Findings }
 import ./rules/observation { Record }
@@ -17,6 +18,12 @@ pub var refusal: Refusal? = none
 
 pub live recorded = saved.on_pad?.record else Record()
 pub live findings = saved.on_pad?.findings() else Findings(saved.rules, [])
+
+// A trainer who faces the assembler sees the left hand on her right.
+live facing = storage.slot("is-facing", false)
+pub live is_facing = @facing.value
+
+pub fn swap_sides() { @facing.set(not @is_facing) }
 
 pub fn choose(next: Choice) {
   @choice = next

@@ -6,8 +6,10 @@ import ../wording
 import ./bench { GlovePicture, Specks }
 
 pub view Gloves() {
+  live first = if pad.is_facing { Hand.right } else { Hand.left }
+
   <div class="gloves">
-    <Glove hand={:left}/>
+    <Glove hand={@first}/>
     <div class="both">
       <button on.click={pad.record([:clean(:left), :clean(:right)])}>"Clean both"</button>
       <button on.click={pad.record([:change(:left), :change(:right)])}>"Change both"</button>
@@ -19,14 +21,14 @@ pub view Gloves() {
         "Wipe or replace"
       </button>
     </div>
-    <Glove hand={:right}/>
+    <Glove hand={@first.other()}/>
   </div>
 }
 
 view Glove(hand: Hand) {
   live load = pad.findings.load(:glove(hand), pad.findings.acts.size)
 
-  <div class="glove glove-{hand.name}" data-load={@load}>
+  <div class="glove" data-load={@load}>
     <button
       class="plain pick"
       aria-label={wording.glove_name(hand)}

@@ -6,6 +6,7 @@ import ../saved
 import ./bench { Bench }
 import ./figures { Figures }
 import ./gloves { Gloves }
+import ./keys
 import ./step_log { StepLog }
 
 pub view ObserveScreen() {
@@ -13,20 +14,7 @@ pub view ObserveScreen() {
   <main class="observe">
     <h1 class="sr-only">"Observe"</h1>
     <div class="pad">
-      <div class="bar">
-        <p class="prompt" class.refused={pad.refusal is not none} role="status">{prompt()}</p>
-        <button class="ghost" disabled={not saved.can_undo} on.click={saved.undo_change()}>
-          <Icon name={icons.undo_2}/>"Undo"
-        </button>
-        <button
-          class="ghost icon"
-          aria-label="Redo"
-          disabled={not saved.can_redo}
-          on.click={saved.redo_change()}
-        >
-          <Icon name={icons.redo_2}/>
-        </button>
-      </div>
+      <Bar/>
       <div class="stage">
         <Bench findings={pad.findings} moment={pad.findings.acts.size} on.pick={pad.tap(value)}/>
       </div>
@@ -41,7 +29,30 @@ pub view ObserveScreen() {
         "Finish and see the report"
       </button>
     </aside>
+    <keys.KeysHelp/>
   </main>
+}
+
+view Bar() {
+  <div class="bar">
+    <p class="prompt" class.refused={pad.refusal is not none} role="status">{prompt()}</p>
+    <button class="ghost" disabled={not saved.can_undo} on.click={saved.undo_change()}>
+      <Icon name={icons.undo_2}/>"Undo"
+    </button>
+    <IconButton label="Redo" disabled={not saved.can_redo} on.click={saved.redo_change()}>
+      <Icon name={icons.redo_2}/>
+    </IconButton>
+    <IconButton label="Swap sides, to face the assembler" aria-pressed={pad.is_facing} on.click={pad.swap_sides()}>
+      <Icon name={icons.arrow_left_right}/>
+    </IconButton>
+    <span class="wide-only">
+      <IconButton label="Keys" on.click={keys.show_help()}><Icon name={icons.keyboard}/></IconButton>
+    </span>
+  </div>
+}
+
+view IconButton(label: Str, children: view(), ...button) {
+  <button class="ghost icon" aria-label={label} data-tip={label} ...>children()</button>
 }
 
 view Names() {

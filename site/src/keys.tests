@@ -1,0 +1,43 @@
+import test_tabs { css, open_tab }
+import ./steps { glove_states, left, logged }
+
+with test_tabs
+
+test "the keys pick a hand, and clean or change its glove" {
+  tab = open_tab("/")
+  tab.press("c")
+  tab.press("r")
+  tab.click("Face")
+  tab.press("x")
+  tab.press("l")
+  tab.key_down("c")
+  tab.key_repeat("c")
+  tab.key_up("c")
+  tab.press("b")
+  tab.press("ctrl+z")
+  expect logged(tab) == ["Right glove → Face", "Right glove changed", "Left glove cleaned"]
+  tab.press("?")
+  expect tab.is_visible("Clean both gloves")
+}
+
+test "keys record nothing in a field, in a menu or on another screen" {
+  tab = open_tab("/")
+  left(tab, ["Cart"])
+  tab.press_in("Assembler", "b")
+  tab.click("Correct step 1")
+  tab.press("c")
+  tab.press("escape")
+  tab.click("Reports")
+  tab.press("b")
+  tab.click("Observe")
+  expect logged(tab) == ["Left glove → Cart"]
+}
+
+test "swapping sides moves the gloves, and each still records its own hand" {
+  tab = open_tab("/")
+  tab.click("Swap sides, to face the assembler")
+  tab.reload()
+  expect tab.texts(css(".glove strong")) == ["Right", "Left"]
+  left(tab, ["Cart"])
+  expect glove_states(tab) == ["Clear", "Needs cleaning"] and logged(tab) == ["Left glove → Cart"]
+}

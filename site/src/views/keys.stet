@@ -1,0 +1,51 @@
+// The keys for the pad, so that at a laptop one hand picks the glove while the other points.
+import widgets/dialog
+import widgets/shortcuts { Command }
+import ../pad
+import ../saved
+
+type Deed = left | right | clean | change | clean_both | renew | undo | redo | help
+
+const commands: List<Command<Deed>> = [
+  Command { id: :left, label: "Left hand", keys: "l" },
+  Command { id: :right, label: "Right hand", keys: "r" },
+  Command { id: :clean, label: "Clean that hand's glove", keys: "c" },
+  Command { id: :change, label: "Change that hand's glove", keys: "x" },
+  Command { id: :clean_both, label: "Clean both gloves", keys: "b" },
+  Command { id: :renew, label: "Wipe or replace something", keys: "w" },
+  Command { id: :undo, label: "Undo", keys: "mod+z" },
+  Command { id: :redo, label: "Redo", keys: "mod+shift+z" },
+  Command { id: :help, label: "Show these keys", keys: "?" },
+]
+
+var listener = shortcuts.Listener()
+var is_help_open = false
+
+pub fn show_help() { @is_help_open = true }
+
+pub fn press(key: KeyEvent) {
+  // A key that's held down is still one cleaning.
+  if key.repeat { return }
+  deed = @listener.press(key, commands) else return
+  match deed {
+    :left => pad.choose(:hand(:left))
+    :right => pad.choose(:hand(:right))
+    :clean => if pad.choice is :hand(hand) { pad.record([:clean(hand)]) }
+    :change => if pad.choice is :hand(hand) { pad.record([:change(hand)]) }
+    :clean_both => pad.record([:clean(:left), :clean(:right)])
+    :renew => pad.choose(:renewal)
+    :undo => saved.undo_change()
+    :redo => saved.redo_change()
+    :help => show_help()
+  }
+}
+
+pub view KeysHelp() {
+  if @is_help_open {
+    <dialog.Dialog aria-label="Keys" on.close={@is_help_open = false}>
+      <h2>"Keys"</h2>
+      <shortcuts.Sheet commands={commands}/>
+      <footer><button on.click={@is_help_open = false}>"Close"</button></footer>
+    </dialog.Dialog>
+  }
+}
