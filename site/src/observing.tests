@@ -88,7 +88,7 @@ test "the log gives each step its time and its verdict" {
     "Calls for a change",
     "Not enough: it needs a change",
     "Miss 1: not changed first",
-    "Late: the miss had happened",
+    "Clears what a miss left",
     "Calls for a cleaning",
     "Routine",
     "In time",
@@ -108,6 +108,8 @@ test "the count of misses stays put while one miss goes on spreading" {
   right(tab, ["Phone", "Device", "Pouch"])
   expect figures(tab) == ["2", "0", "2"]
   expect tab.texts(css(".log .verdict"))[0] == "Follows from misses 1, 2"
+  right(tab, ["Phone", "Device", "Phone", "Device", "Pouch"])
+  expect tab.texts(css(".log .verdict"))[0] == "Follows from 4 earlier misses"
 }
 
 test "a long log begins with its newest steps, and can show the rest" {

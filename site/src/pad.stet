@@ -16,8 +16,10 @@ pub type Refusal = no_hand(Spot) | always_dirty(Spot)
 pub var choice = Choice.nothing
 pub var refusal: Refusal? = none
 
+// These two are apart, so that typing a name doesn't work the findings out again.
+live rules = saved.on_pad?.rules else saved.rules
 pub live recorded = saved.on_pad?.record else Record()
-pub live findings = saved.on_pad?.findings() else Findings(saved.rules, [])
+pub live findings = Findings(@rules, @recorded.acts())
 
 // A trainer who faces the assembler sees the left hand on her right.
 live facing = storage.slot("is-facing", false)

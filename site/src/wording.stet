@@ -79,10 +79,11 @@ pub fn describe_verdict(findings: Findings, verdict: Verdict) -> Text {
       :change => "Miss {index + 1}: not changed first"
     }
     :affected([only]) => "Follows from miss {only + 1}"
+    :affected(many) if many.size > 3 => "Follows from {many.size} earlier misses"
     :affected(several) => "Follows from misses {several.map(index => "{index + 1}").join(", ")}"
     :in_time => "In time"
     :not_enough => "Not enough: it needs a change"
-    :late => "Late: the miss had happened"
+    :late => "Clears what a miss left"
     :routine => "Routine"
   }
 }

@@ -1,0 +1,50 @@
+// The page at its largest and its least expected.
+import json
+import random
+import test_tabs { css, open_tab }
+import ./rules/acts { Act, Hand }
+import ./rules/observation { Observation }
+import ./rules/site_rules { SiteRules, Spot }
+import ./steps { figures, left, logged }
+
+with test_tabs
+
+// About an hour of a careless assembler's work, in which nothing on the bench is ever wiped.
+fn long_observation() -> Observation {
+  var rng = random.new(7)
+  var made = Observation { created: Clock.now(), rules: SiteRules() }
+  for step in 0..1000 {
+    hand = Hand.all[rng.below(2)]
+    act: Act = match rng.below(20) {
+      0 => :change(hand)
+      1 => :clean(hand)
+      2 | 3 => :touch(hand, Spot.all[rng.below(6)])
+      else => :touch(hand, Spot.all[6 + rng.below(10)])
+    }
+
+    made.record.add(act, made.created + 3s * step)
+  }
+
+  made
+}
+
+test "an hour's observation can be added to and reported on" {
+  set_time_limit(120s)
+  long = long_observation()
+  tally = long.findings().tally()
+  tab = open_tab("/")
+  tab.store_file("observations/long", json.encode(long).bytes)
+  tab.reload()
+  left(tab, ["Logbook"])
+  expect logged(tab).last() == "Left glove → Logbook"
+  tab.click("Finish and see the report")
+  expect figures(tab) == ["{tally.needed()}", "{tally.in_time}", "{tally.missed}"]
+  expect tab.count(css(".concern")) == tally.missed
+}
+
+test "random taps, typing and reloads never make the page panic" {
+  set_time_limit(120s)
+  tab = open_tab("/")
+  if each(false, true) { tab.click("See an example report") }
+  expect tab.run_random_steps(50) succeeds
+}
