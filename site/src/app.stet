@@ -17,7 +17,10 @@ type Screen = observe | reports | rules
 
 // The screen is in the query and not the path, so that any static host can serve the page.
 view Page(screen: Screen = :observe, report: Text = "") at "/" {
-  <div class="shell" on.keydown={if screen == :observe and not saved.is_loading { keys.press(event) }}>
+  <div
+    class="shell"
+    on.keydown={if screen == :observe and not saved.is_loading { keys.press(event) }}
+  >
     <header>
       <a class="brand" href="/">
         <span class="logo"><GlovePicture hand={:right}/></span>"Glove Touch Observer"

@@ -31,7 +31,7 @@ test "a report gives each miss with the chain of touches behind it" {
     "Contamination may have reached product: Device.",
   ]
   expect tab.texts(css(".concern h3")) == ["Left glove wasn't changed", "Left glove wasn't cleaned"]
-  expect tab.texts(css(".account")) == [
+  expect tab.texts(css(".story")) == [
     "It may have carried contamination from Face, and needed changing before it touched Tweezers at 0:10. It was cleaned at 0:05, but the site's rules ask for a change.",
     "It may have carried contamination from Gown, and needed cleaning before it touched Cutters at 0:23.",
   ]

@@ -54,7 +54,8 @@
 .thing {
   position: relative;
   display: grid;
-  grid-template: minmax(0, 1fr) auto / minmax(0, 1fr);
+  grid-template: minmax(0, 19cqw) auto / minmax(0, 1fr);
+  align-content: center;
   place-items: stretch center;
   gap: 2px;
   min-width: 0;
@@ -83,7 +84,7 @@ img, .specks { width: 100%; height: 100%; object-fit: contain; }
 
 .name {
   z-index: 1;
-  max-width: 100%;
+  max-width: calc(100% + 8px);
   overflow: hidden;
   padding: 1px clamp(3px, 0.9cqw, 8px);
   border-radius: 1em;
@@ -110,6 +111,7 @@ img, .specks { width: 100%; height: 100%; object-fit: contain; }
 
 /* The device lies on a mat, and the bench's front edge stands for its top. */
 .thing.at-device {
+  grid-template-rows: minmax(0, 28cqw) auto;
   margin: 1cqh 1cqw;
   padding: 3cqh 1cqw 2cqh;
   background: #a5d8d8;

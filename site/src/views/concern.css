@@ -1,6 +1,6 @@
 .concern {
   display: grid;
-  grid-template: "title title" auto "account chains" auto "effect chains" 1fr / minmax(0, 2fr) minmax(0, 3fr);
+  grid-template: "title title" auto "story chains" auto "effect chains" 1fr / minmax(0, 2fr) minmax(0, 3fr);
   gap: 10px 28px;
   padding: 16px 18px;
   border: 1px solid var(--border);
@@ -10,11 +10,11 @@
   print-color-adjust: exact;
 }
 
-.account { grid-area: account; }
+.story { grid-area: story; }
 .effect { grid-area: effect; }
 .chains { grid-area: chains; display: grid; align-content: start; gap: 12px; }
 .title { grid-area: title; display: flex; flex-wrap: wrap; align-items: center; gap: 10px; }
-h3, p { margin: 0; }
+.concern > *, h3 { margin: 0; }
 h3 { flex: 1; font-size: 1.1rem; }
 .number { padding: 2px 10px; border-radius: 1em; background: var(--load); color: var(--on-load); font-weight: 700; }
 
@@ -49,10 +49,11 @@ h3 { flex: 1; font-size: 1.1rem; }
 .arrow.missed { color: var(--load-ink); font-weight: 700; }
 
 @media (width < 66rem) {
-  .concern { grid-template: "title" "account" "chains" "effect" / minmax(0, 1fr); }
+  .concern { grid-template: "title" "story" "chains" "effect" / minmax(0, 1fr); }
 }
 
 @media (width < 46rem) {
   .concern { padding: 12px; }
+  .chain + .chain { padding-top: 12px; border-top: 1px dashed var(--border); }
   .node { width: 66px; font-size: 0.72rem; }
 }

@@ -28,7 +28,7 @@ pub view Concern(findings: Findings, record: Record, index: Size, on.replay: Siz
         <Icon name={icons.history}/>"Replay"
       </button>
     </div>
-    <p class="account">{account(findings, record, @miss)}</p>
+    <p class="story">{story(findings, record, @miss)}</p>
     <p class="effect muted">
       "It may have reached {@reached}. "
       match findings.touches_affected(index) {
@@ -44,7 +44,7 @@ pub view Concern(findings: Findings, record: Record, index: Size, on.replay: Siz
   </article>
 }
 
-fn account(findings: Findings, record: Record, miss: Miss) -> Text {
+fn story(findings: Findings, record: Record, miss: Miss) -> Text {
   sources = wording.thing_names(findings.rules, chains.sources(miss))
   need = if miss.remedy() == :change { "changing" } else { "cleaning" }
   thing = findings.rules.thing(miss.spot).name

@@ -21,12 +21,16 @@ button { min-height: 44px; touch-action: manipulation; }
 .pick strong { display: block; font-size: 1.35rem; line-height: 1.2; }
 .art { position: relative; flex: none; width: 64px; height: 64px; }
 
-@media (width < 46rem) {
-  .gloves { grid-template-columns: 1fr 1fr; gap: 8px; }
-  .both { order: 1; grid-column: 1 / -1; grid-template-columns: repeat(4, 1fr); }
-  .both button { padding-inline: 4px; font-size: 0.8rem; line-height: 1.1; white-space: normal; }
+@container (width < 50rem) {
+  .gloves { gap: 8px; }
   .glove > button { padding-inline: 4px; }
+  .both button { padding-inline: 6px; font-size: 0.8rem; line-height: 1.1; white-space: normal; }
   .pick { gap: 2px; }
-  .art { width: 48px; height: 48px; }
   .pick .state { width: 6.6rem; font-size: 0.75rem; }
+  .art { width: 48px; height: 48px; }
+}
+
+@container (width < 37rem) {
+  .gloves { grid-template-columns: 1fr 1fr; }
+  .both { order: 1; grid-column: 1 / -1; grid-template-columns: repeat(4, 1fr); }
 }

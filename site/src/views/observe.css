@@ -10,8 +10,9 @@
   padding: 12px 20px 16px;
 }
 
-.pad { display: grid; grid-template: auto minmax(0, 1fr) auto / minmax(0, 1fr); gap: 10px; }
-.bar { display: flex; align-items: center; gap: 2px; min-height: 2.5rem; }
+.pad { container-type: inline-size; display: grid; grid-template: auto minmax(0, 1fr) auto / minmax(0, 1fr); gap: 10px; }
+/* Its height is fixed, so that a longer prompt never moves the bench under a finger. */
+.bar { display: flex; align-items: center; gap: 2px; height: 2.75rem; }
 .prompt { flex: 1; margin: 0; font-weight: 600; line-height: 1.15; }
 .prompt.refused { color: var(--change-ink); }
 
@@ -22,8 +23,12 @@
 .older p { margin: 0; }
 .finish { min-height: 44px; }
 
+@container (width < 37rem) {
+  .prompt { font-size: 0.8rem; }
+}
+
 @media (width < 62rem) {
   .observe { grid-template: none / minmax(0, 1fr); height: auto; padding: 4px 10px 16px; }
   .pad { height: clamp(30rem, 100dvh - var(--look-bars) - 12px, 48rem); gap: 6px; }
-  .side { height: 38rem; }
+  .side { max-height: 42rem; }
 }

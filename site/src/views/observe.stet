@@ -42,11 +42,17 @@ view Bar() {
     <IconButton label="Redo" disabled={not saved.can_redo} on.click={saved.redo_change()}>
       <Icon name={icons.redo_2}/>
     </IconButton>
-    <IconButton label="Swap sides, to face the assembler" aria-pressed={pad.is_facing} on.click={pad.swap_sides()}>
+    <IconButton
+      label="Swap sides, to face the assembler"
+      aria-pressed={pad.is_facing}
+      on.click={pad.swap_sides()}
+    >
       <Icon name={icons.arrow_left_right}/>
     </IconButton>
     <span class="wide-only">
-      <IconButton label="Keys" on.click={keys.show_help()}><Icon name={icons.keyboard}/></IconButton>
+      <IconButton label="Keys" on.click={keys.show_help()}>
+        <Icon name={icons.keyboard}/>
+      </IconButton>
     </span>
   </div>
 }

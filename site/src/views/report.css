@@ -11,6 +11,10 @@
 .jobs { display: grid; gap: 4px; margin: 0; padding-inline-start: 1.2em; }
 textarea { width: 100%; min-height: 5.5rem; }
 
+@media print {
+  textarea::placeholder { color: transparent; }
+}
+
 @media (width < 46rem) {
   .summary { grid-template-columns: 1fr; }
 }

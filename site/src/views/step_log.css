@@ -1,5 +1,5 @@
 .log {
-  flex: 1;
+  flex: 1 1 auto;
   min-height: 0;
   overflow: auto;
   overflow-anchor: none;
