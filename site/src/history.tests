@@ -10,7 +10,7 @@ test "the example's report has the figures that were worked out by hand" {
   expect tab.texts(css(".concern[data-load=clean] .node"))
     == ["Computer", "Right glove", "Logbook", "Left glove", "Pouch"]
   expect tab.texts(css(".jobs li"))
-    == ["Wipe down Driver and Logbook.", "Set aside Pouch for review."]
+    == ["Wipe down Driver and Logbook.", "Review the product that was reached: Device and Pouch."]
 
   tab.click("Observe")
   expect logged(tab).is_empty()

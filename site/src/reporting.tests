@@ -47,7 +47,7 @@ test "a report gives each miss with the chain of touches behind it" {
     "Clean the left glove.",
     "Change the right glove.",
     "Wipe down Tweezers and Cutters.",
-    "Set aside Device for review.",
+    "Review the product that was reached: Device.",
   ]
 }
 
@@ -72,6 +72,11 @@ test "a cleaning that's still due at the end is neither done nor missed" {
   finish(tab)
   expect figures(tab) == ["0", "0", "0"]
     and tab.texts(css(".jobs li")) == ["Change the right glove."]
+  expect tab.texts(css(".summary p")) == [
+    "No cleaning was missed.",
+    "No recorded touch brought contamination to product.",
+    "The right glove was still due when the record ended, which isn't counted.",
+  ]
 }
 
 test "a product that was replaced is still reported as reached" {
@@ -81,7 +86,8 @@ test "a product that was replaced is still reported as reached" {
   tab.click("Pouch")
   finish(tab)
   expect tab.is_visible("Contamination may have reached product: Pouch.")
-  expect tab.texts(css(".jobs li")) == ["Clean the right glove."]
+  expect tab.texts(css(".jobs li"))
+    == ["Clean the right glove.", "Review the product that was reached: Pouch."]
 }
 
 test "finishing clears the pad, and a report can be reopened on it" {

@@ -121,7 +121,7 @@ view Summary(findings: Findings) {
     <div>
       <p class="headline">
         match @tally.percent_in_time() {
-          none => "No cleaning had to be done during this observation."
+          none => "No cleaning was missed."
           some(100) => "Every cleaning that was needed was done in time."
           some(percent) => "{percent}% of the needed cleanings were done in time."
         }
@@ -131,6 +131,11 @@ view Summary(findings: Findings) {
       } else {
         <p class="products danger">
           "Contamination may have reached product: {wording.thing_names(findings.rules, @products)}."
+        </p>
+      }
+      for hand in Hand.all if findings.due(hand, findings.acts.size) is not none {
+        <p class="muted">
+          "The {hand.name} glove was still due when the record ended, which isn't counted."
         </p>
       }
     </div>
@@ -153,7 +158,8 @@ view LeftOver(findings: Findings) {
   </section>
 }
 
-// What it would take to clear all that's still contaminated when the record ends.
+// What it would take to clear all that's contaminated when the record ends. A product that was
+// replaced is listed too, since it has only moved on down the line.
 fn jobs_left(findings: Findings) -> List<Text> {
   (rules, end) = (findings.rules, findings.acts.size)
   var jobs = List<Text>()
@@ -162,11 +168,11 @@ fn jobs_left(findings: Findings) -> List<Text> {
     jobs.push("{if remedy == :change { "Change" } else { "Clean" }} the {hand.name} glove.")
   }
 
-  products = findings.contaminated(end).filter(spot => rules.role(spot) == :product)
+  products = findings.products_reached()
   others = findings.contaminated(end).filter(spot => rules.role(spot) != :product)
   if not others.is_empty() { jobs.push("Wipe down {wording.thing_names(rules, others)}.") }
   if not products.is_empty() {
-    jobs.push("Set aside {wording.thing_names(rules, products)} for review.")
+    jobs.push("Review the product that was reached: {wording.thing_names(rules, products)}.")
   }
 
   jobs
