@@ -94,7 +94,6 @@ pub proof fn nothing_goes_unreported(
   all = trails.follow_all(rules, acts)
   if all.first_where(trail => trail.origin == origin) is some(trail) {
     prove trail.is_on(:thing(spot), moment)
-    breach_comes_first(rules, trail, spot, moment)
     if breach(rules, trail) is some(step) {
       breach_is_by_a_dirty_glove(rules, acts, trail, step)
       breach_is_a_miss(rules, acts, all, trail, step)

@@ -1,24 +1,10 @@
 // What a trail's breach says about the trail, and about the misses.
 part of misses
 
-proof fn breach_comes_first(rules: SiteRules, trail: Trail, spot: Spot, moment: Size) {
-  require trails.are_in_order(trail.stays)
-  require rules.role(spot).is_protected and trail.is_on(:thing(spot), moment)
-  claim breach(rules, trail) is some(step) and step < moment
-}
-
 proof fn breach_is_a_miss(rules: SiteRules, acts: [Act], all: [Trail], trail: Trail, step: Size) {
   require all.has(trail) and breach(rules, trail) == step
   require step < acts.size and acts[step] is :touch(_, _)
   claim any miss in find_misses(rules, acts, all) { miss.step == step and miss.causes.has(trail) }
-
-  prove all.filter(other => breach(rules, other) == step).has(trail)
-  prove any miss in find_misses(rules, acts, all) { miss.step == step }
-
-  if find_misses(rules, acts, all).first_where(miss => miss.step == step) is some(miss) {
-    prove miss.causes == all.filter(other => breach(rules, other) == step)
-    prove miss.causes.has(trail)
-  }
 }
 
 proof fn breach_is_by_a_dirty_glove(rules: SiteRules, acts: [Act], trail: Trail, step: Size) {

@@ -57,6 +57,8 @@ proof fn stays_match_the_rule(
   if moment > origin + 1 {
     step = moment - 1
     stays_match_the_rule(rules, acts, origin, exposure, stays, step)
+
+    // The prover can do without this step, but it's the heart of the induction.
     prove every place: Place {
       is_held(stays, place, moment) == is_on(rules, acts, origin, exposure, place, moment)
     } by {
@@ -65,6 +67,8 @@ proof fn stays_match_the_rule(
   }
 }
 
+// Across one step, a contact shares what's on its two places, and any other place keeps what it
+// had unless it's cleared.
 proof fn one_step(
   rules: SiteRules,
   acts: [Act],
