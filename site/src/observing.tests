@@ -120,3 +120,11 @@ test "a long log begins with its newest steps, and can show the rest" {
   tab.click("Show earlier steps")
   expect logged(tab).size == 41 and logged(tab)[0] == "Left glove → Gown"
 }
+
+test "a hand's marker leaves the bench when its own glove is cleaned" {
+  tab = open_tab("/")
+  left(tab, ["Driver"])
+  right(tab, ["Device"])
+  tab.click("Clean left glove")
+  expect tab.texts(css(".thing .hand")) == ["R"]
+}

@@ -108,3 +108,19 @@ test "finishing clears the pad, and a report can be reopened on it" {
 test "an address for a report that isn't here says so" {
   expect open_tab("/?screen=reports&report=gone").is_visible("No such report")
 }
+
+test "reopening an older report finishes the observation that was on the pad" {
+  tab = open_tab("/")
+  left(tab, ["Face"])
+  finish(tab)
+  older = tab.address()
+  wait(1m)
+  tab.click("Observe")
+  expect tab.is_visible("Tap a hand, and then the thing that it touches.")
+  right(tab, ["Cart"])
+  tab.visit(older)
+  tab.click("Reopen on the pad")
+  expect logged(tab) == ["Left glove → Face"]
+  tab.click("Reports")
+  expect tab.count(css(".row-link")) == 2 and tab.count(css(".badge")) == 1
+}

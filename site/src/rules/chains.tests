@@ -51,3 +51,17 @@ test "every source, and everything reached, is in some chain" (acts: [Act]) {
     }
   }
 }
+
+test "the chain to a thing is the one that got there first" {
+  acts: List<Act> = [
+    :touch(:left, :cart),
+    :touch(:left, :logbook),
+    :touch(:left, :gown),
+    :touch(:left, :driver),
+    :touch(:right, :logbook),
+    :touch(:right, :device),
+    :touch(:left, :device),
+  ]
+  expect chains_of(acts)
+    == ["cart left@0 driver@3", "cart left@0 logbook@1 right@4 device@5", "gown left@2 driver@3"]
+}
