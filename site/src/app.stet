@@ -1,4 +1,5 @@
 import icons { Icon }
+import router
 import widgets/dialog
 import widgets/toasts
 import widgets/tooltips
@@ -50,4 +51,11 @@ view Page(screen: Screen = :observe, report: Text = "") at "/" {
     <toasts.ToastList/>
     <tooltips.Tooltips/>
   </div>
+}
+
+// Any other address, such as /index.html, leads to the pad.
+view Elsewhere() at else {
+  task go_to_pad { router.replace("/") }
+
+  <a href="/">"Go to the pad"</a>
 }

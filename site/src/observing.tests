@@ -128,3 +128,8 @@ test "a hand's marker leaves the bench when its own glove is cleaned" {
   tab.click("Clean left glove")
   expect tab.texts(css(".thing .hand")) == ["R"]
 }
+
+test "any other address leads to the pad" {
+  tab = open_tab("/index.html")
+  expect tab.address() == "/" and tab.is_visible("Left glove")
+}
