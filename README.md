@@ -48,7 +48,7 @@ The brief leaves these open, so they were decided here:
 
 ## What's proved
 
-These hold for every record and every set of site rules. The claims are in site/src/rules.
+These hold for every record and every set of site rules. All but the last claim are in site/src/rules.
 
 - The page finds contamination on a place exactly when a plain step-by-step definition does, in
   which it moves only by a recorded contact (`is_on` and `follow` in trails.stet).
@@ -63,15 +63,15 @@ These hold for every record and every set of site rules. The claims are in site/
   (`nobody_is_wrongly_blamed`).
 - A traced chain begins at a touch of its source, and each link is a later recorded contact, made
   before the place that it came from was cleared (`every_link_was_recorded`).
-- A record's times never run backward, and the page deletes an observation only after a yes. The
-  second relies on Stet's experimental model of a page.
+- A record's times never run backward, and `saved.delete` is called only after a yes to a question.
+  The second relies on Stet's experimental model of a page.
 
 ## What's only tested
 
 - Whether a glove needs a cleaning or a change, and the count of cleanings done in time. These are
   compared with a plain model on generated records and rules.
-- What each kind of rule means, such as that a tool needs a clean glove. The proofs take that from
-  the table in site_rules.stet.
+- Which touches count as touching a source, and which things need a clean glove. The proofs take
+  those from `Act.exposure` and the table in site_rules.stet, so a slip there would get past them.
 - Each step's verdict, which chains a report shows, the touches that a miss affected, and the timeline.
 - All that's drawn, and the taps, keys, corrections, saving and files. Page tests read the figures
   back, and also try two tabs, a phone's screen, random taps and a record of 1,000 steps. At that
