@@ -14,6 +14,9 @@ import ./views/rules_screen { RulesScreen }
 // Nothing deletes an observation without asking first.
 claim before saved.delete(_) { dialog.confirm returned true }
 
+// Nor does anything replace all of a site's rules without asking.
+claim before saved.replace_rules(_) { dialog.confirm returned true }
+
 type Screen = observe | reports | rules
 
 // The screen is in the query and not the path, so that any static host can serve the page.

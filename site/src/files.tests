@@ -1,5 +1,8 @@
+import json
 import test_tabs { BrowserTab, css, open_tab, wait }
-import ./steps { left }
+import ./rules/example { example }
+import ./rules/site_rules { SiteRules }
+import ./steps { figures, left }
 
 with test_tabs
 
@@ -49,4 +52,52 @@ test "a file that isn't a whole set of rules changes nothing" {
   load(tab, text)
   expect tab.is_visible("That isn't a file of site rules, so nothing has changed.")
   expect tab.is_disabled("Start over")
+}
+
+fn with_cart_called(name: Str, text: Str) -> Text { text.replace(`"Cart"`, "\"{name}\"") }
+
+test "a file that gives two things one name changes nothing" {
+  tab = open_tab("/?screen=rules")
+  load(tab, with_cart_called("Device", json.encode(SiteRules())))
+  expect tab.is_visible("Two things in that file are called “Device”, so nothing has changed.")
+  expect not tab.is_visible("Replace the rules") and tab.is_disabled("Start over")
+}
+
+test "a file's names may be as long as the form's, and no longer" {
+  tab = open_tab("/?screen=rules")
+  load(tab, with_cart_called("x".repeat(each(25, 1000)), json.encode(SiteRules())))
+  expect tab.is_visible(
+    "The name “{"x".repeat(23)}…” in that file has over 24 characters, so nothing has changed."
+  )
+  expect not tab.is_visible("Replace the rules") and tab.is_disabled("Start over")
+
+  load(tab, with_cart_called("x".repeat(24), json.encode(SiteRules())))
+  tab.click("Replace the rules")
+  tab.click("x".repeat(24))
+  expect tab.attribute(css("input[maxlength]"), "maxlength") == "24"
+}
+
+test "rules and reports that were saved with a bad name still open, and the form mends the name" {
+  (name, refusal) = each(
+    ("Device", "Something else is already called that."),
+    ("x".repeat(1000), "Keep the name to 24 characters."),
+  )
+
+  tab = open_tab("/")
+  tab.store(:local, "site-rules", with_cart_called(name, json.encode(SiteRules())))
+  tab.store_file(
+    "observations/old",
+    with_cart_called(name, json.encode(example(Clock.now()))).bytes,
+  )
+  tab.visit("/?screen=reports&report=old")
+  expect figures(tab) == ["5", "3", "2"]
+
+  tab.click("Site rules")
+  expect tab.texts(css(".at-cart .name")) == [name]
+  tab.click(css(".at-cart"))
+  tab.click("Save")
+  expect tab.is_visible(refusal)
+  tab.type("Name", "Trolley")
+  tab.click("Save")
+  expect tab.texts(css(".at-cart .name")) == ["Trolley"]
 }

@@ -26,9 +26,14 @@ pub live pad_id: Text? = @observations.keys()
 
 pub live on_pad: Observation? = if @pad_id is some(id) { @observations.get(id) } else { none }
 
+// Fails with a BadName, which is judged against the newest rules that any tab has saved.
 pub fn set_thing(spot: Spot, thing: Thing) { @site.change(it => it.set(spot, copy thing)) }
 
-pub fn replace_rules(next: SiteRules) { @site.set(next) }
+pub fn replace_rules(next: SiteRules) {
+  proved require next.has_good_names()
+
+  @site.set(next)
+}
 
 // There's no step for beginning an observation. The first thing that's entered begins one.
 pub fn change_pad(make_change: fn(edit Observation)) {

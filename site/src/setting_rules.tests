@@ -92,3 +92,15 @@ test "starting over asks first" {
   tab.click("Replace the rules")
   expect tab.texts(css(".members"))[0] == "Face and Waste bin"
 }
+
+test "two tabs can't give one name to two things" {
+  (tab, other) = (open_tab("/?screen=rules"), open_tab("/?screen=rules"))
+  tab.click("Driver")
+  tab.type("Name", "Jig")
+  other.click("Cutters")
+  other.type("Name", "Jig")
+  other.click("Save")
+  tab.click("Save")
+  expect tab.is_visible("Something else is already called that.")
+  expect tab.count(css(".thing .name", text: "Jig")) == 1
+}

@@ -74,27 +74,83 @@ pub SiteRules is Json
 
 // The rules that a site starts from. They're an example, and come from no standard.
 pub fn SiteRules.new() -> SiteRules {
-  SiteRules { things: Map.of(Spot.all, spot => (spot, usual_thing(spot))) }
+  claim result.has_good_names()
+
+  rules = SiteRules { things: Map.of(Spot.all, spot => (spot, usual_thing(spot))) }
+  if rules.first_bad_name() is not none { panic("each picture has a short label of its own") }
+  rules
 }
 
 pub fn SiteRules.thing(self, spot: Spot) -> Thing {
   claim never panics
+  claim @things.get(spot) == result
 
   @things.get(spot) else panic("every spot has a thing")
 }
 
-pub fn SiteRules.role(self, spot: Spot) -> Role { @thing(spot).role }
+pub fn SiteRules.role(self, spot: Spot) -> Role {
+  claim @things.get(spot)?.role == result
+
+  @thing(spot).role
+}
+
+// A name's length is in UTF-16 units, as a browser's field counts it.
+pub const longest_name = 24
+
+pub type BadName = too_long(Spot) | taken(Spot)
+
+// Whether a name fits on the bench, and tells this spot from the others in a report.
+pub spec fn SiteRules.is_good_name(self, name: Str, spot: Spot) -> Bool {
+  name.utf16_size() <= 24 and every other: Spot {
+    other == spot or name_key(@thing(other).name) != name_key(name)
+  }
+}
+
+// This is asked of the rules that a site takes on, and isn't a claim on the type. Files with bad
+// names used to load, and the reports that were saved with those have to stay readable.
+pub spec fn SiteRules.has_good_names(self) -> Bool {
+  every spot: Spot { @is_good_name(@thing(spot).name, spot) }
+}
 
 pub fn SiteRules.set(edit self, spot: Spot, take thing: Thing) {
+  claim succeeds == (old self).is_good_name((old thing).name, spot)
+  claim if fails { identical(self, old self) } else { @thing(spot) == old thing }
+  claim every other: Spot { other == spot or @thing(other) == (old self).thing(other) }
+  claim if (old self).has_good_names() { @has_good_names() }
+
+  if @judge_name(thing.name, spot) is some(problem) { fail problem }
+
   // allow(slow-guard): there are only sixteen spots to check.
   @things[spot] = thing
 }
 
-// Whether something in another spot has this name, which would make a report ambiguous.
-pub fn SiteRules.is_name_taken(self, name: Str, spot: Spot) -> Bool {
-  @things.any(
-    (other, thing) => other != spot and unicode.name_key(thing.name) == unicode.name_key(name)
-  )
+pub fn SiteRules.first_bad_name(self) -> BadName? {
+  claim (result is none) == @has_good_names()
+
+  for spot in Spot.all {
+    if @judge_name(@thing(spot).name, spot) is some(problem) { return problem }
+  }
+
+  none
+}
+
+fn SiteRules.judge_name(self, name: Str, spot: Spot) -> BadName? {
+  claim (result is none) == @is_good_name(name, spot)
+
+  if name.utf16_size() > longest_name { return :too_long(spot) }
+  key = name_key(name)
+  is_taken = Spot.all.any(other => other != spot and name_key(@thing(other).name) == key)
+  if is_taken { :taken(spot) } else { none }
+}
+
+// Names that have the same key can't be told apart on a page, which draws a run of spaces as one.
+fn name_key(name: Str) -> Text {
+  var seen = ""
+  for char in name.chars {
+    if not unicode.is_default_ignorable(char) { seen.push_char(char) }
+  }
+
+  unicode.name_key(unicode.words(seen).join(" "))
 }
 
 fn usual_thing(spot: Spot) -> Thing {

@@ -2,11 +2,12 @@
 import browser
 import icons { Icon }
 import json
+import unicode
 import uploads
 import widgets/dialog
 import widgets/toasts
 import ../rules/findings { Findings }
-import ../rules/site_rules { Role, SiteRules, Spot }
+import ../rules/site_rules { BadName, Role, SiteRules, Spot, longest_name }
 import ../saved
 import ../wording
 import ./bench { Bench }
@@ -82,9 +83,24 @@ action load(file: File) {
     return
   }
 
+  if rules.first_bad_name() is some(bad_name) {
+    toasts.show("{describe_bad_name(rules, bad_name)}, so nothing has changed.", kind: :error)
+    return
+  }
+
   if await confirm_replacing("Use the rules in this file?") {
     saved.replace_rules(rules)
     toasts.show("The rules are loaded.", kind: :success)
+  }
+}
+
+fn describe_bad_name(rules: SiteRules, bad_name: BadName) -> Text {
+  match bad_name {
+    :too_long(spot) => {
+      start = unicode.truncate(rules.thing(spot).name, longest_name)
+      "The name “{start}” in that file has over {longest_name} characters"
+    }
+    :taken(spot) => "Two things in that file are called “{rules.thing(spot).name}”"
   }
 }
 

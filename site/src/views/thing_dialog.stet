@@ -1,6 +1,6 @@
 // The form for one thing in the site's rules.
 import widgets/dialog
-import ../rules/site_rules { Name, Picture, Role, Spot, Thing }
+import ../rules/site_rules { Name, Picture, Role, Spot, Thing, longest_name }
 import ../saved
 import ../wording
 import ./bench { ThingPicture }
@@ -18,17 +18,15 @@ pub view ThingDialog(spot: Spot, on.close) {
       return
     }
 
-    if saved.rules.is_name_taken(valid_name, spot) {
-      @problem = "Something else is already called that."
+    thing = Thing { name: valid_name, picture: @picture, role: @role, is_present: @is_present }
+    saved.set_thing(spot, thing) catch bad_name {
+      @problem = match bad_name {
+        :too_long(_) => "Keep the name to {longest_name} characters."
+        :taken(_) => "Something else is already called that."
+      }
+
       return
     }
-
-    saved.set_thing(spot, Thing {
-      name: valid_name,
-      picture: @picture,
-      role: @role,
-      is_present: @is_present,
-    })
 
     on.close()
   }
@@ -37,7 +35,9 @@ pub view ThingDialog(spot: Spot, on.close) {
     <form class="thing-form" on.submit={save()}>
       <div class="top">
         <span class="picture"><ThingPicture picture={@picture}/></span>
-        <label>"Name" <input maxlength="24" value={edit @name} on.input={@problem = none}/></label>
+        <label>
+          "Name" <input maxlength={longest_name} value={edit @name} on.input={@problem = none}/>
+        </label>
         if not is_built_in(spot) {
           <label>
             "Picture"
