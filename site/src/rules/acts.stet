@@ -1,5 +1,6 @@
 // What a trainer can record, and what each act physically does.
 import json { Json }
+import ./meaning
 import ./site_rules { Remedy, SiteRules, Spot }
 
 pub type Hand = left | right
@@ -8,6 +9,8 @@ pub table Hand.other(self) -> Hand {
   :left  => :right
   :right => :left
 }
+
+claim every hand: Hand { hand.other() != hand }
 
 // Somewhere that contamination can be.
 pub type Place = glove(Hand) | thing(Spot)
@@ -35,6 +38,8 @@ pub fn Act.mirrored(self) -> Act {
 pub data Exposure { hand: Hand, source: Spot, remedy: Remedy }
 
 pub fn Act.exposure(self, rules: SiteRules) -> Exposure? {
+  claim result == meaning.exposure(rules, self)
+
   :touch(hand, source) = self else return none
   Exposure { hand, source, remedy: try rules.role(source).remedy }
 }
@@ -42,6 +47,15 @@ pub fn Act.exposure(self, rules: SiteRules) -> Exposure? {
 // The two places that this act brings together, which then share whatever is on either. A source
 // takes nothing on, since its own rule already says what a touch of it calls for.
 pub fn Act.contact(self, rules: SiteRules) -> (Place, Place)? {
+  claim every a: Place {
+    every b: Place {
+      (result == (a, b) or result == (b, a)) == meaning.are_in_contact(rules, self, a, b)
+    }
+  }
+
+  // The callers look at the first place to see what a contact involved.
+  claim if result is some((first, _)) { first is :glove(_) }
+
   match self {
     :touch(hand, spot) if not rules.role(spot).is_source() => (Place.glove(hand), Place.thing(spot))
     :join => (Place.glove(:left), Place.glove(:right))
@@ -53,6 +67,10 @@ pub fn Act.contact(self, rules: SiteRules) -> (Place, Place)? {
 pub fn Act.clears(self, place: Place, remedy: Remedy) -> Bool {
   // Changing a glove clears that glove, and neither the other glove nor any tool.
   claim if self is :change(hand) { result == (place == :glove(hand)) }
+
+  // A cleaning is never taken for a change, and touching something never clears it.
+  claim if self is :clean(_) and remedy == :change { not result }
+  claim if self is :touch(_, _) | :join { not result }
 
   match self {
     :clean(hand) => place == :glove(hand) and remedy == :clean

@@ -1,5 +1,6 @@
 // The chains of touches that a report shows for a miss.
 import ./acts { Act, Exposure }
+import ./meaning
 import ./misses { Miss }
 import ./site_rules { SiteRules, Spot }
 import ./trails { Stay, Trail }
@@ -11,7 +12,7 @@ pub data Chain { source: Spot, stays: List<Stay> }
 spec fn leads_to(rules: SiteRules, acts: [Act], earlier: Stay, later: Stay) -> Bool {
   earlier.arrived < later.arrived <= earlier.cleared
     and later.arrived < acts.size
-    and trails.are_in_contact(rules, acts[later.arrived], earlier.place, later.place)
+    and meaning.are_in_contact(rules, acts[later.arrived], earlier.place, later.place)
 }
 
 fn chain_to(trail: Trail, index: Size) -> Chain {
@@ -90,7 +91,7 @@ pub proof fn every_link_was_recorded(
   exposure: Exposure,
   index: Size,
 ) {
-  require origin < acts.size and acts[origin].exposure(rules) == exposure
+  require origin < acts.size and meaning.exposure(rules, acts[origin]) == exposure
 
   spec trail = trails.follow(rules, acts, origin, exposure)
 

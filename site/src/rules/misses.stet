@@ -3,6 +3,7 @@
 // A cleaning is missed at the touch that first takes some contamination to a product or a tool.
 // Wherever that contamination goes afterward is a result of the same miss, and not a new one.
 import ./acts { Act, Exposure, Hand, Place }
+import ./meaning { needs_clean_glove }
 import ./site_rules { Remedy, SiteRules, Spot }
 import ./trails { Trail }
 
@@ -17,6 +18,8 @@ pub fn Miss.remedy(self) -> Remedy {
 }
 
 pub fn is_protected(rules: SiteRules, place: Place) -> Bool {
+  claim result == (place is :thing(spot) and needs_clean_glove(rules, spot))
+
   place is :thing(spot) and rules.role(spot).is_protected
 }
 
@@ -84,9 +87,9 @@ pub proof fn nothing_goes_unreported(
   spot: Spot,
   moment: Size,
 ) {
-  require origin < acts.size and acts[origin].exposure(rules) == exposure
-  require rules.role(spot).is_protected and moment <= acts.size
-  require trails.is_on(rules, acts, origin, exposure, :thing(spot), moment)
+  require origin < acts.size and meaning.exposure(rules, acts[origin]) == exposure
+  require needs_clean_glove(rules, spot) and moment <= acts.size
+  require meaning.is_on(rules, acts, origin, exposure, :thing(spot), moment)
   claim any miss in misses_in(rules, acts) {
     miss.step < moment and any cause in miss.causes { cause.origin == origin }
   }
@@ -104,9 +107,9 @@ pub proof fn nothing_goes_unreported(
 // Nobody is blamed for a clean glove, or for touching something that any glove may touch.
 pub proof fn nobody_is_wrongly_blamed(rules: SiteRules, acts: [Act], miss: Miss, cause: Trail) {
   require misses_in(rules, acts).has(miss) and miss.causes.has(cause)
-  claim rules.role(miss.spot).is_protected
-  claim cause.origin < miss.step and acts[cause.origin].exposure(rules) == cause.exposure
-  claim trails.is_on(rules, acts, cause.origin, cause.exposure, :glove(miss.hand), miss.step)
+  claim needs_clean_glove(rules, miss.spot)
+  claim cause.origin < miss.step and meaning.exposure(rules, acts[cause.origin]) == cause.exposure
+  claim meaning.is_on(rules, acts, cause.origin, cause.exposure, :glove(miss.hand), miss.step)
 
   prove trails.follow_all(rules, acts).has(cause) and breach(rules, cause) == miss.step
 

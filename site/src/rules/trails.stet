@@ -1,43 +1,10 @@
 // Follows contamination from one touch of a source to everywhere that it may have gone.
-//
-// A step is an act's position in the record. Moment n is the time just before step n, so moment 0
-// is the start, and moment `acts.size` is the end.
+// meaning.stet says what a step and a moment are, and has `is_on`, the rule that this file keeps.
 import ./acts { Act, Exposure, Hand, Place }
+import ./meaning { are_in_contact, is_on }
 import ./site_rules { Remedy, SiteRules, Spot }
 
 part proofs/trails
-
-// The rule that this file keeps: whether what was picked up at step `origin` is on a place at a
-// moment. It gets there only by a recorded contact, and stays until that very place is cleared.
-pub spec fn is_on(
-  rules: SiteRules,
-  acts: [Act],
-  origin: Int,
-  exposure: Exposure,
-  place: Place,
-  moment: Int,
-) -> Bool {
-  step = moment - 1
-  if step < origin or step < 0 or step >= acts.size { return false }
-  if step == origin { return place == :glove(exposure.hand) }
-
-  was_on = is_on(rules, acts, origin, exposure, place, step)
-  match acts[step] {
-    :touch(_, spot) if rules.role(spot).is_source() => was_on
-    :touch(hand, spot) if place == :glove(hand) =>
-      was_on or is_on(rules, acts, origin, exposure, :thing(spot), step)
-    :touch(hand, spot) if place == :thing(spot) =>
-      was_on or is_on(rules, acts, origin, exposure, :glove(hand), step)
-    :touch(_, _) => was_on
-    :join => match place {
-      :glove(hand) => was_on or is_on(rules, acts, origin, exposure, :glove(hand.other()), step)
-      :thing(_) => was_on
-    }
-    :clean(hand) => was_on and (place != :glove(hand) or exposure.remedy == :change)
-    :change(hand) => was_on and place != :glove(hand)
-    :renew(spot) => was_on and place != :thing(spot)
-  }
-}
 
 // A stretch of time that contamination spends in one place. It came at step `arrived`, from the
 // stay whose index is `came_from`, and was removed at step `cleared`. If it never was, that's the
@@ -70,10 +37,6 @@ pub spec fn is_explained(rules: SiteRules, acts: [Act], stays: [Stay], index: In
     and stay.arrived < acts.size
     and stays[from].covers(stays[from].place, stay.arrived)
     and are_in_contact(rules, acts[stay.arrived], stays[from].place, stay.place)
-}
-
-pub spec fn are_in_contact(rules: SiteRules, act: Act, a: Place, b: Place) -> Bool {
-  act.contact(rules) == (a, b) or act.contact(rules) == (b, a)
 }
 
 pub spec fn are_in_order(stays: [Stay]) -> Bool {
@@ -141,12 +104,12 @@ fn begin_stay(acts: [Act], remedy: Remedy, place: Place, arrived: Size, came_fro
 pub fn follow_all(rules: SiteRules, acts: [Act]) -> List<Trail> {
   claim every trail in result {
     trail.origin < acts.size
-      and acts[trail.origin].exposure(rules) == trail.exposure
+      and meaning.exposure(rules, acts[trail.origin]) == trail.exposure
       and trail == follow(rules, acts, trail.origin, trail.exposure)
   }
 
   claim every step, act in acts {
-    if act.exposure(rules) is not none {
+    if meaning.exposure(rules, act) is not none {
       any trail in result { trail.origin == step }
     }
   }

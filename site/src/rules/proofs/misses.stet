@@ -12,7 +12,7 @@ proof fn breach_is_by_a_dirty_glove(rules: SiteRules, acts: [Act], trail: Trail,
   require trail == trails.follow(rules, acts, trail.origin, trail.exposure)
   claim trail.origin < step < acts.size
   claim acts[step] is :touch(hand, spot)
-    and rules.role(spot).is_protected
+    and needs_clean_glove(rules, spot)
     and trail.is_on(:glove(hand), step)
 
   if trail.stays.find_where(stay => is_protected(rules, stay.place)) is some(index) {

@@ -1,0 +1,70 @@
+// What the page's findings mean, in plain definitions that the claims in this folder refer to.
+//
+// None of this runs. It reads a site's role for a thing, and calls no other code, so that a slip
+// in the code can't change what's claimed of it. Keep it that way, however alike the two look.
+//
+// A step is an act's position in the record. Moment n is the time just before step n, so moment 0
+// is the start, and moment `acts.size` is the end.
+import ./acts { Act, Exposure, Hand, Place }
+import ./site_rules { Remedy, SiteRules, Spot }
+
+pub spec fn is_source(rules: SiteRules, spot: Spot) -> Bool {
+  rules.role(spot) is :change_after | :clean_after
+}
+
+pub spec fn needs_clean_glove(rules: SiteRules, spot: Spot) -> Bool {
+  rules.role(spot) is :product | :tool
+}
+
+// Touching a source dirties the glove that touched it, and the source's rule says what clears that.
+pub spec fn exposure(rules: SiteRules, act: Act) -> Exposure? {
+  :touch(hand, source) = act else return none
+  match rules.role(source) {
+    :change_after => Exposure { hand, source, remedy: :change }
+    :clean_after => Exposure { hand, source, remedy: :clean }
+    :product | :tool | :shared => none
+  }
+}
+
+// Whether an act lets contamination pass between two places, in either direction.
+pub spec fn are_in_contact(rules: SiteRules, act: Act, a: Place, b: Place) -> Bool {
+  match (a, b) {
+    (:glove(one), :glove(other)) => one != other and act == :join
+    (:glove(hand), :thing(spot)) | (:thing(spot), :glove(hand)) =>
+      act == :touch(hand, spot) and not is_source(rules, spot)
+    (:thing(_), :thing(_)) => false
+  }
+}
+
+// Whether what was picked up at step `origin` is on a place at a moment. It gets there only by a
+// recorded contact, and stays until that very place is cleared.
+pub spec fn is_on(
+  rules: SiteRules,
+  acts: [Act],
+  origin: Int,
+  picked_up: Exposure,
+  place: Place,
+  moment: Int,
+) -> Bool {
+  step = moment - 1
+  if step < origin or step < 0 or step >= acts.size { return false }
+  if step == origin { return place == :glove(picked_up.hand) }
+
+  was_on = is_on(rules, acts, origin, picked_up, place, step)
+  match acts[step] {
+    :touch(_, spot) if is_source(rules, spot) => was_on
+    :touch(hand, spot) if place == :glove(hand) =>
+      was_on or is_on(rules, acts, origin, picked_up, :thing(spot), step)
+    :touch(hand, spot) if place == :thing(spot) =>
+      was_on or is_on(rules, acts, origin, picked_up, :glove(hand), step)
+    :touch(_, _) => was_on
+    :join => match place {
+      :glove(:left) => was_on or is_on(rules, acts, origin, picked_up, :glove(:right), step)
+      :glove(:right) => was_on or is_on(rules, acts, origin, picked_up, :glove(:left), step)
+      :thing(_) => was_on
+    }
+    :clean(hand) => was_on and (place != :glove(hand) or picked_up.remedy == :change)
+    :change(hand) => was_on and place != :glove(hand)
+    :renew(spot) => was_on and place != :thing(spot)
+  }
+}
