@@ -1,5 +1,6 @@
 // Judges a whole record: what each step amounted to, and how many cleanings were needed.
 import ./acts { Act, Hand, Place }
+import ./meaning
 import ./misses { Miss }
 import ./site_rules { Remedy, SiteRules, Spot }
 import ./trails { Trail }
@@ -31,7 +32,9 @@ pub type Findings {
   pub readonly misses: List<Miss>,
 }
   claim @trails == trails.follow_all(@rules, @acts)
+  claim trails.are_complete(@rules, @acts, @trails)
   claim @misses == misses.misses_in(@rules, @acts)
+  claim misses.are_complete(@rules, @acts, @misses)
 
 pub fn Findings.new(rules: SiteRules, acts: [Act]) -> Findings {
   claim result.rules == rules and result.acts == acts
@@ -43,6 +46,7 @@ pub fn Findings.new(rules: SiteRules, acts: [Act]) -> Findings {
 // What it would take to clear a place at a moment, or none if nothing is on it.
 pub fn Findings.load(self, place: Place, moment: Int) -> Remedy? {
   claim (result is none) == every trail in @trails { not trail.is_on(place, moment) }
+  claim if 0 <= moment <= @acts.size { result == meaning.load(@rules, @acts, place, moment) }
 
   strongest(@trails, trail => trail.is_on(place, moment))
 }
@@ -50,12 +54,27 @@ pub fn Findings.load(self, place: Place, moment: Int) -> Remedy? {
 // What a glove needs at a moment to avoid a miss. That leaves out whatever has been counted
 // already.
 pub fn Findings.due(self, hand: Hand, moment: Int) -> Remedy? {
+  claim if 0 <= moment <= @acts.size { result == meaning.due(@rules, @acts, hand, moment) }
+
+  prove every trail in @trails {
+    if 0 <= moment <= @acts.size {
+      meaning.has_got_through(@rules, @acts, trail.origin, moment)
+        == (misses.breach(@rules, trail) is some(step) and step < moment)
+    }
+  } by {
+    misses.breach_is_the_first(@rules, @acts, trail, moment)
+  }
+
   strongest(@trails, trail => {
     trail.is_on(:glove(hand), moment) and moment <= (misses.breach(@rules, trail) else moment)
   })
 }
 
 fn strongest(all: [Trail], counts: fn(Trail) -> Bool) -> Remedy? {
+  claim (result is none) == every trail in all { not counts(trail) }
+  claim (result == some(:change))
+    == any trail in all { counts(trail) and trail.exposure.remedy == :change }
+
   var found: Remedy? = none
   for trail in all {
     if not counts(trail) { continue }

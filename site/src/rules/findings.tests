@@ -112,9 +112,15 @@ fn Model.play(edit self, rules: SiteRules, step: Int, act: Act) {
   }
 }
 
-fn Model.load(self, place: Place) -> Remedy? {
-  if @on(place).is_empty() { return none }
-  if @on(place).any(mark => @needs_change.has(mark)) { :change } else { :clean }
+fn Model.remedy(self, marks: [Int]) -> Remedy? {
+  if marks.is_empty() { return none }
+  if marks.any(mark => @needs_change.has(mark)) { :change } else { :clean }
+}
+
+fn Model.load(self, place: Place) -> Remedy? { @remedy(@on(place)) }
+
+fn Model.due(self, hand: Hand) -> Remedy? {
+  @remedy(@on(:glove(hand)).filter(mark => not @counted.has(mark)))
 }
 
 test "the findings match a plain model, under any rules" (
@@ -131,11 +137,13 @@ test "the findings match a plain model, under any rules" (
   places = Hand.all.map(hand => Place.glove(hand)) + FewSpots.all.map(it => Place.thing(it.spot))
 
   for step, act in acts {
+    if findings.misses.first_where(miss => miss.step == step) is some(miss) {
+      expect model.due(miss.hand) == miss.remedy()
+    }
+
     model.play(rules, step, act)
     for place in places { expect findings.load(place, step + 1) == model.load(place) }
-    for hand in Hand.all {
-      expect (findings.due(hand, step + 1) is not none) == model.is_due(hand)
-    }
+    for hand in Hand.all { expect findings.due(hand, step + 1) == model.due(hand) }
   }
 
   expect findings.misses.map(miss => Int(miss.step)) == model.missed_at

@@ -68,3 +68,73 @@ pub spec fn is_on(
     :renew(spot) => was_on and place != :thing(spot)
   }
 }
+
+// Whether step `origin` touched a source, and what it picked up is on a place at a moment.
+pub spec fn carries(rules: SiteRules, acts: [Act], origin: Int, place: Place, moment: Int) -> Bool {
+  0 <= origin < acts.size
+    and exposure(rules, acts[origin]) is some(picked_up)
+    and is_on(rules, acts, origin, picked_up, place, moment)
+}
+
+pub spec fn takes_a_change(rules: SiteRules, act: Act) -> Bool {
+  act is :touch(_, spot) and rules.role(spot) == :change_after
+}
+
+pub spec fn is_dirty(rules: SiteRules, acts: [Act], place: Place, moment: Int) -> Bool {
+  any origin in 0..acts.size { carries(rules, acts, origin, place, moment) }
+}
+
+// What it takes to clear a place. A cleaning will only do if nothing on it takes a change.
+pub spec fn load(rules: SiteRules, acts: [Act], place: Place, moment: Int) -> Remedy? {
+  if not is_dirty(rules, acts, place, moment) { return none }
+  needs_change = any origin in 0..acts.size {
+    carries(rules, acts, origin, place, moment) and takes_a_change(rules, acts[origin])
+  }
+
+  if needs_change { :change } else { :clean }
+}
+
+// Whether what was picked up at `origin` has been on a product or a tool by this moment.
+pub spec fn has_got_through(rules: SiteRules, acts: [Act], origin: Int, moment: Int) -> Bool {
+  any earlier in 0..=moment {
+    any spot: Spot {
+      needs_clean_glove(rules, spot) and carries(rules, acts, origin, :thing(spot), earlier)
+    }
+  }
+}
+
+// Whether it's on a glove, and could still cause a miss.
+pub spec fn is_pending(
+  rules: SiteRules,
+  acts: [Act],
+  origin: Int,
+  hand: Hand,
+  moment: Int,
+) -> Bool {
+  carries(rules, acts, origin, :glove(hand), moment)
+    and not has_got_through(rules, acts, origin, moment)
+}
+
+// What a glove needs if it's to touch a product or a tool without a miss.
+pub spec fn due(rules: SiteRules, acts: [Act], hand: Hand, moment: Int) -> Remedy? {
+  is_due = any origin in 0..acts.size { is_pending(rules, acts, origin, hand, moment) }
+  if not is_due { return none }
+  needs_change = any origin in 0..acts.size {
+    is_pending(rules, acts, origin, hand, moment) and takes_a_change(rules, acts[origin])
+  }
+
+  if needs_change { :change } else { :clean }
+}
+
+// Whether a step takes what was picked up at `origin` to a product or a tool, for the first time.
+pub spec fn is_behind(rules: SiteRules, acts: [Act], origin: Int, step: Int) -> Bool {
+  0 <= step < acts.size
+    and acts[step] is :touch(hand, spot)
+    and needs_clean_glove(rules, spot)
+    and is_pending(rules, acts, origin, hand, step)
+}
+
+// A cleaning is missed when a glove that's due one touches a product or a tool.
+pub spec fn is_missed(rules: SiteRules, acts: [Act], step: Int) -> Bool {
+  any origin in 0..acts.size { is_behind(rules, acts, origin, step) }
+}

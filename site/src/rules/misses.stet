@@ -3,7 +3,7 @@
 // A cleaning is missed at the touch that first takes some contamination to a product or a tool.
 // Wherever that contamination goes afterward is a result of the same miss, and not a new one.
 import ./acts { Act, Exposure, Hand, Place }
-import ./meaning { needs_clean_glove }
+import ./meaning { is_behind, needs_clean_glove }
 import ./site_rules { Remedy, SiteRules, Spot }
 import ./trails { Trail }
 
@@ -14,6 +14,8 @@ part proofs/misses
 pub data Miss { step: Size, hand: Hand, spot: Spot, causes: List<Trail> }
 
 pub fn Miss.remedy(self) -> Remedy {
+  claim (result == :clean) == every cause in @causes { cause.exposure.remedy == :clean }
+
   if @causes.any(trail => trail.exposure.remedy == :change) { :change } else { :clean }
 }
 
@@ -28,7 +30,36 @@ pub fn breach(rules: SiteRules, trail: Trail) -> Size? {
   trail.stays.first_where(stay => is_protected(rules, stay.place))?.arrived
 }
 
+// Whether a miss really happened, and has just the causes that were behind it.
+pub spec fn Miss.is_true_to(self, rules: SiteRules, acts: [Act]) -> Bool {
+  @step < acts.size
+    and acts[@step] == :touch(@hand, @spot)
+    and @causes.size > 0
+    and every cause in @causes {
+      cause.is_true_to(rules, acts) and is_behind(rules, acts, cause.origin, @step)
+    }
+    and every origin in 0..acts.size {
+      if is_behind(rules, acts, origin, @step) {
+        any cause in @causes { cause.origin == origin }
+      }
+    }
+}
+
+// Whether these are all the misses in a record, each given once and in order.
+pub spec fn are_complete(rules: SiteRules, acts: [Act], all: [Miss]) -> Bool {
+  every miss in all { miss.is_true_to(rules, acts) }
+    and every step in 0..acts.size {
+      if meaning.is_missed(rules, acts, step) {
+        any miss in all { miss.step == step }
+      }
+    }
+    and every later in 0..all.size {
+      every earlier in 0..later { all[earlier].step < all[later].step }
+    }
+}
+
 pub fn find_misses(rules: SiteRules, acts: [Act], all: [Trail]) -> List<Miss> {
+  claim if trails.are_complete(rules, acts, all) { are_complete(rules, acts, result) }
   claim every miss in result {
     miss.step < acts.size
       and acts[miss.step] == :touch(miss.hand, miss.spot)
@@ -46,6 +77,16 @@ pub fn find_misses(rules: SiteRules, acts: [Act], all: [Trail]) -> List<Miss> {
         any miss in result { miss.step == step }
       }
     }
+  }
+
+  prove every trail in all {
+    every step in 0..acts.size {
+      if trail.is_true_to(rules, acts) {
+        (breach(rules, trail) == step) == is_behind(rules, acts, trail.origin, step)
+      }
+    }
+  } by {
+    breach_is_behind(rules, acts, trail, step)
   }
 
   var misses = List<Miss>()
@@ -114,4 +155,11 @@ pub proof fn nobody_is_wrongly_blamed(rules: SiteRules, acts: [Act], miss: Miss,
   prove trails.follow_all(rules, acts).has(cause) and breach(rules, cause) == miss.step
 
   breach_is_by_a_dirty_glove(rules, acts, cause, miss.step)
+}
+
+// A report says that a glove wasn't changed, and not just cleaned, exactly when it was due a
+// change.
+pub proof fn a_miss_names_what_was_due(rules: SiteRules, acts: [Act], miss: Miss) {
+  require miss.is_true_to(rules, acts)
+  claim meaning.due(rules, acts, miss.hand, miss.step) == miss.remedy()
 }

@@ -1,7 +1,7 @@
 // Follows contamination from one touch of a source to everywhere that it may have gone.
 // meaning.stet says what a step and a moment are, and has `is_on`, the rule that this file keeps.
 import ./acts { Act, Exposure, Hand, Place }
-import ./meaning { are_in_contact, is_on }
+import ./meaning { are_in_contact, carries, is_on }
 import ./site_rules { Remedy, SiteRules, Spot }
 
 part proofs/trails
@@ -45,6 +45,28 @@ pub spec fn are_in_order(stays: [Stay]) -> Bool {
   }
 }
 
+// Whether a trail begins at a touch of a source, and says just where that contamination went.
+pub spec fn Trail.is_true_to(self, rules: SiteRules, acts: [Act]) -> Bool {
+  @origin < acts.size
+    and meaning.exposure(rules, acts[@origin]) == @exposure
+    and is_sound(rules, acts, @origin, @exposure, @stays)
+    and are_in_order(@stays)
+    and every moment in 0..=acts.size {
+      every place: Place {
+        @is_on(place, moment) == carries(rules, acts, @origin, place, moment)
+      }
+    }
+}
+
+// Whether there's a true trail for each touch of a source, and no other.
+pub spec fn are_complete(rules: SiteRules, acts: [Act], all: [Trail]) -> Bool {
+  every trail in all { trail.is_true_to(rules, acts) } and every step in 0..acts.size {
+    if meaning.exposure(rules, acts[step]) is not none {
+      any trail in all { trail.origin == step }
+    }
+  }
+}
+
 pub fn follow(rules: SiteRules, acts: [Act], origin: Size, exposure: Exposure) -> Trail {
   require origin < acts.size
   claim result.origin == origin and result.exposure == exposure
@@ -58,6 +80,7 @@ pub fn follow(rules: SiteRules, acts: [Act], origin: Size, exposure: Exposure) -
   claim result.stays[0].place == :glove(exposure.hand) and result.stays[0].came_from is none
   claim every index in 1..result.stays.size { is_explained(rules, acts, result.stays, index) }
   claim are_in_order(result.stays)
+  claim if meaning.exposure(rules, acts[origin]) == exposure { result.is_true_to(rules, acts) }
 
   var stays: List<Stay> = [begin_stay(acts, exposure.remedy, :glove(exposure.hand), origin, none)]
   for step in origin + 1..acts.size {
@@ -102,6 +125,7 @@ fn begin_stay(acts: [Act], remedy: Remedy, place: Place, arrived: Size, came_fro
 
 // One trail for each touch of a source, in order.
 pub fn follow_all(rules: SiteRules, acts: [Act]) -> List<Trail> {
+  claim are_complete(rules, acts, result)
   claim every trail in result {
     trail.origin < acts.size
       and meaning.exposure(rules, acts[trail.origin]) == trail.exposure

@@ -19,3 +19,36 @@ proof fn breach_is_by_a_dirty_glove(rules: SiteRules, acts: [Act], trail: Trail,
     prove index > 0 and trails.is_explained(rules, acts, trail.stays, index)
   }
 }
+
+// A trail's breach is the step at which its contamination first got through.
+pub proof fn breach_is_the_first(rules: SiteRules, acts: [Act], trail: Trail, moment: Int) {
+  require trail.is_true_to(rules, acts) and 0 <= moment <= acts.size
+  claim meaning.has_got_through(rules, acts, trail.origin, moment)
+    == (breach(rules, trail) is some(step) and step < moment)
+
+  if trail.stays.first_where(stay => is_protected(rules, stay.place)) is some(stay) {
+    prove trail.is_on(stay.place, stay.arrived + 1)
+  }
+}
+
+proof fn breach_is_behind(rules: SiteRules, acts: [Act], trail: Trail, step: Size) {
+  require trail.is_true_to(rules, acts) and step < acts.size
+  claim (breach(rules, trail) == step) == is_behind(rules, acts, trail.origin, step)
+
+  breach_is_the_first(rules, acts, trail, step)
+  breach_is_the_first(rules, acts, trail, step + 1)
+  gets_through_by_a_glove(rules, acts, trail.origin, step)
+}
+
+proof fn gets_through_by_a_glove(rules: SiteRules, acts: [Act], origin: Int, step: Size) {
+  require step < acts.size
+  claim is_behind(rules, acts, origin, step)
+    == (meaning.has_got_through(rules, acts, origin, step + 1)
+      and not meaning.has_got_through(rules, acts, origin, step))
+
+  if acts[step] is :touch(hand, spot) {
+    prove if is_behind(rules, acts, origin, step) {
+      meaning.carries(rules, acts, origin, :thing(spot), step + 1)
+    }
+  }
+}
