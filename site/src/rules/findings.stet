@@ -5,6 +5,8 @@ import ./misses { Miss }
 import ./site_rules { Remedy, SiteRules, Spot }
 import ./trails { Trail }
 
+part proofs/findings
+
 pub type Verdict =
   | plain
   | exposed(Remedy)
@@ -16,12 +18,17 @@ pub type Verdict =
   | late        // It only removed what had already been counted as a miss.
   | routine     // There was nothing on the glove.
 
-pub data Tally { in_time: Int, missed: Int }
+pub data Tally { in_time: Size, missed: Size }
 
 pub fn Tally.needed(self) -> Int { @in_time + @missed }
 
 // This rounds down, so that 100% means that nothing was missed.
 pub fn Tally.percent_in_time(self) -> Int? {
+  spec all = @in_time + @missed
+  claim (result is none) == (all == 0)
+  claim if result is some(percent) { percent * all <= 100 * @in_time < (percent + 1) * all }
+  claim (result is none or result == 100) == (@missed == 0)
+
   if @needed() == 0 { none } else { @in_time * 100 / @needed() }
 }
 
@@ -86,6 +93,9 @@ fn strongest(all: [Trail], counts: fn(Trail) -> Bool) -> Remedy? {
 }
 
 pub fn Findings.verdict(self, step: Size) -> Verdict {
+  require step < @acts.size
+  claim (result == :in_time) == meaning.is_in_time(@rules, @acts, step)
+
   act = @acts[step]
   if act.exposure(@rules) is some(exposure) { return :exposed(exposure.remedy) }
   if act.contact(@rules) is some((glove, _)) { return @judge_contact(glove, step) }
@@ -110,6 +120,10 @@ fn Findings.judge_contact(self, glove: Place, step: Size) -> Verdict {
 }
 
 fn Findings.judge_cleaning(self, hand: Hand, step: Size) -> Verdict {
+  require step < @acts.size and (@acts[step] == :clean(hand) or @acts[step] == :change(hand))
+  claim (result == :in_time) == meaning.is_in_time(@rules, @acts, step)
+
+  proof what_a_cleaning_leaves(@rules, @acts, hand, step)
   if @due(hand, step) is not none and @due(hand, step + 1) is none { return :in_time }
   if @load(:glove(hand), step + 1) is not none { return :not_enough }
   if @load(:glove(hand), step) is none { :routine } else { :late }
@@ -148,12 +162,18 @@ pub fn Findings.products_reached(self) -> List<Spot> {
 }
 
 pub fn Findings.tally(self) -> Tally {
+  spec steps = range_list(0, @acts.size)
+  claim result.in_time == steps.count(step => meaning.is_in_time(@rules, @acts, step))
+  claim result.missed == steps.count(step => meaning.is_missed(@rules, @acts, step))
   claim result.missed == @misses.size
 
   var in_time = 0
   for step, act in @acts {
+    invariant in_time == range_list(0, step).count(it => meaning.is_in_time(@rules, @acts, it))
+
     if act is :clean(_) | :change(_) and @verdict(step) == :in_time { in_time += 1 }
   }
 
+  proof misses_before(@rules, @acts, @misses, @acts.size)
   Tally { in_time, missed: @misses.size }
 }

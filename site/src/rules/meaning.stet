@@ -138,3 +138,12 @@ pub spec fn is_behind(rules: SiteRules, acts: [Act], origin: Int, step: Int) -> 
 pub spec fn is_missed(rules: SiteRules, acts: [Act], step: Int) -> Bool {
   any origin in 0..acts.size { is_behind(rules, acts, origin, step) }
 }
+
+// A cleaning is in time if it's all that the glove was due, and a change is if anything was.
+pub spec fn is_in_time(rules: SiteRules, acts: [Act], step: Int) -> Bool {
+  0 <= step < acts.size and match acts[step] {
+    :clean(hand) => due(rules, acts, hand, step) == some(:clean)
+    :change(hand) => due(rules, acts, hand, step) is not none
+    else => false
+  }
+}

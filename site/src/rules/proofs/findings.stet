@@ -1,0 +1,50 @@
+// What one step does to the gloves, and how the misses add up.
+part of findings
+
+proof fn what_a_cleaning_leaves(rules: SiteRules, acts: [Act], hand: Hand, step: Size) {
+  require step < acts.size and (acts[step] == :clean(hand) or acts[step] == :change(hand))
+
+  spec is_cleaned = acts[step] == :clean(hand)
+  spec due = meaning.due(rules, acts, hand, step)
+  spec load = meaning.load(rules, acts, :glove(hand), step)
+  claim meaning.due(rules, acts, hand, step + 1)
+    == if is_cleaned and due == some(:change) { due } else { none }
+  claim meaning.load(rules, acts, :glove(hand), step + 1)
+    == if is_cleaned and load == some(:change) { load } else { none }
+
+  prove every origin in 0..acts.size {
+    meaning.carries(rules, acts, origin, :glove(hand), step + 1)
+      == (is_cleaned
+        and meaning.takes_a_change(rules, acts[origin])
+        and meaning.carries(rules, acts, origin, :glove(hand), step))
+  }
+
+  prove every origin in 0..acts.size {
+    meaning.has_got_through(rules, acts, origin, step + 1)
+      == meaning.has_got_through(rules, acts, origin, step)
+  }
+}
+
+proof fn misses_before(rules: SiteRules, acts: [Act], all: [Miss], moment: Size) {
+  require moment <= acts.size and misses.are_complete(rules, acts, all)
+  claim all.count(miss => miss.step < moment)
+    == range_list(0, moment).count(step => meaning.is_missed(rules, acts, step))
+
+  if moment > 0 {
+    misses_before(rules, acts, all, moment - 1)
+    one_more_step(all, moment - 1)
+    prove meaning.is_missed(rules, acts, moment - 1) == any miss in all { miss.step == moment - 1 }
+  }
+}
+
+proof fn one_more_step(all: [Miss], step: Size) {
+  require every later in 0..all.size {
+    every earlier in 0..later { all[earlier].step < all[later].step }
+  }
+
+  claim all.count(miss => miss.step < step + 1)
+    == all.count(miss => miss.step < step)
+      + if any miss in all { miss.step == step } { 1 } else { 0 }
+
+  if all.size > 0 { one_more_step(all[..all.size - 1], step) }
+}
