@@ -2,6 +2,7 @@
 import locale
 import ./rules/acts { Act, Hand, Place }
 import ./rules/findings { Findings, Verdict }
+import ./rules/jobs { Job }
 import ./rules/observation { Observation }
 import ./rules/site_rules { Remedy, Role, SiteRules, Spot }
 
@@ -85,5 +86,14 @@ pub fn describe_verdict(findings: Findings, verdict: Verdict) -> Text {
     :not_enough => "Not enough: it needs a change"
     :late => "Clears what a miss left"
     :routine => "Routine"
+  }
+}
+
+pub fn describe_job(rules: SiteRules, job: Job) -> Text {
+  match job {
+    :glove(hand, :clean) => "Clean the {hand.name} glove."
+    :glove(hand, :change) => "Change the {hand.name} glove."
+    :wipe(spots) => "Wipe down {thing_names(rules, spots)}."
+    :review(spots) => "Review the product that was reached: {thing_names(rules, spots)}."
   }
 }

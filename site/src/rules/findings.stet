@@ -150,11 +150,28 @@ pub fn Findings.cleaning_in_vain(self, miss: Miss) -> Size? {
 
 // The things that may be contaminated at a moment.
 pub fn Findings.contaminated(self, moment: Int) -> List<Spot> {
+  require 0 <= moment <= @acts.size
+  claim every spot: Spot {
+    result.has(spot) == meaning.is_dirty(@rules, @acts, :thing(spot), moment)
+  }
+
   Spot.all.filter(spot => @load(:thing(spot), moment) is not none)
 }
 
 // The products that contamination may have reached at any time, even those since replaced.
 pub fn Findings.products_reached(self) -> List<Spot> {
+  claim every spot: Spot {
+    result.has(spot) == (@rules.role(spot) == :product and meaning.was_reached(@rules, @acts, spot))
+  }
+
+  prove every spot: Spot {
+    meaning.was_reached(@rules, @acts, spot) == any trail in @trails {
+      any stay in trail.stays { stay.place == :thing(spot) }
+    }
+  } by {
+    reached_by_a_stay(@rules, @acts, @trails, spot)
+  }
+
   Spot.all.filter(spot => {
     @rules.role(spot) == :product
       and @trails.any(trail => trail.stays.any(stay => stay.place == :thing(spot)))

@@ -147,3 +147,8 @@ pub spec fn is_in_time(rules: SiteRules, acts: [Act], step: Int) -> Bool {
     else => false
   }
 }
+
+// Whether anything was on a thing at any time, even if it was then wiped or replaced.
+pub spec fn was_reached(rules: SiteRules, acts: [Act], spot: Spot) -> Bool {
+  any moment in 0..=acts.size { is_dirty(rules, acts, :thing(spot), moment) }
+}

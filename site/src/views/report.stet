@@ -6,6 +6,7 @@ import router
 import ../pad
 import ../rules/acts { Hand }
 import ../rules/findings { Findings }
+import ../rules/jobs { jobs_left }
 import ../rules/observation { Observation }
 import ../saved
 import ../spreadsheet
@@ -144,36 +145,16 @@ view Summary(findings: Findings) {
 }
 
 view LeftOver(findings: Findings) {
-  live jobs = jobs_left(findings)
+  live left = jobs_left(findings)
 
   <section>
     <h2>"Before work goes on"</h2>
-    if @jobs.is_empty() {
+    if @left.is_empty() {
       <p>"The record ends with the gloves and the bench clear."</p>
     } else {
       <ul class="jobs">
-        for job in @jobs { <li>{job}</li> }
+        for i, job in @left key i { <li>{wording.describe_job(findings.rules, job)}</li> }
       </ul>
     }
   </section>
-}
-
-// What it would take to clear all that's contaminated when the record ends. A product that was
-// replaced is listed too, since it has only moved on down the line.
-fn jobs_left(findings: Findings) -> List<Text> {
-  (rules, end) = (findings.rules, findings.acts.size)
-  var jobs = List<Text>()
-  for hand in Hand.all {
-    remedy = findings.load(:glove(hand), end) else continue
-    jobs.push("{if remedy == :change { "Change" } else { "Clean" }} the {hand.name} glove.")
-  }
-
-  products = findings.products_reached()
-  others = findings.contaminated(end).filter(spot => rules.role(spot) != :product)
-  if not others.is_empty() { jobs.push("Wipe down {wording.thing_names(rules, others)}.") }
-  if not products.is_empty() {
-    jobs.push("Review the product that was reached: {wording.thing_names(rules, products)}.")
-  }
-
-  jobs
 }

@@ -48,3 +48,16 @@ proof fn one_more_step(all: [Miss], step: Size) {
 
   if all.size > 0 { one_more_step(all[..all.size - 1], step) }
 }
+
+proof fn reached_by_a_stay(rules: SiteRules, acts: [Act], all: [Trail], spot: Spot) {
+  require trails.are_complete(rules, acts, all)
+  claim meaning.was_reached(rules, acts, spot) == any trail in all {
+    any stay in trail.stays { stay.place == :thing(spot) }
+  }
+
+  prove every trail in all {
+    every stay in trail.stays { meaning.is_dirty(rules, acts, stay.place, stay.arrived + 1) }
+  } by {
+    prove trail.is_on(stay.place, stay.arrived + 1)
+  }
+}
