@@ -131,8 +131,17 @@ fn Findings.judge_cleaning(self, hand: Hand, step: Size) -> Verdict {
 
 // How many later contacts involved what a miss left behind.
 pub fn Findings.touches_affected(self, miss: Size) -> Int {
+  require miss < @misses.size
+  spec missed = @misses[miss].step
+  claim result == range_list(missed + 1, @acts.size)
+    .count(step => meaning.follows_from(@rules, @acts, step, missed))
+
   var count = 0
   for step in @misses[miss].step + 1..@acts.size {
+    invariant count
+      == range_list(missed + 1, step).count(it => meaning.follows_from(@rules, @acts, it, missed))
+
+    proof the_glove_shows_what_follows(@rules, @acts, @misses[miss], step)
     (glove, _) = @acts[step].contact(@rules) else continue
     if @misses[miss].causes.any(trail => trail.is_on(glove, step + 1)) { count += 1 }
   }
@@ -141,11 +150,31 @@ pub fn Findings.touches_affected(self, miss: Size) -> Int {
 }
 
 // The last cleaning that left a miss's contamination on the glove, because it needed a change.
-pub fn Findings.cleaning_in_vain(self, miss: Miss) -> Size? {
-  stays = miss.causes.flat_map(trail => trail.stays)
-  on_glove = stays.filter(stay => stay.covers(:glove(miss.hand), miss.step))
+pub fn Findings.cleaning_in_vain(self, index: Size) -> Size? {
+  require index < @misses.size
+  spec missed = @misses[index].step
+  claim if result is some(step) { meaning.is_in_vain(@rules, @acts, step, missed) }
+  claim every later in (result else -1) + 1..missed {
+    not meaning.is_in_vain(@rules, @acts, later, missed)
+  }
+
+  miss = @misses[index]
+  prove every step in 0..miss.step {
+    meaning.is_in_vain(@rules, @acts, step, miss.step)
+      == (@acts[step] == :clean(miss.hand) and was_on_glove_since(miss, step))
+  } by {
+    in_vain_within_a_stay(@rules, @acts, miss, step)
+  }
+
   step = try @acts[..miss.step].find_last_where(act => act == :clean(miss.hand))
-  if on_glove.any(stay => stay.arrived < step) { step } else { none }
+  if was_on_glove_since(miss, step) { step } else { none }
+}
+
+// Whether something behind a miss was on its glove all the way from before this step.
+fn was_on_glove_since(miss: Miss, step: Size) -> Bool {
+  miss.causes.any(trail => {
+    trail.stays.any(stay => stay.covers(:glove(miss.hand), miss.step) and stay.arrived < step)
+  })
 }
 
 // The things that may be contaminated at a moment.

@@ -29,6 +29,34 @@ test "one miss in many never rounds up to 100%" {
   expect Tally { in_time: 0, missed: 0 }.percent_in_time() is none
 }
 
+fn cleaning_before_the_device(acts: [Act]) -> Size? {
+  Findings(SiteRules(), acts + [Act.touch(:left, :device)]).cleaning_in_vain(0)
+}
+
+test "a cleaning is only in vain if what caused the miss stayed on that glove" {
+  (face, clean) = (Act.touch(:left, :face), Act.clean(:left))
+  expect cleaning_before_the_device([face, clean, clean]) == 2
+  expect cleaning_before_the_device([clean, face]) is none
+  expect cleaning_before_the_device([face, :clean(:right)]) is none
+
+  // The glove was changed after all, and the fresh one picked it up again.
+  logbook = Act.touch(:left, :logbook)
+  expect cleaning_before_the_device([face, logbook, clean, :change(:left), logbook]) is none
+}
+
+test "a miss affects the later contacts with what it left, and no other step" {
+  acts: List<Act> = [
+    :touch(:left, :cart),
+    :touch(:left, :driver),
+    :touch(:right, :device),
+    :touch(:left, :gown),
+    :join,
+    :change(:right),
+    :touch(:right, :driver),
+  ]
+  expect Findings(SiteRules(), acts).touches_affected(0) == 2
+}
+
 // A few spots, so that generated acts keep meeting each other.
 table FewSpots | spot: Spot {
   face         | :face

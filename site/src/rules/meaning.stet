@@ -152,3 +152,35 @@ pub spec fn is_in_time(rules: SiteRules, acts: [Act], step: Int) -> Bool {
 pub spec fn was_reached(rules: SiteRules, acts: [Act], spot: Spot) -> Bool {
   any moment in 0..=acts.size { is_dirty(rules, acts, :thing(spot), moment) }
 }
+
+// Whether a step is a contact in which either side had what was picked up at `origin`.
+pub spec fn involves(rules: SiteRules, acts: [Act], step: Int, origin: Int) -> Bool {
+  0 <= step < acts.size and match acts[step] {
+    :touch(hand, spot) => not is_source(rules, spot)
+      and (carries(rules, acts, origin, :glove(hand), step)
+        or carries(rules, acts, origin, :thing(spot), step))
+    :join => carries(rules, acts, origin, :glove(:left), step)
+      or carries(rules, acts, origin, :glove(:right), step)
+    else => false
+  }
+}
+
+// Whether a step is a later contact with something that was behind the miss at step `missed`.
+pub spec fn follows_from(rules: SiteRules, acts: [Act], step: Int, missed: Int) -> Bool {
+  missed < step and any origin in 0..acts.size {
+    is_behind(rules, acts, origin, missed) and involves(rules, acts, step, origin)
+  }
+}
+
+// Whether a step cleaned the glove of the miss at step `missed`, while something behind that miss
+// was on it, and stayed on it until then.
+pub spec fn is_in_vain(rules: SiteRules, acts: [Act], step: Int, missed: Int) -> Bool {
+  0 <= step < missed < acts.size
+    and acts[missed] is :touch(hand, _)
+    and acts[step] == :clean(hand)
+    and any origin in 0..acts.size {
+      is_behind(rules, acts, origin, missed)
+        and takes_a_change(rules, acts[origin])
+        and every moment in step..=missed { carries(rules, acts, origin, :glove(hand), moment) }
+    }
+}

@@ -3,7 +3,6 @@ import icons { Icon }
 import ../rules/acts { Place }
 import ../rules/chains { Chain }
 import ../rules/findings { Findings }
-import ../rules/misses { Miss }
 import ../rules/observation { Record }
 import ../rules/site_rules { SiteRules }
 import ../wording
@@ -28,7 +27,7 @@ pub view Concern(findings: Findings, record: Record, index: Size, on.replay: Siz
         <Icon name={icons.history}/>"Replay"
       </button>
     </div>
-    <p class="story">{story(findings, record, @miss)}</p>
+    <p class="story">{story(findings, record, index)}</p>
     <p class="effect muted">
       "It may have reached {@reached}. "
       match findings.touches_affected(index) {
@@ -44,13 +43,14 @@ pub view Concern(findings: Findings, record: Record, index: Size, on.replay: Siz
   </article>
 }
 
-fn story(findings: Findings, record: Record, miss: Miss) -> Text {
+fn story(findings: Findings, record: Record, index: Size) -> Text {
+  miss = findings.misses[index]
   sources = wording.thing_names(findings.rules, chains.sources(miss))
   need = if miss.remedy() == :change { "changing" } else { "cleaning" }
   thing = findings.rules.thing(miss.spot).name
   time = wording.stopwatch(record.elapsed(miss.step))
   told = "It may have carried contamination from {sources}, and needed {need} before it touched {thing} at {time}."
-  cleaned = findings.cleaning_in_vain(miss) else return told
+  cleaned = findings.cleaning_in_vain(index) else return told
   "{told} It was cleaned at {wording.stopwatch(record.elapsed(cleaned))}, but the site's rules ask for a change."
 }
 

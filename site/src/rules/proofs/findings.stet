@@ -61,3 +61,41 @@ proof fn reached_by_a_stay(rules: SiteRules, acts: [Act], all: [Trail], spot: Sp
     prove trail.is_on(stay.place, stay.arrived + 1)
   }
 }
+
+// After a contact, the glove has all that either side had.
+proof fn the_glove_shows_what_follows(rules: SiteRules, acts: [Act], miss: Miss, step: Size) {
+  require miss.is_true_to(rules, acts) and miss.step < step < acts.size
+  claim meaning.follows_from(rules, acts, step, miss.step)
+    == (acts[step].contact(rules) is some((glove, _))
+      and miss.causes.any(trail => trail.is_on(glove, step + 1)))
+
+  prove every origin in 0..acts.size {
+    meaning.involves(rules, acts, step, origin)
+      == (acts[step].contact(rules) is some((glove, _))
+        and meaning.carries(rules, acts, origin, glove, step + 1))
+  }
+}
+
+proof fn in_vain_within_a_stay(rules: SiteRules, acts: [Act], miss: Miss, step: Size) {
+  require miss.is_true_to(rules, acts) and step < miss.step
+  claim meaning.is_in_vain(rules, acts, step, miss.step)
+    == (acts[step] == :clean(miss.hand) and was_on_glove_since(miss, step))
+
+  prove every trail in miss.causes {
+    (every moment in step..=miss.step {
+      meaning.carries(rules, acts, trail.origin, :glove(miss.hand), moment)
+    })
+      == any stay in trail.stays {
+        stay.covers(:glove(miss.hand), miss.step) and stay.arrived < step
+      }
+  } by {
+    trails.unbroken_is_one_stay(rules, acts, trail, :glove(miss.hand), step, miss.step)
+  }
+
+  prove every trail in miss.causes {
+    if acts[step] == :clean(miss.hand)
+        and meaning.carries(rules, acts, trail.origin, :glove(miss.hand), step + 1) {
+      meaning.takes_a_change(rules, acts[trail.origin])
+    }
+  }
+}

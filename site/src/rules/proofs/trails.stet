@@ -105,3 +105,28 @@ proof fn only_the_past_matters(
     only_the_past_matters(rules, acts, other_acts, origin, exposure, moment - 1)
   }
 }
+
+// A place has contamination from one moment right through to another just when one stay lasts that
+// long.
+pub proof fn unbroken_is_one_stay(
+  rules: SiteRules,
+  acts: [Act],
+  trail: Trail,
+  place: Place,
+  from: Size,
+  to: Size,
+) {
+  require trail.is_true_to(rules, acts) and from <= to <= acts.size
+  claim (every moment in from..=to { carries(rules, acts, trail.origin, place, moment) })
+    == any stay in trail.stays { stay.covers(place, to) and stay.arrived < from }
+
+  prove trail.is_on(place, from) == carries(rules, acts, trail.origin, place, from)
+
+  if trail.stays.first_where(stay => stay.covers(place, from)) is some(stay) {
+    prove stay.cleared >= to or not carries(rules, acts, trail.origin, place, stay.cleared + 1)
+  }
+
+  if trail.stays.first_where(stay => stay.covers(place, to) and stay.arrived < from) is some(stay) {
+    prove every moment in from..=to { trail.is_on(place, moment) }
+  }
+}
