@@ -92,9 +92,75 @@ fn strongest(all: [Trail], counts: fn(Trail) -> Bool) -> Remedy? {
   found
 }
 
+// The verdict that a step deserves.
+pub spec fn Findings.deserves(self, step: Int, verdict: Verdict) -> Bool {
+  act = @acts[step]
+  is_exposure = meaning.exposure(@rules, act) is not none
+  is_missed = meaning.is_missed(@rules, @acts, step)
+  is_in_time = meaning.is_in_time(@rules, @acts, step)
+  is_involved = any origin in 0..@acts.size { meaning.involves(@rules, @acts, step, origin) }
+  match verdict {
+    :exposed(remedy) => meaning.exposure(@rules, act)?.remedy == remedy
+    :missed(index) => index < @misses.size and @misses[index].step == step
+    :affected(indexes) => not is_missed
+      and indexes.size > 0
+      and every later in 0..indexes.size {
+        every earlier in 0..later { indexes[earlier] < indexes[later] }
+      }
+      and every index: Size {
+        indexes.has(index)
+          == (index < @misses.size
+            and meaning.follows_from(@rules, @acts, step, @misses[index].step))
+      }
+    :spread => is_involved
+      and not is_missed
+      and every miss in @misses { not meaning.follows_from(@rules, @acts, step, miss.step) }
+    :plain => act is :touch(_, _) | :join | :renew(_) and not is_exposure and not is_involved
+    :in_time => is_in_time
+    :not_enough => act is :clean(hand)
+      and not is_in_time
+      and meaning.load(@rules, @acts, :glove(hand), step) == some(:change)
+    :late => act is :clean(hand) | :change(hand)
+      and not is_in_time
+      and meaning.is_dirty(@rules, @acts, :glove(hand), step)
+      and not meaning.is_dirty(@rules, @acts, :glove(hand), step + 1)
+    :routine => act is :clean(hand) | :change(hand)
+      and not meaning.is_dirty(@rules, @acts, :glove(hand), step)
+  }
+}
+
+// So the claim on `verdict` leaves it no choice.
+pub proof fn a_step_deserves_one_verdict(
+  findings: Findings,
+  step: Size,
+  one: Verdict,
+  other: Verdict,
+) {
+  require step < findings.acts.size
+    and findings.deserves(step, one)
+    and findings.deserves(step, other)
+  claim one == other
+
+  (rules, acts) = (findings.rules, findings.acts)
+  prove meaning.is_missed(rules, acts, step) == any miss in findings.misses { miss.step == step }
+  prove if meaning.is_missed(rules, acts, step) {
+    any origin in 0..acts.size { meaning.involves(rules, acts, step, origin) }
+  }
+
+  if acts[step] is :clean(hand) | :change(hand) { what_a_cleaning_leaves(rules, acts, hand, step) }
+  if one is :affected(these) { prove these.has(these[0]) }
+  if other is :affected(those) { prove those.has(those[0]) }
+  if one is :affected(these) and other is :affected(those) {
+    prove every index in these { those.has(index) }
+    prove every index in those { these.has(index) }
+    same_members_sorted(these, those, (a, b) => a < b)
+  }
+}
+
 pub fn Findings.verdict(self, step: Size) -> Verdict {
   require step < @acts.size
   claim (result == :in_time) == meaning.is_in_time(@rules, @acts, step)
+  claim @deserves(step, result)
 
   act = @acts[step]
   if act.exposure(@rules) is some(exposure) { return :exposed(exposure.remedy) }
@@ -107,10 +173,29 @@ pub fn Findings.verdict(self, step: Size) -> Verdict {
 
 // After a contact, the glove has all that either side had, so it's enough to look there.
 fn Findings.judge_contact(self, glove: Place, step: Size) -> Verdict {
+  proved require step < @acts.size
+    and @acts[step].contact(@rules) is some((first, _))
+    and first == glove
+  claim result != :in_time and @deserves(step, result)
+
+  proof the_glove_shows_a_contact(@rules, @acts, step)
+  prove every miss in @misses {
+    if miss.step < step {
+      meaning.follows_from(@rules, @acts, step, miss.step)
+        == miss.causes.any(trail => trail.is_on(glove, step + 1))
+    }
+  } by {
+    the_glove_shows_what_follows(@rules, @acts, miss, step)
+  }
+
   if @misses.find_where(miss => miss.step == step) is some(index) { return :missed(index) }
 
   var behind = List<Size>()
   for index, miss in @misses {
+    invariant every it: Size {
+      behind.has(it) == (it < index and meaning.follows_from(@rules, @acts, step, @misses[it].step))
+    }
+
     if miss.step > step { break }
     if miss.causes.any(trail => trail.is_on(glove, step + 1)) { behind.push(index) }
   }
@@ -120,8 +205,9 @@ fn Findings.judge_contact(self, glove: Place, step: Size) -> Verdict {
 }
 
 fn Findings.judge_cleaning(self, hand: Hand, step: Size) -> Verdict {
-  require step < @acts.size and (@acts[step] == :clean(hand) or @acts[step] == :change(hand))
+  proved require step < @acts.size and (@acts[step] == :clean(hand) or @acts[step] == :change(hand))
   claim (result == :in_time) == meaning.is_in_time(@rules, @acts, step)
+  claim @deserves(step, result)
 
   proof what_a_cleaning_leaves(@rules, @acts, hand, step)
   if @due(hand, step) is not none and @due(hand, step + 1) is none { return :in_time }

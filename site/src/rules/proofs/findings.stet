@@ -63,17 +63,22 @@ proof fn reached_by_a_stay(rules: SiteRules, acts: [Act], all: [Trail], spot: Sp
 }
 
 // After a contact, the glove has all that either side had.
+proof fn the_glove_shows_a_contact(rules: SiteRules, acts: [Act], step: Size) {
+  require step < acts.size
+  claim every origin in 0..acts.size {
+    meaning.involves(rules, acts, step, origin)
+      == (acts[step].contact(rules) is some((glove, _))
+        and meaning.carries(rules, acts, origin, glove, step + 1))
+  }
+}
+
 proof fn the_glove_shows_what_follows(rules: SiteRules, acts: [Act], miss: Miss, step: Size) {
   require miss.is_true_to(rules, acts) and miss.step < step < acts.size
   claim meaning.follows_from(rules, acts, step, miss.step)
     == (acts[step].contact(rules) is some((glove, _))
       and miss.causes.any(trail => trail.is_on(glove, step + 1)))
 
-  prove every origin in 0..acts.size {
-    meaning.involves(rules, acts, step, origin)
-      == (acts[step].contact(rules) is some((glove, _))
-        and meaning.carries(rules, acts, origin, glove, step + 1))
-  }
+  the_glove_shows_a_contact(rules, acts, step)
 }
 
 proof fn in_vain_within_a_stay(rules: SiteRules, acts: [Act], miss: Miss, step: Size) {
