@@ -1,9 +1,6 @@
-import ./findings { Findings }
-
 // Each chain of the first miss, as its source and then each place with the step that reached it.
 fn chains_of(acts: [Act]) -> List<Text> {
-  rules = SiteRules()
-  explain(rules, Findings(rules, acts).misses[0]).map(chain => {
+  explain(Findings(SiteRules(), acts), 0).map(chain => {
     links = chain.stays.map(stay => match stay.place {
       :glove(hand) => "{hand.name}@{stay.arrived}"
       :thing(spot) => "{spot.name}@{stay.arrived}"
@@ -22,8 +19,7 @@ test "a chain that's the start of a longer one isn't shown twice" {
     :touch(:right, :device),
   ]
   expect chains_of(acts) == ["face left@0 driver@2", "face left@0 tweezers@1 right@3 device@4"]
-  expect reached(SiteRules(), Findings(SiteRules(), acts).misses[0])
-    == [:tweezers, :driver, :device]
+  expect reached(Findings(SiteRules(), acts), 0) == [:tweezers, :driver, :device]
 }
 
 test "each source gets a chain, but one that's touched again doesn't" {
@@ -42,11 +38,11 @@ test "a chain leads through a shared surface and the other glove" {
 }
 
 test "every source, and everything reached, is in some chain" (acts: [Act]) {
-  rules = SiteRules()
-  for miss in Findings(rules, [Act.touch(:left, :face), Act.touch(:right, :cart)] + acts).misses {
-    all = explain(rules, miss)
-    for source in sources(miss) { expect all.any(chain => chain.source == source) }
-    for spot in reached(rules, miss) {
+  findings = Findings(SiteRules(), [Act.touch(:left, :face), Act.touch(:right, :cart)] + acts)
+  for index in 0..findings.misses.size {
+    all = explain(findings, index)
+    for source in sources(findings, index) { expect all.any(chain => chain.source == source) }
+    for spot in reached(findings, index) {
       expect all.any(chain => chain.stays.any(stay => stay.place == :thing(spot)))
     }
   }

@@ -184,3 +184,18 @@ pub spec fn is_in_vain(rules: SiteRules, acts: [Act], step: Int, missed: Int) ->
         and every moment in step..=missed { carries(rules, acts, origin, :glove(hand), moment) }
     }
 }
+
+// Whether a source was touched at a step that's behind the miss at step `missed`.
+pub spec fn is_source_of(rules: SiteRules, acts: [Act], source: Spot, missed: Int) -> Bool {
+  any origin in 0..acts.size {
+    is_behind(rules, acts, origin, missed) and acts[origin] is :touch(_, spot) and spot == source
+  }
+}
+
+// Whether a thing is a product or a tool that ever had on it something behind that miss.
+pub spec fn is_reached_by(rules: SiteRules, acts: [Act], spot: Spot, missed: Int) -> Bool {
+  needs_clean_glove(rules, spot) and any origin in 0..acts.size {
+    is_behind(rules, acts, origin, missed)
+      and any moment in 0..=acts.size { carries(rules, acts, origin, :thing(spot), moment) }
+  }
+}

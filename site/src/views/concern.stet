@@ -10,7 +10,7 @@ import ./bench { GlovePicture, ThingPicture }
 
 pub view Concern(findings: Findings, record: Record, index: Size, on.replay: Size) {
   live miss = findings.misses[index]
-  live reached = wording.thing_names(findings.rules, chains.reached(findings.rules, @miss))
+  live reached = wording.thing_names(findings.rules, chains.reached(findings, index))
 
   <article class="concern" data-load={@miss.remedy()}>
     <div class="title">
@@ -36,7 +36,7 @@ pub view Concern(findings: Findings, record: Record, index: Size, on.replay: Siz
       }
     </p>
     <div class="chains">
-      for i, chain in chains.explain(findings.rules, @miss) key i {
+      for i, chain in chains.explain(findings, index) key i {
         <ChainStrip rules={findings.rules} record={record} chain={chain} missed_step={@miss.step}/>
       }
     </div>
@@ -45,7 +45,7 @@ pub view Concern(findings: Findings, record: Record, index: Size, on.replay: Siz
 
 fn story(findings: Findings, record: Record, index: Size) -> Text {
   miss = findings.misses[index]
-  sources = wording.thing_names(findings.rules, chains.sources(miss))
+  sources = wording.thing_names(findings.rules, chains.sources(findings, index))
   need = if miss.remedy() == :change { "changing" } else { "cleaning" }
   thing = findings.rules.thing(miss.spot).name
   time = wording.stopwatch(record.elapsed(miss.step))
