@@ -5,6 +5,7 @@ import ./misses { Miss }
 import ./site_rules { Remedy, SiteRules, Spot }
 import ./trails { Trail }
 
+part harms
 part proofs/findings
 
 pub type Verdict =

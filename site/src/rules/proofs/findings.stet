@@ -104,3 +104,52 @@ proof fn in_vain_within_a_stay(rules: SiteRules, acts: [Act], miss: Miss, step: 
     }
   }
 }
+
+proof fn stays_on_a_glove(
+  findings: Findings,
+  origin: Size,
+  source: Spot,
+  hand: Hand,
+  from: Size,
+  to: Size,
+) {
+  require origin <= from < to <= findings.acts.size
+    and findings.is_neglected(hand, source, from, to)
+  require findings.acts[origin] is :touch(_, spot) and spot == source
+  require meaning.carries(findings.rules, findings.acts, origin, :glove(hand), from + 1)
+  claim meaning.carries(findings.rules, findings.acts, origin, :glove(hand), to)
+
+  if to > from + 1 {
+    stays_on_a_glove(findings, origin, source, hand, from, to - 1)
+  }
+}
+
+proof fn stays_on_a_thing(findings: Findings, origin: Size, spot: Spot, from: Size, to: Size) {
+  require origin <= from < to <= findings.acts.size
+  require every step in from..to { findings.acts[step] != :renew(spot) }
+  require meaning.carries(findings.rules, findings.acts, origin, :thing(spot), from + 1)
+  claim meaning.carries(findings.rules, findings.acts, origin, :thing(spot), to)
+
+  if to > from + 1 { stays_on_a_thing(findings, origin, spot, from, to - 1) }
+}
+
+proof fn a_product_is_reported(findings: Findings, origin: Size, product: Spot, moment: Size) {
+  require findings.rules.role(product) == :product and moment <= findings.acts.size
+  require meaning.carries(findings.rules, findings.acts, origin, :thing(product), moment)
+  claim meaning.was_reached(findings.rules, findings.acts, product) and findings.misses.size > 0
+
+  if meaning.exposure(findings.rules, findings.acts[origin]) is some(exposure) {
+    misses.nothing_goes_unreported(findings.rules, findings.acts, origin, exposure, product, moment)
+  }
+}
+
+proof fn goes_no_further(findings: Findings, origin: Size, moment: Size) {
+  require findings.is_careful() and origin < findings.acts.size and moment <= findings.acts.size
+  claim every place: Place {
+    if meaning.carries(findings.rules, findings.acts, origin, place, moment) {
+      moment == origin + 1 and findings.acts[origin] is :touch(hand, _) and place == :glove(hand)
+    }
+  }
+
+  if moment > 0 { goes_no_further(findings, origin, moment - 1) }
+}
