@@ -1,4 +1,6 @@
-import ./site_rules { Role, Spot }
+import ./chains
+import ./plain_model { FewSpots, Model, Move, model_of, rules_with, with_dirty_gloves }
+import ./site_rules { Role }
 
 fn verdicts(acts: [Act]) -> List<Verdict> {
   findings = Findings(SiteRules(), acts)
@@ -57,125 +59,39 @@ test "a miss affects the later contacts with what it left, and no other step" {
   expect Findings(SiteRules(), acts).touches_affected(0) == 2
 }
 
-// A few spots, so that generated acts keep meeting each other.
-table FewSpots | spot: Spot {
-  face         | :face
-  cart         | :cart
-  tweezers     | :tweezers
-  logbook      | :logbook
-  device       | :device
-}
-
-type Move =
-  | touch(Hand, FewSpots)
-  | hold(Hand, FewSpots)
-  | join
-  | clean(Hand)
-  | change(Hand)
-  | renew(FewSpots)
-
-fn Move.act(self) -> Act {
-  match self {
-    :touch(hand, it) | :hold(hand, it) => :touch(hand, it.spot)
-    :join => :join
-    :clean(hand) => :clean(hand)
-    :change(hand) => :change(hand)
-    :renew(it) => :renew(it.spot)
-  }
-}
-
-// A plain model, which goes through the acts once with a set of marks on each place. A mark is the
-// step at which a source was touched.
-type Model {
-  marks: Map<Place, Set<Int>> = Map(),
-  needs_change: Set<Int> = Set(),
-  counted: Set<Int> = Set(),
-  missed_at: List<Int> = [],
-  in_time: Int = 0,
-}
-
-fn Model.on(self, place: Place) -> List<Int> {
-  var found = List<Int>()
-  for mark in @marks.get(place) else return found { found.push(mark) }
-  found
-}
-
-fn Model.is_due(self, hand: Hand) -> Bool { @on(:glove(hand)).any(mark => not @counted.has(mark)) }
-
-fn Model.mix(edit self, a: Place, b: Place) {
-  both = @on(a) + @on(b)
-  @marks[a] = Set.of(both)
-  @marks[b] = Set.of(both)
-}
-
-fn Model.touch(edit self, step: Int, hand: Hand, spot: Spot, role: Role) {
-  if role == :change_after { @needs_change.add(step) }
-  if role is :change_after | :clean_after {
-    @marks.get_or_insert(:glove(hand), Set()).add(step)
-    return
-  }
-
-  if role != :shared and @is_due(hand) {
-    @missed_at.push(step)
-    for mark in @on(:glove(hand)) { @counted.add(mark) }
-  }
-
-  @mix(:glove(hand), :thing(spot))
-}
-
-fn Model.wash(edit self, hand: Hand, is_change: Bool) {
-  was_due = @is_due(hand)
-  left = @on(:glove(hand)).filter(mark => not is_change and @needs_change.has(mark))
-  @marks[:glove(hand)] = Set.of(left)
-  if was_due and not @is_due(hand) { @in_time += 1 }
-}
-
-fn Model.play(edit self, rules: SiteRules, step: Int, act: Act) {
-  match act {
-    :touch(hand, spot) => @touch(step, hand, spot, rules.role(spot))
-    :join => @mix(:glove(:left), :glove(:right))
-    :clean(hand) => @wash(hand, false)
-    :change(hand) => @wash(hand, true)
-    :renew(spot) => @marks[:thing(spot)] = Set()
-  }
-}
-
-fn Model.remedy(self, marks: [Int]) -> Remedy? {
-  if marks.is_empty() { return none }
-  if marks.any(mark => @needs_change.has(mark)) { :change } else { :clean }
-}
-
-fn Model.load(self, place: Place) -> Remedy? { @remedy(@on(place)) }
-
-fn Model.due(self, hand: Hand) -> Remedy? {
-  @remedy(@on(:glove(hand)).filter(mark => not @counted.has(mark)))
-}
-
 test "the findings match a plain model, under any rules" (
   moves: [Move],
   roles: [(FewSpots, Role)],
 ) {
-  var rules = SiteRules(), model = Model {}
-  for (it, role) in roles {
-    rules.set(it.spot, site_rules.Thing { ..rules.thing(it.spot), role })
-  }
-
+  rules = rules_with(roles)
   acts = moves.map(move => move.act())
   findings = Findings(rules, acts)
   places = Hand.all.map(hand => Place.glove(hand)) + FewSpots.all.map(it => Place.thing(it.spot))
 
+  var model = Model()
   for step, act in acts {
-    if findings.misses.first_where(miss => miss.step == step) is some(miss) {
-      expect model.due(miss.hand) == miss.remedy()
-    }
-
     model.play(rules, step, act)
     for place in places { expect findings.load(place, step + 1) == model.load(place) }
     for hand in Hand.all { expect findings.due(hand, step + 1) == model.due(hand) }
   }
 
-  expect findings.misses.map(miss => Int(miss.step)) == model.missed_at
-  expect findings.tally() == Tally { in_time: model.in_time, missed: model.missed_at.size }
+  expect findings.misses.map(miss => Int(miss.step)) == model.misses.map(miss => miss.step)
+  expect findings.tally() == Tally { in_time: model.in_time, missed: model.misses.size }
+  expect findings.products_reached() == model.products_reached()
+}
+
+test "what's said of each miss matches a plain model" (moves: [Move], roles: [(FewSpots, Role)]) {
+  rules = rules_with(roles)
+  acts = with_dirty_gloves(moves)
+  (findings, model) = (Findings(rules, acts), model_of(rules, acts))
+  expect findings.misses.size == model.misses.size
+  for index, miss in model.misses {
+    expect findings.misses[index].remedy() == miss.remedy
+    expect findings.touches_affected(index) == miss.affected
+    expect findings.cleaning_in_vain(index) == miss.cleaned_in_vain
+    expect chains.sources(findings, index) == miss.sources
+    expect chains.reached(findings, index) == miss.reached
+  }
 }
 
 test "nothing that's recorded later changes an earlier verdict" (earlier: [Move], later: [Move]) {
