@@ -26,6 +26,12 @@ pub Act is Json
 
 // The same act, done by the other hand.
 pub fn Act.mirrored(self) -> Act {
+  claim match (self, result) {
+    (:touch(hand, spot), :touch(other, same)) => other != hand and same == spot
+    (:clean(hand), :clean(other)) | (:change(hand), :change(other)) => other != hand
+    else => self is :join | :renew(_) and result == self
+  }
+
   match self {
     :touch(hand, spot) => :touch(hand.other(), spot)
     :clean(hand) => :clean(hand.other())

@@ -1,7 +1,9 @@
 // What a timeline shows: a lane for each place, and when there was contamination on it.
 import ./acts { Act, Hand, Place }
 import ./findings { Findings }
+import ./meaning
 import ./site_rules { Remedy, Spot }
+import ./trails { Trail }
 
 // From step `from` until step `to`, it would have taken `load` to clear the place.
 pub data Span { from: Int, to: Int, load: Remedy }
@@ -29,8 +31,26 @@ pub fn lanes(findings: Findings) -> List<Place> {
 }
 
 pub fn spans(findings: Findings, place: Place) -> List<Span> {
+  // The timeline shows just what was on the place after each step.
+  claim every span in result { 0 <= span.from < span.to <= findings.acts.size }
+  claim every step in 0..findings.acts.size {
+    every load: Remedy {
+      (meaning.load(findings.rules, findings.acts, place, step + 1) == load)
+        == any span in result { span.from <= step < span.to and span.load == load }
+    }
+  }
+
   var found = List<Span>()
-  for step, after in loads_after_each_step(findings, place) {
+  loads = loads_after_each_step(findings, place)
+  for step, after in loads {
+    invariant every span in found {
+      0 <= span.from < span.to <= step and every it in span.from..span.to { loads[it] == span.load }
+    }
+
+    invariant every it in 0..step {
+      loads[it] is none or any span in found { span.from <= it < span.to }
+    }
+
     load = after else continue
     if edit found.last() is some(last) and last.to == step and last.load == load {
       last.to += 1
@@ -44,15 +64,67 @@ pub fn spans(findings: Findings, place: Place) -> List<Span> {
 
 // This goes through the stays once, which is far quicker than asking about each moment.
 fn loads_after_each_step(findings: Findings, place: Place) -> List<Remedy?> {
+  claim result.size == findings.acts.size
+  claim every step, load in result {
+    load == meaning.load(findings.rules, findings.acts, place, step + 1)
+  }
+
   var loads = List<Remedy?>.filled(findings.acts.size, none)
-  for trail in findings.trails {
-    for stay in trail.stays {
-      if stay.place != place { continue }
-      for step in stay.arrived..stay.cleared {
-        if loads[step] != some(:change) { loads[step] = trail.exposure.remedy }
+  for done, trail in findings.trails {
+    invariant loads.size == findings.acts.size
+    invariant every step, load in loads {
+      (load is not none) == any it in findings.trails[..done] { it.is_on(place, step + 1) }
+    }
+
+    invariant every step, load in loads {
+      (load == some(:change)) == any it in findings.trails[..done] {
+        it.is_on(place, step + 1) and it.exposure.remedy == :change
       }
     }
+
+    add_trail(edit loads, trail, place)
   }
 
   loads
+}
+
+fn add_trail(edit loads: List<Remedy?>, trail: Trail, place: Place) {
+  proved require every stay in trail.stays { stay.cleared <= loads.size }
+  claim loads.size == old loads.size
+  claim every step, load in old loads {
+    loads[step]
+      == if trail.is_on(place, step + 1) and load != some(:change) {
+        some(trail.exposure.remedy)
+      } else {
+        load
+      }
+  }
+
+  for done, stay in trail.stays {
+    invariant loads.size == old loads.size
+    invariant every step, load in old loads {
+      loads[step]
+        == if trail.stays[..done].any(it => it.covers(place, step + 1)) and load != some(:change) {
+          some(trail.exposure.remedy)
+        } else {
+          load
+        }
+    }
+
+    if stay.place != place { continue }
+    spec before = loads
+    for step in stay.arrived..stay.cleared {
+      invariant loads.size == before.size
+      invariant every it, load in before {
+        loads[it]
+          == if stay.arrived <= it < step and load != some(:change) {
+            some(trail.exposure.remedy)
+          } else {
+            load
+          }
+      }
+
+      if loads[step] != some(:change) { loads[step] = trail.exposure.remedy }
+    }
+  }
 }

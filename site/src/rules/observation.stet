@@ -14,7 +14,11 @@ pub Record is Json
 
 pub fn Record.new() -> Record { Record {} }
 
-pub fn Record.acts(self) -> List<Act> { @entries.map(entry => entry.act) }
+pub fn Record.acts(self) -> List<Act> {
+  claim result.size == @entries.size and every step, act in result { act == @entries[step].act }
+
+  @entries.map(entry => entry.act)
+}
 
 // If the device's clock has been put back, the entry gets the time of the one before it.
 pub fn Record.add(edit self, act: Act, now: Moment) {
@@ -37,6 +41,24 @@ pub fn Record.can_correct(self, step: Size, correction: Correction) -> Bool {
 }
 
 pub fn Record.correct(edit self, step: Size, correction: Correction) {
+  // A correction does what it says to its own step, and loses or reorders no other.
+  spec before = old @entries
+  claim if step >= before.size or (correction == :earlier and step == 0) {
+    @entries == before
+  } else if correction == :remove {
+    @entries == before[..step] + before[step + 1..]
+  } else {
+    @entries.size == before.size and every other, entry in @entries {
+      entry.at == before[other].at
+        and entry.act == match correction {
+          :other_hand if other == step => before[step].act.mirrored()
+          :earlier if other == step => before[step - 1].act
+          :earlier if other == step - 1 => before[step].act
+          else => before[other].act
+        }
+    }
+  }
+
   if not @can_correct(step, correction) { return }
   match correction {
     :other_hand => @entries[step].act = @entries[step].act.mirrored()
