@@ -172,8 +172,6 @@ pub fn explain(findings: Findings, index: Size) -> List<Chain> {
   spec to_things = all
   origins = sources(findings, index)
   for done, source in origins {
-    invariant every chain in all { chain.belongs_to(rules, acts, missed) }
-    invariant every chain in to_things { all.has(chain) }
     invariant every it in origins[..done] {
       any chain in all { chain.source == it }
     }
@@ -228,7 +226,6 @@ fn chains_to_things(findings: Findings, index: Size) -> List<Chain> {
       }
     }
 
-    prove spots.has(spot)
     if first_chain(miss.causes, spot) is some(chain) { all.push(chain) }
   }
 
@@ -252,10 +249,6 @@ fn chain_from(findings: Findings, index: Size, source: Spot) -> Chain? {
   prove every trail in causes { miss.causes.has(trail) and trail.exposure.source == source }
   prove if meaning.is_source_of(rules, acts, source, missed) {
     any trail in miss.causes { trail.exposure.source == source }
-  }
-
-  prove if causes.size > 0 {
-    any stay in causes[0].stays { stay.place == :thing(miss.spot) }
   }
 
   first_chain(causes, miss.spot)

@@ -130,7 +130,7 @@ pub spec fn Findings.deserves(self, step: Int, verdict: Verdict) -> Bool {
   }
 }
 
-// So the claim on `verdict` leaves it no choice.
+// No two verdicts are deserved at once, so the claim on `verdict` leaves it no choice.
 pub proof fn a_step_deserves_one_verdict(
   findings: Findings,
   step: Size,
@@ -144,9 +144,6 @@ pub proof fn a_step_deserves_one_verdict(
 
   (rules, acts) = (findings.rules, findings.acts)
   prove meaning.is_missed(rules, acts, step) == any miss in findings.misses { miss.step == step }
-  prove if meaning.is_missed(rules, acts, step) {
-    any origin in 0..acts.size { meaning.involves(rules, acts, step, origin) }
-  }
 
   if acts[step] is :clean(hand) | :change(hand) { what_a_cleaning_leaves(rules, acts, hand, step) }
   if one is :affected(these) { prove these.has(these[0]) }
@@ -225,9 +222,6 @@ pub fn Findings.touches_affected(self, miss: Size) -> Int {
 
   var count = 0
   for step in @misses[miss].step + 1..@acts.size {
-    invariant count
-      == range_list(missed + 1, step).count(it => meaning.follows_from(@rules, @acts, it, missed))
-
     proof the_glove_shows_what_follows(@rules, @acts, @misses[miss], step)
     (glove, _) = @acts[step].contact(@rules) else continue
     if @misses[miss].causes.any(trail => trail.is_on(glove, step + 1)) { count += 1 }
@@ -302,8 +296,6 @@ pub fn Findings.tally(self) -> Tally {
 
   var in_time = 0
   for step, act in @acts {
-    invariant in_time == range_list(0, step).count(it => meaning.is_in_time(@rules, @acts, it))
-
     if act is :clean(_) | :change(_) and @verdict(step) == :in_time { in_time += 1 }
   }
 

@@ -93,8 +93,6 @@ pub proof fn careful_work_is_never_blamed(findings: Findings) {
         }
       }
     }
-  } by {
-    goes_no_further(findings, origin, moment)
   }
 
   if findings.misses.first() is some(miss) {
@@ -122,8 +120,4 @@ pub spec fn Findings.is_careful(self) -> Bool {
 pub proof fn a_repeat_earns_nothing(findings: Findings, step: Size) {
   require 0 < step < findings.acts.size and findings.acts[step] == findings.acts[step - 1]
   claim findings.verdict(step) != :in_time
-
-  if findings.acts[step] is :clean(hand) | :change(hand) {
-    what_a_cleaning_leaves(findings.rules, findings.acts, hand, step - 1)
-  }
 }

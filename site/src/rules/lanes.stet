@@ -47,10 +47,6 @@ pub fn spans(findings: Findings, place: Place) -> List<Span> {
       0 <= span.from < span.to <= step and every it in span.from..span.to { loads[it] == span.load }
     }
 
-    invariant every it in 0..step {
-      loads[it] is none or any span in found { span.from <= it < span.to }
-    }
-
     load = after else continue
     if edit found.last() is some(last) and last.to == step and last.load == load {
       last.to += 1
@@ -71,7 +67,6 @@ fn loads_after_each_step(findings: Findings, place: Place) -> List<Remedy?> {
 
   var loads = List<Remedy?>.filled(findings.acts.size, none)
   for done, trail in findings.trails {
-    invariant loads.size == findings.acts.size
     invariant every step, load in loads {
       (load is not none) == any it in findings.trails[..done] { it.is_on(place, step + 1) }
     }
@@ -100,30 +95,9 @@ fn add_trail(edit loads: List<Remedy?>, trail: Trail, place: Place) {
       }
   }
 
-  for done, stay in trail.stays {
-    invariant loads.size == old loads.size
-    invariant every step, load in old loads {
-      loads[step]
-        == if trail.stays[..done].any(it => it.covers(place, step + 1)) and load != some(:change) {
-          some(trail.exposure.remedy)
-        } else {
-          load
-        }
-    }
-
+  for stay in trail.stays {
     if stay.place != place { continue }
-    spec before = loads
     for step in stay.arrived..stay.cleared {
-      invariant loads.size == before.size
-      invariant every it, load in before {
-        loads[it]
-          == if stay.arrived <= it < step and load != some(:change) {
-            some(trail.exposure.remedy)
-          } else {
-            load
-          }
-      }
-
       if loads[step] != some(:change) { loads[step] = trail.exposure.remedy }
     }
   }

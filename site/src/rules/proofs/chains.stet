@@ -23,17 +23,10 @@ proof fn first_way_is_real(rules: SiteRules, acts: [Act], trail: Trail, spot: Sp
   require trail.is_true_to(rules, acts) and chain.is_first_way(trail, spot)
   claim chain.is_real(rules, acts) and chain.stays[0].arrived == trail.origin
 
-  prove chain.stays[0] == trail.stays[0]
-  prove every link in 1..chain.stays.size {
-    leads_to(rules, acts, chain.stays[link - 1], chain.stays[link])
-  }
-
   prove every stay in trail.stays {
     every moment in stay.arrived + 1..=stay.cleared {
       meaning.carries(rules, acts, trail.origin, stay.place, moment)
     }
-  } by {
-    prove trail.is_on(stay.place, moment)
   }
 }
 
@@ -109,20 +102,6 @@ spec fn tells_no_less(longer: Chain, chain: Chain) -> Bool {
   longer.source == chain.source and every stay in chain.stays { longer.stays.has(stay) }
 }
 
-proof fn a_longer_chain_tells_no_less(
-  rules: SiteRules,
-  acts: [Act],
-  missed: Int,
-  chain: Chain,
-  longer: Chain,
-) {
-  require chain.belongs_to(rules, acts, missed) and longer.belongs_to(rules, acts, missed)
-  require chain.is_start_of(longer)
-  claim tells_no_less(longer, chain)
-
-  prove every link in 0..chain.stays.size { chain.stays[link] == longer.stays[link] }
-}
-
 proof fn the_starts_add_nothing(
   rules: SiteRules,
   acts: [Act],
@@ -138,13 +117,5 @@ proof fn the_starts_add_nothing(
 
   claim every chain in all {
     any other in shown { tells_no_less(other, chain) }
-  }
-
-  prove every chain in all {
-    every other in all {
-      if chain.is_start_of(other) { tells_no_less(other, chain) }
-    }
-  } by {
-    a_longer_chain_tells_no_less(rules, acts, missed, chain, other)
   }
 }

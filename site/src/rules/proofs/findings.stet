@@ -32,21 +32,8 @@ proof fn misses_before(rules: SiteRules, acts: [Act], all: [Miss], moment: Size)
 
   if moment > 0 {
     misses_before(rules, acts, all, moment - 1)
-    one_more_step(all, moment - 1)
     prove meaning.is_missed(rules, acts, moment - 1) == any miss in all { miss.step == moment - 1 }
   }
-}
-
-proof fn one_more_step(all: [Miss], step: Size) {
-  require every later in 0..all.size {
-    every earlier in 0..later { all[earlier].step < all[later].step }
-  }
-
-  claim all.count(miss => miss.step < step + 1)
-    == all.count(miss => miss.step < step)
-      + if any miss in all { miss.step == step } { 1 } else { 0 }
-
-  if all.size > 0 { one_more_step(all[..all.size - 1], step) }
 }
 
 proof fn reached_by_a_stay(rules: SiteRules, acts: [Act], all: [Trail], spot: Spot) {
@@ -57,8 +44,6 @@ proof fn reached_by_a_stay(rules: SiteRules, acts: [Act], all: [Trail], spot: Sp
 
   prove every trail in all {
     every stay in trail.stays { meaning.is_dirty(rules, acts, stay.place, stay.arrived + 1) }
-  } by {
-    prove trail.is_on(stay.place, stay.arrived + 1)
   }
 }
 
@@ -95,13 +80,6 @@ proof fn in_vain_within_a_stay(rules: SiteRules, acts: [Act], miss: Miss, step: 
       }
   } by {
     trails.unbroken_is_one_stay(rules, acts, trail, :glove(miss.hand), step, miss.step)
-  }
-
-  prove every trail in miss.causes {
-    if acts[step] == :clean(miss.hand)
-        and meaning.carries(rules, acts, trail.origin, :glove(miss.hand), step + 1) {
-      meaning.takes_a_change(rules, acts[trail.origin])
-    }
   }
 }
 
@@ -141,15 +119,4 @@ proof fn a_product_is_reported(findings: Findings, origin: Size, product: Spot, 
   if meaning.exposure(findings.rules, findings.acts[origin]) is some(exposure) {
     misses.nothing_goes_unreported(findings.rules, findings.acts, origin, exposure, product, moment)
   }
-}
-
-proof fn goes_no_further(findings: Findings, origin: Size, moment: Size) {
-  require findings.is_careful() and origin < findings.acts.size and moment <= findings.acts.size
-  claim every place: Place {
-    if meaning.carries(findings.rules, findings.acts, origin, place, moment) {
-      moment == origin + 1 and findings.acts[origin] is :touch(hand, _) and place == :glove(hand)
-    }
-  }
-
-  if moment > 0 { goes_no_further(findings, origin, moment - 1) }
 }

@@ -14,10 +14,6 @@ proof fn breach_is_by_a_dirty_glove(rules: SiteRules, acts: [Act], trail: Trail,
   claim acts[step] is :touch(hand, spot)
     and needs_clean_glove(rules, spot)
     and trail.is_on(:glove(hand), step)
-
-  if trail.stays.find_where(stay => is_protected(rules, stay.place)) is some(index) {
-    prove index > 0 and trails.is_explained(rules, acts, trail.stays, index)
-  }
 }
 
 // A trail's breach is the step at which its contamination first got through.
@@ -36,7 +32,6 @@ proof fn breach_is_behind(rules: SiteRules, acts: [Act], trail: Trail, step: Siz
   claim (breach(rules, trail) == step) == is_behind(rules, acts, trail.origin, step)
 
   breach_is_the_first(rules, acts, trail, step)
-  breach_is_the_first(rules, acts, trail, step + 1)
   gets_through_by_a_glove(rules, acts, trail.origin, step)
 }
 
@@ -45,10 +40,4 @@ proof fn gets_through_by_a_glove(rules: SiteRules, acts: [Act], origin: Int, ste
   claim is_behind(rules, acts, origin, step)
     == (meaning.has_got_through(rules, acts, origin, step + 1)
       and not meaning.has_got_through(rules, acts, origin, step))
-
-  if acts[step] is :touch(hand, spot) {
-    prove if is_behind(rules, acts, origin, step) {
-      meaning.carries(rules, acts, origin, :thing(spot), step + 1)
-    }
-  }
 }

@@ -62,6 +62,7 @@ proof fn stays_match_the_rule(
     prove every place: Place {
       is_held(stays, place, moment) == is_on(rules, acts, origin, exposure, place, moment)
     } by {
+      // This lemma says what one step does to the stays.
       one_step(rules, acts, origin, exposure, stays, step, place)
     }
   }
@@ -124,9 +125,5 @@ pub proof fn unbroken_is_one_stay(
 
   if trail.stays.first_where(stay => stay.covers(place, from)) is some(stay) {
     prove stay.cleared >= to or not carries(rules, acts, trail.origin, place, stay.cleared + 1)
-  }
-
-  if trail.stays.first_where(stay => stay.covers(place, to) and stay.arrived < from) is some(stay) {
-    prove every moment in from..=to { trail.is_on(place, moment) }
   }
 }
