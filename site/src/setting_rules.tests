@@ -72,6 +72,23 @@ test "new rules leave a finished report alone" {
   expect figures(tab) == ["1", "0", "1"]
 }
 
+test "the list of reports and the spreadsheet go by the rules that an observation kept" {
+  tab = open_tab("/")
+  set_rule(tab, "Logbook", "Change gloves after")
+  tab.click("Observe")
+  left(tab, ["Logbook", "Device"])
+  tab.click("Finish and see the report")
+  set_rule(tab, "Logbook", "Tool")
+
+  tab.click("Reports")
+  expect tab.count(css("td", text: "0%")) == 1
+  tab.click("Unnamed assembler")
+  tab.click("Download steps")
+  lines = tab.downloads()[0].body.utf8_lossy().replace("\"", "").lines()
+  expect lines.map(line => line.cut_last(',').1 else "")
+    == ["Finding", "Calls for a change", "Miss 1: not changed first"]
+}
+
 test "an observation in progress takes new rules only when it's asked to" {
   tab = open_tab("/")
   left(tab, ["Gown", "Device"])

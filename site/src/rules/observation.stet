@@ -91,4 +91,8 @@ pub Observation is Json
 
 pub fn Observation.started(self) -> Moment { @record.entries.first()?.at else @created }
 
-pub fn Observation.findings(self) -> Findings { Findings(@rules, @record.acts()) }
+pub fn Observation.findings(self) -> Findings {
+  claim result.rules == @rules and result.acts == @record.acts()
+
+  Findings(@rules, @record.acts())
+}
