@@ -1,7 +1,7 @@
 // What a report must never do to those who rely on it.
 //
-// These are worded from the recorded acts alone. They use none of meaning.stet, so they'd catch a
-// mistake in its definitions as well as one in the code.
+// The claims are worded from the recorded acts alone. Only their proofs use meaning.stet, so they'd
+// catch a mistake in its definitions as well as one in the code.
 part of findings
 
 // Whether a glove went between two steps without what the site asks for after this source.

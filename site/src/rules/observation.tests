@@ -19,6 +19,16 @@ test "an observation reads back as it was saved" (acts: [Act], notes: Text) {
   expect json.decode<Observation>(json.encode(observation)) == observation
 }
 
+test "a saved record whose times run backward can't be read" {
+  var record = Record()
+  record.add(:join, second(1))
+  record.add(:change(:left), second(2))
+  text = json.encode(record)
+  expect json.try_decode<Record>(text.replace("00:00:02", "00:00:03")) is some(later)
+    and later.length() == 2s
+  expect json.try_decode<Record>(text.replace("00:00:02", "00:00:00")) is none
+}
+
 test "a correction changes just its own step, and moves no time" {
   var record = Record()
   for step, act in [Act.touch(:left, :face), Act.change(:left), Act.join] {

@@ -19,6 +19,10 @@ test "rules that leave a spot out can't be read" {
   expect json.try_decode<SiteRules>(`{"things": []}`) is none
 }
 
+test "rules with a blank name can't be read" {
+  expect json.try_decode<SiteRules>(json.encode(SiteRules()).replace(`"Cart"`, `" "`)) is none
+}
+
 fn rename_cart(name: Name) -> SiteRules {
   var rules = SiteRules()
   rules.set(:cart, Thing { ..rules.thing(:cart), name })
