@@ -22,6 +22,7 @@ To run it, with Node 22.15 or later:
 
     stet run --watch    # serves it at http://127.0.0.1:8080
     stet test
+    stet prove
     stet release        # writes site/dist, to serve at the top of any static site
 
 ## The rules that it keeps
@@ -45,42 +46,107 @@ The brief leaves these open, so they were decided here:
   Needed is in time plus missed. One that's still due when the record ends is shown, but not counted.
 - **An observation keeps the rules that it began with,** until the trainer asks for the new ones on
   the pad. Reopening one finishes whichever was on the pad.
+- **Each thing has its own name,** of at most 24 characters as a browser counts them. Case, extra
+  spaces and invisible characters don't make two names different. The form refuses any other name,
+  and a rules file that has one isn't loaded. Rules and reports that were saved with such a name
+  before files were checked still open as they were, and the form asks for a better name when that
+  thing is next edited.
 
 ## What's proved
 
-These hold for every record and every set of site rules. All but the last claim are in site/src/rules.
+These hold for every record and every set of site rules. site/src/rules/meaning.stet defines their
+terms: which touches count, which glove they dirty, how contamination moves, what clears it, and
+what's due, missed or in time. It calls no code but the lookup of a thing's role, so a slip in the
+code can't change it. Read it to see just what's promised.
 
-- The page finds contamination on a place exactly when a plain step-by-step definition does, in
-  which it moves only by a recorded contact (`is_on` and `follow` in trails.stet).
+**Where contamination goes** (trails.stet)
+
+- The page finds it on a place exactly when the definition does, in which it moves only by a
+  recorded contact (`follow`).
 - It's nowhere before its source is touched, and nothing that's recorded later alters where it was
   (`passes_only_forward`).
 - A change clears that glove, and leaves the other glove and every thing as they were
   (`a_change_clears_one_glove`).
-- No touch of a source is behind two misses, and every miss has one behind it
-  (`each_is_counted_once`). The tally's count of misses is the number of those misses.
-- Contamination is never on something that only clean gloves may touch without a miss that answers
-  for it (`nothing_goes_unreported`). Every miss is a contaminated glove touching such a thing
-  (`nobody_is_wrongly_blamed`).
-- A traced chain begins at a touch of its source, and each link is a later recorded contact, made
-  before the place that it came from was cleared (`every_link_was_recorded`).
-- A record's times never run backward, and `saved.delete` is called only after a yes to a question.
-  The second relies on Stet's experimental model of a page.
+
+**The score** (misses.stet and findings.stet)
+
+- A glove "needs changing" exactly when something on it came from a source that calls for a change,
+  and "needs cleaning" when it has anything else (`load`). What it's due is chosen in the same way,
+  from what hasn't been counted yet (`due`), and a miss names what was due
+  (`a_miss_names_what_was_due`).
+- The misses are exactly the touches of a product or a tool by a glove that was due (`find_misses`).
+  No touch of a source is behind two of them (`each_is_counted_once`).
+- Contamination is never on a product or a tool without a miss that answers for it
+  (`nothing_goes_unreported`), and no clean glove is blamed (`nobody_is_wrongly_blamed`).
+- The counts of cleanings in time and missed are exact (`tally`). The percentage is rounded down, and
+  is never 100 if anything was missed (`percent_in_time`).
+- Each step gets the one verdict that it deserves (`verdict`).
+
+**The report** (findings.stet, jobs.stet, chains.stet and lanes.stet)
+
+- The products that it names are exactly those that had contamination on them at any time, even if
+  they were then replaced. So it finds none only if no recorded touch brought any
+  (`products_reached`).
+- "Before work goes on" has exactly the gloves and other things that are dirty at the end, with what
+  each glove needs, and the products that were reached (`jobs_left`).
+- For each miss, the sources, the products and tools reached, the count of later touches and the
+  last cleaning that was in vain are exact (`sources`, `reached`, `touches_affected` and
+  `cleaning_in_vain`).
+- Each of a miss's chains begins at a touch of a source that's behind that miss, and ends on a
+  product or a tool. Each link is a later recorded contact, from a place that still had that
+  contamination. Between them the chains show every source, every product and tool reached, and the
+  missed touch itself (`explain`).
+- A timeline lane's spans give just what was on that place after each step (`spans`).
+
+**What must never happen** (harms.stet). These don't use the definitions, so they check those too.
+
+- A glove that goes from a source to a product without what the site asks for always gets that
+  product named and a miss counted. So does one that goes by way of an unwiped tool or surface,
+  whichever gloves are changed while the contamination waits there.
+- A product is never named beside a perfect score.
+- Someone who always does what's asked, straight after touching a source, has no miss and no product
+  named.
+- Cleaning or changing a glove twice in a row earns nothing the second time.
+
+**What's kept** (observation.stet, site_rules.stet, saved.stet and app.stet)
+
+- A record's times never run backward. A new step goes at the end, and a correction swaps one step's
+  hand, moves it up by one or removes it, and changes nothing else.
+- `SiteRules.set`, which the form uses, refuses a name exactly when it's too long or is another
+  thing's, and `saved.replace_rules` is never given rules with such a name.
+- `saved.delete` and `saved.replace_rules` are called only after a yes to a question. These claims
+  about calls rely on Stet's experimental model of a page.
+
+### Where the proofs stop
+
+- They're about the values that the rules give, and not about the words or pictures that show them,
+  or about a view passing in the right observation.
+- They say what a call returns, and not that it never panics, or how long it takes.
+- They take a site's roles and the trainer's taps as given.
+- The claims on names share `name_key` with the code, so which names count as the same is only tested.
+
+## What's checked as it runs
+
+- Whatever is read from storage or a file has a thing for every spot, no blank name, and times that
+  don't run backward.
+- The starting rules' names are checked each time that those rules are made.
 
 ## What's only tested
 
-- Whether a glove needs a cleaning or a change, and the count of cleanings done in time. These are
-  compared with a plain model on generated records and rules.
-- Which touches count as touching a source, and which things need a clean glove. The proofs take
-  those from `Act.exposure` and the table in site_rules.stet, so a slip there would get past them.
-- Each step's verdict, which chains a report shows, the touches that a miss affected, and the timeline.
-- All that's drawn, and the taps, keys, corrections, saving and files. Page tests read the figures
-  back, and also try two tabs, a phone's screen, random taps and a record of 1,000 steps. At that
-  size, with 84 misses, a tap took about 0.1 s and the report about 3 s in headless Chromium.
+- The report's wording. Page tests open reports of generated records, and compare the figures, the
+  sentence on product, each miss's story and the jobs with a plain model (plain_model.tests). They
+  read each drawn chain back too.
+- The order in which sources and things are named, and that none is named twice. That a chain takes
+  the earliest way to a thing, and that none is only the start of another. Which lanes a timeline has.
+- All else that's drawn, and the taps, keys, undo, saving and files. That an observation keeps its
+  rules. Page tests also try two tabs, a phone's screen, random taps and a record of 1,000 steps. At
+  that size, with 84 misses, a tap took about 0.1 s and the report about 3 s in headless Chromium.
 
 ## The code
 
-site/src/rules has the rules, with no page in them. saved.stet and pad.stet hold the state, and
-site/src/views draws it. The drawings are in site/public/things.
+site/src/rules has the rules, with no page in them, and the steps of their proofs are in its proofs
+folder. saved.stet and pad.stet hold the state, and site/src/views draws it. The drawings are in
+site/public/things.
 
 It uses Stet's look, icons, data table, undo, dialogs, menus, toasts, tooltips, shortcuts and file
 button. These parts were left out:
