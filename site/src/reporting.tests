@@ -124,3 +124,34 @@ test "reopening an older report finishes the observation that was on the pad" {
   tab.click("Reports")
   expect tab.count(css(".row-link")) == 2 and tab.count(css(".badge")) == 1
 }
+
+test "two gloves that pushed the cart miss two cleanings, even if they then met" {
+  tab = open_tab("/")
+  left(tab, ["Cart"])
+  right(tab, ["Cart"])
+  if each(true, false) {
+    tab.click("Gloves touch")
+  } else {
+    right(tab, ["Bench top"])
+    left(tab, ["Bench top"])
+  }
+
+  left(tab, ["Device"])
+  right(tab, ["Pouch"])
+  finish(tab)
+  expect figures(tab) == ["2", "0", "2"]
+  expect tab.texts(css(".concern h3"))
+    == ["Left glove wasn't cleaned", "Right glove wasn't cleaned"]
+  expect tab.texts(css(".effect"))[1] == "It may have reached Pouch. No later touch was affected."
+  expect tab.texts(css(".concern:nth-of-type(2) .node")) == ["Cart", "Right glove", "Pouch"]
+}
+
+test "a glove that's changed before it touches anything is in time, though the other one wasn't" {
+  tab = open_tab("/")
+  right(tab, ["Face"])
+  tab.click("Gloves touch")
+  left(tab, ["Device"])
+  tab.click("Change right glove")
+  finish(tab)
+  expect figures(tab) == ["2", "1", "1"]
+}
