@@ -32,6 +32,40 @@ pub proof fn a_dirty_touch_is_never_hidden(
   a_product_is_reported(findings, first, product, last + 1)
 }
 
+// A glove goes from a source to its next product or tool. That very touch is a miss, whatever the
+// other glove has touched or missed meanwhile.
+pub proof fn each_glove_answers_for_itself(
+  findings: Findings,
+  hand: Hand,
+  source: Spot,
+  thing: Spot,
+  first: Size,
+  last: Size,
+) {
+  require first < last < findings.acts.size and findings.rules.role(thing) is :product | :tool
+  require findings.acts[first] == :touch(hand, source)
+    and findings.acts[last] == :touch(hand, thing)
+  require findings.is_neglected(hand, source, first, last)
+  require every step in first + 1..last {
+    if findings.acts[step] is :touch(used, spot) and used == hand {
+      findings.rules.role(spot) is not :product | :tool
+    }
+  }
+
+  claim any miss in findings.misses { miss.step == last and miss.hand == hand }
+}
+
+// A cleaning that's due never drops out of the count. It stays due until that same glove is cleaned
+// or changed in time, or has a miss.
+pub proof fn a_due_cleaning_is_never_dropped(findings: Findings, hand: Hand, step: Size) {
+  require step < findings.acts.size
+  require findings.due(hand, step) is not none and findings.due(hand, step + 1) is none
+  claim match findings.acts[step] {
+    :clean(used) | :change(used) => used == hand and findings.verdict(step) == :in_time
+    else => any miss in findings.misses { miss.step == step and miss.hand == hand }
+  }
+}
+
 // A glove goes from a source to a tool or a surface, which isn't wiped. Either glove then goes from
 // there to a product. However many gloves were changed between, the report names that product.
 pub proof fn a_dirty_tool_is_never_hidden(
