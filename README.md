@@ -41,7 +41,9 @@ The brief leaves these open, so they were decided here:
   All that follows belongs to that miss, even after a fresh glove picks it up again. A shared
   surface passes contamination on, but touching one isn't a miss.
 - **Each glove counts by itself.** Several sources on one glove make one miss, since one cleaning or
-  change would have done. Going back to a source after a miss calls for another cleaning.
+  change would have done. Going back to a source after a miss calls for another cleaning. If both
+  gloves are due, a miss by one leaves the other due, even when it's the same contamination on both.
+  Each of two such misses lists all that it reached from then on.
 - **A cleaning is in time** if it removes all that the glove could still have caused a miss with.
   Needed is in time plus missed. One that's still due when the record ends is shown, but not counted.
 - **An observation keeps the rules that it began with,** until the trainer asks for the new ones on
@@ -75,7 +77,8 @@ code can't change it. Read it to see just what's promised.
   from what hasn't been counted yet (`due`), and a miss names what was due
   (`a_miss_names_what_was_due`).
 - The misses are exactly the touches of a product or a tool by a glove that was due (`find_misses`).
-  No touch of a source is behind two of them (`each_is_counted_once`).
+  No touch of a source is behind two misses of one glove. It's behind one of each only if both gloves
+  were due for it before the first of those (`each_is_counted_once`).
 - Contamination is never on a product or a tool without a miss that answers for it
   (`nothing_goes_unreported`), and no clean glove is blamed (`nobody_is_wrongly_blamed`).
 - The counts of cleanings in time and missed are exact (`tally`). The percentage is rounded down, and
@@ -86,7 +89,7 @@ code can't change it. Read it to see just what's promised.
 
 - The products that it names are exactly those that had contamination on them at any time, even if
   they were then replaced. So it finds none only if no recorded touch brought any
-  (`products_reached`).
+  (`products_reached`). Each is listed under a miss (`every_product_has_its_miss`).
 - "Before work goes on" has exactly the gloves and other things that are dirty at the end, with what
   each glove needs, and the products that were reached (`jobs_left`).
 - For each miss, the sources, the products and tools reached, the count of later touches and the
@@ -103,6 +106,9 @@ code can't change it. Read it to see just what's promised.
 - A glove that goes from a source to a product without what the site asks for always gets that
   product named and a miss counted. So does one that goes by way of an unwiped tool or surface,
   whichever gloves are changed while the contamination waits there.
+- If a glove isn't cleaned or changed as its source asks, its next touch of a product or a tool is a
+  miss of its own, whatever the other glove does.
+- A cleaning that's due stays due until that glove is cleaned or changed in time, or has a miss.
 - A product is never named beside a perfect score.
 - Someone who always does what's asked, straight after touching a source, has no miss and no product
   named.

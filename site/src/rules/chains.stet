@@ -84,26 +84,40 @@ pub fn reached(findings: Findings, index: Size) -> List<Spot> {
   }
 
   miss = findings.misses[index]
-  stays = miss.causes.flat_map(trail => trail.stays).sorted_by(stay => stay.arrived)
   var spots = List<Spot>()
-  for done, stay in stays {
+  for step in miss.step..findings.acts.size {
     invariant every spot: Spot {
       spots.has(spot)
         == (meaning.needs_clean_glove(findings.rules, spot)
-          and any it in stays[..done] { it.place == :thing(spot) })
+          and any it in miss.step..step { any_brings(findings, miss.causes, it, spot) })
     }
 
-    :thing(spot) = stay.place else continue
-    if findings.rules.role(spot).is_protected and not spots.has(spot) { spots.push(spot) }
+    :touch(hand, spot) = findings.acts[step] else continue
+    if spots.has(spot) or not findings.rules.role(spot).is_protected { continue }
+    if miss.causes.any(trail => trail.is_on(:glove(hand), step)) { spots.push(spot) }
   }
 
-  prove every spot: Spot {
-    spots.has(spot)
-      == (meaning.needs_clean_glove(findings.rules, spot) and gets_to(miss.causes, spot))
-  }
-
-  proof reached_by_a_stay(findings.rules, findings.acts, miss)
   spots
+}
+
+// No product is named in a report without a miss that lists it, and so has a chain to it.
+pub proof fn every_product_has_its_miss(findings: Findings, product: Spot) {
+  require findings.products_reached().has(product)
+  claim any miss in findings.misses {
+    meaning.is_reached_by(findings.rules, findings.acts, product, miss.step)
+  }
+
+  prove every origin in 0..findings.acts.size {
+    every moment in 0..=findings.acts.size {
+      if meaning.carries(findings.rules, findings.acts, origin, :thing(product), moment) {
+        any miss in findings.misses {
+          meaning.is_reached_by(findings.rules, findings.acts, product, miss.step)
+        }
+      }
+    }
+  } by {
+    brought_after_a_miss(findings, origin, product, moment)
+  }
 }
 
 // The sources behind a miss, in the order that they were first touched.
@@ -127,22 +141,68 @@ pub fn sources(findings: Findings, index: Size) -> List<Spot> {
   spots
 }
 
-// The chain that first brought any of these trails to a thing.
-fn first_chain(causes: [Trail], spot: Spot) -> Chain? {
-  claim (result is not none) == gets_to(causes, spot)
-  claim if result is some(chain) {
-    any trail in causes { chain.is_first_way(trail, spot) }
+// The chain that first brought any of these causes of a miss to a thing, from that miss on. Of
+// those that one touch brought, it's the shortest.
+fn first_chain(findings: Findings, causes: [Trail], missed: Size, spot: Spot) -> Chain? {
+  spec rules = findings.rules
+  spec acts = findings.acts
+  proved require missed < acts.size and meaning.needs_clean_glove(rules, spot)
+  proved require every trail in causes {
+    trail.is_true_to(rules, acts) and meaning.is_behind(rules, acts, trail.origin, missed)
   }
 
-  all = causes.filter_map(trail => first_way(trail, spot))
-  all.min_by(chain => chain.stays[chain.stays.size - 1].arrived)
+  claim if result is none {
+    every step in missed..acts.size { not any_brings(findings, causes, step, spot) }
+  }
+
+  claim if result is some(chain) {
+    chain.belongs_to(rules, acts, missed)
+      and chain.passes(spot)
+      and any trail in causes { trail.exposure.source == chain.source }
+      and if any_brings(findings, causes, missed, spot) { chain.shows_step(missed) }
+  }
+
+  for step in missed..findings.acts.size {
+    invariant every it in missed..step { not any_brings(findings, causes, it, spot) }
+
+    var shortest: Chain? = none
+    for trail in causes {
+      chain = chain_by(findings, trail, step, spot) else continue
+      if shortest is some(other) and other.stays.size <= chain.stays.size { continue }
+      shortest = chain
+    }
+
+    if shortest is not none { return shortest }
+  }
+
+  none
 }
 
-fn first_way(trail: Trail, spot: Spot) -> Chain? {
-  claim (result is not none) == any stay in trail.stays { stay.place == :thing(spot) }
-  claim if result is some(chain) { chain.is_first_way(trail, spot) }
+// The chain by which a step brought a trail to a thing, if it did. The thing may have had it
+// already, from the other glove.
+fn chain_by(findings: Findings, trail: Trail, step: Size, spot: Spot) -> Chain? {
+  spec rules = findings.rules
+  spec acts = findings.acts
+  proved require step < acts.size and meaning.needs_clean_glove(rules, spot)
+  proved require trail.is_true_to(rules, acts)
+  claim (result is not none) == meaning.brings(rules, acts, step, trail.origin, spot)
+  claim if result is some(chain) {
+    chain.is_real(rules, acts)
+      and chain.source == trail.exposure.source
+      and chain.stays[0].arrived == trail.origin
+      and chain.stays[chain.stays.size - 1].place == :thing(spot)
+      and chain.stays[chain.stays.size - 1].arrived == step
+  }
 
-  chain_to(trail, try trail.stays.find_where(stay => stay.place == :thing(spot)))
+  :touch(hand, touched) = findings.acts[step] else return none
+  if touched != spot { return none }
+  from = try trail.stays.find_where(stay => stay.covers(:glove(hand), step))
+  var chain = chain_to(trail, from)
+  proof a_trail_is_real(rules, acts, trail, chain)
+  chain.stays.push(
+    trails.begin_stay(findings.acts, trail.exposure.remedy, :thing(spot), step, from)
+  )
+  chain
 }
 
 // A chain to everything that a miss reached, and from each of its sources. One that's only the
@@ -213,8 +273,7 @@ fn chains_to_things(findings: Findings, index: Size) -> List<Chain> {
 
   miss = findings.misses[index]
   spots = reached(findings, index)
-  proof first_ways_belong(rules, acts, miss)
-  proof reached_by_a_stay(rules, acts, miss)
+  prove meaning.brings(rules, acts, missed, miss.causes[0].origin, miss.spot)
   prove spots.has(miss.spot)
 
   var all = List<Chain>()
@@ -226,7 +285,7 @@ fn chains_to_things(findings: Findings, index: Size) -> List<Chain> {
       }
     }
 
-    if first_chain(miss.causes, spot) is some(chain) { all.push(chain) }
+    if first_chain(findings, miss.causes, miss.step, spot) is some(chain) { all.push(chain) }
   }
 
   all
@@ -244,14 +303,13 @@ fn chain_from(findings: Findings, index: Size, source: Spot) -> Chain? {
   }
 
   miss = findings.misses[index]
-  proof first_ways_belong(rules, acts, miss)
   causes = miss.causes.filter(trail => trail.exposure.source == source)
   prove every trail in causes { miss.causes.has(trail) and trail.exposure.source == source }
   prove if meaning.is_source_of(rules, acts, source, missed) {
     any trail in miss.causes { trail.exposure.source == source }
   }
 
-  first_chain(causes, miss.spot)
+  first_chain(findings, causes, miss.step, miss.spot)
 }
 
 fn without_starts(all: [Chain]) -> List<Chain> {

@@ -61,3 +61,13 @@ test "the chain to a thing is the one that got there first" {
   expect chains_of(acts)
     == ["cart left@0 driver@3", "cart left@0 logbook@1 right@4 device@5", "gown left@2 driver@3"]
 }
+
+test "the second glove's miss shows its own touch, and nothing that was reached before it" {
+  acts: List<Act> = [
+    :touch(:left, :face), :join, :touch(:left, :driver), :touch(:left, :device),
+    :touch(:right, :device),
+  ]
+  findings = Findings(SiteRules(), acts)
+  expect reached(findings, 0) == [:driver, :device] and reached(findings, 1) == [:device]
+  expect explain(findings, 1).map(chain => chain.stays.map(stay => stay.arrived)) == [[0, 1, 4]]
+}

@@ -61,21 +61,11 @@ pub fn Findings.load(self, place: Place, moment: Int) -> Remedy? {
 
 // What a glove needs at a moment to avoid a miss. That leaves out whatever has been counted
 // already.
-pub fn Findings.due(self, hand: Hand, moment: Int) -> Remedy? {
-  claim if 0 <= moment <= @acts.size { result == meaning.due(@rules, @acts, hand, moment) }
+pub fn Findings.due(self, hand: Hand, moment: Size) -> Remedy? {
+  require moment <= @acts.size
+  claim result == meaning.due(@rules, @acts, hand, moment)
 
-  prove every trail in @trails {
-    if 0 <= moment <= @acts.size {
-      meaning.has_got_through(@rules, @acts, trail.origin, moment)
-        == (misses.breach(@rules, trail) is some(step) and step < moment)
-    }
-  } by {
-    misses.breach_is_the_first(@rules, @acts, trail, moment)
-  }
-
-  strongest(@trails, trail => {
-    trail.is_on(:glove(hand), moment) and moment <= (misses.breach(@rules, trail) else moment)
-  })
+  strongest(misses.pending(@rules, @acts, @trails, hand, moment), _ => true)
 }
 
 fn strongest(all: [Trail], counts: fn(Trail) -> Bool) -> Remedy? {

@@ -103,7 +103,13 @@ pub spec fn has_got_through(rules: SiteRules, acts: [Act], origin: Int, moment: 
   }
 }
 
-// Whether it's on a glove, and could still cause a miss.
+// Whether an act is a touch of a product or a tool by this glove.
+pub spec fn is_work(rules: SiteRules, act: Act, hand: Hand) -> Bool {
+  act is :touch(used, spot) and used == hand and needs_clean_glove(rules, spot)
+}
+
+// Whether it's on a glove, and could still cause a miss. What a glove picks up after it has got
+// through belongs to that miss. But a glove that had it already is still due, until its own turn.
 pub spec fn is_pending(
   rules: SiteRules,
   acts: [Act],
@@ -111,8 +117,13 @@ pub spec fn is_pending(
   hand: Hand,
   moment: Int,
 ) -> Bool {
-  carries(rules, acts, origin, :glove(hand), moment)
-    and not has_got_through(rules, acts, origin, moment)
+  if not 0 < moment <= acts.size or not carries(rules, acts, origin, :glove(hand), moment) {
+    return false
+  }
+
+  not has_got_through(rules, acts, origin, moment)
+    or (is_pending(rules, acts, origin, hand, moment - 1)
+      and not is_work(rules, acts[moment - 1], hand))
 }
 
 // What a glove needs if it's to touch a product or a tool without a miss.
@@ -126,7 +137,7 @@ pub spec fn due(rules: SiteRules, acts: [Act], hand: Hand, moment: Int) -> Remed
   if needs_change { :change } else { :clean }
 }
 
-// Whether a step takes what was picked up at `origin` to a product or a tool, for the first time.
+// Whether a step is a touch of a product or a tool, by a glove that `origin` had left due.
 pub spec fn is_behind(rules: SiteRules, acts: [Act], origin: Int, step: Int) -> Bool {
   0 <= step < acts.size
     and acts[step] is :touch(hand, spot)
@@ -192,10 +203,19 @@ pub spec fn is_source_of(rules: SiteRules, acts: [Act], source: Spot, missed: In
   }
 }
 
-// Whether a thing is a product or a tool that ever had on it something behind that miss.
+// Whether a step is a touch of a thing, by a glove that had what was picked up at `origin`.
+pub spec fn brings(rules: SiteRules, acts: [Act], step: Int, origin: Int, spot: Spot) -> Bool {
+  0 <= step < acts.size
+    and acts[step] is :touch(hand, touched)
+    and touched == spot
+    and carries(rules, acts, origin, :glove(hand), step)
+}
+
+// Whether a thing is a product or a tool to which something behind that miss was brought, by the
+// missed touch or a later one.
 pub spec fn is_reached_by(rules: SiteRules, acts: [Act], spot: Spot, missed: Int) -> Bool {
   needs_clean_glove(rules, spot) and any origin in 0..acts.size {
     is_behind(rules, acts, origin, missed)
-      and any moment in 0..=acts.size { carries(rules, acts, origin, :thing(spot), moment) }
+      and any step in missed..acts.size { brings(rules, acts, step, origin, spot) }
   }
 }

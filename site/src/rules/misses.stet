@@ -1,7 +1,8 @@
 // Works out which cleanings were missed.
 //
 // A cleaning is missed at the touch that first takes some contamination to a product or a tool.
-// Wherever that contamination goes afterward is a result of the same miss, and not a new one.
+// Wherever that contamination goes afterward is a result of the same miss, and not a new one. But
+// if it was on the other glove already, that glove still needs a cleaning of its own.
 import ./acts { Act, Exposure, Hand, Place }
 import ./meaning { is_behind, needs_clean_glove }
 import ./site_rules { Remedy, SiteRules, Spot }
@@ -26,8 +27,51 @@ pub fn is_protected(rules: SiteRules, place: Place) -> Bool {
 }
 
 // The step at which a trail first reaches a product or a tool, if it ever does.
-pub fn breach(rules: SiteRules, trail: Trail) -> Size? {
+fn breach(rules: SiteRules, trail: Trail) -> Size? {
   trail.stays.first_where(stay => is_protected(rules, stay.place))?.arrived
+}
+
+// The trails that leave a glove due at a moment. Each came onto it before getting through anywhere,
+// and the glove hasn't taken it to a product or a tool yet.
+pub fn pending(
+  rules: SiteRules,
+  acts: [Act],
+  all: [Trail],
+  hand: Hand,
+  moment: Size,
+) -> List<Trail> {
+  require moment <= acts.size
+  claim every trail in result { all.has(trail) }
+  claim every trail in all {
+    if trail.is_true_to(rules, acts) {
+      result.has(trail) == meaning.is_pending(rules, acts, trail.origin, hand, moment)
+    }
+  }
+
+  last_work = acts[..moment].find_last_where(act => is_work(rules, act, hand)) else -1
+  prove every trail in all {
+    if trail.is_true_to(rules, acts) {
+      is_pending(rules, trail, hand, last_work, moment)
+        == meaning.is_pending(rules, acts, trail.origin, hand, moment)
+    }
+  } by {
+    pending_by_a_stay(rules, acts, trail, hand, last_work, moment)
+  }
+
+  all.filter(trail => is_pending(rules, trail, hand, last_work, moment))
+}
+
+fn is_work(rules: SiteRules, act: Act, hand: Hand) -> Bool {
+  claim result == meaning.is_work(rules, act, hand)
+
+  act is :touch(used, spot) and used == hand and rules.role(spot).is_protected
+}
+
+fn is_pending(rules: SiteRules, trail: Trail, hand: Hand, last_work: Int, moment: Size) -> Bool {
+  if trail.origin >= moment { return false }
+  through = breach(rules, trail) else moment
+  last_work < through
+    and trail.stays.any(stay => stay.covers(:glove(hand), moment) and stay.arrived < through)
 }
 
 // Whether a miss really happened, and has just the causes that were behind it.
@@ -60,39 +104,12 @@ pub spec fn are_complete(rules: SiteRules, acts: [Act], all: [Miss]) -> Bool {
 
 pub fn find_misses(rules: SiteRules, acts: [Act], all: [Trail]) -> List<Miss> {
   claim if trails.are_complete(rules, acts, all) { are_complete(rules, acts, result) }
-  claim every miss in result {
-    miss.step < acts.size
-      and acts[miss.step] == :touch(miss.hand, miss.spot)
-      and miss.causes.size > 0
-      and miss.causes == all.filter(trail => breach(rules, trail) == miss.step)
-  }
-
-  claim every later in 0..result.size {
-    every earlier in 0..later { result[earlier].step < result[later].step }
-  }
-
-  claim every trail in all {
-    every step in 0..acts.size {
-      if breach(rules, trail) == step and acts[step] is :touch(_, _) {
-        any miss in result { miss.step == step }
-      }
-    }
-  }
-
-  prove every trail in all {
-    every step in 0..acts.size {
-      if trail.is_true_to(rules, acts) {
-        (breach(rules, trail) == step) == is_behind(rules, acts, trail.origin, step)
-      }
-    }
-  } by {
-    breach_is_behind(rules, acts, trail, step)
-  }
 
   var misses = List<Miss>()
   for step, act in acts {
     :touch(hand, spot) = act else continue
-    causes = all.filter(trail => breach(rules, trail) == step)
+    if not rules.role(spot).is_protected { continue }
+    causes = pending(rules, acts, all, hand, step)
     if not causes.is_empty() { misses.push(Miss { step, hand, spot, causes }) }
   }
 
@@ -103,19 +120,30 @@ pub spec fn misses_in(rules: SiteRules, acts: [Act]) -> [Miss] {
   find_misses(rules, acts, trails.follow_all(rules, acts))
 }
 
-// Each missed cleaning is counted once: no touch of a source is behind two misses, however far its
-// contamination goes, and every miss has such a touch behind it.
-pub proof fn each_is_counted_once(rules: SiteRules, acts: [Act]) {
-  spec misses = misses_in(rules, acts)
-  claim every miss in misses { miss.causes.size > 0 }
-  claim every i, one in misses {
-    every j, other in misses {
-      every a in one.causes {
-        every b in other.causes {
-          if a.origin == b.origin { i == j }
+// Each missed cleaning is counted once, however far its contamination goes. Every miss has a touch
+// of a source behind it, and no such touch is behind two misses of one glove. It's behind a miss of
+// the other glove only if that one was due for it too, before the first miss.
+pub proof fn each_is_counted_once(rules: SiteRules, acts: [Act], one: Miss, later: Miss) {
+  require misses_in(rules, acts).has(one) and misses_in(rules, acts).has(later)
+  claim one.causes.size > 0
+  claim if one.step < later.step {
+    every a in one.causes {
+      every b in later.causes {
+        if a.origin == b.origin {
+          later.hand != one.hand and meaning.is_pending(rules, acts, a.origin, later.hand, one.step)
         }
       }
     }
+  }
+
+  prove every origin in 0..acts.size {
+    if one.step < later.step
+        and is_behind(rules, acts, origin, one.step)
+        and is_behind(rules, acts, origin, later.step) {
+      later.hand != one.hand and meaning.is_pending(rules, acts, origin, later.hand, one.step)
+    }
+  } by {
+    nothing_new_is_pending(rules, acts, origin, one.step, later.hand, later.step)
   }
 }
 
@@ -135,14 +163,7 @@ pub proof fn nothing_goes_unreported(
     miss.step < moment and any cause in miss.causes { cause.origin == origin }
   }
 
-  all = trails.follow_all(rules, acts)
-  if all.first_where(trail => trail.origin == origin) is some(trail) {
-    prove trail.is_on(:thing(spot), moment)
-    if breach(rules, trail) is some(step) {
-      breach_is_by_a_dirty_glove(rules, acts, trail, step)
-      breach_is_a_miss(rules, acts, all, trail, step)
-    }
-  }
+  gets_through_by_a_miss(rules, acts, origin, moment)
 }
 
 // Nobody is blamed for a clean glove, or for touching something that any glove may touch.
@@ -151,10 +172,6 @@ pub proof fn nobody_is_wrongly_blamed(rules: SiteRules, acts: [Act], miss: Miss,
   claim needs_clean_glove(rules, miss.spot)
   claim cause.origin < miss.step and meaning.exposure(rules, acts[cause.origin]) == cause.exposure
   claim meaning.is_on(rules, acts, cause.origin, cause.exposure, :glove(miss.hand), miss.step)
-
-  prove trails.follow_all(rules, acts).has(cause) and breach(rules, cause) == miss.step
-
-  breach_is_by_a_dirty_glove(rules, acts, cause, miss.step)
 }
 
 // A report says that a glove wasn't changed, and not just cleaned, exactly when it was due a

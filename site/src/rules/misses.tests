@@ -46,3 +46,18 @@ test "a cleaning in time prevents a miss, unless the site asks for a change" {
   expect missed_steps([:touch(:left, :face), :clean(:left), :touch(:left, :device)]) == [2]
   expect missed_steps([:touch(:left, :face), :change(:right), :touch(:left, :device)]) == [2]
 }
+
+test "a glove that was due already has a miss of its own, whichever goes first, and only one" {
+  (first, second) = each((Hand.left, Hand.right), (Hand.right, Hand.left))
+  both: List<Act> = [:touch(first, :device), :touch(second, :device)]
+  expect missed_steps([Act.touch(:left, :face), Act.join] + both + [Act.join] + both) == [2, 3]
+}
+
+test "a glove that only gets it after the miss has none" {
+  start: List<Act> = [:touch(:left, :face), :touch(:left, :device)]
+  expect missed_steps(start + [:join, :touch(:right, :pouch)]) == [1]
+
+  // It was due, but was changed in time.
+  again: List<Act> = [:touch(:left, :face), :join, :touch(:left, :device), :change(:right), :join]
+  expect missed_steps(again + [:touch(:right, :pouch)]) == [2]
+}

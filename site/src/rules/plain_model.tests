@@ -53,9 +53,11 @@ pub data ModelMiss {
   affected: Int = 0,
 }
 
-// It goes through the acts once, with a set of marks on each place.
+// It goes through the acts once, with a set of marks on each place. `owed` has what a glove was due
+// for when the other one had a miss.
 pub type Model {
   marks: Map<Place, Set<Mark>> = Map(),
+  owed: Map<Hand, List<Mark>> = Map(),
   last_survived: Map<(Hand, Mark), Size> = Map(),
   dirtied_products: Set<Spot> = Set(),
   pub readonly misses: List<ModelMiss> = [],
@@ -100,7 +102,9 @@ fn Model.on(self, place: Place) -> List<Mark> {
 }
 
 fn Model.uncounted(self, hand: Hand) -> List<Mark> {
-  @on(:glove(hand)).filter(mark => not @misses.any(miss => miss.marks.has(mark.step)))
+  @on(:glove(hand)).filter(mark => {
+    @owed.get(hand)?.has(mark) == true or not @misses.any(miss => miss.marks.has(mark.step))
+  })
 }
 
 fn ModelMiss.is_among(self, marks: [Mark]) -> Bool { marks.any(mark => @marks.has(mark.step)) }
@@ -122,12 +126,13 @@ fn Model.touch(edit self, step: Int, hand: Hand, spot: Spot, role: Role) {
   }
 
   if role != :shared and @due(hand) is some(remedy) { @count_miss(step, hand, remedy) }
+  brought = @on(:glove(hand))
   @mix(step, :glove(hand), :thing(spot))
 
   left = @on(:thing(spot))
   if role == :product and not left.is_empty() { @dirtied_products.add(spot) }
   for edit miss in @misses {
-    if role != :shared and miss.is_among(left) and not miss.reached.has(spot) {
+    if role != :shared and miss.is_among(brought) and not miss.reached.has(spot) {
       miss.reached.push(spot)
     }
   }
@@ -139,6 +144,10 @@ fn Model.count_miss(edit self, step: Int, hand: Hand, remedy: Remedy) {
   for mark in marks {
     if not sources.has(mark.source) { sources.push(mark.source) }
   }
+
+  other = if hand == :left { Hand.right } else { Hand.left }
+  @owed[other] = @uncounted(other)
+  @owed[hand] = []
 
   cleaned_in_vain = marks.filter_map(mark => @last_survived.get((hand, mark))).max()
   @misses.push(ModelMiss {
@@ -154,6 +163,7 @@ fn Model.wash(edit self, step: Size, hand: Hand, is_change: Bool) {
   was_due = @due(hand) is not none
   left = @on(:glove(hand)).filter(mark => not is_change and mark.needs_change)
   @marks[:glove(hand)] = Set.of(left)
+  @owed.get_or_insert(hand, []).retain(mark => left.has(mark))
   @last_survived.retain((key, _) => key.0 != hand)
   for mark in left { @last_survived[(hand, mark)] = step }
   if was_due and @due(hand) is none { @in_time += 1 }

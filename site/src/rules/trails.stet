@@ -109,7 +109,13 @@ pub fn follow(rules: SiteRules, acts: [Act], origin: Size, exposure: Exposure) -
   Trail { origin, exposure, stays }
 }
 
-fn begin_stay(acts: [Act], remedy: Remedy, place: Place, arrived: Size, came_from: Size?) -> Stay {
+pub fn begin_stay(
+  acts: [Act],
+  remedy: Remedy,
+  place: Place,
+  arrived: Size,
+  came_from: Size?,
+) -> Stay {
   require arrived < acts.size
   claim result.place == place and result.arrived == arrived and result.came_from == came_from
   claim arrived < result.cleared <= acts.size

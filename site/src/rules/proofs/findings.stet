@@ -102,6 +102,18 @@ proof fn stays_on_a_glove(
   }
 }
 
+proof fn stays_due(findings: Findings, source: Spot, hand: Hand, from: Size, to: Size) {
+  require from < to <= findings.acts.size and findings.acts[from] == :touch(hand, source)
+  require findings.is_neglected(hand, source, from, to)
+  require every step in from + 1..to {
+    not meaning.is_work(findings.rules, findings.acts[step], hand)
+  }
+
+  claim meaning.is_pending(findings.rules, findings.acts, from, hand, to)
+
+  if to > from + 1 { stays_due(findings, source, hand, from, to - 1) }
+}
+
 proof fn stays_on_a_thing(findings: Findings, origin: Size, spot: Spot, from: Size, to: Size) {
   require origin <= from < to <= findings.acts.size
   require every step in from..to { findings.acts[step] != :renew(spot) }
