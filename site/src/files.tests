@@ -101,3 +101,14 @@ test "rules and reports that were saved with a bad name still open, and the form
   tab.click("Save")
   expect tab.texts(css(".at-cart .name")) == ["Trolley"]
 }
+
+test "a file can't name a thing as a glove is, or with nothing that shows" {
+  (name, refusal) = each(
+    ("right  GLOVE", "The name “right GLOVE” in that file is a glove's, so nothing has changed."),
+    ("\u{200e}", "A thing in that file has no name, so nothing has changed."),
+  )
+
+  tab = open_tab("/?screen=rules")
+  load(tab, with_cart_called(name, json.encode(SiteRules())))
+  expect not tab.is_visible("Replace the rules") and tab.is_visible(refusal)
+}

@@ -121,3 +121,16 @@ test "two tabs can't give one name to two things" {
   expect tab.is_visible("Something else is already called that.")
   expect tab.count(css(".thing .name", text: "Jig")) == 1
 }
+
+test "a thing can't be named as a glove is, or with nothing that shows" {
+  (name, refusal) =
+    each(("Left glove", "That's what a glove is called."), ("\u{ad}", "Give it a name."))
+
+  tab = open_tab("/?screen=rules")
+  tab.click("Phone")
+  tab.type("Name", name)
+  tab.click("Save")
+  expect tab.texts(css("[role=alert]")) == [refusal]
+  tab.click("Cancel")
+  expect tab.is_disabled("Start over")
+}
