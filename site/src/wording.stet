@@ -4,7 +4,7 @@ import ./rules/acts { Act, Hand, Place }
 import ./rules/findings { Findings, Verdict }
 import ./rules/jobs { Job }
 import ./rules/observation { Observation }
-import ./rules/site_rules { Remedy, Role, SiteRules, Spot }
+import ./rules/site_rules { Remedy, Role, SiteRules, Spot, name_key }
 
 pub table glove_name(hand: Hand) -> Str {
   :left  => "Left glove"
@@ -16,6 +16,14 @@ pub fn place_name(rules: SiteRules, place: Place) -> Text {
     :glove(hand) => glove_name(hand)
     :thing(spot) => rules.thing(spot).name
   }
+}
+
+// Under the rules that a site can take on, each thing's name shows, and is no other place's.
+pub proof fn places_are_told_apart(rules: SiteRules, spot: Spot, other: Place) {
+  require rules.has_good_names() and other != :thing(spot)
+
+  spec key = name_key(place_name(rules, :thing(spot)))
+  claim not key.is_empty() and key != name_key(place_name(rules, other))
 }
 
 pub fn thing_names(rules: SiteRules, spots: [Spot]) -> Text {

@@ -144,7 +144,7 @@ fn SiteRules.judge_name(self, name: Str, spot: Spot) -> BadName? {
 }
 
 // Names that have the same key can't be told apart on a page, which draws a run of spaces as one.
-fn name_key(name: Str) -> Text {
+pub fn name_key(name: Str) -> Text {
   var seen = ""
   for char in name.chars {
     if not unicode.is_default_ignorable(char) { seen.push_char(char) }
