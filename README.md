@@ -48,11 +48,11 @@ The brief leaves these open, so they were decided here:
   Needed is in time plus missed. One that's still due when the record ends is shown, but not counted.
 - **An observation keeps the rules that it began with,** until the trainer asks for the new ones on
   the pad. Reopening one finishes whichever was on the pad.
-- **Each thing has its own name,** of at most 24 characters as a browser counts them. Case, extra
-  spaces and invisible characters don't make two names different. The form refuses any other name,
-  and a rules file that has one isn't loaded. Rules and reports that were saved with such a name
-  before files were checked still open as they were, and the form asks for a better name when that
-  thing is next edited.
+- **Each thing has its own name,** of at most 24 characters as a browser counts them. It has to
+  show, and can't be a glove's. Case, extra spaces and invisible characters don't make two names
+  different. The form refuses any other name, and a rules file that has one isn't loaded. Rules and
+  reports that were saved with such a name before it was checked still open as they were, and the
+  form asks for a better name when that thing is next edited.
 
 ## What's proved
 
@@ -118,8 +118,9 @@ code can't change it. Read it to see just what's promised.
 
 - A record's times never run backward. A new step goes at the end, and a correction swaps one step's
   hand, moves it up by one or removes it, and changes nothing else.
-- `SiteRules.set`, which the form uses, refuses a name exactly when it's too long or is another
-  thing's, and `saved.replace_rules` is never given rules with such a name.
+- `SiteRules.set`, which the form uses, refuses a name exactly when it's too long, is invisible, or
+  is another thing's or a glove's. `saved.replace_rules` is never given rules with such a name. Under
+  rules that have none, no thing is shown by another place's name (`places_are_told_apart`).
 - `saved.delete` and `saved.replace_rules` are called only after a yes to a question. These claims
   about calls rely on Stet's experimental model of a page.
 

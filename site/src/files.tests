@@ -81,6 +81,7 @@ test "rules and reports that were saved with a bad name still open, and the form
   (name, refusal) = each(
     ("Device", "Something else is already called that."),
     ("x".repeat(1000), "Keep the name to 24 characters."),
+    ("Left glove", "That's what a glove is called."),
   )
 
   tab = open_tab("/")

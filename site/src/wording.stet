@@ -6,14 +6,9 @@ import ./rules/jobs { Job }
 import ./rules/observation { Observation }
 import ./rules/site_rules { Remedy, Role, SiteRules, Spot, name_key }
 
-pub table glove_name(hand: Hand) -> Str {
-  :left  => "Left glove"
-  :right => "Right glove"
-}
-
 pub fn place_name(rules: SiteRules, place: Place) -> Text {
   match place {
-    :glove(hand) => glove_name(hand)
+    :glove(hand) => hand.glove_name()
     :thing(spot) => rules.thing(spot).name
   }
 }
@@ -68,10 +63,10 @@ expect [0s, 59.9s, 247s, 3847s].map(it => stopwatch(it)) == ["0:00", "0:59", "4:
 
 pub fn describe_act(rules: SiteRules, act: Act) -> Text {
   match act {
-    :touch(hand, spot) => "{glove_name(hand)} → {rules.thing(spot).name}"
+    :touch(hand, spot) => "{hand.glove_name()} → {rules.thing(spot).name}"
     :join => "Gloves touched each other"
-    :clean(hand) => "{glove_name(hand)} cleaned"
-    :change(hand) => "{glove_name(hand)} changed"
+    :clean(hand) => "{hand.glove_name()} cleaned"
+    :change(hand) => "{hand.glove_name()} changed"
     :renew(spot) if rules.role(spot) == :product => "{rules.thing(spot).name} replaced"
     :renew(spot) => "{rules.thing(spot).name} wiped down"
   }

@@ -12,6 +12,11 @@ pub table Hand.other(self) -> Hand {
 
 claim every hand: Hand { hand.other() != hand }
 
+pub table Hand.glove_name(self) -> Str {
+  :left  => "Left glove"
+  :right => "Right glove"
+}
+
 // Somewhere that contamination can be.
 pub type Place = glove(Hand) | thing(Spot)
 

@@ -1,6 +1,7 @@
 // What stands at a site's bench, and what the site asks of a glove that touches each thing.
 import json { Json }
 import unicode
+import ./acts { Hand }
 
 // What it takes to get contamination off a glove. A change removes all that a cleaning does.
 pub type Remedy = clean | change
@@ -97,13 +98,16 @@ pub fn SiteRules.role(self, spot: Spot) -> Role {
 // A name's length is in UTF-16 units, as a browser's field counts it.
 pub const longest_name = 24
 
-pub type BadName = too_long(Spot) | taken(Spot)
+pub type BadName = invisible | too_long(Spot) | taken(Spot) | taken_by_glove(Spot)
 
-// Whether a name fits on the bench, and tells this spot from the others in a report.
+// Whether a name is short enough, shows, and tells this spot from the other things and the gloves.
 pub spec fn SiteRules.is_good_name(self, name: Str, spot: Spot) -> Bool {
-  name.utf16_size() <= 24 and every other: Spot {
-    other == spot or name_key(@thing(other).name) != name_key(name)
-  }
+  name.utf16_size() <= 24
+    and not name_key(name).is_empty()
+    and every hand: Hand { name_key(hand.glove_name()) != name_key(name) }
+    and every other: Spot {
+      other == spot or name_key(@thing(other).name) != name_key(name)
+    }
 }
 
 // This is asked of the rules that a site takes on, and isn't a claim on the type. Files with bad
@@ -139,6 +143,8 @@ fn SiteRules.judge_name(self, name: Str, spot: Spot) -> BadName? {
 
   if name.utf16_size() > longest_name { return :too_long(spot) }
   key = name_key(name)
+  if key.is_empty() { return :invisible }
+  if Hand.all.any(hand => name_key(hand.glove_name()) == key) { return :taken_by_glove(spot) }
   is_taken = Spot.all.any(other => other != spot and name_key(@thing(other).name) == key)
   if is_taken { :taken(spot) } else { none }
 }

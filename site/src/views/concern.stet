@@ -16,7 +16,7 @@ pub view Concern(findings: Findings, record: Record, index: Size, on.replay: Siz
     <div class="title">
       <span class="number">"Miss {index + 1}"</span>
       <h3>
-        "{wording.glove_name(@miss.hand)} wasn't "
+        "{@miss.hand.glove_name()} wasn't "
         if @miss.remedy() == :change { "changed" } else { "cleaned" }
       </h3>
       <button

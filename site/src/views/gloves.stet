@@ -31,7 +31,7 @@ view Glove(hand: Hand) {
   <div class="glove" data-load={@load}>
     <button
       class="plain pick"
-      aria-label={wording.glove_name(hand)}
+      aria-label={hand.glove_name()}
       aria-description={wording.glove_state(@load)}
       aria-pressed={pad.choice == :hand(hand)}
       on.click={pad.choose(:hand(hand))}

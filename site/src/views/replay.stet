@@ -96,7 +96,7 @@ view GloveState(findings: Findings, hand: Hand, moment: Size) {
       <GlovePicture hand={hand}/>
       if @load is not none { <Specks/> }
     </span>
-    {wording.glove_name(hand)}
+    {hand.glove_name()}
     <span class="state">{wording.glove_state(@load)}</span>
   </div>
 }

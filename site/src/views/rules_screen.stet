@@ -96,11 +96,13 @@ action load(file: File) {
 
 fn describe_bad_name(rules: SiteRules, bad_name: BadName) -> Text {
   match bad_name {
+    :invisible => "A thing in that file has no name"
     :too_long(spot) => {
       start = unicode.truncate(rules.thing(spot).name, longest_name)
       "The name “{start}” in that file has over {longest_name} characters"
     }
     :taken(spot) => "Two things in that file are called “{rules.thing(spot).name}”"
+    :taken_by_glove(spot) => "The name “{rules.thing(spot).name}” in that file is a glove's"
   }
 }
 

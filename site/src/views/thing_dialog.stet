@@ -21,8 +21,10 @@ pub view ThingDialog(spot: Spot, on.close) {
     thing = Thing { name: valid_name, picture: @picture, role: @role, is_present: @is_present }
     saved.set_thing(spot, thing) catch bad_name {
       @problem = match bad_name {
+        :invisible => "Give it a name."
         :too_long(_) => "Keep the name to {longest_name} characters."
         :taken(_) => "Something else is already called that."
+        :taken_by_glove(_) => "That's what a glove is called."
       }
 
       return
