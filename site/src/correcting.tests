@@ -55,3 +55,14 @@ test "Undo can't erase what another tab recorded" {
   right(open_tab("/"), ["Cart"])
   expect tab.is_disabled("Undo") and logged(tab).size == 2
 }
+
+test "Undo takes back a tap on the new rules, and not the step before it" {
+  tab = open_tab("/")
+  left(tab, ["Gown", "Device"])
+  for target in ["Site rules", "Gown", "Shared surface", "Save", "Observe"] { tab.click(target) }
+  tab.click("Use the new rules for it")
+  expect figures(tab) == ["0", "0", "0"]
+  tab.click("Undo")
+  expect logged(tab) == ["Left glove → Gown", "Left glove → Device"]
+  expect figures(tab) == ["1", "0", "1"]
+}
