@@ -1,4 +1,4 @@
-import test_tabs { BrowserTab, open_tab }
+import test_tabs { BrowserTab, css, open_tab }
 import ./steps { contaminated, figures, left, logged, right }
 
 with test_tabs
@@ -65,4 +65,48 @@ test "Undo takes back a tap on the new rules, and not the step before it" {
   tab.click("Undo")
   expect logged(tab) == ["Left glove → Gown", "Left glove → Device"]
   expect figures(tab) == ["1", "0", "1"]
+}
+
+// Each way in which the pad can change what an observation finds.
+type Edit = touch | clean_both | wipe | other_hand | remove | new_rules
+type Edits = List<Edit> where it.size <= 6
+
+fn make(tab: BrowserTab, change: Edit, fresh_name: Str) {
+  match change {
+    :touch => right(tab, ["Device"])
+    :clean_both => tab.click("Clean both")
+    :wipe => for target in ["Wipe or replace", "Device"] { tab.click(target) }
+    :other_hand => correct(tab, 1, "It was the other hand")
+    :remove => correct(tab, logged(tab).size, "Remove this step")
+    :new_rules => {
+      tab.click("Site rules")
+      tab.click(css(".at-cart"))
+      tab.type("Name", fresh_name)
+      for target in ["Save", "Observe", "Use the new rules for it"] { tab.click(target) }
+    }
+  }
+}
+
+test "Undo and Redo go through just the states that the pad was in" (edits: Edits) {
+  set_time_limit(120s)
+  tab = open_tab("/")
+
+  // There are more steps than the edits can remove.
+  left(tab, ["Cart", "Driver", "Face", "Logbook", "Cart", "Pouch", "Cutters"])
+  shown = css(".step, .thing .name, .figures")
+  var states: List<List<Text>> = [tab.texts(shown)]
+  for index, change in edits {
+    make(tab, change, "Cart {index}")
+    states.push(tab.texts(shown))
+  }
+
+  for state in reverse states[..edits.size] {
+    tab.click("Undo")
+    expect tab.texts(shown) == state
+  }
+
+  for state in states[1..] {
+    tab.click("Redo")
+    expect tab.texts(shown) == state
+  }
 }
