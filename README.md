@@ -47,7 +47,7 @@ The brief leaves these open, so they were decided here:
 - **A cleaning is in time** if it removes all that the glove could still have caused a miss with.
   Needed is in time plus missed. One that's still due when the record ends is shown, but not counted.
 - **An observation keeps the rules that it began with,** until the trainer asks for the new ones on
-  the pad. Reopening one finishes whichever was on the pad.
+  the pad, which Undo can take back. Reopening one finishes whichever was on the pad.
 - **Each thing has its own name,** of at most 24 characters as a browser counts them. It has to
   show, and can't be a glove's. Case, extra spaces and invisible characters don't make two names
   different. The form refuses any other name, and a rules file that has one isn't loaded. Rules and

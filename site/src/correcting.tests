@@ -69,7 +69,6 @@ test "Undo takes back a tap on the new rules, and not the step before it" {
 
 // Each way in which the pad can change what an observation finds.
 type Edit = touch | clean_both | wipe | other_hand | remove | new_rules
-type Edits = List<Edit> where it.size <= 6
 
 fn make(tab: BrowserTab, change: Edit, fresh_name: Str) {
   match change {
@@ -87,11 +86,17 @@ fn make(tab: BrowserTab, change: Edit, fresh_name: Str) {
   }
 }
 
-test "Undo and Redo go through just the states that the pad was in" (edits: Edits) {
+test "Undo and Redo go through just the states that the pad was in" {
   set_time_limit(120s)
+
+  // Between them, these runs have each kind of edit straight after each kind.
+  first = each(Edit.all)
+  var edits = List<Edit>()
+  for next in Edit.all { edits.extend([first, next]) }
+
   tab = open_tab("/")
 
-  // There are more steps than the edits can remove.
+  // There are enough steps that the edits never remove them all.
   left(tab, ["Cart", "Driver", "Face", "Logbook", "Cart", "Pouch", "Cutters"])
   shown = css(".step, .thing .name, .figures")
   var states: List<List<Text>> = [tab.texts(shown)]

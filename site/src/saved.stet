@@ -9,9 +9,12 @@ import ./rules/site_rules { SiteRules, Spot, Thing }
 live site = storage.slot("site-rules", SiteRules())
 live store = storage.records<Observation>("observations", on.outside_change: @history.clear())
 
-// The earlier versions of the record on the pad. They're forgotten when another tab saves, so that
+// All that an observation's findings rest on. It's only changed in ways that Undo can take back.
+data Basis { rules: SiteRules, record: Record }
+
+// The earlier versions of the basis on the pad. They're forgotten when another tab saves, so that
 // Undo can't erase that tab's work.
-var history = undo.History<Record>.new(max_steps: 100)
+var history = undo.History<Basis>.new(max_steps: 100)
 
 pub live rules = @site.value
 pub live observations = @store.all
@@ -36,7 +39,7 @@ pub fn replace_rules(next: SiteRules) {
 }
 
 // There's no step for beginning an observation. The first thing that's entered begins one.
-pub fn change_pad(make_change: fn(edit Observation)) {
+fn change_pad(make_change: fn(edit Observation)) {
   if @pad_id is some(id) {
     @store.change(id, make_change)
   } else {
@@ -46,7 +49,11 @@ pub fn change_pad(make_change: fn(edit Observation)) {
   }
 }
 
-pub fn change(id: Str, make_change: fn(edit Observation)) { @store.change(id, make_change) }
+pub fn set_assembler(name: Str) { change_pad(it => it.assembler = name) }
+
+pub fn set_station(name: Str) { change_pad(it => it.station = name) }
+
+pub fn set_notes(id: Str, notes: Str) { @store.change(id, it => it.notes = notes) }
 
 pub fn delete(id: Str) {
   if @pad_id == id { @history.clear() }
@@ -63,7 +70,9 @@ pub fn add_example() -> Text {
 // Takes the observation off the pad, which is then ready for the next.
 pub fn finish() {
   for id in @observations.keys() {
-    if @observations.get(id)?.is_finished == false { change(id, it => it.is_finished = true) }
+    if @observations.get(id)?.is_finished == false {
+      @store.change(id, it => it.is_finished = true)
+    }
   }
 
   @history.clear()
@@ -72,18 +81,32 @@ pub fn finish() {
 // Puts an observation back on the pad, and finishes the one that was there.
 pub fn reopen(id: Str) {
   finish()
-  change(id, it => it.is_finished = false)
+  @store.change(id, it => it.is_finished = false)
+}
+
+fn change_basis(make_change: fn(edit Basis)) {
+  change_pad(it => {
+    var basis = Basis { rules: it.rules, record: it.record }
+    make_change(edit basis)
+    (it.rules, it.record) = (basis.rules, basis.record)
+  })
 }
 
 // Makes a change that Undo takes back as one.
 pub fn change_record(make_change: fn(edit Record)) {
-  change_pad(it => @history.change(edit it.record, make_change))
+  change_basis(basis => @history.change(edit basis, it => make_change(edit it.record)))
+}
+
+// Has the observation on the pad go by the site's present rules.
+pub fn use_new_rules() {
+  newest = @rules
+  change_basis(basis => @history.change(edit basis, it => it.rules = copy newest))
 }
 
 pub fn undo_change() {
-  if @can_undo { change_pad(it => _ = @history.undo(edit it.record)) }
+  if @can_undo { change_basis(basis => _ = @history.undo(edit basis)) }
 }
 
 pub fn redo_change() {
-  if @can_redo { change_pad(it => _ = @history.redo(edit it.record)) }
+  if @can_redo { change_basis(basis => _ = @history.redo(edit basis)) }
 }

@@ -68,7 +68,7 @@ view Names() {
       <input
         autocomplete="off"
         value={saved.on_pad?.assembler else ""}
-        on.input={saved.change_pad(it => it.assembler = value)}
+        on.input={saved.set_assembler(value)}
       />
     </label>
     <label>
@@ -76,21 +76,16 @@ view Names() {
       <input
         autocomplete="off"
         value={saved.on_pad?.station else ""}
-        on.input={saved.change_pad(it => it.station = value)}
+        on.input={saved.set_station(value)}
       />
     </label>
   </div>
 }
 
 view OlderRules() {
-  fn use_new_rules() {
-    rules = saved.rules
-    saved.change_pad(it => it.rules = copy rules)
-  }
-
   <div class="alert warning older">
     <p>"The site's rules have changed since this observation began."</p>
-    <button class="small" on.click={use_new_rules()}>"Use the new rules for it"</button>
+    <button class="small" on.click={saved.use_new_rules()}>"Use the new rules for it"</button>
   </div>
 }
 

@@ -68,7 +68,7 @@ view Report(id: Text, observation: Observation) {
         aria-label="Coaching notes"
         placeholder="What went well, and what to practice"
         value={observation.notes}
-        on.input={saved.change(id, it => it.notes = value)}
+        on.input={saved.set_notes(id, value)}
       ></textarea>
     </section>
   </div>
