@@ -1,0 +1,30 @@
+// What's saved may have been damaged, or written by another version of the page.
+import test_tabs { css, open_tab }
+
+with test_tabs
+
+const rules_warning = "The site's saved rules couldn't be read, so the example rules stand in for them. Load or enter yours again."
+
+test "the example rules never stand in for a site's own without a warning" {
+  tab = open_tab("/")
+  tab.store(:local, "site-rules", "damaged")
+  tab.reload()
+  expect tab.is_visible(rules_warning)
+  tab.click("Site rules")
+  expect tab.is_visible(rules_warning)
+
+  tab.click("Phone")
+  tab.click("Product")
+  tab.click("Save")
+  expect not tab.is_visible(rules_warning)
+}
+
+test "a report that can't be read isn't said to be gone" {
+  tab = open_tab("/")
+  tab.store_file("observations/old", "damaged".bytes)
+  tab.visit("/?screen=reports&report=old")
+  expect tab.texts(css("h1")) == ["This report can't be read"]
+  tab.click("Reports")
+  expect tab.texts(css(".alert")) == ["1 report is saved in this browser, but can't be read."]
+  expect not tab.has_text(css("main"), "There are no reports yet")
+}
