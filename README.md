@@ -135,7 +135,7 @@ code can't change it. Read it to see just what's promised.
 ## What's checked as it runs
 
 - Whatever is read from storage or a file has a thing for every spot, no blank name, and times that
-  don't run backward.
+  don't run backward. The page says so if saved rules or a report can't be read.
 - The starting rules' names are checked each time that those rules are made.
 
 ## What's only tested

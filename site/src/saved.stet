@@ -18,6 +18,8 @@ var history = undo.History<Basis>.new(max_steps: 100)
 
 pub live rules = @site.value
 pub live observations = @store.all
+pub live are_rules_unreadable = @site.is_unreadable
+pub live unreadable_ids = @store.unreadable
 pub live is_loading = @store.is_loading
 pub live can_undo = @history.can_undo()
 pub live can_redo = @history.can_redo()

@@ -57,7 +57,12 @@ pub view HistoryScreen() {
         <h1>"Reports"</h1><p>"They're kept in this browser, and are never sent anywhere."</p>
       </hgroup>
     </header>
-    if @rows.is_empty() {
+    if not saved.unreadable_ids.is_empty() {
+      <p class="alert warning">
+        "{saved.unreadable_ids.size.with_noun("report is", "reports are")} saved in this browser, but can't be read."
+      </p>
+    }
+    if @rows.is_empty() and saved.unreadable_ids.is_empty() {
       <div class="empty">
         <p>"There are no reports yet. Each observation that you make is listed here."</p>
         <ExampleButton/>

@@ -7,6 +7,7 @@ import ./bench { Bench }
 import ./figures { Figures }
 import ./gloves { Gloves }
 import ./keys
+import ./rules_screen { UnreadableRules }
 import ./step_log { StepLog }
 
 pub view ObserveScreen() {
@@ -22,6 +23,7 @@ pub view ObserveScreen() {
     </div>
     <aside class="side" aria-label="This observation">
       <Names/>
+      <UnreadableRules/>
       if pad.findings.rules != saved.rules { <OlderRules/> }
       <Figures tally={pad.findings.tally()}/>
       <StepLog/>

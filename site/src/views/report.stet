@@ -19,6 +19,9 @@ pub view ReportScreen(id: Text) {
   <main class="flow report">
     if saved.observations.get(id) is some(observation) {
       <Report id={id} observation={observation}/>
+    } else if saved.unreadable_ids.has(id) {
+      <h1>"This report can't be read"</h1>
+      <p>"It's damaged, or another version of the page saved it. It has been left as it is."</p>
     } else {
       <h1>"No such report"</h1>
       <p>"It was deleted, or it's kept in another browser."</p>

@@ -41,6 +41,7 @@ pub view RulesScreen() {
         </button>
       </div>
     </header>
+    <UnreadableRules/>
     <div class="rules">
       <div class="stage">
         <Bench
@@ -58,6 +59,14 @@ pub view RulesScreen() {
       <ThingDialog key={spot} spot={spot} on.close={@editing = none}/>
     }
   </main>
+}
+
+pub view UnreadableRules() {
+  if saved.are_rules_unreadable {
+    <p class="alert warning">
+      "The site's saved rules couldn't be read, so the example rules stand in for them. Load or enter yours again."
+    </p>
+  }
 }
 
 view RoleSummary(role: Role) {
