@@ -41,3 +41,14 @@ test "swapping sides moves the gloves, and each still records its own hand" {
   left(tab, ["Cart"])
   expect glove_states(tab) == ["Clear", "Needs cleaning"] and logged(tab) == ["Left glove → Cart"]
 }
+
+test "a cleaning's key says so when no hand is chosen, as after a wipe" {
+  tab = open_tab("/")
+  left(tab, ["Cart"])
+  tab.press("w")
+  tab.click("Driver")
+  tab.press("c")
+  expect logged(tab) == ["Left glove → Cart", "Driver wiped down"]
+  expect tab.texts(css(".prompt.refused"))
+    == ["Which glove? Press L or R, and then that key again."]
+}
