@@ -52,3 +52,11 @@ test "a cleaning's key says so when no hand is chosen, as after a wipe" {
   expect tab.texts(css(".prompt.refused"))
     == ["Which glove? Press L or R, and then that key again."]
 }
+
+test "whatever is chosen, each way to record a step either records it or is refused aloud" {
+  tab = open_tab("/")
+  if each(none, some("l"), some("r"), some("w")) is some(choice) { tab.press(choice) }
+  way = each("c", "x", "b", "Cart", "Driver", "Gloves touch", "Clean left glove", "Change both")
+  if way.size == 1 { tab.press(way) } else { tab.click(way) }
+  expect logged(tab).is_empty() == tab.is_visible(css(".prompt.refused"))
+}
