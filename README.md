@@ -12,9 +12,9 @@ coaching aid that follows *possible* contamination, and isn't a validated qualit
 1. **Site rules.** Tap each thing on the bench to name it and give it a rule. The starting rules are
    only an example. Save yours to a file to put them on another tablet.
 2. **Observe.** Tap Left or Right, and then the thing touched. The hand stays chosen until you tap
-   the other. Tap Clean or Change when that happens, and Wipe or replace when a tool is wiped or the
-   next product begins. For work done through a tool, tap the tool and then the product. Undo takes
-   back a tap, each step's menu corrects it, and `?` lists the keys.
+   the other, or record a wipe. Tap Clean or Change when that happens, and Wipe or replace when a
+   tool is wiped or the next product begins. For work done through a tool, tap the tool and then the
+   product. Undo takes back a tap, each step's menu corrects it, and `?` lists the keys.
 3. **Reports.** Finishing gives a report with each miss and its chains, a replay, a timeline and room
    for notes. It can be printed, and its steps downloaded as CSV. The empty pad offers an example.
 

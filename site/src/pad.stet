@@ -10,8 +10,8 @@ import ./saved
 // things in a row.
 pub type Choice = nothing | hand(Hand) | renewal
 
-// Why the last tap on the bench recorded nothing.
-pub type Refusal = no_hand(Spot) | always_dirty(Spot)
+// Why the last tap on the bench, or the last key, recorded nothing.
+pub type Refusal = no_hand(Spot) | no_glove | always_dirty(Spot)
 
 pub var choice = Choice.nothing
 pub var refusal: Refusal? = none
@@ -36,6 +36,11 @@ pub fn record(acts: [Act]) {
   now = Clock.now()
   saved.change_record(it => for act in acts { it.add(act, now) })
   choose(if @choice == :renewal { :nothing } else { @choice })
+}
+
+// Records something that's done to the chosen hand's glove.
+pub fn record_for_glove(act_for: fn(Hand) -> Act) {
+  if @choice is :hand(hand) { record([act_for(hand)]) } else { @refusal = :no_glove }
 }
 
 pub fn tap(spot: Spot) {

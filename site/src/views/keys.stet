@@ -30,8 +30,8 @@ pub fn press(key: KeyEvent) {
   match deed {
     :left => pad.choose(:hand(:left))
     :right => pad.choose(:hand(:right))
-    :clean => if pad.choice is :hand(hand) { pad.record([:clean(hand)]) }
-    :change => if pad.choice is :hand(hand) { pad.record([:change(hand)]) }
+    :clean => pad.record_for_glove(hand => :clean(hand))
+    :change => pad.record_for_glove(hand => :change(hand))
     :clean_both => pad.record([:clean(:left), :clean(:right)])
     :renew => pad.choose(:renewal)
     :undo => saved.undo_change()

@@ -102,6 +102,7 @@ fn prompt() -> Text {
   rules = pad.findings.rules
   match (pad.refusal, pad.choice) {
     (some(:no_hand(spot)), _) => "Which hand? Tap Left or Right, and then {rules.thing(spot).name}."
+    (some(:no_glove), _) => "Which glove? Press L or R, and then that key again."
     (some(:always_dirty(spot)), _) =>
       "{rules.thing(spot).name} always counts as dirty. Tap something else."
     (none, :nothing) => "Tap a hand, and then the thing that it touches."
