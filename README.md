@@ -128,7 +128,10 @@ code can't change it. Read it to see just what's promised.
 
 - They're about the values that the rules give, and not about the words or pictures that show them,
   or about a view passing in the right observation.
-- They say what a call returns, and not that it never panics, or how long it takes.
+- No index in the rules is out of range, and nothing divides by zero, if a view asks about a step or a
+  miss that exists. That the views do is only tested. Nothing bounds time, or the depth of a chain.
+- The claim on `saved.delete` doesn't stop new code in saved.stet from removing a report another way,
+  and neither claim says which question got the yes.
 - They take a site's roles and the trainer's taps as given.
 - The claims on names share `name_key` with the code, so which names count as the same is only tested.
 

@@ -3,6 +3,8 @@ import json { Json }
 import ./meaning
 import ./site_rules { Remedy, SiteRules, Spot }
 
+must only panic explicitly
+
 pub type Hand = left | right
 
 pub table Hand.other(self) -> Hand {

@@ -6,6 +6,8 @@ import ./misses { Miss }
 import ./site_rules { SiteRules, Spot }
 import ./trails { Stay, Trail }
 
+must only panic explicitly
+
 part proofs/chains
 
 // Contamination got from `source` to the first stay's glove, and from each stay to the next.

@@ -5,6 +5,8 @@ import ./misses { Miss }
 import ./site_rules { Remedy, SiteRules, Spot }
 import ./trails { Trail }
 
+must only panic explicitly
+
 part harms
 part proofs/findings
 

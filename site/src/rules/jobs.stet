@@ -4,6 +4,8 @@ import ./findings { Findings }
 import ./meaning
 import ./site_rules { Remedy, Spot }
 
+must only panic explicitly
+
 pub type Job = glove(Hand, Remedy) | wipe(List<Spot>) | review(List<Spot>)
 
 pub spec fn asks_to_wipe(jobs: [Job], spot: Spot) -> Bool {

@@ -5,6 +5,8 @@ import ./meaning
 import ./site_rules { Remedy, Spot }
 import ./trails { Trail }
 
+must only panic explicitly
+
 // From step `from` until step `to`, it would have taken `load` to clear the place.
 pub data Span { from: Int, to: Int, load: Remedy }
 

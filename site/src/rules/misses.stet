@@ -8,6 +8,8 @@ import ./meaning { is_behind, needs_clean_glove }
 import ./site_rules { Remedy, SiteRules, Spot }
 import ./trails { Trail }
 
+must only panic explicitly
+
 part proofs/misses
 
 // At `step`, this glove touched this thing without the cleaning or change that it needed. One

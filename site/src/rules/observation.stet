@@ -4,6 +4,8 @@ import ./acts { Act }
 import ./findings { Findings }
 import ./site_rules { SiteRules }
 
+must only panic explicitly
+
 pub data Entry { at: Moment, act: Act }
 
 // The order of the entries is what counts, and the times only ever agree with it.
@@ -70,7 +72,11 @@ pub fn Record.correct(edit self, step: Size, correction: Correction) {
 }
 
 // The time from the first step to this one.
-pub fn Record.elapsed(self, step: Size) -> Duration { @entries[step].at - @entries[0].at }
+pub fn Record.elapsed(self, step: Size) -> Duration {
+  require step < @entries.size
+
+  @entries[step].at - @entries[0].at
+}
 
 pub fn Record.length(self) -> Duration {
   if @entries.is_empty() { 0s } else { @elapsed(@entries.size - 1) }

@@ -3,6 +3,8 @@ import json { Json }
 import unicode
 import ./acts { Hand }
 
+must only panic explicitly
+
 // What it takes to get contamination off a glove. A change removes all that a cleaning does.
 pub type Remedy = clean | change
 

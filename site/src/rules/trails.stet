@@ -4,6 +4,8 @@ import ./acts { Act, Exposure, Hand, Place }
 import ./meaning { are_in_contact, carries, is_on }
 import ./site_rules { Remedy, SiteRules, Spot }
 
+must only panic explicitly
+
 part proofs/trails
 
 // A stretch of time that contamination spends in one place. It came at step `arrived`, from the
