@@ -290,6 +290,11 @@ fn chains_to_things(findings: Findings, index: Size) -> List<Chain> {
     if first_chain(findings, miss.causes, miss.step, spot) is some(chain) { all.push(chain) }
   }
 
+  // Without this step, the proof takes a long search.
+  prove every spot in spots {
+    any chain in all { chain.passes(spot) }
+  }
+
   all
 }
 
@@ -306,7 +311,6 @@ fn chain_from(findings: Findings, index: Size, source: Spot) -> Chain? {
 
   miss = findings.misses[index]
   causes = miss.causes.filter(trail => trail.exposure.source == source)
-  prove every trail in causes { miss.causes.has(trail) and trail.exposure.source == source }
   prove if meaning.is_source_of(rules, acts, source, missed) {
     any trail in miss.causes { trail.exposure.source == source }
   }

@@ -137,7 +137,6 @@ pub proof fn a_step_deserves_one_verdict(
   (rules, acts) = (findings.rules, findings.acts)
   prove meaning.is_missed(rules, acts, step) == any miss in findings.misses { miss.step == step }
 
-  if acts[step] is :clean(hand) | :change(hand) { what_a_cleaning_leaves(rules, acts, hand, step) }
   if one is :affected(these) { prove these.has(these[0]) }
   if other is :affected(those) { prove those.has(those[0]) }
   if one is :affected(these) and other is :affected(those) {

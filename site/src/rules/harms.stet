@@ -55,7 +55,6 @@ pub proof fn each_glove_answers_for_itself(
   claim any miss in findings.misses { miss.step == last and miss.hand == hand }
 
   stays_due(findings, source, hand, first, last)
-  prove meaning.is_behind(findings.rules, findings.acts, first, last)
 }
 
 // A cleaning that's due never drops out of the count. It stays due until that same glove is cleaned

@@ -19,7 +19,6 @@ proof fn brought_after_a_miss(findings: Findings, origin: Size, spot: Spot, mome
   if meaning.carries(rules, acts, origin, :thing(spot), moment - 1) {
     brought_after_a_miss(findings, origin, spot, moment - 1)
   } else if meaning.exposure(rules, acts[origin]) is some(exposure) {
-    prove meaning.brings(rules, acts, moment - 1, origin, spot)
     misses.nothing_goes_unreported(rules, acts, origin, exposure, spot, moment)
   }
 }

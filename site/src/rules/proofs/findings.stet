@@ -18,11 +18,6 @@ proof fn what_a_cleaning_leaves(rules: SiteRules, acts: [Act], hand: Hand, step:
         and meaning.takes_a_change(rules, acts[origin])
         and meaning.carries(rules, acts, origin, :glove(hand), step))
   }
-
-  prove every origin in 0..acts.size {
-    meaning.has_got_through(rules, acts, origin, step + 1)
-      == meaning.has_got_through(rules, acts, origin, step)
-  }
 }
 
 proof fn misses_before(rules: SiteRules, acts: [Act], all: [Miss], moment: Size) {

@@ -50,7 +50,6 @@ proof fn pending_by_a_stay(
 
   through = min(breach(rules, trail) else moment, moment)
   breach_is_the_first(rules, acts, trail, through)
-  if through < moment { breach_is_the_first(rules, acts, trail, through + 1) }
   pending_since(rules, acts, trail.origin, hand, through, moment)
   trails.unbroken_is_one_stay(rules, acts, trail, :glove(hand), through, moment)
 }
@@ -87,6 +86,7 @@ proof fn gets_through_by_a_miss(rules: SiteRules, acts: [Act], origin: Int, mome
   if moment > 0 and meaning.has_got_through(rules, acts, origin, moment - 1) {
     gets_through_by_a_miss(rules, acts, origin, moment - 1)
   } else {
+    // It got through at the last step, so that's the miss.
     prove is_behind(rules, acts, origin, moment - 1)
   }
 }
