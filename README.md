@@ -7,6 +7,31 @@ chain of touches behind each miss. It has no server, and keeps everything in the
 It's written in Stet, whose pages are experimental. It has only been tried in Chromium. It's a
 coaching aid that follows *possible* contamination, and isn't a validated quality record.
 
+## Questions for the owner
+
+The brief doesn't settle these, and the first four change what a report says. Answer those before
+trainers rely on it. Each example uses the starting rules.
+
+1. **Should a source pass on worse contamination?** Left touches Face and then Computer, and is
+   changed. Right touches Computer, is cleaned, and touches Device. The report gives 100% and says
+   that nothing reached product, though by way of Logbook it would be a miss. The alternative is that
+   a source holds what's left on it, and then calls for a change until it's wiped.
+2. **Is a cleaning in time if the glove still needs changing?** Left touches Face, Driver and Cart,
+   and is cleaned. That's "In time", since the missed change was counted already, and the score goes
+   from 0% to 50%. The alternative is to give no credit until the glove is clear.
+3. **Should each visit to a dirty surface count?** Once Cart's contamination is on Logbook, each
+   cleaning after touching Logbook is in time. But after one miss, no later trip from Logbook to
+   product counts, even for a fresh glove. Three such cleanings and two such trips score 75%. The
+   alternative is a miss for each trip, which is 60%.
+4. **Can one touch of a source be two misses?** Left touches Face, the gloves touch, and then each
+   touches product. That's two, just as changing both would be two in time. The alternative is one,
+   in which case the second glove isn't named.
+5. **What time should a forgotten step get?** One that's added to a report the next day has that
+   day's time, and moving it up hands that time to a real step. The alternative is that a moved step
+   takes its neighbor's time.
+6. **Do reports need a backup?** They're only in this browser, which may clear them, and a CSV can't
+   be loaded back. A browser that's killed can also lose the last minute of edits to the rules.
+
 ## Using it
 
 1. **Site rules.** Tap each thing on the bench to name it and give it a rule. The starting rules are
@@ -43,7 +68,7 @@ The brief leaves these open, so they were decided here:
 - **Each glove counts by itself.** Several sources on one glove make one miss, since one cleaning or
   change would have done. Going back to a source after a miss calls for another cleaning. If both
   gloves are due, a miss by one leaves the other due, even when it's the same contamination on both.
-  Each of two such misses lists all that it reached from then on.
+  Each of those misses lists all that the contamination reached from then on.
 - **A cleaning is in time** if it removes all that the glove could still have caused a miss with.
   Needed is in time plus missed. One that's still due when the record ends is shown, but not counted.
 - **An observation keeps the rules that it began with,** until the trainer asks for the new ones on
@@ -150,7 +175,8 @@ code can't change it. Read it to see just what's promised.
   the earliest way to a thing, and that none is only the start of another. Which lanes a timeline has.
 - All else that's drawn, and the taps, keys, undo, saving and files. That an observation keeps its
   rules. Page tests also try two tabs, a phone's screen, random taps and a record of 1,000 steps. At
-  that size, with 84 misses, a tap took about 0.1 s and the report about 3 s in headless Chromium.
+  that size, with 86 misses, a tap took about 0.1 s and the report about 3 s in headless Chromium.
+  At 3,000 steps a tap took over a second. On a phone, a name of over ten letters or so is cut short.
 
 ## The code
 
