@@ -7,31 +7,6 @@ chain of touches behind each miss. It has no server, and keeps everything in the
 It's written in Stet, whose pages are experimental. It has only been tried in Chromium. It's a
 coaching aid that follows *possible* contamination, and isn't a validated quality record.
 
-## Questions for the owner
-
-The brief doesn't settle these, and the first four change what a report says. Answer those before
-trainers rely on it. Each example uses the starting rules.
-
-1. **Should a source pass on worse contamination?** Left touches Face and then Computer, and is
-   changed. Right touches Computer, is cleaned, and touches Device. The report gives 100% and says
-   that nothing reached product, though by way of Logbook it would be a miss. The alternative is that
-   a source holds what's left on it, and then calls for a change until it's wiped.
-2. **Is a cleaning in time if the glove still needs changing?** Left touches Face, Driver and Cart,
-   and is cleaned. That's "In time", since the missed change was counted already, and the score goes
-   from 0% to 50%. The alternative is to give no credit until the glove is clear.
-3. **Should each visit to a dirty surface count?** Once Cart's contamination is on Logbook, each
-   cleaning after touching Logbook is in time. But after one miss, no later trip from Logbook to
-   product counts, even for a fresh glove. Three such cleanings and two such trips score 75%. The
-   alternative is a miss for each trip, which is 60%.
-4. **Can one touch of a source be two misses?** Left touches Face, the gloves touch, and then each
-   touches product. That's two, just as changing both would be two in time. The alternative is one,
-   in which case the second glove isn't named.
-5. **What time should a forgotten step get?** One that's added to a report the next day has that
-   day's time, and moving it up hands that time to a real step. The alternative is that a moved step
-   takes its neighbor's time.
-6. **Do reports need a backup?** They're only in this browser, which may clear them, and a CSV can't
-   be loaded back. A browser that's killed can also lose the last minute of edits to the rules.
-
 ## Using it
 
 1. **Site rules.** Tap each thing on the bench to name it and give it a rule. The starting rules are
@@ -55,22 +30,42 @@ To run it, with Node 22.15 or later:
 - Contamination passes only forward in time, and only through recorded contact.
 - Changing one glove clears neither the other glove nor any tool.
 - Each missed cleaning is counted once, however many later touches it affects.
+- Moving a step never changes another step's time, and times never run backward.
+- No report is lost unless the trainer says yes to deleting that very report.
+- A saved report opens with the same counts, misses and products as before.
 
-The brief leaves these open, so they were decided here:
+The brief leaves these open, and the owner has settled them:
 
 - **A source,** such as the face or the cart, is always dirty. Its rule says whether a cleaning will
-  do, or the glove has to be changed. It doesn't pass on what another source left on it.
+  do, or the glove has to be changed. It doesn't pass on what another source left on it. The site's
+  rule says what's enough after it, and a site that wants more sets it to "Change gloves after".
 - **Any other contact goes both ways,** and a thing stays contaminated until it's wiped or replaced.
   Nothing wears off with time, and there's no rule such as "change every 30 minutes".
 - **A cleaning is missed** at the touch that first takes some contamination to a product or a tool.
   All that follows belongs to that miss, even after a fresh glove picks it up again. A shared
   surface passes contamination on, but touching one isn't a miss.
+- **Each cleaning after a dirty shared surface counts,** until that contamination causes a miss.
+  Later trips to the surface earn neither credit nor blame.
 - **Each glove counts by itself.** Several sources on one glove make one miss, since one cleaning or
-  change would have done. Going back to a source after a miss calls for another cleaning. If both
-  gloves are due, a miss by one leaves the other due, even when it's the same contamination on both.
-  Each of those misses lists all that the contamination reached from then on.
+  change would have done. Going back to a source after a miss calls for another cleaning. Two gloves
+  that are both due need two cleanings, even for the same contamination, so they can make two misses.
+  "Counted once" means once for each glove. Each of those misses lists all that the contamination
+  reached from then on.
 - **A cleaning is in time** if it removes all that the glove could still have caused a miss with.
   Needed is in time plus missed. One that's still due when the record ends is shown, but not counted.
+  If the glove still needs a change for an earlier miss, the cleaning keeps its credit, and reads
+  "In time, but it still needs a change".
+- **A step that's moved earlier takes the time of the step that it passes.** A step that's left at the
+  end keeps the time of its tap. So one that's added to a report the next day, and isn't moved, makes
+  the observation a day long.
+- **A step's time is from the first step,** and is written as "+11:06". An observation's length and
+  the CSV's seconds have no plus sign.
+- **A report opens at its top,** with the replay and the timeline on the first miss, if there is one.
+  A miss's chains that have the "missed" mark come first, and any others are under "How else it
+  spread".
+- **Reports live only in this browser.** There's no backup for now: the browser may clear them, and a
+  CSV can't be loaded back. A browser that's killed can also lose the last minute of edits to the
+  site's rules.
 - **An observation keeps the rules that it began with,** until the trainer asks for the new ones on
   the pad, which Undo can take back. Reopening one finishes whichever was on the pad.
 - **Each thing has its own name,** of at most 24 characters as a browser counts them. It has to
