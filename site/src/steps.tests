@@ -1,4 +1,5 @@
 // Steps and questions that the page tests share.
+import csv
 import test_tabs { BrowserTab, css }
 
 // Taps a hand, and then each of these things.
@@ -20,3 +21,15 @@ pub fn figures(tab: BrowserTab) -> List<Text> { tab.texts(css(".figures dd")) }
 
 // The pad's log, from the oldest step.
 pub fn logged(tab: BrowserTab) -> List<Text> { tab.texts(css(".log .act")).reversed() }
+
+// The times in the pad's log, from the oldest step.
+pub fn logged_times(tab: BrowserTab) -> List<Text> { tab.texts(css(".log .time")).reversed() }
+
+// The fields in one column of the CSV that the open report downloads.
+pub fn downloaded(tab: BrowserTab, column: Str) -> List<Text> {
+  tab.click("Download steps")
+  file = tab.downloads().last() else panic("nothing was downloaded")
+  rows = csv.rows(file.body.utf8_lossy(), ',')
+  at = rows[0].find(column) else panic("there's no such column")
+  rows[1..].map(row => row[at])
+}
