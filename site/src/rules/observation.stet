@@ -51,14 +51,23 @@ pub fn Record.correct(edit self, step: Size, correction: Correction) {
     @entries == before[..step] + before[step + 1..]
   } else {
     @entries.size == before.size and every other, entry in @entries {
-      entry.at == before[other].at
-        and entry.act == match correction {
-          :other_hand if other == step => before[step].act.mirrored()
-          :earlier if other == step => before[step - 1].act
-          :earlier if other == step - 1 => before[step].act
-          else => before[other].act
-        }
+      match correction {
+        :other_hand if other == step =>
+          entry.act == before[step].act.mirrored() and entry.at == before[step].at
+        :earlier if other == step - 1 =>
+          entry.act == before[step].act and entry.at == before[step - 1].at
+        :earlier if other == step => entry == before[step - 1]
+        else => entry == before[other]
+      }
     }
+  }
+
+  // Whatever the correction is, every other step is still there with its own time.
+  claim every other, entry in before { other == step or @entries.has(entry) }
+
+  // No move puts off the start of an observation, or makes it longer.
+  claim if correction == :earlier and before.size > 0 {
+    @entries[0].at == before[0].at and @entries[before.size - 1].at <= before[before.size - 1].at
   }
 
   if not @can_correct(step, correction) { return }
