@@ -137,7 +137,8 @@ code can't change it. Read it to see just what's promised.
 **What's kept** (observation.stet, site_rules.stet, saved.stet and app.stet)
 
 - A record's times never run backward. A new step goes at the end, and a correction swaps one step's
-  hand, moves it up by one or removes it, and changes nothing else.
+  hand, moves it up by one or removes it, and changes nothing else. A step that's moved takes the time
+  of the one that it passes, and every other step keeps its own.
 - `SiteRules.set`, which the form uses, refuses a name exactly when it's too long, is invisible, or
   is another thing's or a glove's. `saved.replace_rules` is never given rules with such a name. Under
   rules that have none, no thing is shown by another place's name (`places_are_told_apart`).

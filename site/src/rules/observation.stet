@@ -73,9 +73,11 @@ pub fn Record.correct(edit self, step: Size, correction: Correction) {
   if not @can_correct(step, correction) { return }
   match correction {
     :other_hand => @entries[step].act = @entries[step].act.mirrored()
-    // The two acts change places, and the times stay where they are.
-    :earlier =>
-      (@entries[step - 1].act, @entries[step].act) = (@entries[step].act, @entries[step - 1].act)
+    // The step may have been tapped long afterward, so it takes the time of the one that it passes.
+    :earlier => {
+      @entries[step].at = @entries[step - 1].at
+      @entries.swap(step - 1, step)
+    }
     :remove => _ = @entries.remove(step)
   }
 }
