@@ -1,5 +1,5 @@
 import test_tabs { BrowserTab, css, open_tab, wait }
-import ./steps { figures, left, logged, right }
+import ./steps { downloaded, figures, left, logged, right }
 
 with test_tabs
 
@@ -154,4 +154,21 @@ test "a glove that's changed before it touches anything is in time, though the o
   tab.click("Change right glove")
   finish(tab)
   expect figures(tab) == ["2", "1", "1"]
+}
+
+test "a cleaning in time says so if the glove still needs a change, and keeps its credit" {
+  still_unfit = "In time, but it still needs a change"
+  tab = open_tab("/")
+  left(tab, ["Face", "Driver", "Cart"])
+  tab.click("Clean left glove")
+  expect tab.texts(css(".log .verdict"))[0] == still_unfit and figures(tab) == ["2", "1", "1"]
+  finish(tab)
+  tab.type("Step", "3")
+  expect tab.texts(css(".caption .verdict")) == [still_unfit]
+  expect downloaded(tab, "Finding").last() == still_unfit
+
+  tab.click("Reopen on the pad")
+  right(tab, ["Cart"])
+  tab.click("Clean right glove")
+  expect tab.texts(css(".log .verdict"))[0] == "In time" and figures(tab) == ["3", "2", "1"]
 }
