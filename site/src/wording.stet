@@ -92,6 +92,14 @@ pub fn describe_verdict(findings: Findings, verdict: Verdict) -> Text {
   }
 }
 
+// The finding on a cleaning or a change ends in a warning exactly when the glove is left unfit.
+pub proof fn an_unfit_glove_is_never_passed(findings: Findings, hand: Hand, step: Size) {
+  require step < findings.acts.size
+  require findings.acts[step] == :clean(hand) or findings.acts[step] == :change(hand)
+  claim describe_verdict(findings, findings.verdict(step)).ends_with("needs a change")
+    == (findings.load(:glove(hand), step + 1) is not none)
+}
+
 pub fn describe_job(rules: SiteRules, job: Job) -> Text {
   match job {
     :glove(hand, :clean) => "Clean the {hand.name} glove."
