@@ -103,7 +103,9 @@ code can't change it. Read it to see just what's promised.
   (`nothing_goes_unreported`), and no clean glove is blamed (`nobody_is_wrongly_blamed`).
 - The counts of cleanings in time and missed are exact (`tally`). The percentage is rounded down, and
   is never 100 if anything was missed (`percent_in_time`).
-- Each step gets the one verdict that it deserves (`verdict`).
+- Each step gets the one verdict that it deserves (`verdict`). The finding on a cleaning or a change
+  ends in "needs a change" exactly when it leaves something on the glove
+  (`an_unfit_glove_is_never_passed`, in wording.stet).
 
 **The report** (findings.stet, jobs.stet, chains.stet and lanes.stet)
 

@@ -85,7 +85,8 @@ pub fn describe_verdict(findings: Findings, verdict: Verdict) -> Text {
     :affected([only]) => "Follows from miss {only + 1}"
     :affected(many) if many.size > 3 => "Follows from {many.size} earlier misses"
     :affected(several) => "Follows from misses {several.map(index => "{index + 1}").join(", ")}"
-    :in_time => "In time"
+    :in_time(false) => "In time"
+    :in_time(true) => "In time, but it still needs a change"
     :not_enough => "Not enough: it needs a change"
     :late => "Clears what a miss left"
     :routine => "Routine"

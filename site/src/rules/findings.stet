@@ -16,7 +16,7 @@ pub type Verdict =
   | spread  // A contact with contamination that hasn't reached a product or a tool yet.
   | missed(miss: Size)
   | affected(misses: List<Size>)  // A contact with what these earlier misses left.
-  | in_time
+  | in_time(still_needs_change: Bool)  // It may, for what an earlier miss left on the glove.
   | not_enough  // A cleaning, where the site asks for a change.
   | late        // It only removed what had already been counted as a miss.
   | routine     // There was nothing on the glove.
@@ -109,7 +109,10 @@ pub spec fn Findings.deserves(self, step: Int, verdict: Verdict) -> Bool {
       and not is_missed
       and every miss in @misses { not meaning.follows_from(@rules, @acts, step, miss.step) }
     :plain => act is :touch(_, _) | :join | :renew(_) and not is_exposure and not is_involved
-    :in_time => is_in_time
+    :in_time(still_needs_change) => is_in_time
+      and act is :clean(hand) | :change(hand)
+      and meaning.load(@rules, @acts, :glove(hand), step + 1)
+        == if still_needs_change { some(Remedy.change) } else { none }
     :not_enough => act is :clean(hand)
       and not is_in_time
       and meaning.load(@rules, @acts, :glove(hand), step) == some(:change)
@@ -148,7 +151,7 @@ pub proof fn a_step_deserves_one_verdict(
 
 pub fn Findings.verdict(self, step: Size) -> Verdict {
   require step < @acts.size
-  claim (result == :in_time) == meaning.is_in_time(@rules, @acts, step)
+  claim (result is :in_time(_)) == meaning.is_in_time(@rules, @acts, step)
   claim @deserves(step, result)
 
   act = @acts[step]
@@ -165,7 +168,7 @@ fn Findings.judge_contact(self, glove: Place, step: Size) -> Verdict {
   proved require step < @acts.size
     and @acts[step].contact(@rules) is some((first, _))
     and first == glove
-  claim result != :in_time and @deserves(step, result)
+  claim result is not :in_time(_) and @deserves(step, result)
 
   proof the_glove_shows_a_contact(@rules, @acts, step)
   prove every miss in @misses {
@@ -195,12 +198,13 @@ fn Findings.judge_contact(self, glove: Place, step: Size) -> Verdict {
 
 fn Findings.judge_cleaning(self, hand: Hand, step: Size) -> Verdict {
   proved require step < @acts.size and (@acts[step] == :clean(hand) or @acts[step] == :change(hand))
-  claim (result == :in_time) == meaning.is_in_time(@rules, @acts, step)
+  claim (result is :in_time(_)) == meaning.is_in_time(@rules, @acts, step)
   claim @deserves(step, result)
 
   proof what_a_cleaning_leaves(@rules, @acts, hand, step)
-  if @due(hand, step) is not none and @due(hand, step + 1) is none { return :in_time }
-  if @load(:glove(hand), step + 1) is not none { return :not_enough }
+  needs_change = @load(:glove(hand), step + 1) is not none
+  if @due(hand, step) is not none and @due(hand, step + 1) is none { return :in_time(needs_change) }
+  if needs_change { return :not_enough }
   if @load(:glove(hand), step) is none { :routine } else { :late }
 }
 
@@ -287,7 +291,7 @@ pub fn Findings.tally(self) -> Tally {
 
   var in_time = 0
   for step, act in @acts {
-    if act is :clean(_) | :change(_) and @verdict(step) == :in_time { in_time += 1 }
+    if act is :clean(_) | :change(_) and @verdict(step) is :in_time(_) { in_time += 1 }
   }
 
   proof misses_before(@rules, @acts, @misses, @acts.size)

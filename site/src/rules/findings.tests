@@ -20,7 +20,7 @@ test "each kind of cleaning gets its own verdict" {
     :clean(:left),
   ]
   expect verdicts(acts) == [
-    :routine, :exposed(:change), :not_enough, :in_time, :exposed(:clean), :spread, :missed(0),
+    :routine, :exposed(:change), :not_enough, :in_time(false), :exposed(:clean), :spread, :missed(0),
     :affected([0]), :late,
   ]
   expect Findings(SiteRules(), acts).tally() == Tally { in_time: 1, missed: 1 }
@@ -70,7 +70,12 @@ test "the findings match a plain model, under any rules" (
 
   var model = Model()
   for step, act in acts {
+    credit_before = model.in_time
     model.play(rules, step, act)
+    if act is :clean(hand) | :change(hand) and model.in_time > credit_before {
+      expect findings.verdict(step) == :in_time(model.load(:glove(hand)) == some(:change))
+    }
+
     for place in places { expect findings.load(place, step + 1) == model.load(place) }
     for hand in Hand.all { expect findings.due(hand, step + 1) == model.due(hand) }
   }

@@ -63,7 +63,7 @@ pub proof fn a_due_cleaning_is_never_dropped(findings: Findings, hand: Hand, ste
   require step < findings.acts.size
   require findings.due(hand, step) is not none and findings.due(hand, step + 1) is none
   claim match findings.acts[step] {
-    :clean(used) | :change(used) => used == hand and findings.verdict(step) == :in_time
+    :clean(used) | :change(used) => used == hand and findings.verdict(step) is :in_time(_)
     else => any miss in findings.misses { miss.step == step and miss.hand == hand }
   }
 }
@@ -155,5 +155,5 @@ pub spec fn Findings.is_careful(self) -> Bool {
 // Cleaning or changing a glove twice over can't raise the score.
 pub proof fn a_repeat_earns_nothing(findings: Findings, step: Size) {
   require 0 < step < findings.acts.size and findings.acts[step] == findings.acts[step - 1]
-  claim findings.verdict(step) != :in_time
+  claim findings.verdict(step) is not :in_time(_)
 }

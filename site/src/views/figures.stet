@@ -22,8 +22,8 @@ pub view VerdictText(findings: Findings, step: Size) {
 
 table tone(verdict: Verdict) -> Literal {
   :missed(_)                       => "miss"
-  :exposed(:change) or :not_enough => "change"
+  :exposed(:change) or :not_enough or :in_time(true) => "change"
   :exposed(:clean)                 => "clean"
-  :in_time                         => "good"
+  :in_time(false)                    => "good"
   else                             => "quiet"
 }
