@@ -1,4 +1,7 @@
+import json
 import test_tabs { BoundingBox, BrowserTab, css, open_tab }
+import ./rules/observation { Observation }
+import ./rules/site_rules { SiteRules, Spot, Thing, longest_name }
 import ./steps { left }
 
 with test_tabs
@@ -69,3 +72,64 @@ test "long names can be read in full on both benches and in the timeline" {
   expect names.all(name => tab.texts(css(".labels li")).has(name))
   expect_readable(tab, ".labels li", ".timeline")
 }
+
+// Each thing is named by repeating a pattern, with a last letter that tells it from the others.
+fn rules_with_longest_names(pattern: Str) -> SiteRules {
+  var rules = SiteRules()
+  for index, spot in Spot.all {
+    var name = ""
+    for char in pattern.repeat(longest_name).chars {
+      if name.utf16_size() < longest_name - 1 { name.push_char(char) }
+    }
+
+    rules.set(spot, Thing { ..rules.thing(spot), name: "{name}{Char(u8(65 + index))}" })
+  }
+
+  rules
+}
+
+// Each name is on its own thing's button, and neither it nor a hand's marker covers another.
+fn expect_readable_bench(tab: BrowserTab) {
+  expect_readable(tab, ".name, .hand", ".scene")
+  (names, things) = (tab.bounding_boxes(css(".name")), tab.bounding_boxes(css(".thing")))
+  expect names.size == Spot.all.size
+  for index, name in names { expect is_inside(name, things[index]) }
+}
+
+test "the longest names fit everywhere at once, and leave the gloves on the screen" {
+  set_time_limit(120s)
+
+  // These are wide letters with no space to break at, words that leave lines short, and Chinese.
+  rules = rules_with_longest_names(each("W", "W WWWWWW ", "滅"))
+  var made = Observation { created: Clock.now(), rules }
+  for spot in Spot.all { made.record.add(:touch(:left, spot), made.created) }
+  made.record.add(:touch(:left, :cart), made.created)
+  made.record.add(:touch(:right, :gown), made.created)
+
+  tab = open_tab("/")
+  tab.set_reduced_motion(true)
+  tab.store(:local, "site-rules", json.encode(rules))
+  tab.store_file("observations/made", json.encode(made).bytes)
+  for (width, height) in [(360, 740), (390, 800), (820, 1180), (1024, 700), (1180, 820)] {
+    tab.resize(width, height)
+    tab.visit("/")
+    expect_readable_bench(tab)
+    window = BoundingBox { x: 0.0, y: 0.0, width: F64(width), height: F64(height) }
+    (bench, gloves) = (tab.bounding_box(css(".scene")), tab.bounding_box(css(".gloves")))
+    expect is_inside(bench, window) and is_inside(gloves, window) and not gloves.overlaps(bench)
+    expect not gloves.overlaps(tab.bounding_box(css("nav")))
+
+    tab.visit("/?screen=rules")
+    expect_readable_bench(tab)
+
+    tab.visit("/?screen=reports&report=made")
+    expect_readable_bench(tab)
+    expect_readable(tab, ".labels li", ".timeline")
+    lanes = tab.bounding_boxes(css(".lane"))
+    for index, label in tab.bounding_boxes(css(".labels li")) {
+      expect (middle(label) - middle(lanes[index])).abs() <= 1.0
+    }
+  }
+}
+
+fn middle(box: BoundingBox) -> F64 { box.y + box.height / 2.0 }
