@@ -73,6 +73,9 @@ The brief leaves these open, and the owner has settled them:
   different. The form refuses any other name, and a rules file that has one isn't loaded. Rules and
   reports that were saved with such a name before it was checked still open as they were, and the
   form asks for a better name when that thing is next edited.
+- **A name is shown in full** on the bench and in the timeline. It wraps, within a word if it must,
+  and the pictures shrink to leave it room. On a screen that's too small for all the names even then,
+  the bench scrolls. Only a saved name that's over the limit is cut short.
 
 ## What's proved
 
@@ -174,7 +177,9 @@ code can't change it. Read it to see just what's promised.
 - All else that's drawn, and the taps, keys, undo, saving and files. That an observation keeps its
   rules. Page tests also try two tabs, a phone's screen, random taps and a record of 1,000 steps. At
   that size, with 86 misses, a tap took about 0.1 s and the report about 3 s in headless Chromium.
-  At 3,000 steps a tap took over a second. On a phone, a name of over ten letters or so is cut short.
+  At 3,000 steps a tap took over a second.
+- That names are whole and don't overlap. Page tests give every thing the longest name, on screens
+  from 360 by 740 to 1180 by 820, in the fonts that Chromium has.
 
 ## The code
 

@@ -28,6 +28,9 @@
   text-align: center;
 }
 
+/* A name that was saved before there was a limit could be of any length, so only that kind is cut. */
+.overlong { overflow: hidden; text-overflow: ellipsis; white-space: nowrap !important; }
+
 .logo { width: 28px; height: 28px; }
 
 @media print {

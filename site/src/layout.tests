@@ -100,7 +100,7 @@ test "the longest names fit everywhere at once, and leave the gloves on the scre
   set_time_limit(120s)
 
   // These are wide letters with no space to break at, words that leave lines short, and Chinese.
-  rules = rules_with_longest_names(each("W", "W WWWWWW ", "滅"))
+  rules = rules_with_longest_names(each("W", "W WWWWWW ", "W WWWWWWW ", "滅"))
   var made = Observation { created: Clock.now(), rules }
   for spot in Spot.all { made.record.add(:touch(:left, spot), made.created) }
   made.record.add(:touch(:left, :cart), made.created)
@@ -113,6 +113,9 @@ test "the longest names fit everywhere at once, and leave the gloves on the scre
   for (width, height) in [(360, 740), (390, 800), (820, 1180), (1024, 700), (1180, 820)] {
     tab.resize(width, height)
     tab.visit("/")
+
+    // With no hand chosen, this puts the name in the prompt too.
+    tab.click(css(".at-device"))
     expect_readable_bench(tab)
     window = BoundingBox { x: 0.0, y: 0.0, width: F64(width), height: F64(height) }
     (bench, gloves) = (tab.bounding_box(css(".scene")), tab.bounding_box(css(".gloves")))
@@ -133,3 +136,16 @@ test "the longest names fit everywhere at once, and leave the gloves on the scre
 }
 
 fn middle(box: BoundingBox) -> F64 { box.y + box.height / 2.0 }
+
+test "a far longer name that was saved before the limit doesn't push the others off the bench" {
+  tab = open_tab("/")
+  tab.resize(390, 800)
+  rules = json.encode(SiteRules()).replace(`"Cart"`, "\"{"x".repeat(1000)}\"")
+  tab.store(:local, "site-rules", rules)
+  tab.click("Left glove")
+  tab.click(css(".at-cart"))
+  bench = tab.bounding_box(css(".scene"))
+  expect tab.bounding_boxes(css(".name")).all(name => is_inside(name, bench))
+  tab.click("Finish and see the report")
+  expect tab.bounding_box(css(".labels")).height == 3.0 * 26.0
+}

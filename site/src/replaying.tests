@@ -47,14 +47,15 @@ test "the timeline draws each span and miss in its own lane and columns" {
   tab = report_of_five_steps()
   expect tab.texts(css(".labels li")) == ["Face", "Left glove", "Right glove", "Tweezers", "Device"]
 
-  // Five columns have their middles at 10%, 30% and so on, and the lanes at 13, 39 and so on.
+  // Five columns have their middles at 10%, 30% and so on, and so do five lanes.
   expect tab.count(css(".span")) == 3
-  expect attributes(tab, ".span[y1='39']", ["x1", "x2", "data-load"]) == ["30%", "70%", "change"]
-  expect attributes(tab, ".span[y1='65']", ["x1", "x2"]) == ["90%", "100%"]
-  expect attributes(tab, ".span[y1='91']", ["x1", "x2"]) == ["50%", "100%"]
-  expect attributes(tab, "circle.miss", ["cx", "cy"]) == ["50%", "91"]
-  expect attributes(tab, ".cleared.changed", ["cx", "cy"]) == ["70%", "39"]
-  expect attributes(tab, ".touch:not([data-load]) line", ["x1", "y1", "y2"]) == ["10%", "65", "117"]
+  expect attributes(tab, ".span[y1='30%']", ["x1", "x2", "data-load"]) == ["30%", "70%", "change"]
+  expect attributes(tab, ".span[y1='50%']", ["x1", "x2"]) == ["90%", "100%"]
+  expect attributes(tab, ".span[y1='70%']", ["x1", "x2"]) == ["50%", "100%"]
+  expect attributes(tab, "circle.miss", ["cx", "cy"]) == ["50%", "70%"]
+  expect attributes(tab, ".cleared.changed", ["cx", "cy"]) == ["70%", "30%"]
+  expect attributes(tab, ".touch:not([data-load]) line", ["x1", "y1", "y2"])
+    == ["10%", "50%", "90%"]
 }
 
 test "a click on the timeline goes to that step" {

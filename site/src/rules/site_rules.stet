@@ -100,6 +100,8 @@ pub fn SiteRules.role(self, spot: Spot) -> Role {
 // A name's length is in UTF-16 units, as a browser's field counts it.
 pub const longest_name = 24
 
+pub fn is_overlong(name: Str) -> Bool { name.utf16_size() > longest_name }
+
 pub type BadName = invisible | too_long(Spot) | taken(Spot) | taken_by_glove(Spot)
 
 // Whether a name is short enough, shows, and tells this spot from the other things and the gloves.
@@ -143,7 +145,7 @@ pub fn SiteRules.first_bad_name(self) -> BadName? {
 fn SiteRules.judge_name(self, name: Str, spot: Spot) -> BadName? {
   claim (result is none) == @is_good_name(name, spot)
 
-  if name.utf16_size() > longest_name { return :too_long(spot) }
+  if is_overlong(name) { return :too_long(spot) }
   key = name_key(name)
   if key.is_empty() { return :invisible }
   if Hand.all.any(hand => name_key(hand.glove_name()) == key) { return :taken_by_glove(spot) }

@@ -1,10 +1,10 @@
-/* The scene fills the box that it's given, and its pictures shrink to fit. */
+/* The scene fills the box that it's given, and its pictures shrink to leave room for the names. */
 .scene {
   container-type: size;
-  display: grid;
-  grid-template-rows: auto minmax(0, 1fr);
+  display: flex;
+  flex-direction: column;
   height: 100%;
-  overflow: hidden;
+  overflow: hidden auto;
   border: 1px solid #c5d5dd;
   border-radius: 16px;
   background:
@@ -15,19 +15,33 @@
   print-color-adjust: exact;
 }
 
-.room, .bench { display: grid; min-height: 0; padding-inline: 1.5cqw; }
+.room, .bench {
+  --side: 1.5cqw;
+  --middle: 1.5fr;
+  --marker: clamp(20px, 3.2cqw, 28px);
+  display: grid;
+  padding-inline: var(--side);
+}
+
+/* On a phone, the names need the width more than the device does. */
+@container (width < 26rem) {
+  .room, .bench { --side: 0px; --middle: 1.15fr; }
+}
 
 .room {
-  grid-template: "cart bin face phone computer" 3fr "cart bin gown phone computer" 2fr / 1fr 1fr 1.5fr 1fr 1fr;
-  height: min(41cqh, 32cqw);
-  padding-top: 2cqh;
+  flex: 0 1 min(41cqh, 36cqw);
+  grid-template:
+    "cart bin face phone computer" 1fr
+    "cart bin gown phone computer" minmax(min-content, min(14cqh, 12cqw)) / 1fr 1fr var(--middle) 1fr 1fr;
+  padding-top: 1cqh;
 }
 
 .bench {
+  flex: 1 1 0;
   grid-template:
     "microscope adhesive device logbook pouch" 1fr
     "tweezers driver device parts cutters" 1fr
-    "top top top top top" max(8cqh, 34px) / 1fr 1fr 1.5fr 1fr 1fr;
+    "top top top top top" max(8cqh, 34px) / 1fr 1fr var(--middle) 1fr 1fr;
   gap: 1cqh 0;
   padding-top: 2cqh;
   border-top: 3px solid #93a7b4;
@@ -53,13 +67,13 @@
 
 .thing {
   position: relative;
-  display: grid;
-  grid-template: minmax(0, 19cqw) auto / minmax(0, 1fr);
-  align-content: center;
-  place-items: stretch center;
+  display: flex;
+  flex-direction: column;
+  align-items: center;
+  justify-content: center;
   gap: 2px;
   min-width: 0;
-  min-height: 0;
+  min-height: auto;
   padding: 3px 1px;
   border-radius: 12px;
   color: inherit;
@@ -67,7 +81,7 @@
   touch-action: manipulation;
 }
 
-.room .thing { margin-block: min(5cqh, 3cqw) 2cqh; }
+.room .thing { justify-content: end; margin-bottom: 1cqh; }
 .thing.absent { opacity: 0.35; filter: grayscale(1); }
 .thing:enabled:active .art { scale: 0.92; }
 
@@ -75,7 +89,8 @@
   .thing:enabled:hover { background-color: #ffffff8c; }
 }
 
-.art { position: relative; width: 100%; transition: scale 0.1s; }
+/* A picture is never shorter than a hand's marker, which would then cover the name. */
+.art { position: relative; flex: 1 0 var(--marker); width: 100%; max-height: 19cqw; transition: scale 0.1s; }
 img, .specks { width: 100%; height: 100%; object-fit: contain; }
 .art img, .specks { position: absolute; inset: 0; }
 .art img { filter: drop-shadow(0 2px 1.5px #2b3d4c38); }
@@ -84,15 +99,17 @@ img, .specks { width: 100%; height: 100%; object-fit: contain; }
 
 .name {
   z-index: 1;
-  max-width: calc(100% + 8px);
-  overflow: hidden;
-  padding: 1px clamp(3px, 0.9cqw, 8px);
-  border-radius: 1em;
+  flex: none;
+  max-width: 100%;
+  padding: 0.25em clamp(2px, 1.5cqw - 3px, 8px);
+  border-radius: 0.8em;
   background: white;
   font-size: clamp(10px, 1.7cqw, 14px);
   font-weight: 600;
-  text-overflow: ellipsis;
-  white-space: nowrap;
+  line-height: 1.1;
+  text-align: center;
+  text-wrap: balance;
+  overflow-wrap: anywhere;
 }
 
 [data-role="change_after"] .name { color: var(--change-ink); box-shadow: inset 0 0 0 1.5px var(--change); }
@@ -102,41 +119,40 @@ img, .specks { width: 100%; height: 100%; object-fit: contain; }
 .thing[data-load] .name { background: var(--load); color: var(--on-load); }
 
 /* The face sits on the gown, and the two make one figure. */
-.room .at-face, .room .at-gown { grid-template-rows: minmax(0, 1fr); margin: 0; padding: 0; }
+.room .at-face, .room .at-gown { margin: 0; padding: 0 1px; }
+.room .at-face { flex-direction: column-reverse; }
+.room .at-gown { gap: 0; padding-bottom: 1cqh; }
+.at-gown .art { position: static; }
 .at-face img { z-index: 1; height: 112%; object-position: bottom; }
 .at-gown img { object-position: bottom; }
-.at-face .name, .at-gown .name { position: absolute; z-index: 2; }
-.at-face .name { top: 0; left: calc(50% + min(7cqh, 6cqw)); }
-.at-gown .name { bottom: 1.5cqh; }
 
 /* The device lies on a mat, and the bench's front edge stands for its top. */
 .thing.at-device {
-  grid-template-rows: minmax(0, 28cqw) auto;
   margin: 1cqh 1cqw;
   padding: 3cqh 1cqw 2cqh;
   background: #a5d8d8;
   box-shadow: inset 0 0 0 5px #a5d8d8, inset 0 0 0 6px #ffffffb3, 0 2px 0 #77b3b5;
 }
 
+.at-device .art { max-height: 28cqw; }
+
 .thing.at-bench_top {
-  grid-template-rows: 1fr;
-  align-items: center;
-  margin-inline: -1.5cqw;
+  margin-inline: calc(-1 * var(--side));
   border-radius: 0;
   background: linear-gradient(#b7c6d0, #9dafbc);
 }
 
-.at-bench_top .art { position: absolute; inset: 0 auto; width: 14rem; }
+.at-bench_top .art { position: absolute; inset: 0; }
 .at-bench_top img, .at-bench_top .specks { display: none; }
 .thing.at-bench_top[data-load] { box-shadow: inset 0 3px 14px var(--load); }
 
 .hand {
   position: absolute;
   z-index: 2;
-  top: 4%;
+  top: 0;
   display: grid;
   place-items: center;
-  width: clamp(20px, 3.2cqw, 28px);
+  width: var(--marker);
   aspect-ratio: 1;
   border: 2px solid white;
   border-radius: 50%;
@@ -150,7 +166,9 @@ img, .specks { width: 100%; height: 100%; object-fit: contain; }
 
 .hand-left { left: 12%; }
 .hand-right { right: 12%; }
-.at-face .hand { top: 50%; }
+.at-face .hand, .at-bench_top .hand { top: calc(50% - var(--marker) / 2); }
+.at-bench_top .hand-left { left: 3%; }
+.at-bench_top .hand-right { right: 3%; }
 
 @keyframes appear { from { opacity: 0; scale: 1.6; } }
 

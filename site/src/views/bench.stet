@@ -1,7 +1,7 @@
 // The picture of the bench, with whatever may be on each thing at a moment.
 import ../rules/acts { Act, Hand }
 import ../rules/findings { Findings }
-import ../rules/site_rules { Picture, Spot }
+import ../rules/site_rules { Picture, Spot, is_overlong }
 import ../wording
 
 const room_spots: List<Spot> = [:cart, :bin, :face, :gown, :phone, :computer]
@@ -56,7 +56,7 @@ view ThingButton(findings: Findings, moment: Size, spot: Spot, ...button) {
         </span>
       }
     </span>
-    <span class="name">{@thing.name}</span>
+    <span class="name" class.overlong={is_overlong(@thing.name)}>{@thing.name}</span>
   </button>
 }
 

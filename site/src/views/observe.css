@@ -13,7 +13,7 @@
 .pad { container-type: inline-size; display: grid; grid-template: auto minmax(0, 1fr) auto / minmax(0, 1fr); gap: 10px; }
 /* Its height is fixed, so that a longer prompt never moves the bench under a finger. */
 .bar { display: flex; align-items: center; gap: 2px; height: 2.75rem; }
-.prompt { flex: 1; margin: 0; font-weight: 600; line-height: 1.15; }
+.prompt { flex: 1; margin: 0; font-weight: 600; line-height: 1.15; overflow-wrap: anywhere; }
 .prompt.refused { color: var(--change-ink); }
 
 .side { display: flex; flex-direction: column; gap: 12px; min-height: 0; }

@@ -13,5 +13,6 @@ input { width: 100%; }
 
 @media (width < 46rem) {
   .replay { grid-template-columns: minmax(0, 1fr); }
+  .stage { height: 25rem; }
   .art { width: 52px; height: 52px; }
 }

@@ -1,3 +1,6 @@
+/* A long name with no space in it mustn't push a sentence off the screen. */
+.report { overflow-wrap: anywhere; }
+
 .summary {
   --figure-size: 2.4rem;
   display: grid;

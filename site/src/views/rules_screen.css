@@ -12,5 +12,5 @@ dd.muted { font-size: 0.8rem; line-height: 1.3; }
 
 @media (width < 62rem) {
   .rules { grid-template-columns: minmax(0, 1fr); }
-  .stage { height: clamp(22rem, 62vw, 31rem); }
+  .stage { height: clamp(25rem, 62vw, 31rem); }
 }

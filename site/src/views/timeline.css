@@ -1,7 +1,7 @@
 .timeline {
   display: grid;
-  grid-template-columns: auto minmax(0, 1fr);
-  gap: 12px 10px;
+  grid-template-columns: minmax(0, 1fr);
+  gap: 12px;
   margin: 0;
   padding: 14px 16px;
   border: 1px solid var(--border);
@@ -12,11 +12,26 @@
   print-color-adjust: exact;
 }
 
-.labels { max-width: min(9rem, 24vw); margin: 0; padding: 0; list-style: none; text-align: end; }
-.labels li { margin: 0; overflow: hidden; text-overflow: ellipsis; white-space: nowrap; }
-.labels .glove { font-weight: 700; }
 .scroller { overflow: auto hidden; }
-svg { display: block; width: 100%; max-width: none; cursor: pointer; }
+.chart { display: flex; width: max-content; min-width: 100%; }
+
+/* Every lane is as tall as the tallest name, and the drawing stretches to match. */
+.labels {
+  position: sticky;
+  left: 0;
+  display: grid;
+  grid-template-columns: fit-content(min(11rem, 24vw));
+  grid-auto-rows: minmax(26px, 1fr);
+  align-items: center;
+  margin: 0;
+  padding: 0 10px 0 0;
+  background: var(--card);
+  list-style: none;
+}
+
+.labels li { margin: 0; padding-block: 4px; line-height: 1.05; text-align: end; text-wrap: balance; overflow-wrap: anywhere; }
+.labels .glove { font-weight: 700; }
+svg { flex: 1; contain: size; width: 0; max-width: none; cursor: pointer; }
 
 .current { fill: var(--selected); stroke: var(--ring); }
 .lane { stroke: var(--border); }
@@ -28,7 +43,7 @@ svg { display: block; width: 100%; max-width: none; cursor: pointer; }
 .miss { fill: var(--foreground); stroke: var(--card); }
 text { fill: var(--background); stroke: none; font-size: 11px; font-weight: 700; text-anchor: middle; dominant-baseline: central; }
 
-figcaption { grid-column: 1 / -1; display: flex; flex-wrap: wrap; justify-content: center; gap: 4px 18px; color: var(--muted-foreground); }
+figcaption { display: flex; flex-wrap: wrap; justify-content: center; gap: 4px 18px; color: var(--muted-foreground); }
 figcaption span { display: flex; align-items: center; gap: 6px; }
 .key.bar { width: 22px; height: 10px; background: var(--load); opacity: 0.6; }
 .key.ring { width: 13px; height: 13px; border: 2.5px solid var(--success-mark); border-radius: 50%; }

@@ -2,9 +2,9 @@
 import ../rules/acts { Place }
 import ../rules/findings { Findings }
 import ../rules/lanes
+import ../rules/site_rules { is_overlong }
 import ../wording
 
-const lane_height = 26
 const least_step_width = 20
 
 pub view Timeline(findings: Findings, current: Size, on.pick: Size) {
@@ -18,38 +18,40 @@ pub view Timeline(findings: Findings, current: Size, on.pick: Size) {
   }
 
   <figure class="timeline">
-    <ul class="labels" style.line-height="{lane_height}px" aria-hidden="true">
-      for i, place in @places key i {
-        <li class.glove={place is :glove(_)}>{wording.place_name(findings.rules, place)}</li>
-      }
-    </ul>
     <div
       id="timeline"
       class="scroller"
       role="img"
       aria-label="Where contamination may have been at each step"
     >
-      // A click is only a shortcut here. The replay's slider does the same by the keys.
-      <svg
-        role="presentation"
-        height={@places.size * lane_height}
-        style.min-width="{@count * least_step_width}px"
-        on.click={on.pick((event.x / event.width * F64(@count)).to_int_clamped(0, @count - 1))}
-      >
-        <rect
-          class="current"
-          x="{across(current, @count) - across(0, @count)}%"
-          width="{100.0 / F64(@count)}%"
-          height="100%"
-          rx="5"
-        />
-        for i, place in @places key i {
-          <Lane findings={findings} place={place} y={middle(@places, place)}/>
-        }
-        for step in 0..@count {
-          <Mark findings={findings} places={@places} step={step}/>
-        }
-      </svg>
+      <div class="chart">
+        <ul class="labels" aria-hidden="true">
+          for i, place in @places key i {
+            name = wording.place_name(findings.rules, place)
+            <li class.glove={place is :glove(_)} class.overlong={is_overlong(name)}>{name}</li>
+          }
+        </ul>
+        // A click is only a shortcut here. The replay's slider does the same by the keys.
+        <svg
+          role="presentation"
+          style.min-width="{@count * least_step_width}px"
+          on.click={on.pick((event.x / event.width * F64(@count)).to_int_clamped(0, @count - 1))}
+        >
+          <rect
+            class="current"
+            x="{across(current, @count) - across(0, @count)}%"
+            width="{100.0 / F64(@count)}%"
+            height="100%"
+            rx="5"
+          />
+          for i, place in @places key i {
+            <Lane findings={findings} place={place} y={middle(@places, place)}/>
+          }
+          for step in 0..@count {
+            <Mark findings={findings} places={@places} step={step}/>
+          }
+        </svg>
+      </div>
     </div>
     <Legend/>
   </figure>
@@ -58,23 +60,23 @@ pub view Timeline(findings: Findings, current: Size, on.pick: Size) {
 // How far across the middle of a step's column is, as a percentage.
 fn across(step: Int, count: Int) -> F64 { min(100.0, (F64(step) + 0.5) * 100.0 / F64(count)) }
 
-fn middle(places: [Place], place: Place) -> Int {
-  (places.find(place) else panic("every place that's touched has a lane")) * lane_height
-    + lane_height / 2
+// How far down the middle of a place's lane is, as a percentage.
+fn middle(places: [Place], place: Place) -> F64 {
+  across(places.find(place) else panic("every place that's touched has a lane"), places.size)
 }
 
-view Lane(findings: Findings, place: Place, y: Int) {
+view Lane(findings: Findings, place: Place, y: F64) {
   live count = findings.acts.size
 
-  <line class="lane" class.glove={place is :glove(_)} x1="0" x2="100%" y1={y} y2={y}/>
+  <line class="lane" class.glove={place is :glove(_)} x1="0" x2="100%" y1="{y}%" y2="{y}%"/>
   for span in lanes.spans(findings, place) key span.from {
     <line
       class="span"
       data-load={span.load}
       x1="{across(span.from, @count)}%"
       x2="{across(span.to, @count)}%"
-      y1={y}
-      y2={y}
+      y1="{y}%"
+      y2="{y}%"
     />
   }
 }
@@ -85,15 +87,15 @@ view Mark(findings: Findings, places: [Place], step: Size) {
   (x, y1, y2) = (across(step, findings.acts.size), middle(places, from), middle(places, to))
 
   if from == to {
-    <circle class="cleared" class.changed={act is :change(_)} cx="{x}%" cy={y1} r="5.5"/>
+    <circle class="cleared" class.changed={act is :change(_)} cx="{x}%" cy="{y1}%" r="5.5"/>
   } else {
     <g class="touch" data-load={findings.load(from, step + 1)}>
-      <line x1="{x}%" x2="{x}%" y1={y1} y2={y2}/>
-      <circle cx="{x}%" cy={y1} r="3.5"/>
-      <circle cx="{x}%" cy={y2} r="3.5"/>
+      <line x1="{x}%" x2="{x}%" y1="{y1}%" y2="{y2}%"/>
+      <circle cx="{x}%" cy="{y1}%" r="3.5"/>
+      <circle cx="{x}%" cy="{y2}%" r="3.5"/>
       if findings.misses.find_where(miss => miss.step == step) is some(index) {
-        <circle class="miss" cx="{x}%" cy={y2} r="10"/>
-        <text x="{x}%" y={y2}>{index + 1}</text>
+        <circle class="miss" cx="{x}%" cy="{y2}%" r="10"/>
+        <text x="{x}%" y="{y2}%">{index + 1}</text>
       }
     </g>
   }
