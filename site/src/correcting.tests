@@ -55,7 +55,7 @@ fn pad_with_a_forgotten_step() -> BrowserTab {
 
 test "a forgotten step that's moved up leaves the real times as they were" {
   tab = pad_with_a_forgotten_step()
-  expect logged_times(tab) == ["0:00", "0:10", "0:20", "24:00:20"]
+  expect logged_times(tab) == ["+0:00", "+0:10", "+0:20", "+24:00:20"]
   correct(tab, 4, "It came one step earlier")
   expect logged(tab) == [
     "Left glove → Parts tray",
@@ -63,11 +63,12 @@ test "a forgotten step that's moved up leaves the real times as they were" {
     "Right glove → Cart",
     "Right glove → Tweezers",
   ]
-  expect logged_times(tab) == ["0:00", "0:10", "0:20", "0:20"]
+  expect logged_times(tab) == ["+0:00", "+0:10", "+0:20", "+0:20"]
 
   tab.click("Finish and see the report")
   expect tab.has_text(css("hgroup"), "4 steps in 0:20") and figures(tab) == ["1", "0", "1"]
-  expect tab.texts(css(".arrow.missed span")) == ["0:20", "missed"]
+  expect tab.has_text(css("hgroup"), "Times are from the first step.")
+  expect tab.texts(css(".arrow.missed span")) == ["+0:20", "missed"]
   expect downloaded(tab, "Seconds") == ["0", "10", "20", "20"]
 }
 
@@ -80,7 +81,7 @@ test "a forgotten step that's moved to the front leaves the start as it was, and
     "Left glove → Device",
     "Right glove → Tweezers",
   ]
-  expect logged_times(tab) == ["0:00", "0:00", "0:10", "0:20"]
+  expect logged_times(tab) == ["+0:00", "+0:00", "+0:10", "+0:20"]
   tab.click("Reports")
   expect tab.has_text(css("tbody"), "Mar 1, 2027, 9:00")
 
@@ -92,7 +93,7 @@ test "a forgotten step that's moved to the front leaves the start as it was, and
     "Left glove → Device",
     "Right glove → Tweezers",
   ]
-  expect logged_times(tab) == ["0:00", "0:10", "0:10", "0:20"]
+  expect logged_times(tab) == ["+0:00", "+0:10", "+0:10", "+0:20"]
 }
 
 test "a step can be removed, and brought back" {

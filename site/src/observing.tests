@@ -1,5 +1,5 @@
 import test_tabs { css, open_tab, wait }
-import ./steps { contaminated, figures, glove_states, left, logged, right }
+import ./steps { contaminated, figures, glove_states, left, logged, logged_times, right }
 
 with test_tabs
 
@@ -95,8 +95,8 @@ test "the log gives each step its time and its verdict" {
     "Follows from miss 1",
     "Follows from miss 1",
   ]
-  times = tab.texts(css(".log .time")).reversed()
-  expect [times[0], times[1], times[9]] == ["0:00", "1:05", "1:09"]
+  times = logged_times(tab)
+  expect [times[0], times[1], times[9]] == ["+0:00", "+1:05", "+1:09"]
   expect figures(tab) == ["2", "1", "1"]
 }
 

@@ -29,7 +29,7 @@ fn names(rules: SiteRules, spots: [Spot]) -> Text {
   "{all[..all.size - 1].join(", ")}, and {all[all.size - 1]}"
 }
 
-fn time_of(step: Int) -> Text { "0:{step.zero_pad(2)}" }
+fn time_of(step: Int) -> Text { "+0:{step.zero_pad(2)}" }
 
 test "a report's summary and jobs match a plain model" (moves: Moves, roles: [(FewSpots, Role)]) {
   set_time_limit(120s)

@@ -21,7 +21,7 @@ test "the replay shows the bench and the gloves as they were after each step" {
   tab = report_of_five_steps()
   tab.click("Replay miss 1")
   expect tab.texts(css(".caption p"))
-    == ["Step 2 of 5, at 0:00", "Left glove → Face", "Calls for a change"]
+    == ["Step 2 of 5, at +0:00", "Left glove → Face", "Calls for a change"]
   expect glove_states(tab) == ["Needs changing", "Clear"] and contaminated(tab).is_empty()
   tab.click("Next step")
   expect contaminated(tab) == ["Tweezers"]
@@ -71,5 +71,5 @@ test "the replay outlasts the record being shortened in another tab" {
   other.click("Reopen on the pad")
   other.click("Correct step 5")
   other.click("Remove this step")
-  expect tab.texts(css(".caption p"))[..2] == ["Step 4 of 4, at 0:00", "Left glove changed"]
+  expect tab.texts(css(".caption p"))[..2] == ["Step 4 of 4, at +0:00", "Left glove changed"]
 }

@@ -32,13 +32,13 @@ test "a report gives each miss with the chain of touches behind it" {
   ]
   expect tab.texts(css(".concern h3")) == ["Left glove wasn't changed", "Left glove wasn't cleaned"]
   expect tab.texts(css(".story")) == [
-    "It may have carried contamination from Face, and needed changing before it touched Tweezers at 0:10. It was cleaned at 0:05, but the site's rules ask for a change.",
-    "It may have carried contamination from Gown, and needed cleaning before it touched Cutters at 0:23.",
+    "It may have carried contamination from Face, and needed changing before it touched Tweezers at +0:10. It was cleaned at +0:05, but the site's rules ask for a change.",
+    "It may have carried contamination from Gown, and needed cleaning before it touched Cutters at +0:23.",
   ]
   expect tab.texts(css("[data-load=change] .node"))
     == ["Face", "Left glove", "Tweezers", "Right glove", "Device"]
   expect tab.texts(css("[data-load=change] .arrow span"))
-    == ["0:00", "0:10", "missed", "0:20", "0:23"]
+    == ["+0:00", "+0:10", "missed", "+0:20", "+0:23"]
   expect tab.texts(css(".effect")) == [
     "It may have reached Tweezers and Device. It affected 2 later touches, and is counted once.",
     "It may have reached Cutters. No later touch was affected.",

@@ -3,7 +3,7 @@ import locale
 import ./rules/acts { Act, Hand, Place }
 import ./rules/findings { Findings, Verdict }
 import ./rules/jobs { Job }
-import ./rules/observation { Observation }
+import ./rules/observation { Observation, Record }
 import ./rules/site_rules { Remedy, Role, SiteRules, Spot, name_key }
 
 pub fn place_name(rules: SiteRules, place: Place) -> Text {
@@ -51,8 +51,13 @@ pub table glove_state(load: Remedy?) -> Str {
   some(:change) => "Needs changing"
 }
 
+// The plus sign keeps it from being read as the time of day.
+pub fn step_time(record: Record, step: Size) -> Text { "+{stopwatch(record.elapsed(step))}" }
+
+pub fn length(record: Record) -> Text { stopwatch(record.length()) }
+
 // A time on a stopwatch, such as 4:07 or 1:04:07.
-pub fn stopwatch(elapsed: Duration) -> Text {
+fn stopwatch(elapsed: Duration) -> Text {
   total = elapsed.ms() / 1000
   (hours, minutes, seconds) = (total / 3600, total / 60 % 60, total % 60)
   if hours == 0 { return "{minutes}:{seconds.zero_pad(2)}" }

@@ -33,6 +33,7 @@ h3 { flex: 1; font-size: 1.1rem; }
   place-items: center;
   min-width: 46px;
   height: 58px;
+  padding-inline: 2px;
   color: var(--muted-foreground);
   font-size: 0.75rem;
   font-variant-numeric: tabular-nums;

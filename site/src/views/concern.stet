@@ -48,10 +48,10 @@ fn story(findings: Findings, record: Record, index: Size) -> Text {
   sources = wording.thing_names(findings.rules, chains.sources(findings, index))
   need = if miss.remedy() == :change { "changing" } else { "cleaning" }
   thing = findings.rules.thing(miss.spot).name
-  time = wording.stopwatch(record.elapsed(miss.step))
+  time = wording.step_time(record, miss.step)
   told = "It may have carried contamination from {sources}, and needed {need} before it touched {thing} at {time}."
   cleaned = findings.cleaning_in_vain(index) else return told
-  "{told} It was cleaned at {wording.stopwatch(record.elapsed(cleaned))}, but the site's rules ask for a change."
+  "{told} It was cleaned at {wording.step_time(record, cleaned)}, but the site's rules ask for a change."
 }
 
 view ChainStrip(rules: SiteRules, record: Record, chain: Chain, missed_step: Size) {
@@ -60,7 +60,7 @@ view ChainStrip(rules: SiteRules, record: Record, chain: Chain, missed_step: Siz
     for stay in chain.stays key stay.arrived {
       <li>
         <span class="arrow" class.missed={stay.arrived == missed_step}>
-          <span>{wording.stopwatch(record.elapsed(stay.arrived))}</span>
+          <span>{wording.step_time(record, stay.arrived)}</span>
           if stay.arrived == missed_step { <span>"missed"</span> }
         </span>
         <Node rules={rules} place={stay.place}/>

@@ -40,7 +40,7 @@ pub view Replay(findings: Findings, record: Record, edit position: Size) {
     <div class="panel">
       <div class="caption" role="status">
         <p class="muted">
-          "Step {@step + 1} of {@last + 1}, at {wording.stopwatch(record.elapsed(@step))}"
+          "Step {@step + 1} of {@last + 1}, at {wording.step_time(record, @step)}"
         </p>
         <p class="act">{wording.describe_act(findings.rules, findings.acts[@step])}</p>
         <p><VerdictText findings={findings} step={@step}/></p>

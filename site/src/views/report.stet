@@ -89,6 +89,7 @@ view Heading(id: Text, observation: Observation) {
     <hgroup>
       <h1>{wording.assembler_name(observation)}</h1>
       <p>{particulars(observation)}</p>
+      <p>"Times are from the first step."</p>
     </hgroup>
     <div class="row screen-only">
       <button class="ghost" on.click={reopen()}>
@@ -112,7 +113,7 @@ fn particulars(observation: Observation) -> Text {
   parts: List<Text> = [
     observation.station.trim(),
     locale.date_time(observation.started()),
-    "{steps} in {wording.stopwatch(observation.record.length())}",
+    "{steps} in {wording.length(observation.record)}",
   ]
   parts.filter(part => not part.is_empty()).join(" · ")
 }

@@ -20,7 +20,7 @@ dt { padding: 3px 10px; border-radius: 1em; font-weight: 600; text-align: center
 
 .step {
   display: grid;
-  grid-template-columns: minmax(2.4rem, auto) minmax(0, 1fr) auto;
+  grid-template-columns: minmax(2.8rem, auto) minmax(0, 1fr) auto;
   align-items: center;
   gap: 8px;
   min-height: 52px;

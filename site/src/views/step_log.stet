@@ -51,7 +51,7 @@ view Introduction() {
 
 view LogRow(step: Size) {
   <li class="step">
-    <span class="time">{wording.stopwatch(pad.recorded.elapsed(step))}</span>
+    <span class="time">{wording.step_time(pad.recorded, step)}</span>
     <div>
       <p class="act">{wording.describe_act(pad.findings.rules, pad.findings.acts[step])}</p>
       <VerdictText findings={pad.findings} step={step}/>
