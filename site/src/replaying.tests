@@ -1,5 +1,5 @@
 import test_tabs { BrowserTab, css, open_tab, wait }
-import ./steps { contaminated, glove_states, left, right }
+import ./steps { contaminated, glove_states, left, pad_after_100_steps, right }
 
 with test_tabs
 
@@ -31,6 +31,7 @@ test "the replay shows the bench and the gloves as they were after each step" {
 
 test "playing can be paused, stops at the end, and starts over from there" {
   tab = report_of_five_steps()
+  tab.type("Step", "0")
   tab.click("Play")
   wait(2500ms)
   tab.click("Pause")
@@ -60,6 +61,7 @@ test "the timeline draws each span and miss in its own lane and columns" {
 
 test "a click on the timeline goes to that step" {
   tab = report_of_five_steps()
+  tab.type("Step", "0")
   tab.click(css(".scroller svg"))
   expect tab.value("Step") == "2"
 }
@@ -72,4 +74,40 @@ test "the replay outlasts the record being shortened in another tab" {
   other.click("Correct step 5")
   other.click("Remove this step")
   expect tab.texts(css(".caption p"))[..2] == ["Step 4 of 4, at +0:00", "Left glove changed"]
+}
+
+test "the replay opens on the first of several misses, and a note doesn't send it back there" {
+  tab = open_tab("/")
+  left(tab, ["Device", "Cart", "Driver", "Face", "Pouch"])
+  tab.click("Finish and see the report")
+  expect tab.texts(css(".caption p"))
+    == ["Step 3 of 5, at +0:00", "Left glove → Driver", "Miss 1: not cleaned first"]
+  tab.click("Next step")
+  tab.type("Coaching notes", "Cart first.")
+  expect tab.value("Step") == "3"
+}
+
+fn expect_top_and_first_miss(tab: BrowserTab) {
+  expect 0.0 < tab.bounding_box(css("h1")).y < 120.0
+  expect tab.texts(css(".caption p"))[0] == "Step 102 of 103, at +10:06"
+  (mark, labels) = (tab.bounding_box(css("circle.miss")), tab.bounding_box(css(".labels")))
+  frame = tab.bounding_box(css(".scroller"))
+  expect frame.x <= labels.x and labels.x + labels.width <= mark.x
+  expect mark.x + mark.width <= frame.x + frame.width
+}
+
+test "a long report opens at its top, with the first miss in view in the timeline" {
+  set_time_limit(120s)
+  (width, height) = each((320, 640), (390, 800), (1180, 820))
+  tab = pad_after_100_steps([
+    :touch(:right, :cart), :touch(:right, :driver), :touch(:right, :device),
+  ])
+  tab.resize(width, height)
+  tab.click("Finish and see the report")
+  expect_top_and_first_miss(tab)
+  tab.reload()
+  expect_top_and_first_miss(tab)
+  tab.click("Reports")
+  tab.click("Unnamed assembler")
+  expect_top_and_first_miss(tab)
 }

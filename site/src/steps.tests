@@ -1,6 +1,23 @@
 // Steps and questions that the page tests share.
 import csv
-import test_tabs { BrowserTab, css }
+import json
+import test_tabs { BrowserTab, css, open_tab }
+import ./rules/acts { Act }
+import ./rules/observation { Observation }
+import ./rules/site_rules { SiteRules }
+
+// Opens the pad ten minutes into some clean work, which ends with these acts. They're 6 s apart.
+pub fn pad_after_100_steps(ending: [Act]) -> BrowserTab {
+  var made = Observation { created: Clock.now(), rules: SiteRules() }
+  for step, act in List.filled(100, Act.touch(:left, :device)) + ending {
+    made.record.add(act, made.created + 6s * step)
+  }
+
+  tab = open_tab("/")
+  tab.store_file("observations/made", json.encode(made).bytes)
+  tab.reload()
+  tab
+}
 
 // Taps a hand, and then each of these things.
 pub fn left(tab: BrowserTab, things: [Str]) { touch(tab, "Left glove", things) }

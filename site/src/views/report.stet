@@ -30,12 +30,13 @@ pub view ReportScreen(id: Text) {
 }
 
 view Report(id: Text, observation: Observation) {
-  var position: Size = 0
-
   // These are apart, so that typing a note doesn't work the findings out again.
   live rules = observation.rules
   live record = observation.record
   live findings = Findings(@rules, @record.acts())
+
+  // The replay opens on the first miss.
+  var position: Size = @findings.misses.first()?.step else 0
 
   fn replay_from(step: Size) {
     @position = step

@@ -14,7 +14,10 @@ pub view Timeline(findings: Findings, current: Size, on.pick: Size) {
   task keep_current_in_view {
     restart on current
 
-    Window.scroll("timeline", max(0, current - 8) * least_step_width, 0)
+    // A few earlier steps show too, but not so many that they'd fill a phone's screen.
+    (window_width, _) = Window.size()
+    earlier = min(8, window_width / 4 / least_step_width)
+    Window.scroll("timeline", max(0, current - earlier) * least_step_width, 0)
   }
 
   <figure class="timeline">
