@@ -123,7 +123,8 @@ code can't change it. Read it to see just what's promised.
 - Each of a miss's chains begins at a touch of a source that's behind that miss, and ends on a
   product or a tool. Each link is a later recorded contact, from a place that still had that
   contamination. Between them the chains show every source, every product and tool reached, and the
-  missed touch itself (`explain`).
+  missed touch itself (`explain`). They're split into just those that have that touch, of which there's
+  at least one, and the others (`split_by_missed_touch`).
 - A timeline lane's spans give just what was on that place after each step (`spans`).
 
 **What must never happen** (harms.stet). These don't use the definitions, so they check those too.

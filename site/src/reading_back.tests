@@ -92,16 +92,16 @@ test "each miss is drawn with its own story and chains" (moves: Moves) {
 
     expect tab.texts(css(".effect"))[index]
       == "It may have reached {names(rules, miss.reached)}. {affected}"
-    expect tab.texts(css(".concern:nth-of-type({index + 1}) :is(.node, .arrow span)"))
+    expect tab.texts(css(".concern:nth-of-type({index + 1}) :is(.node, .arrow span, h4)"))
       == drawn_chains(Findings(rules, acts), index)
   }
 }
 
 // The words of a miss's chains, which are proved to be real, in the order that they're drawn.
 fn drawn_chains(findings: Findings, index: Size) -> List<Text> {
-  var words = List<Text>()
+  var marked = List<Text>(), others = List<Text>()
   for chain in chains.explain(findings, index) {
-    words.push(findings.rules.thing(chain.source).name)
+    var words: List<Text> = [findings.rules.thing(chain.source).name]
     for stay in chain.stays {
       words.push(time_of(stay.arrived))
       if stay.arrived == findings.misses[index].step { words.push("missed") }
@@ -111,7 +111,10 @@ fn drawn_chains(findings: Findings, index: Size) -> List<Text> {
         :thing(spot) => findings.rules.thing(spot).name
       })
     }
+
+    if words.has("missed") { marked.append(words) } else { others.append(words) }
   }
 
-  words
+  if not others.is_empty() { marked.push("How else it spread") }
+  marked + others
 }

@@ -1,5 +1,5 @@
 import test_tabs { BrowserTab, css, open_tab, wait }
-import ./steps { downloaded, figures, left, logged, right }
+import ./steps { downloaded, figures, left, logged, pad_after_100_steps, right }
 
 with test_tabs
 
@@ -171,4 +171,29 @@ test "a cleaning in time says so if the glove still needs a change, and keeps it
   right(tab, ["Cart"])
   tab.click("Clean right glove")
   expect tab.texts(css(".log .verdict"))[0] == "In time" and figures(tab) == ["3", "2", "1"]
+}
+
+test "a chain without the missed touch is under its own words, which show only if there is one" {
+  tab = pad_after_100_steps([
+    :touch(:right, :cart), :touch(:right, :driver), :touch(:right, :device),
+  ])
+  finish(tab)
+  words = css(".chains :is(.node, .arrow span, h4)")
+  marked: List<Text> = ["Cart", "+10:00", "Right glove", "+10:06", "missed", "Driver"]
+  expect tab.texts(words)
+    == marked + ["How else it spread", "Cart", "+10:00", "Right glove", "+10:12", "Device"]
+
+  for target in ["Reopen on the pad", "Correct step 103", "Remove this step"] { tab.click(target) }
+  finish(tab)
+  expect tab.texts(words) == marked
+}
+
+test "every chain with the missed touch comes before the others" {
+  tab = open_tab("/")
+  left(tab, ["Cart", "Gown", "Driver", "Device"])
+  finish(tab)
+  expect tab.texts(css(".chains :is(.node, h4)")) == [
+    "Cart", "Left glove", "Driver", "Gown", "Left glove", "Driver", "How else it spread", "Cart",
+    "Left glove", "Device",
+  ]
 }

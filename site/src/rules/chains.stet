@@ -259,6 +259,27 @@ pub fn explain(findings: Findings, index: Size) -> List<Chain> {
   shown
 }
 
+// A miss's chains, as those that have the missed touch in them, and the others.
+pub fn split_by_missed_touch(findings: Findings, index: Size) -> (List<Chain>, List<Chain>) {
+  require index < findings.misses.size
+  spec missed = findings.misses[index].step
+  spec all = explain(findings, index)
+  claim every chain: Chain {
+    result.0.has(chain) == (all.has(chain) and chain.shows_step(missed))
+      and result.1.has(chain) == (all.has(chain) and not chain.shows_step(missed))
+  }
+
+  claim not result.0.is_empty() and result.0.size + result.1.size == all.size
+
+  step = findings.misses[index].step
+  var marked = List<Chain>(), others = List<Chain>()
+  for chain in explain(findings, index) {
+    if chain.stays.any(stay => stay.arrived == step) { marked.push(chain) } else { others.push(chain) }
+  }
+
+  (marked, others)
+}
+
 fn chains_to_things(findings: Findings, index: Size) -> List<Chain> {
   proved require index < findings.misses.size
   spec rules = findings.rules

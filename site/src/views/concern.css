@@ -16,6 +16,7 @@
 .title { grid-area: title; display: flex; flex-wrap: wrap; align-items: center; gap: 10px; }
 .concern > *, h3 { margin: 0; }
 h3 { flex: 1; font-size: 1.1rem; }
+h4 { margin: 0; padding-top: 10px; border-top: 1px solid var(--border); color: var(--muted-foreground); font-size: 0.85rem; }
 .number { padding: 2px 10px; border-radius: 1em; background: var(--load); color: var(--on-load); font-weight: 700; }
 
 .chain { display: flex; flex-wrap: wrap; row-gap: 8px; margin: 0; padding: 0; list-style: none; }

@@ -11,6 +11,7 @@ import ./bench { GlovePicture, ThingPicture }
 pub view Concern(findings: Findings, record: Record, index: Size, on.replay: Size) {
   live miss = findings.misses[index]
   live reached = wording.thing_names(findings.rules, chains.reached(findings, index))
+  live split = chains.split_by_missed_touch(findings, index)
 
   <article class="concern" data-load={@miss.remedy()}>
     <div class="title">
@@ -36,7 +37,9 @@ pub view Concern(findings: Findings, record: Record, index: Size, on.replay: Siz
       }
     </p>
     <div class="chains">
-      for i, chain in chains.explain(findings, index) key i {
+      (marked, others) = @split
+      for i, chain in marked + others key i {
+        if i == marked.size { <h4>"How else it spread"</h4> }
         <ChainStrip rules={findings.rules} record={record} chain={chain} missed_step={@miss.step}/>
       }
     </div>
