@@ -1,4 +1,4 @@
-import test_tabs { css, open_tab, role, wait }
+import test_tabs { BrowserTab, css, in_row, open_tab, role, wait }
 import ./steps { figures, left, logged, right }
 
 with test_tabs
@@ -50,4 +50,47 @@ test "a report is deleted only after a yes, and takes its Undo with it" {
   expect tab.is_visible("There are no reports yet. Each observation that you make is listed here.")
   tab.click("Observe")
   expect logged(tab).is_empty() and tab.is_disabled("Undo")
+}
+
+fn observe(tab: BrowserTab, assembler: Str, steps: Size) {
+  tab.click("Observe")
+  tab.type("Assembler", assembler)
+  left(tab, List.filled(steps, "Device"))
+  tab.click("Finish and see the report")
+  wait(1m)
+}
+
+test "deleting one of an assembler's reports leaves her others, with their steps and notes" {
+  tab = open_tab("/")
+  for steps in 1..=3 {
+    observe(tab, "Ann", steps)
+    tab.type("Coaching notes", "Note {steps}")
+  }
+
+  tab.click("Reports")
+  tab.click(in_row("2", "Delete Ann"))
+  tab.click(role(:button, "Delete"))
+  tab.reload()
+  expect tab.texts(css("tbody td:nth-child(4)")) == ["3", "1"]
+  for (steps, heading) in [(3, "3 steps in"), (1, "1 step in")] {
+    tab.click(in_row("{steps}", "Ann"))
+    expect tab.has_text(css("hgroup"), heading) and tab.value("Coaching notes") == "Note {steps}"
+    tab.back()
+  }
+}
+
+test "no report makes way for a newer one" {
+  set_time_limit(120s)
+  tab = open_tab("/")
+  names = List.filled_by(25, index => "Assembler {index + 1}")
+  for index, name in names {
+    observe(tab, name, if index == 0 { 2 } else { 1 })
+  }
+
+  tab.click("Reports")
+  tab.reload()
+  expect tab.texts(css(".row-link")) == names.reversed()
+  tab.click("Assembler 1")
+  tab.click("Reopen on the pad")
+  expect logged(tab) == ["Left glove → Device", "Left glove → Device"]
 }
