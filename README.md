@@ -148,8 +148,9 @@ code can't change it. Read it to see just what's promised.
 - `SiteRules.set`, which the form uses, refuses a name exactly when it's too long, is invisible, or
   is another thing's or a glove's. `saved.replace_rules` is never given rules with such a name. Under
   rules that have none, no thing is shown by another place's name (`places_are_told_apart`).
-- `saved.delete` and `saved.replace_rules` are called only after a yes to a question. These claims
-  about calls rely on Stet's experimental model of a page.
+- Whichever code calls `archive.remove`, the trainer has said yes to `confirm_deleting` for that very
+  report. `saved.replace_rules` is called only after a yes to a question. These claims about calls
+  rely on Stet's experimental model of a page.
 
 ### Where the proofs stop
 
@@ -157,8 +158,9 @@ code can't change it. Read it to see just what's promised.
   or about a view passing in the right observation.
 - No index in the rules is out of range, and nothing divides by zero, if a view asks about a step or a
   miss that exists. That the views do is only tested. Nothing bounds time, or the depth of a chain.
-- The claim on `saved.delete` doesn't stop new code in saved.stet from removing a report another way,
-  and neither claim says which question got the yes.
+- A claim can't name the store's own functions, so archive.stet has to be read, and nothing stops new
+  code from opening that storage a second time. That no report is overwritten or emptied is only
+  tested. The claim on replacing the rules doesn't say which question got the yes.
 - They take a site's roles and the trainer's taps as given.
 - The claims on names share `name_key` with the code, so which names count as the same is only tested.
 
@@ -185,8 +187,8 @@ code can't change it. Read it to see just what's promised.
 ## The code
 
 site/src/rules has the rules, with no page in them, and the steps of their proofs are in its proofs
-folder. saved.stet and pad.stet hold the state, and site/src/views draws it. The drawings are in
-site/public/things.
+folder. archive.stet, saved.stet and pad.stet hold the state, and site/src/views draws it. The drawings
+are in site/public/things.
 
 It uses Stet's look, icons, data table, undo, dialogs, menus, toasts, tooltips, shortcuts and file
 button. These parts were left out:

@@ -3,6 +3,7 @@ import router
 import widgets/dialog
 import widgets/toasts
 import widgets/tooltips
+import ./archive
 import ./saved
 import ./views/bench { GlovePicture }
 import ./views/history { HistoryScreen }
@@ -11,8 +12,10 @@ import ./views/observe { ObserveScreen }
 import ./views/report { ReportScreen }
 import ./views/rules_screen { RulesScreen }
 
-// Nothing deletes an observation without asking first.
-claim before saved.delete(_) { dialog.confirm returned true }
+// Nothing removes an observation without a yes to deleting that very one.
+claim before archive.remove(id) {
+  dialog.confirm returned true and any history.confirm_deleting(row) returned true { row.id == id }
+}
 
 // Nor does anything replace all of a site's rules without asking.
 claim before saved.replace_rules(_) { dialog.confirm returned true }

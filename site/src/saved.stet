@@ -2,12 +2,12 @@
 import page
 import storage
 import extra/undo
+import ./archive
 import ./rules/example { example }
 import ./rules/observation { Observation, Record }
 import ./rules/site_rules { SiteRules, Spot, Thing }
 
 live site = storage.slot("site-rules", SiteRules())
-live store = storage.records<Observation>("observations", on.outside_change: @history.clear())
 
 // All that an observation's findings rest on. It's only changed in ways that Undo can take back.
 data Basis { rules: SiteRules, record: Record }
@@ -17,10 +17,10 @@ data Basis { rules: SiteRules, record: Record }
 var history = undo.History<Basis>.new(max_steps: 100)
 
 pub live rules = @site.value
-pub live observations = @store.all
+pub live observations = archive.all
 pub live are_rules_unreadable = @site.is_unreadable
-pub live unreadable_ids = @store.unreadable
-pub live is_loading = @store.is_loading
+pub live unreadable_ids = archive.unreadable_ids
+pub live is_loading = archive.is_loading
 pub live can_undo = @history.can_undo()
 pub live can_redo = @history.can_redo()
 
@@ -43,11 +43,11 @@ pub fn replace_rules(next: SiteRules) {
 // There's no step for beginning an observation. The first thing that's entered begins one.
 fn change_pad(make_change: fn(edit Observation)) {
   if @pad_id is some(id) {
-    @store.change(id, make_change)
+    archive.change(id, make_change)
   } else {
     var begun = Observation { created: Clock.now(), rules: @rules }
     make_change(edit begun)
-    @store.set(page.uuid(), begun)
+    archive.add(page.uuid(), begun)
   }
 }
 
@@ -55,17 +55,17 @@ pub fn set_assembler(name: Str) { change_pad(it => it.assembler = name) }
 
 pub fn set_station(name: Str) { change_pad(it => it.station = name) }
 
-pub fn set_notes(id: Str, notes: Str) { @store.change(id, it => it.notes = notes) }
+pub fn set_notes(id: Str, notes: Str) { archive.change(id, it => it.notes = notes) }
 
 pub fn delete(id: Str) {
   if @pad_id == id { @history.clear() }
-  @store.remove(id)
+  archive.remove(id)
 }
 
 // Gives the example's id. If it's there already, it's left as it is, with any notes.
 pub fn add_example() -> Text {
   id = "example"
-  if not @observations.has(id) { @store.set(id, example(Clock.now())) }
+  archive.add(id, example(Clock.now()))
   id
 }
 
@@ -73,7 +73,7 @@ pub fn add_example() -> Text {
 pub fn finish() {
   for id in @observations.keys() {
     if @observations.get(id)?.is_finished == false {
-      @store.change(id, it => it.is_finished = true)
+      archive.change(id, it => it.is_finished = true)
     }
   }
 
@@ -83,7 +83,7 @@ pub fn finish() {
 // Puts an observation back on the pad, and finishes the one that was there.
 pub fn reopen(id: Str) {
   finish()
-  @store.change(id, it => it.is_finished = false)
+  archive.change(id, it => it.is_finished = false)
 }
 
 fn change_basis(make_change: fn(edit Basis)) {
@@ -104,6 +104,8 @@ pub fn use_new_rules() {
   newest = @rules
   change_basis(basis => @history.change(edit basis, it => it.rules = copy newest))
 }
+
+pub fn forget_changes() { @history.clear() }
 
 pub fn undo_change() {
   if @can_undo { change_basis(basis => _ = @history.undo(edit basis)) }

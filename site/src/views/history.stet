@@ -95,15 +95,14 @@ view DeleteButton(row: Row) {
 action ask_to_delete(row: Row) {
   skip if running
 
+  if await confirm_deleting(row) { saved.delete(row.id) }
+}
+
+fn confirm_deleting(row: Row) -> Bool {
+  claim if result { dialog.confirm returned true }
+
   detail = "{row.assembler}, {locale.date_time(row.started)}. This can't be undone."
-  if await dialog.confirm(
-    "Delete this report?",
-    detail: detail,
-    accept: "Delete",
-    is_destructive: true,
-  ) {
-    saved.delete(row.id)
-  }
+  await dialog.confirm("Delete this report?", detail: detail, accept: "Delete", is_destructive: true)
 }
 
 pub view ExampleButton() {

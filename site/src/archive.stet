@@ -1,0 +1,20 @@
+// The stored observations. A claim can't name the store's own functions, so they're only called
+// from here, and app.stet says when `remove` may be. Keep this file to plain reads and writes.
+import storage
+import ./rules/observation { Observation }
+import ./saved
+
+live store = storage.records<Observation>("observations", on.outside_change: saved.forget_changes())
+
+pub live all = @store.all
+pub live unreadable_ids = @store.unreadable
+pub live is_loading = @store.is_loading
+
+// If there's an observation with this id already, it's left as it is.
+pub fn add(id: Str, take observation: Observation) {
+  if not @all.has(id) { @store.set(id, observation) }
+}
+
+pub fn change(id: Str, make_change: fn(edit Observation)) { @store.change(id, make_change) }
+
+pub fn remove(id: Str) { @store.remove(id) }
