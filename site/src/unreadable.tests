@@ -28,3 +28,12 @@ test "a report that can't be read isn't said to be gone" {
   expect tab.texts(css(".alert")) == ["1 report is saved in this browser, but can't be read."]
   expect not tab.has_text(css("main"), "There are no reports yet")
 }
+
+test "the example doesn't take the place of one that can't be read" {
+  tab = open_tab("/")
+  tab.store_file("observations/example", "damaged".bytes)
+  tab.reload()
+  tab.click("See an example report")
+  expect tab.texts(css("h1")) == ["Example: Dana R."]
+  expect tab.stored_file("observations/example")?.body.utf8_lossy() == "damaged"
+}
