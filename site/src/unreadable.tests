@@ -1,5 +1,5 @@
 // What's saved may have been damaged, or written by another version of the page.
-import test_tabs { css, open_tab }
+import test_tabs { css, open_tab, role }
 
 with test_tabs
 
@@ -36,4 +36,25 @@ test "the example doesn't take the place of one that can't be read" {
   tab.click("See an example report")
   expect tab.texts(css("h1")) == ["Example: Dana R."]
   expect tab.stored_file("observations/example")?.body.utf8_lossy() == "damaged"
+}
+
+test "nothing that writes a report touches one that can't be read, whichever way it was made" {
+  tab = open_tab("/")
+  if each(true, false) {
+    tab.click("See an example report")
+  } else {
+    for target in ["Clean both", "Finish and see the report"] { tab.click(target) }
+  }
+
+  key = "observations/{tab.address().cut_last('=').1 else panic("a report's address has its id")}"
+  tab.store_file(key, "damaged".bytes)
+  tab.visit("/")
+  for target in [
+    "See an example report", "Reopen on the pad", "Clean both", "Undo", "Redo",
+    "Finish and see the report", "Observe", "Gloves touch", "Reports", "Delete Example: Dana R.",
+    role(:button, "Delete"), "Delete Unnamed assembler", role(:button, "Delete"),
+  ] {
+    tab.click(target)
+    expect tab.stored_file(key)?.body.utf8_lossy() == "damaged"
+  }
 }
