@@ -10,9 +10,9 @@ pub live all = @store.all
 pub live unreadable_ids = @store.unreadable
 pub live is_loading = @store.is_loading
 
-// If there's an observation with this id already, it's left as it is.
+// If there's an observation with this id already, even one that can't be read, it's left as it is.
 pub fn add(id: Str, take observation: Observation) {
-  if not @all.has(id) { @store.set(id, observation) }
+  if not @all.has(id) and not @unreadable_ids.has(id) { @store.set(id, observation) }
 }
 
 pub fn change(id: Str, make_change: fn(edit Observation)) { @store.change(id, make_change) }

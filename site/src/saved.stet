@@ -64,7 +64,8 @@ pub fn delete(id: Str) {
 
 // Gives the example's id. If it's there already, it's left as it is, with any notes.
 pub fn add_example() -> Text {
-  id = "example"
+  var id = "example"
+  while @unreadable_ids.has(id) { id.add("-again") }
   archive.add(id, example(Clock.now()))
   id
 }
