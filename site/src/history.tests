@@ -31,6 +31,7 @@ test "the reports are listed newest first, each with its own figures" {
   right(tab, ["Device"])
   tab.click("Reports")
 
+  expect tab.is_visible("They live only in this browser, and are never sent anywhere.")
   expect tab.texts(css(".row-link")) == ["Unnamed assembler", "Ann"]
   expect tab.texts(css("tbody tr:has(.badge) td"))[3..7] == ["1", "0", "0", "–"]
   expect tab.texts(css("tbody tr:not(:has(.badge)) td"))[3..7] == ["6", "3", "2", "33%"]

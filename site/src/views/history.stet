@@ -54,7 +54,7 @@ pub view HistoryScreen() {
   <main class="flow">
     <header>
       <hgroup>
-        <h1>"Reports"</h1><p>"They're kept in this browser, and are never sent anywhere."</p>
+        <h1>"Reports"</h1><p>"They live only in this browser, and are never sent anywhere."</p>
       </hgroup>
     </header>
     if not saved.unreadable_ids.is_empty() {
