@@ -197,3 +197,28 @@ test "every chain with the missed touch comes before the others" {
     "Left glove", "Device",
   ]
 }
+
+test "a source doesn't pass on what another left, and a site that wants more asks for a change" {
+  is_strict = each(false, true)
+  tab = open_tab("/?screen=rules")
+  if is_strict {
+    for target in ["Computer", "Change gloves after", "Save"] { tab.click(target) }
+  }
+
+  tab.click("Observe")
+  left(tab, ["Face", "Computer"])
+  tab.click("Change left glove")
+  right(tab, ["Computer"])
+  tab.click("Clean right glove")
+  right(tab, ["Device"])
+  finish(tab)
+  if is_strict {
+    expect figures(tab) == ["2", "1", "1"]
+    expect tab.is_visible("Contamination may have reached product: Device.")
+    expect tab.is_visible("Step 6 of 6, at +0:00")
+  } else {
+    expect figures(tab) == ["2", "2", "0"]
+    expect tab.is_visible("No recorded touch brought contamination to product.")
+    expect tab.is_visible("Step 1 of 6, at +0:00")
+  }
+}

@@ -15,11 +15,11 @@ pub type Verdict =
   | exposed(Remedy)
   | spread  // A contact with contamination that hasn't reached a product or a tool yet.
   | missed(miss: Size)
-  | affected(misses: List<Size>)  // A contact with what these earlier misses left.
+  | affected(misses: List<Size>)       // A contact with what these earlier misses left.
   | in_time(still_needs_change: Bool)  // It may, for what an earlier miss left on the glove.
-  | not_enough  // A cleaning, where the site asks for a change.
-  | late        // It only removed what had already been counted as a miss.
-  | routine     // There was nothing on the glove.
+  | not_enough                         // A cleaning, where the site asks for a change.
+  | late                               // It only removed what had already been counted as a miss.
+  | routine                            // There was nothing on the glove.
 
 pub data Tally { in_time: Size, missed: Size }
 

@@ -20,10 +20,27 @@ test "each kind of cleaning gets its own verdict" {
     :clean(:left),
   ]
   expect verdicts(acts) == [
-    :routine, :exposed(:change), :not_enough, :in_time(false), :exposed(:clean), :spread, :missed(0),
-    :affected([0]), :late,
+    :routine,
+    :exposed(:change),
+    :not_enough,
+    :in_time(false),
+    :exposed(:clean),
+    :spread,
+    :missed(0),
+    :affected([0]),
+    :late,
   ]
   expect Findings(SiteRules(), acts).tally() == Tally { in_time: 1, missed: 1 }
+}
+
+test "cleanings after a dirty shared surface count until it causes a miss, and then nothing does" {
+  (logbook, clean) = (Act.touch(:left, :logbook), Act.clean(:left))
+  device = Act.touch(:left, :device)
+  before: List<Act> = [:touch(:left, :cart), logbook, clean, logbook, clean, logbook, device]
+  after: List<Act> = [clean, logbook, clean, logbook, device]
+  for acts in [before, before + after] {
+    expect Findings(SiteRules(), acts).tally() == Tally { in_time: 2, missed: 1 }
+  }
 }
 
 test "one miss in many never rounds up to 100%" {

@@ -1,0 +1,34 @@
+// A report's steps are written out here as they're stored, so that no later change can rescore
+// them.
+import json
+import test_tabs { css, open_tab }
+import ./rules/site_rules { SiteRules }
+import ./steps { downloaded, figures }
+
+with test_tabs
+
+// The last step is a day late, as moving a forgotten step once left it.
+const entries = [
+  `{"at":"2027-01-04T08:00:00Z","act":{"touch":["left","face"]}}`,
+  `{"at":"2027-01-04T08:00:05Z","act":{"touch":["left","driver"]}}`,
+  `{"at":"2027-01-04T08:00:10Z","act":{"touch":["left","cart"]}}`,
+  `{"at":"2027-01-04T08:00:15Z","act":{"clean":"left"}}`,
+  `{"at":"2027-01-04T08:00:20Z","act":{"touch":["right","gown"]}}`,
+  `{"at":"2027-01-05T08:00:00Z","act":{"touch":["right","pouch"]}}`,
+]
+
+test "a report that was saved earlier opens with the same counts, misses, products and times" {
+  text = `{"created":"2027-01-04T08:00:00Z","is_finished":true,"rules":`
+    + json.encode(SiteRules())
+    + `,"record":{"entries":[`
+    + entries.join(",")
+    + "]}}"
+  tab = open_tab("/")
+  tab.store_file("observations/old", text.bytes)
+  tab.visit("/?screen=reports&report=old")
+  expect figures(tab) == ["3", "1", "2"]
+  expect tab.texts(css(".concern h3"))
+    == ["Left glove wasn't changed", "Right glove wasn't cleaned"]
+  expect tab.is_visible("Contamination may have reached product: Pouch.")
+  expect downloaded(tab, "Seconds") == ["0", "5", "10", "15", "20", "86400"]
+}
