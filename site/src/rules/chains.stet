@@ -274,7 +274,11 @@ pub fn split_by_missed_touch(findings: Findings, index: Size) -> (List<Chain>, L
   step = findings.misses[index].step
   var marked = List<Chain>(), others = List<Chain>()
   for chain in explain(findings, index) {
-    if chain.stays.any(stay => stay.arrived == step) { marked.push(chain) } else { others.push(chain) }
+    if chain.stays.any(stay => stay.arrived == step) {
+      marked.push(chain)
+    } else {
+      others.push(chain)
+    }
   }
 
   (marked, others)

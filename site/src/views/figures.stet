@@ -21,9 +21,9 @@ pub view VerdictText(findings: Findings, step: Size) {
 }
 
 table tone(verdict: Verdict) -> Literal {
-  :missed(_)                       => "miss"
+  :missed(_)       => "miss"
   :exposed(:change) or :not_enough or :in_time(true) => "change"
-  :exposed(:clean)                 => "clean"
-  :in_time(false)                    => "good"
-  else                             => "quiet"
+  :exposed(:clean) => "clean"
+  :in_time(false)  => "good"
+  else             => "quiet"
 }

@@ -102,7 +102,12 @@ fn confirm_deleting(row: Row) -> Bool {
   claim if result { dialog.confirm returned true }
 
   detail = "{row.assembler}, {locale.date_time(row.started)}. This can't be undone."
-  await dialog.confirm("Delete this report?", detail: detail, accept: "Delete", is_destructive: true)
+  await dialog.confirm(
+    "Delete this report?",
+    detail: detail,
+    accept: "Delete",
+    is_destructive: true,
+  )
 }
 
 pub view ExampleButton() {
