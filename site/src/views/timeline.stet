@@ -7,6 +7,9 @@ import ../wording
 
 const least_step_width = 20
 
+// With many more, the current step would be off the edge of a narrow phone.
+const earlier_steps_in_view = 6
+
 pub view Timeline(findings: Findings, current: Size, on.pick: Size) {
   live places = lanes.lanes(findings)
   live count = findings.acts.size
@@ -14,10 +17,7 @@ pub view Timeline(findings: Findings, current: Size, on.pick: Size) {
   task keep_current_in_view {
     restart on current
 
-    // A few earlier steps show too, but not so many that they'd fill a phone's screen.
-    (window_width, _) = Window.size()
-    earlier = min(8, window_width / 4 / least_step_width)
-    Window.scroll("timeline", max(0, current - earlier) * least_step_width, 0)
+    Window.scroll("timeline", max(0, current - earlier_steps_in_view) * least_step_width, 0)
   }
 
   <figure class="timeline">
