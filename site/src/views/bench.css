@@ -121,8 +121,9 @@ img, .specks { width: 100%; height: 100%; object-fit: contain; }
 /* The face sits on the gown, and the two make one figure. */
 .room .at-face, .room .at-gown { margin: 0; padding: 0 1px; }
 .room .at-face { flex-direction: column-reverse; }
-.room .at-gown { gap: 0; padding-bottom: 1cqh; }
-.at-gown .art { position: static; }
+.room .at-gown { display: grid; grid-template: minmax(var(--marker), 1fr) auto / minmax(0, 1fr); place-items: stretch center; gap: 0; }
+.at-gown .art { grid-area: 1 / 1 / -1; }
+.at-gown .name { grid-area: 2 / 1; margin-bottom: 1cqh; }
 .at-face img { z-index: 1; height: 112%; object-position: bottom; }
 .at-gown img { object-position: bottom; }
 
@@ -138,6 +139,7 @@ img, .specks { width: 100%; height: 100%; object-fit: contain; }
 
 .thing.at-bench_top {
   margin-inline: calc(-1 * var(--side));
+  overflow: hidden; /* Or a marker that swells as it appears would make the scene scroll. */
   border-radius: 0;
   background: linear-gradient(#b7c6d0, #9dafbc);
 }
