@@ -148,19 +148,20 @@ code can't change it. Read it to see just what's promised.
 - `SiteRules.set`, which the form uses, refuses a name exactly when it's too long, is invisible, or
   is another thing's or a glove's. `saved.replace_rules` is never given rules with such a name. Under
   rules that have none, no thing is shown by another place's name (`places_are_told_apart`).
-- Whichever code calls `archive.remove`, the trainer has said yes to `confirm_deleting` for that very
-  report. `saved.replace_rules` is called only after a yes to a question. These claims about calls
-  rely on Stet's experimental model of a page.
+- A report is removed (`archive.remove`) only after a yes to the question on deleting that very report,
+  whichever code removes it. `saved.replace_rules` is called only after a yes to a question. These
+  claims about calls rely on Stet's experimental model of a page.
 
 ### Where the proofs stop
 
-- They're about the values that the rules give, and not about the words or pictures that show them,
-  or about a view passing in the right observation.
+- But for "needs a change", they're about the values that the rules give, and not about the words or
+  pictures that show them, or about a view passing in the right observation.
 - No index in the rules is out of range, and nothing divides by zero, if a view asks about a step or a
   miss that exists. That the views do is only tested. Nothing bounds time, or the depth of a chain.
 - A claim can't name the store's own functions, so archive.stet has to be read, and nothing stops new
-  code from opening that storage a second time. That no report is overwritten or emptied is only
-  tested. The claim on replacing the rules doesn't say which question got the yes.
+  code from opening that storage a second time. That the question names the report, and that no report
+  is overwritten or emptied, is only tested. The claim on replacing the rules doesn't say which
+  question got the yes.
 - They take a site's roles and the trainer's taps as given.
 - The claims on names share `name_key` with the code, so which names count as the same is only tested.
 

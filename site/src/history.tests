@@ -70,6 +70,7 @@ test "deleting one of an assembler's reports leaves her others, with their steps
 
   tab.click("Reports")
   tab.click(in_row("2", "Delete Ann"))
+  expect tab.has_text(role(:dialog), "Ann, Mar 1, 2027, 9:01")
   tab.click(role(:button, "Delete"))
   tab.reload()
   expect tab.texts(css("tbody td:nth-child(4)")) == ["3", "1"]
