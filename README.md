@@ -33,6 +33,10 @@ To run it, with Node 22.15 or later:
 - Moving a step never changes another step's time, and times never run backward.
 - No report is lost unless the trainer says yes to deleting that very report.
 - A saved report opens with the same counts, misses and products as before.
+- A unit that contamination may have reached is always held, and no step after its end can hold or
+  release it.
+- "Next unit" gives the same counts, misses and products as replacing its products one by one.
+- No correction, Undo or Redo puts a serial on another unit, except by joining two.
 
 The brief leaves these open, and the owner has settled them:
 
@@ -76,6 +80,26 @@ The brief leaves these open, and the owner has settled them:
 - **A name is shown in full** on the bench and in the timeline. It wraps, within a word if it must,
   and the pictures shrink to leave it room. On a screen that's too small for all the names even then,
   the bench scrolls. Only a saved name that's over the limit is cut short.
+
+### Units
+
+- **Each product is "Part of each unit" or "Stays on the bench".** Unless a site says otherwise, only
+  those in Device's and Pouch's places are part of each unit, in older rules, files and reports too.
+- **An observation begins on unit 1, and only "Next unit" begins another.** That one step replaces
+  the products that are part of each unit, by the observation's own rules, and clears nothing else.
+  It can be undone, removed or moved, but never past another like it. Units are numbered in order.
+- **A unit that returns to the bench is taken for a new one.** It starts clean, and its earlier row
+  keeps its status. Units whose serials match, as names do, are each marked "Repeated serial", but
+  judged separately.
+- **A unit is "Hold" exactly when, during it, a glove touched any product while either had
+  contamination on it.** That includes a tray that stays on the bench, and replacing the product
+  doesn't release the unit. Its misses are all those whose contamination was in such a touch, at or
+  after that miss. Any other unit is "Not reached", or "No product touched" if none was. Those last
+  are listed, but left out of the totals.
+- **A serial is only ever typed,** and typing isn't a step for Undo. Removing a "Next unit" joins two
+  units under the earlier serial, or the later if the earlier is blank, and Undo restores both.
+- **A report speaks of units only if it has a "Next unit" step or a serial.** A lot is shown in its
+  heading either way, and Reports can be searched by it.
 
 ## What's proved
 
