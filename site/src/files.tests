@@ -2,7 +2,7 @@ import json
 import test_tabs { BrowserTab, css, open_tab, wait }
 import ./rules/example { example }
 import ./rules/site_rules { SiteRules }
-import ./steps { figures, left }
+import ./steps { figures, left, rules_before_units }
 
 with test_tabs
 
@@ -112,4 +112,22 @@ test "a file can't name a thing as a glove is, or with nothing that shows" {
   tab = open_tab("/?screen=rules")
   load(tab, with_cart_called(name, json.encode(SiteRules())))
   expect not tab.is_visible("Replace the rules") and tab.is_visible(refusal)
+}
+
+test "in a file from before there were units, only Device's and Pouch's places are part of each" {
+  tab = open_tab("/?screen=rules")
+  text = rules_before_units().replace(`"Device"`, `"Pump"`)
+  load(tab, text.replace(`"cutters","role":"tool"`, `"cutters","role":"product"`))
+  tab.click("Replace the rules")
+  expect tab.texts(css(".home"))
+    == ["Part of each unit: Pump and Pouch.", "Stays on the bench: Parts tray and Cutters."]
+}
+
+test "a file carries which products are part of each unit" {
+  tab = open_tab("/?screen=rules")
+  for target in ["Parts tray", "Part of each unit", "Save", "Save to a file"] { tab.click(target) }
+  tablet = open_tab("/?screen=rules", browser: "tablet")
+  load(tablet, tab.downloads()[0].text())
+  tablet.click("Replace the rules")
+  expect tablet.texts(css(".home")) == ["Part of each unit: Device, Parts tray, and Pouch."]
 }

@@ -134,3 +134,28 @@ test "a thing can't be named as a glove is, or with nothing that shows" {
   tab.click("Cancel")
   expect tab.is_disabled("Start over")
 }
+
+test "each product is part of each unit or stays on the bench, and nothing else is asked" {
+  tab = open_tab("/")
+  set_rule(tab, "Parts tray", "Part of each unit")
+  set_rule(tab, "Pouch", "Stays on the bench")
+  tab.reload()
+  expect tab.texts(css(".home"))
+    == ["Part of each unit: Device and Parts tray.", "Stays on the bench: Pouch."]
+
+  tab.click("Cutters")
+  expect not tab.is_visible(css("[name=home]"))
+  tab.click("Product")
+  expect tab.is_checked("Stays on the bench")
+}
+
+test "setting a product back as it was leaves the rules as they were" {
+  tab = open_tab("/")
+  left(tab, ["Device"])
+  set_rule(tab, "Device", "Stays on the bench")
+  expect not tab.is_disabled("Start over")
+  set_rule(tab, "Device", "Part of each unit")
+  expect tab.is_disabled("Start over")
+  tab.click("Observe")
+  expect not tab.is_visible("Use the new rules for it")
+}

@@ -50,3 +50,29 @@ pub fn downloaded(tab: BrowserTab, column: Str) -> List<Text> {
   at = rows[0].find(column) else panic("there's no such column")
   rows[1..].map(row => row[at])
 }
+
+// The starting rules, as they were saved before there were units.
+pub fn rules_before_units() -> Text {
+  things = [
+    ("face", "Face", "change_after"),
+    ("gown", "Gown", "clean_after"),
+    ("cart", "Cart", "clean_after"),
+    ("bin", "Waste bin", "change_after"),
+    ("phone", "Phone", "clean_after"),
+    ("computer", "Computer", "clean_after"),
+    ("microscope", "Microscope", "tool"),
+    ("adhesive", "Adhesive", "tool"),
+    ("tweezers", "Tweezers", "tool"),
+    ("driver", "Driver", "tool"),
+    ("device", "Device", "product"),
+    ("parts", "Parts tray", "product"),
+    ("pouch", "Pouch", "product"),
+    ("cutters", "Cutters", "tool"),
+    ("logbook", "Logbook", "shared"),
+    ("bench_top", "Bench top", "shared"),
+  ].map(((spot, name, role)) => {
+    json.fill(`[?,{"name":?,"picture":?,"role":?,"is_present":true}]`, spot, name, spot, role)
+  })
+
+  `{"things":[` + things.join(",") + "]}"
+}

@@ -4,7 +4,7 @@ import ./rules/acts { Act, Hand, Place }
 import ./rules/findings { Findings, Verdict }
 import ./rules/jobs { Job }
 import ./rules/observation { Observation, Record }
-import ./rules/site_rules { Remedy, Role, SiteRules, Spot, name_key }
+import ./rules/site_rules { Home, Remedy, Role, SiteRules, Spot, name_key }
 
 pub fn place_name(rules: SiteRules, place: Place) -> Text {
   match place {
@@ -43,6 +43,16 @@ pub table role_meaning(role: Role) -> Str {
   :product      => "Only a clean glove may touch it. It's named in the report if anything reaches it."
   :tool         => "Only a clean glove may touch it. It holds what's left on it until it's wiped."
   :shared       => "Any glove may touch it, but it passes on what's left there."
+}
+
+pub table home_title(home: Home) -> Str {
+  :unit  => "Part of each unit"
+  :bench => "Stays on the bench"
+}
+
+pub table home_meaning(home: Home) -> Str {
+  :unit  => "“Next unit” replaces it."
+  :bench => "It keeps what's left on it from one unit to the next."
 }
 
 pub table glove_state(load: Remedy?) -> Str {

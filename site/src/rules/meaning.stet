@@ -1,6 +1,6 @@
 // What the page's findings mean, in plain definitions that the claims in this folder refer to.
 //
-// None of this runs. It reads a site's role for a thing, and calls no other code, so that a slip
+// None of this runs. It reads a site's rule for a thing, and calls no other code, so that a slip
 // in the code can't change what's claimed of it. Keep it that way, however alike the two look.
 //
 // A step is an act's position in the record. Moment n is the time just before step n, so moment 0
@@ -14,6 +14,14 @@ pub spec fn is_source(rules: SiteRules, spot: Spot) -> Bool {
 
 pub spec fn needs_clean_glove(rules: SiteRules, spot: Spot) -> Bool {
   rules.role(spot) is :product | :tool
+}
+
+// Unless a site says otherwise, that's only the products in Device's and Pouch's places.
+pub spec fn is_part_of_unit(rules: SiteRules, spot: Spot) -> Bool {
+  rules.role(spot) == :product and match rules.thing(spot).home {
+    some(home) => home == :unit
+    none => spot is :device | :pouch
+  }
 }
 
 // Touching a source dirties the glove that touched it, and the source's rule says what clears that.

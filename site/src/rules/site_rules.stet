@@ -2,6 +2,7 @@
 import json { Json }
 import unicode
 import ./acts { Hand }
+import ./meaning
 
 must only panic explicitly
 
@@ -67,9 +68,24 @@ pub table Picture | label: Str {
 
 pub type Name = Text where not it.is_blank(), "Give it a name."
 
+// A product leaves with each unit, as a device does, or stays on the bench, as a tray of parts
+// does.
+pub type Home = unit | bench
+
+pub table usual_home(spot: Spot) -> Home {
+  :device or :pouch => :unit
+  else              => :bench
+}
+
 // A thing that the site doesn't have is left off the pad. It keeps its name and its role, so a
-// touch that was already recorded still counts.
-pub data Thing { name: Name, picture: Picture, role: Role, is_present: Bool = true }
+// touch that was already recorded still counts. With no `home`, it has its spot's usual one.
+pub data Thing {
+  name: Name,
+  picture: Picture,
+  role: Role,
+  is_present: Bool = true,
+  home: Home? = none,
+}
 
 pub type SiteRules { things: Map<Spot, Thing> } where Spot.all.all(spot => things.has(spot))
 
@@ -95,6 +111,14 @@ pub fn SiteRules.role(self, spot: Spot) -> Role {
   claim @things.get(spot)?.role == result
 
   @thing(spot).role
+}
+
+pub fn SiteRules.home(self, spot: Spot) -> Home { @thing(spot).home else usual_home(spot) }
+
+pub fn SiteRules.is_part_of_unit(self, spot: Spot) -> Bool {
+  claim result == meaning.is_part_of_unit(self, spot)
+
+  @role(spot) == :product and @home(spot) == :unit
 }
 
 // A name's length is in UTF-16 units, as a browser's field counts it.

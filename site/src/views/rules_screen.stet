@@ -7,7 +7,7 @@ import uploads
 import widgets/dialog
 import widgets/toasts
 import ../rules/findings { Findings }
-import ../rules/site_rules { BadName, Role, SiteRules, Spot, longest_name }
+import ../rules/site_rules { BadName, Home, Role, SiteRules, Spot, longest_name }
 import ../saved
 import ../wording
 import ./bench { Bench }
@@ -79,6 +79,13 @@ view RoleSummary(role: Role) {
       if @spots.is_empty() { "Nothing" } else { {wording.thing_names(saved.rules, @spots)} }
     </dd>
     <dd class="muted">{wording.role_meaning(role)}</dd>
+    for home in Home.all if role == :product {
+      those = @spots.filter(spot => saved.rules.home(spot) == home)
+      if those.is_empty() { continue }
+      <dd class="muted home">
+        "{wording.home_title(home)}: {wording.thing_names(saved.rules, those)}."
+      </dd>
+    }
   </div>
 }
 

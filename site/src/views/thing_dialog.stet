@@ -1,6 +1,6 @@
 // The form for one thing in the site's rules.
 import widgets/dialog
-import ../rules/site_rules { Name, Picture, Role, Spot, Thing, longest_name }
+import ../rules/site_rules { Home, Name, Picture, Role, Spot, Thing, longest_name, usual_home }
 import ../saved
 import ../wording
 import ./bench { ThingPicture }
@@ -9,6 +9,7 @@ pub view ThingDialog(spot: Spot, on.close) {
   var name: Text = saved.rules.thing(spot).name
   var picture = saved.rules.thing(spot).picture
   var role = saved.rules.thing(spot).role
+  var home = saved.rules.home(spot)
   var is_present = saved.rules.thing(spot).is_present
   var problem: Text? = none
 
@@ -18,7 +19,16 @@ pub view ThingDialog(spot: Spot, on.close) {
       return
     }
 
-    thing = Thing { name: valid_name, picture: @picture, role: @role, is_present: @is_present }
+    // The usual home is left unsaid, so that rules which mean the same are equal.
+    is_unusual = @role == :product and @home != usual_home(spot)
+    thing = Thing {
+      name: valid_name,
+      picture: @picture,
+      role: @role,
+      is_present: @is_present,
+      home: if is_unusual { @home } else { none },
+    }
+
     saved.set_thing(spot, thing) catch bad_name {
       @problem = match bad_name {
         :invisible => "Give it a name."
@@ -65,6 +75,7 @@ pub view ThingDialog(spot: Spot, on.close) {
           </label>
         }
       </fieldset>
+      if @role == :product { <HomeChoice home={edit @home}/> }
       <label>
         <input type="checkbox" role="switch" checked={edit @is_present}/>"Show it on the pad"
       </label>
@@ -74,6 +85,24 @@ pub view ThingDialog(spot: Spot, on.close) {
       </footer>
     </form>
   </dialog.Dialog>
+}
+
+view HomeChoice(edit home: Home) {
+  <fieldset>
+    <legend>"Between units"</legend>
+    for choice in Home.all {
+      <label>
+        <input
+          type="radio"
+          name="home"
+          aria-label={wording.home_title(choice)}
+          checked={@home == choice}
+          on.change={@home = choice}
+        />
+        <span>{wording.home_title(choice)}<small>{wording.home_meaning(choice)}</small></span>
+      </label>
+    }
+  </fieldset>
 }
 
 // These are part of the scene, and no other picture would fit their places.
