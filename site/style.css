@@ -33,6 +33,13 @@
 
 .logo { width: 28px; height: 28px; }
 
+/* On a phone, the pad needs the height of the title bar too. The nav is at the bottom, and stays. */
+@media (width < 40rem) and (height < 54rem) {
+  .shell:has(.observe) { --look-bars: calc(3.5rem + env(safe-area-inset-bottom)); }
+  .shell:has(.observe) > header { height: 0; min-height: 0; padding: 0; border: 0; }
+  .shell:has(.observe) .brand { display: none; }
+}
+
 @media print {
   .screen-only { display: none !important; }
 }

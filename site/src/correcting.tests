@@ -1,12 +1,7 @@
 import test_tabs { BrowserTab, css, open_tab, wait }
-import ./steps { contaminated, downloaded, figures, left, logged, logged_times, right }
+import ./steps { contaminated, correct, downloaded, figures, left, logged, logged_times, right }
 
 with test_tabs
-
-fn correct(tab: BrowserTab, step: Int, how: Str) {
-  tab.click("Correct step {step}")
-  tab.click(how)
-}
 
 test "Undo takes back one tap, even one that recorded both gloves" {
   tab = open_tab("/")

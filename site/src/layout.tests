@@ -14,8 +14,9 @@ test "every screen fits a phone and a tablet, and the pad needs no scrolling" {
   left(tab, ["Face", "Device"])
   expect not tab.overflows_horizontally(css("html"))
   expect not tab.overflows_horizontally(css(".glove[data-load] .pick"))
-  controls = tab.bounding_box(css(".gloves"))
-  expect controls.y + controls.height <= F64(height)
+  for controls in tab.bounding_boxes(css(".gloves, .unit-bar")) {
+    expect controls.y + controls.height <= F64(height)
+  }
 
   for link in ["Finish and see the report", "Reports", "Site rules"] {
     tab.click(link)
@@ -121,6 +122,8 @@ test "the longest names fit everywhere at once, and leave the gloves on the scre
     (bench, gloves) = (tab.bounding_box(css(".scene")), tab.bounding_box(css(".gloves")))
     expect is_inside(bench, window) and is_inside(gloves, window) and not gloves.overlaps(bench)
     expect not gloves.overlaps(tab.bounding_box(css("nav")))
+    next = tab.bounding_box("Next unit")
+    expect is_inside(next, window) and not next.overlaps(tab.bounding_box(css("nav")))
 
     tab.visit("/?screen=rules")
     expect_readable_bench(tab)

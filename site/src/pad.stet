@@ -1,6 +1,6 @@
 // The two taps that record a touch: a hand, and then a thing.
 import storage
-import ./rules/acts { Act, Hand }
+import ./rules/acts { Act, Hand, unit_after }
 import ./rules/findings { Findings }
 import ./rules/observation { Record }
 import ./rules/site_rules { Spot }
@@ -20,6 +20,7 @@ pub var refusal: Refusal? = none
 live rules = saved.on_pad?.rules else saved.rules
 pub live recorded = saved.on_pad?.record else Record()
 pub live findings = Findings(@rules, @recorded.acts())
+pub live unit = unit_after(@findings.acts)
 
 // A trainer who faces the assembler sees the left hand on her right.
 live facing = storage.slot("is-facing", false)

@@ -13,14 +13,14 @@ pub fn steps_csv(observation: Observation) -> Text {
   date = local_date(observation)
   var out = csv.Writer.for_people(',')
   out.write_row(["Assembler", "Station", "Date", "Step", "Seconds", "Act", "Finding"])
-  for step, act in findings.acts {
+  for step in 0..findings.acts.size {
     out.write_row([
       wording.assembler_name(observation),
       observation.station.trim(),
       "{date}",
       "{step + 1}",
       "{observation.record.elapsed(step).ms() / 1000}",
-      wording.describe_act(observation.rules, act),
+      wording.describe_step(findings, step),
       wording.describe_verdict(findings, findings.verdict(step)),
     ])
   }

@@ -29,6 +29,14 @@ fn touch(tab: BrowserTab, glove: Str, things: [Str]) {
   for thing in things { tab.click(thing) }
 }
 
+pub fn correct(tab: BrowserTab, step: Int, how: Str) {
+  tab.click("Correct step {step}")
+  tab.click(how)
+}
+
+// What the pad says of the current unit.
+pub fn unit_on_pad(tab: BrowserTab) -> List<Text> { tab.texts(css(".unit > *")) }
+
 pub fn glove_states(tab: BrowserTab) -> List<Text> { tab.texts(css(".glove .state")) }
 
 pub fn contaminated(tab: BrowserTab) -> List<Text> { tab.texts(css(".thing[data-load] .name")) }

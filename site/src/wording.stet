@@ -1,6 +1,6 @@
 // The words that the page uses for gloves, things, rules and findings.
 import locale
-import ./rules/acts { Act, Hand, Place }
+import ./rules/acts { Hand, Place, unit_after }
 import ./rules/findings { Findings, Verdict }
 import ./rules/jobs { Job }
 import ./rules/observation { Observation, Record }
@@ -76,14 +76,16 @@ fn stopwatch(elapsed: Duration) -> Text {
 
 expect [0s, 59.9s, 247s, 3847s].map(it => stopwatch(it)) == ["0:00", "0:59", "4:07", "1:04:07"]
 
-pub fn describe_act(rules: SiteRules, act: Act) -> Text {
-  match act {
+pub fn describe_step(findings: Findings, step: Size) -> Text {
+  rules = findings.rules
+  match findings.acts[step] {
     :touch(hand, spot) => "{hand.glove_name()} → {rules.thing(spot).name}"
     :join => "Gloves touched each other"
     :clean(hand) => "{hand.glove_name()} cleaned"
     :change(hand) => "{hand.glove_name()} changed"
     :renew(spot) if rules.role(spot) == :product => "{rules.thing(spot).name} replaced"
     :renew(spot) => "{rules.thing(spot).name} wiped down"
+    :next_unit => "Unit {unit_after(findings.acts[..=step]) + 1} began"
   }
 }
 

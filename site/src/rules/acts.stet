@@ -28,6 +28,7 @@ pub type Act =
   | clean(Hand)
   | change(Hand)
   | renew(Spot)  // A tool or a surface is wiped down, or a product is replaced by the next one.
+  | next_unit    // The products that are part of each unit are replaced, and a new unit begins.
 
 pub Act is Json
 
@@ -36,14 +37,14 @@ pub fn Act.mirrored(self) -> Act {
   claim match (self, result) {
     (:touch(hand, spot), :touch(other, same)) => other != hand and same == spot
     (:clean(hand), :clean(other)) | (:change(hand), :change(other)) => other != hand
-    else => self is :join | :renew(_) and result == self
+    else => self is :join | :renew(_) | :next_unit and result == self
   }
 
   match self {
     :touch(hand, spot) => :touch(hand.other(), spot)
     :clean(hand) => :clean(hand.other())
     :change(hand) => :change(hand.other())
-    :join | :renew(_) => self
+    :join | :renew(_) | :next_unit => self
   }
 }
 
@@ -77,9 +78,14 @@ pub fn Act.contact(self, rules: SiteRules) -> (Place, Place)? {
 }
 
 // Whether this act takes contamination that needs `remedy` off a place.
-pub fn Act.clears(self, place: Place, remedy: Remedy) -> Bool {
+pub fn Act.clears(self, rules: SiteRules, place: Place, remedy: Remedy) -> Bool {
   // Changing a glove clears that glove, and neither the other glove nor any tool.
   claim if self is :change(hand) { result == (place == :glove(hand)) }
+
+  // A new unit clears its own products, and no glove, tool or tray that stays on the bench.
+  claim if self == :next_unit {
+    result == (place is :thing(spot) and meaning.is_part_of_unit(rules, spot))
+  }
 
   // A cleaning is never taken for a change, and touching something never clears it.
   claim if self is :clean(_) and remedy == :change { not result }
@@ -89,6 +95,10 @@ pub fn Act.clears(self, place: Place, remedy: Remedy) -> Bool {
     :clean(hand) => place == :glove(hand) and remedy == :clean
     :change(hand) => place == :glove(hand)
     :renew(spot) => place == :thing(spot)
+    :next_unit => place is :thing(spot) and rules.is_part_of_unit(spot)
     :touch(_, _) | :join => false
   }
 }
+
+// The unit that's on the bench after these acts. Units are counted from 0, as steps are.
+pub fn unit_after(acts: [Act]) -> Size { acts.count(act => act == :next_unit) }

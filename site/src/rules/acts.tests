@@ -10,7 +10,7 @@ test "only a touch of a source is an exposure, and it isn't a contact" {
 }
 
 test "a cleaning leaves whatever needs a change" {
-  expect Act.clean(:left).clears(:glove(:left), :clean)
-  expect not Act.clean(:left).clears(:glove(:left), :change)
-  expect not Act.clean(:left).clears(:glove(:right), :clean)
+  expect Act.clean(:left).clears(SiteRules(), :glove(:left), :clean)
+  expect not Act.clean(:left).clears(SiteRules(), :glove(:left), :change)
+  expect not Act.clean(:left).clears(SiteRules(), :glove(:right), :clean)
 }

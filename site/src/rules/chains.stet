@@ -202,7 +202,14 @@ fn chain_by(findings: Findings, trail: Trail, step: Size, spot: Spot) -> Chain? 
   var chain = chain_to(trail, from)
   proof a_trail_is_real(rules, acts, trail, chain)
   chain.stays.push(
-    trails.begin_stay(findings.acts, trail.exposure.remedy, :thing(spot), step, from)
+    trails.begin_stay(
+      findings.rules,
+      findings.acts,
+      trail.exposure.remedy,
+      :thing(spot),
+      step,
+      from,
+    )
   )
   chain
 }

@@ -108,7 +108,8 @@ pub spec fn Findings.deserves(self, step: Int, verdict: Verdict) -> Bool {
     :spread => is_involved
       and not is_missed
       and every miss in @misses { not meaning.follows_from(@rules, @acts, step, miss.step) }
-    :plain => act is :touch(_, _) | :join | :renew(_) and not is_exposure and not is_involved
+    :plain =>
+      act is :touch(_, _) | :join | :renew(_) | :next_unit and not is_exposure and not is_involved
     :in_time(still_needs_change) => is_in_time
       and act is :clean(hand) | :change(hand)
       and meaning.load(@rules, @acts, :glove(hand), step + 1)

@@ -1,6 +1,8 @@
 import ./chains
-import ./plain_model { FewSpots, Model, Move, model_of, rules_with, with_dirty_gloves }
-import ./site_rules { Role }
+import ./plain_model {
+  FewSpots, Model, Move, model_of, rules_with, rules_with_homes, unit_products, with_dirty_gloves,
+}
+import ./site_rules { Home, Role }
 
 fn verdicts(acts: [Act]) -> List<Verdict> {
   findings = Findings(SiteRules(), acts)
@@ -127,4 +129,25 @@ test "after a miss, there's no other until a source is touched again" (later: [M
   start: List<Act> = [:touch(:left, :face), :touch(:left, :tweezers)]
   rest = later.map(move => move.act()).filter(act => act.exposure(rules) is none)
   expect Findings(rules, start + rest).tally() == Tally { in_time: 0, missed: 1 }
+}
+
+test "a new unit scores as replacing its products one by one does" (
+  moves: [Move],
+  roles: [(FewSpots, Role)],
+  homes: [(FewSpots, Home)],
+) {
+  (rules, acts) = (rules_with_homes(roles, homes), with_dirty_gloves(moves))
+  renewals = unit_products(rules).map(spot => Act.renew(spot))
+  by_unit = Findings(rules, acts)
+  by_hand = Findings(rules, acts.flat_map(act => if act == :next_unit { renewals } else { [act] }))
+  expect by_unit.tally() == by_hand.tally()
+  expect by_unit.products_reached() == by_hand.products_reached()
+  expect by_unit.contaminated(acts.size) == by_hand.contaminated(by_hand.acts.size)
+  for index, miss in by_unit.misses {
+    other = by_hand.misses[index]
+    expect (miss.hand, miss.spot, miss.remedy()) == (other.hand, other.spot, other.remedy())
+    expect chains.sources(by_unit, index) == chains.sources(by_hand, index)
+    expect chains.reached(by_unit, index) == chains.reached(by_hand, index)
+    expect by_unit.touches_affected(index) == by_hand.touches_affected(index)
+  }
 }

@@ -10,13 +10,15 @@ must only panic explicitly
 // From step `from` until step `to`, it would have taken `load` to clear the place.
 pub data Span { from: Int, to: Int, load: Remedy }
 
-// The place that acts, and the one that it acts on. They're the same for a cleaning.
-pub fn ends(act: Act) -> (Place, Place) {
+// The place that acts, and the one that it acts on. They're the same for a cleaning. A new unit
+// belongs to no one lane.
+pub fn ends(act: Act) -> (Place, Place)? {
   match act {
     :touch(hand, spot) => (:glove(hand), :thing(spot))
     :join => (:glove(:left), :glove(:right))
     :clean(hand) | :change(hand) => (:glove(hand), :glove(hand))
     :renew(spot) => (:thing(spot), :thing(spot))
+    :next_unit => none
   }
 }
 
@@ -24,7 +26,9 @@ pub fn ends(act: Act) -> (Place, Place) {
 // contamination mostly runs down the page.
 pub fn lanes(findings: Findings) -> List<Place> {
   rules = findings.rules
-  used = Spot.all.filter(spot => findings.acts.any(act => ends(act).1 == :thing(spot)))
+  used = Spot.all.filter(
+    spot => findings.acts.any(act => ends(act) is some((_, to)) and to == :thing(spot))
+  )
   sources = used.filter(spot => rules.role(spot).is_source())
   others =
     used.filter(spot => not sources.has(spot)).sorted_by(spot => rules.role(spot) == :product)

@@ -74,6 +74,7 @@ pub spec fn is_on(
     :clean(hand) => was_on and (place != :glove(hand) or picked_up.remedy == :change)
     :change(hand) => was_on and place != :glove(hand)
     :renew(spot) => was_on and place != :thing(spot)
+    :next_unit => was_on and not (place is :thing(spot) and is_part_of_unit(rules, spot))
   }
 }
 

@@ -37,7 +37,7 @@ pub fn Record.can_correct(self, step: Size, correction: Correction) -> Bool {
   entry = @entries.get(step) else return false
   match correction {
     :other_hand => entry.act.mirrored() != entry.act
-    :earlier => step > 0
+    :earlier => step > 0 and not (entry.act == :next_unit and @entries[step - 1].act == :next_unit)
     :remove => true
   }
 }
@@ -45,7 +45,11 @@ pub fn Record.can_correct(self, step: Size, correction: Correction) -> Bool {
 pub fn Record.correct(edit self, step: Size, correction: Correction) {
   // A correction does what it says to its own step, and loses or reorders no other.
   spec before = old @entries
-  claim if step >= before.size or (correction == :earlier and step == 0) {
+  spec is_stuck = step == 0
+    or (step < before.size
+      and before[step].act == :next_unit
+      and before[step - 1].act == :next_unit)
+  claim if step >= before.size or (correction == :earlier and is_stuck) {
     @entries == before
   } else if correction == :remove {
     @entries == before[..step] + before[step + 1..]

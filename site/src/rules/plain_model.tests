@@ -1,6 +1,6 @@
 // A plain model of the findings, and generated records to try it on. It shares no code with them.
 import ./acts { Act, Hand, Place }
-import ./site_rules { Remedy, Role, SiteRules, Spot, Thing }
+import ./site_rules { Home, Remedy, Role, SiteRules, Spot, Thing }
 
 // A few spots, so that generated acts keep meeting each other.
 pub table FewSpots | spot: Spot {
@@ -9,6 +9,7 @@ pub table FewSpots | spot: Spot {
   tweezers         | :tweezers
   logbook          | :logbook
   device           | :device
+  parts            | :parts
 }
 
 pub type Move =
@@ -18,6 +19,7 @@ pub type Move =
   | clean(Hand)
   | change(Hand)
   | renew(FewSpots)
+  | next_unit
 
 pub fn Move.act(self) -> Act {
   match self {
@@ -26,6 +28,7 @@ pub fn Move.act(self) -> Act {
     :clean(hand) => :clean(hand)
     :change(hand) => :change(hand)
     :renew(it) => :renew(it.spot)
+    :next_unit => :next_unit
   }
 }
 
@@ -37,6 +40,12 @@ pub fn with_dirty_gloves(moves: [Move]) -> List<Act> {
 pub fn rules_with(roles: [(FewSpots, Role)]) -> SiteRules {
   var rules = SiteRules()
   for (it, role) in roles { rules.set(it.spot, Thing { ..rules.thing(it.spot), role }) }
+  rules
+}
+
+pub fn rules_with_homes(roles: [(FewSpots, Role)], homes: [(FewSpots, Home)]) -> SiteRules {
+  var rules = rules_with(roles)
+  for (it, home) in homes { rules.set(it.spot, Thing { ..rules.thing(it.spot), home }) }
   rules
 }
 
@@ -79,7 +88,16 @@ pub fn Model.play(edit self, rules: SiteRules, step: Size, act: Act) {
     :clean(hand) => @wash(step, hand, false)
     :change(hand) => @wash(step, hand, true)
     :renew(spot) => @marks[:thing(spot)] = Set()
+    :next_unit => for spot in unit_products(rules) { @marks[:thing(spot)] = Set() }
   }
+}
+
+pub fn unit_products(rules: SiteRules) -> List<Spot> {
+  Spot.all.filter(spot => {
+    thing = rules.thing(spot)
+    is_usual = thing.home is none and [Spot.device, Spot.pouch].has(spot)
+    thing.role == :product and (is_usual or thing.home == some(:unit))
+  })
 }
 
 pub fn Model.load(self, place: Place) -> Remedy? { remedy_for(@on(place)) }

@@ -84,7 +84,9 @@ pub fn follow(rules: SiteRules, acts: [Act], origin: Size, exposure: Exposure) -
   claim are_in_order(result.stays)
   claim if meaning.exposure(rules, acts[origin]) == exposure { result.is_true_to(rules, acts) }
 
-  var stays: List<Stay> = [begin_stay(acts, exposure.remedy, :glove(exposure.hand), origin, none)]
+  var stays: List<Stay> = [
+    begin_stay(rules, acts, exposure.remedy, :glove(exposure.hand), origin, none),
+  ]
   for step in origin + 1..acts.size {
     invariant is_sound(rules, acts, origin, exposure, stays)
     invariant every earlier in origin + 1..step { is_shared(rules, acts, stays, earlier) }
@@ -94,9 +96,9 @@ pub fn follow(rules: SiteRules, acts: [Act], origin: Size, exposure: Exposure) -
     on_a = stays.find_last_where(stay => stay.covers(a, step))
     on_b = stays.find_last_where(stay => stay.covers(b, step))
     if on_a is not none and on_b is none {
-      stays.push(begin_stay(acts, exposure.remedy, b, step, on_a))
+      stays.push(begin_stay(rules, acts, exposure.remedy, b, step, on_a))
     } else if on_b is not none and on_a is none {
-      stays.push(begin_stay(acts, exposure.remedy, a, step, on_b))
+      stays.push(begin_stay(rules, acts, exposure.remedy, a, step, on_b))
     }
   }
 
@@ -112,6 +114,7 @@ pub fn follow(rules: SiteRules, acts: [Act], origin: Size, exposure: Exposure) -
 }
 
 pub fn begin_stay(
+  rules: SiteRules,
   acts: [Act],
   remedy: Remedy,
   place: Place,
@@ -121,11 +124,13 @@ pub fn begin_stay(
   require arrived < acts.size
   claim result.place == place and result.arrived == arrived and result.came_from == came_from
   claim arrived < result.cleared <= acts.size
-  claim result.cleared == acts.size or acts[result.cleared].clears(place, remedy)
-  claim every step in arrived + 1..result.cleared { not acts[step].clears(place, remedy) }
+  claim result.cleared == acts.size or acts[result.cleared].clears(rules, place, remedy)
+  claim every step in arrived + 1..result.cleared { not acts[step].clears(rules, place, remedy) }
 
   for step in arrived + 1..acts.size {
-    if acts[step].clears(place, remedy) { return Stay { place, arrived, cleared: step, came_from } }
+    if acts[step].clears(rules, place, remedy) {
+      return Stay { place, arrived, cleared: step, came_from }
+    }
   }
 
   Stay { place, arrived, cleared: acts.size, came_from }

@@ -10,7 +10,7 @@
   padding: 12px 20px 16px;
 }
 
-.pad { container-type: inline-size; display: grid; grid-template: auto minmax(0, 1fr) auto / minmax(0, 1fr); gap: 10px; }
+.pad { container-type: inline-size; display: grid; grid-template: auto minmax(0, 1fr) auto auto / minmax(0, 1fr); gap: 10px; }
 /* Its height is fixed, so that a longer prompt never moves the bench under a finger. */
 .bar { display: flex; align-items: center; gap: 2px; height: 2.75rem; }
 .prompt { flex: 1; margin: 0; font-weight: 600; line-height: 1.15; overflow-wrap: anywhere; }

@@ -9,6 +9,7 @@ import ./gloves { Gloves }
 import ./keys
 import ./rules_screen { UnreadableRules }
 import ./step_log { StepLog }
+import ./unit_bar { UnitBar }
 
 pub view ObserveScreen() {
   <title>"Glove Touch Observer"</title>
@@ -20,6 +21,7 @@ pub view ObserveScreen() {
         <Bench findings={pad.findings} moment={pad.findings.acts.size} on.pick={pad.tap(value)}/>
       </div>
       <Gloves/>
+      <UnitBar/>
     </div>
     <aside class="side" aria-label="This observation">
       <Names/>

@@ -42,7 +42,7 @@ pub view Replay(findings: Findings, record: Record, edit position: Size) {
         <p class="muted">
           "Step {@step + 1} of {@last + 1}, at {wording.step_time(record, @step)}"
         </p>
-        <p class="act">{wording.describe_act(findings.rules, findings.acts[@step])}</p>
+        <p class="act">{wording.describe_step(findings, @step)}</p>
         <p><VerdictText findings={findings} step={@step}/></p>
       </div>
       <div class="hands">

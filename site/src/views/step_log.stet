@@ -53,7 +53,7 @@ view LogRow(step: Size) {
   <li class="step">
     <span class="time">{wording.step_time(pad.recorded, step)}</span>
     <div>
-      <p class="act">{wording.describe_act(pad.findings.rules, pad.findings.acts[step])}</p>
+      <p class="act">{wording.describe_step(pad.findings, step)}</p>
       <VerdictText findings={pad.findings} step={step}/>
     </div>
     <menus.Menu class="ghost icon" aria-label="Correct step {step + 1}">

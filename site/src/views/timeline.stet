@@ -86,7 +86,7 @@ view Lane(findings: Findings, place: Place, y: F64) {
 
 view Mark(findings: Findings, places: [Place], step: Size) {
   act = findings.acts[step]
-  (from, to) = lanes.ends(act)
+  (from, to) = lanes.ends(act) else return
   (x, y1, y2) = (across(step, findings.acts.size), middle(places, from), middle(places, to))
 
   if from == to {

@@ -111,6 +111,7 @@ proof fn stays_due(findings: Findings, source: Spot, hand: Hand, from: Size, to:
 
 proof fn stays_on_a_thing(findings: Findings, origin: Size, spot: Spot, from: Size, to: Size) {
   require origin <= from < to <= findings.acts.size
+  require findings.rules.role(spot) != :product
   require every step in from..to { findings.acts[step] != :renew(spot) }
   require meaning.carries(findings.rules, findings.acts, origin, :thing(spot), from + 1)
   claim meaning.carries(findings.rules, findings.acts, origin, :thing(spot), to)

@@ -6,10 +6,12 @@ spec fn is_held(stays: [Stay], place: Place, moment: Int) -> Bool {
 }
 
 // A stay ends at the first act that clears its place.
-spec fn ends_when_cleared(acts: [Act], remedy: Remedy, stay: Stay) -> Bool {
+spec fn ends_when_cleared(rules: SiteRules, acts: [Act], remedy: Remedy, stay: Stay) -> Bool {
   stay.arrived < stay.cleared <= acts.size
-    and (stay.cleared == acts.size or acts[stay.cleared].clears(stay.place, remedy))
-    and every step in stay.arrived + 1..stay.cleared { not acts[step].clears(stay.place, remedy) }
+    and (stay.cleared == acts.size or acts[stay.cleared].clears(rules, stay.place, remedy))
+    and every step in stay.arrived + 1..stay.cleared {
+      not acts[step].clears(rules, stay.place, remedy)
+    }
 }
 
 // No stay is made up.
@@ -24,7 +26,7 @@ spec fn is_sound(
     and stays[0].arrived == origin
     and stays[0].place == :glove(exposure.hand)
     and stays[0].came_from is none
-    and every stay in stays { ends_when_cleared(acts, exposure.remedy, stay) }
+    and every stay in stays { ends_when_cleared(rules, acts, exposure.remedy, stay) }
     and every index in 1..stays.size {
       stays[index].arrived > origin and is_explained(rules, acts, stays, index)
     }
@@ -83,7 +85,7 @@ proof fn one_step(
   require is_shared(rules, acts, stays, step)
   claim is_held(stays, place, step + 1) == match acts[step].contact(rules) {
     some((a, b)) if place == a or place == b => is_held(stays, a, step) or is_held(stays, b, step)
-    else => is_held(stays, place, step) and not acts[step].clears(place, exposure.remedy)
+    else => is_held(stays, place, step) and not acts[step].clears(rules, place, exposure.remedy)
   }
 }
 
