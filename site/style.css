@@ -31,6 +31,8 @@
 /* A name that was saved before there was a limit could be of any length, so only that kind is cut. */
 .overlong { overflow: hidden; text-overflow: ellipsis; white-space: nowrap !important; }
 
+.hold { padding: 1px 8px; border-radius: 1em; background: var(--change); color: white; font-weight: 700; print-color-adjust: exact; }
+
 .logo { width: 28px; height: 28px; }
 
 /* On a phone, the pad needs the height of the title bar too. The nav is at the bottom, and stays. */

@@ -55,3 +55,19 @@ test "a new unit can be moved, but not past another, and units stay numbered in 
   tab.click("Undo")
   expect unit_on_pad(tab) == ["Unit 3"]
 }
+
+test "the pad shows that a unit is held, even after its product is replaced, until the next one" {
+  tab = open_tab("/")
+  left(tab, ["Face"])
+  tab.press("n")
+  expect logged(tab).last() == "Unit 2 began" and unit_on_pad(tab) == ["Unit 2"]
+  expect tab.attribute("Left glove", "aria-pressed") == "true"
+  expect glove_states(tab) == ["Needs changing", "Clear"]
+  tab.click("Pouch")
+  expect unit_on_pad(tab) == ["Unit 2", "Hold"]
+  for target in ["Change left glove", "Wipe or replace", "Pouch"] { tab.click(target) }
+  left(tab, ["Pouch"])
+  expect unit_on_pad(tab) == ["Unit 2", "Hold"]
+  tab.click("Next unit")
+  expect unit_on_pad(tab) == ["Unit 3"]
+}

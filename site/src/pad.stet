@@ -4,6 +4,7 @@ import ./rules/acts { Act, Hand, unit_after }
 import ./rules/findings { Findings }
 import ./rules/observation { Record }
 import ./rules/site_rules { Spot }
+import ./rules/units
 import ./saved
 
 // What the next tap on the bench records. A hand stays chosen, since it often touches several
@@ -21,6 +22,7 @@ live rules = saved.on_pad?.rules else saved.rules
 pub live recorded = saved.on_pad?.record else Record()
 pub live findings = Findings(@rules, @recorded.acts())
 pub live unit = unit_after(@findings.acts)
+pub live is_unit_held = units.status(@findings, @unit) is :hold(_)
 
 // A trainer who faces the assembler sees the left hand on her right.
 live facing = storage.slot("is-facing", false)

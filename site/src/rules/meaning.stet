@@ -228,3 +228,32 @@ pub spec fn is_reached_by(rules: SiteRules, acts: [Act], spot: Spot, missed: Int
       and any step in missed..acts.size { brings(rules, acts, step, origin, spot) }
   }
 }
+
+// The unit that a step is in, counted from 0. A "Next unit" step is the first of the one it begins.
+pub spec fn unit_of(acts: [Act], step: Int) -> Int {
+  acts[..step + 1].count(act => act == :next_unit)
+}
+
+// Whether a step is a glove's touch of any product, during this unit.
+pub spec fn touches_product(rules: SiteRules, acts: [Act], step: Int, unit: Int) -> Bool {
+  0 <= step < acts.size
+    and unit_of(acts, step) == unit
+    and acts[step] is :touch(_, spot)
+    and rules.role(spot) == :product
+}
+
+// Whether it's such a touch, while the glove or the product had contamination on it.
+pub spec fn holds(rules: SiteRules, acts: [Act], step: Int, unit: Int) -> Bool {
+  touches_product(rules, acts, step, unit)
+    and acts[step] is :touch(hand, spot)
+    and (is_dirty(rules, acts, :glove(hand), step) or is_dirty(rules, acts, :thing(spot), step))
+}
+
+// Whether something behind the miss at step `missed` was in such a touch, at or after that miss.
+pub spec fn is_held_for(rules: SiteRules, acts: [Act], unit: Int, missed: Int) -> Bool {
+  any step in missed..acts.size {
+    touches_product(rules, acts, step, unit) and any origin in 0..acts.size {
+      is_behind(rules, acts, origin, missed) and involves(rules, acts, step, origin)
+    }
+  }
+}

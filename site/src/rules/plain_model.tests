@@ -62,6 +62,13 @@ pub data ModelMiss {
   affected: Int = 0,
 }
 
+pub data ModelUnit {
+  start: Int,
+  is_touched: Bool = false,
+  held_by: (Int, Spot)? = none,
+  misses: List<Int> = [],
+}
+
 // It goes through the acts once, with a set of marks on each place. `owed` has what a glove was due
 // for when the other one had a miss.
 pub type Model {
@@ -70,6 +77,7 @@ pub type Model {
   last_survived: Map<(Hand, Mark), Size> = Map(),
   dirtied_products: Set<Spot> = Set(),
   pub readonly misses: List<ModelMiss> = [],
+  pub readonly units: List<ModelUnit> = [ModelUnit { start: 0 }],
   pub readonly in_time: Int = 0,
 }
 
@@ -88,7 +96,10 @@ pub fn Model.play(edit self, rules: SiteRules, step: Size, act: Act) {
     :clean(hand) => @wash(step, hand, false)
     :change(hand) => @wash(step, hand, true)
     :renew(spot) => @marks[:thing(spot)] = Set()
-    :next_unit => for spot in unit_products(rules) { @marks[:thing(spot)] = Set() }
+    :next_unit => {
+      for spot in unit_products(rules) { @marks[:thing(spot)] = Set() }
+      @units.push(ModelUnit { start: step })
+    }
   }
 }
 
@@ -145,6 +156,7 @@ fn Model.touch(edit self, step: Int, hand: Hand, spot: Spot, role: Role) {
 
   if role != :shared and @due(hand) is some(remedy) { @count_miss(step, hand, remedy) }
   brought = @on(:glove(hand))
+  if role == :product { @touch_unit(step, spot, brought + @on(:thing(spot))) }
   @mix(step, :glove(hand), :thing(spot))
 
   left = @on(:thing(spot))
@@ -154,6 +166,17 @@ fn Model.touch(edit self, step: Int, hand: Hand, spot: Spot, role: Role) {
       miss.reached.push(spot)
     }
   }
+}
+
+fn Model.touch_unit(edit self, step: Int, product: Spot, marks: [Mark]) {
+  edit unit = @units[@units.size - 1]
+  unit.is_touched = true
+  if not marks.is_empty() and unit.held_by is none { unit.held_by = (step, product) }
+  for index, miss in @misses {
+    if miss.is_among(marks) and not unit.misses.has(index) { unit.misses.push(index) }
+  }
+
+  unit.misses.sort()
 }
 
 fn Model.count_miss(edit self, step: Int, hand: Hand, remedy: Remedy) {
