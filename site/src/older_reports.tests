@@ -3,7 +3,7 @@
 import json
 import test_tabs { css, open_tab }
 import ./rules/site_rules { SiteRules }
-import ./steps { downloaded, figures }
+import ./steps { downloaded, figures, rules_before_units }
 
 with test_tabs
 
@@ -31,4 +31,24 @@ test "a report that was saved earlier opens with the same counts, misses, produc
     == ["Left glove wasn't changed", "Right glove wasn't cleaned"]
   expect tab.is_visible("Contamination may have reached product: Pouch.")
   expect downloaded(tab, "Seconds") == ["0", "5", "10", "15", "20", "86400"]
+}
+
+test "a report from before there were units says nothing of them, even if a product was replaced" {
+  steps = [
+    `{"at":"2027-01-04T08:00:00Z","act":{"touch":["left","cart"]}}`,
+    `{"at":"2027-01-04T08:00:10Z","act":{"touch":["left","device"]}}`,
+    `{"at":"2027-01-04T08:00:20Z","act":{"renew":"device"}}`,
+    `{"at":"2027-01-04T08:00:30Z","act":{"touch":["left","device"]}}`,
+  ]
+  text = `{"created":"2027-01-04T08:00:00Z","is_finished":true,"rules":`
+    + rules_before_units()
+    + `,"record":{"entries":[`
+    + steps.join(",")
+    + "]}}"
+  tab = open_tab("/")
+  tab.store_file("observations/old", text.bytes)
+  tab.visit("/?screen=reports&report=old")
+  expect figures(tab) == ["1", "0", "1"]
+  expect tab.is_visible("Contamination may have reached product: Device.")
+  expect not tab.screen().lower_ascii().contains("unit")
 }

@@ -24,7 +24,24 @@ fn open_report(rules: SiteRules, acts: [Act]) -> BrowserTab {
 }
 
 fn names(rules: SiteRules, spots: [Spot]) -> Text {
-  all: List<Text> = spots.map(spot => rules.thing(spot).name)
+  listed(spots.map(spot => rules.thing(spot).name))
+}
+
+fn numbers(all: [Int]) -> Text {
+  var parts = List<Text>()
+  for n in all {
+    if all.has(n - 1) and all.has(n + 1) { continue }
+    if all.has(n - 1) and all.has(n - 2) {
+      parts[parts.size - 1].add(" to {n}")
+    } else {
+      parts.push("{n}")
+    }
+  }
+
+  listed(parts)
+}
+
+fn listed(all: [Text]) -> Text {
   if all.size <= 2 { return all.join(" and ") }
   "{all[..all.size - 1].join(", ")}, and {all[all.size - 1]}"
 }
@@ -51,7 +68,22 @@ test "a report's summary and jobs match a plain model" (moves: Moves, roles: [(F
     "The {hand.name} glove was still due when the record ended, which isn't counted."
   })
 
+  var held = List<Int>()
+  for index, unit in model.units {
+    if unit.held_by is not none { held.push(index + 1) }
+  }
+
   var jobs = List<Text>()
+  if model.units.size == 1 {
+    expect tab.count(css(".holds")) == 0
+  } else if held.is_empty() {
+    expect tab.texts(css(".holds")) == ["No unit needs holding."]
+  } else {
+    out_of = model.units.count(unit => unit.is_touched).with_noun("unit", "units")
+    jobs.push("Hold {held.size} of {out_of}: {numbers(held)}.")
+    expect tab.texts(css(".holds")) == jobs
+  }
+
   for hand in Hand.all {
     if model.load(:glove(hand)) == some(:clean) { jobs.push("Clean the {hand.name} glove.") }
     if model.load(:glove(hand)) == some(:change) { jobs.push("Change the {hand.name} glove.") }

@@ -19,6 +19,16 @@ pub fn pad_after_100_steps(ending: [Act]) -> BrowserTab {
   tab
 }
 
+// Opens the report of these acts, which are 10 s apart.
+pub fn report_of(acts: [Act], rules: SiteRules = SiteRules()) -> BrowserTab {
+  var made = Observation { created: Clock.now(), rules, is_finished: true }
+  for step, act in acts { made.record.add(act, made.created + 10s * step) }
+  tab = open_tab("/")
+  tab.store_file("observations/made", json.encode(made).bytes)
+  tab.visit("/?screen=reports&report=made")
+  tab
+}
+
 // Taps a hand, and then each of these things.
 pub fn left(tab: BrowserTab, things: [Str]) { touch(tab, "Left glove", things) }
 

@@ -5,6 +5,7 @@ import ./rules/findings { Findings, Verdict }
 import ./rules/jobs { Job }
 import ./rules/observation { Observation, Record }
 import ./rules/site_rules { Home, Remedy, Role, SiteRules, Spot, name_key }
+import ./rules/units { Holds, Status, Unit, runs }
 
 pub fn place_name(rules: SiteRules, place: Place) -> Text {
   match place {
@@ -101,7 +102,7 @@ pub fn describe_verdict(findings: Findings, verdict: Verdict) -> Text {
     }
     :affected([only]) => "Follows from miss {only + 1}"
     :affected(many) if many.size > 3 => "Follows from {many.size} earlier misses"
-    :affected(several) => "Follows from misses {several.map(index => "{index + 1}").join(", ")}"
+    :affected(several) => "Follows from misses {miss_numbers(several)}"
     :in_time(false) => "In time"
     :in_time(true) => "In time, but it still needs a change"
     :not_enough => "Not enough: it needs a change"
@@ -125,4 +126,41 @@ pub fn describe_job(rules: SiteRules, job: Job) -> Text {
     :wipe(spots) => "Wipe down {thing_names(rules, spots)}."
     :review(spots) => "Review the product that was reached: {thing_names(rules, spots)}."
   }
+}
+
+pub table status_title(status: Status) -> Str {
+  :hold(_)            => "Hold"
+  :not_reached        => "Not reached"
+  :no_product_touched => "No product touched"
+}
+
+// The first unit begins at +0:00, even in a record that has no steps.
+pub fn start_time(record: Record, unit: Unit) -> Text {
+  if unit.start == 0 { "+{stopwatch(0s)}" } else { step_time(record, unit.start) }
+}
+
+pub fn miss_numbers(misses: [Size]) -> Text { misses.map(index => "{index + 1}").join(", ") }
+
+pub fn describe_holds(holds: Holds) -> Text {
+  if holds.held.is_empty() { return "No unit needs holding." }
+  out_of = holds.out_of.with_noun("unit", "units")
+  "Hold {holds.held.size.with_commas()} of {out_of}: {unit_numbers(holds.held)}."
+}
+
+pub fn describe_held_for_miss(held: [Size]) -> Text {
+  if held.is_empty() { "It holds no unit." } else { "Units to hold: {unit_numbers(held)}." }
+}
+
+// Such as "3, 4, and 7 to 200".
+fn unit_numbers(units: [Size]) -> Text {
+  var parts = List<Text>()
+  for run in runs(units) {
+    if run.last - run.first >= 2 {
+      parts.push("{run.first + 1} to {run.last + 1}")
+    } else {
+      for unit in run.first..=run.last { parts.push("{unit + 1}") }
+    }
+  }
+
+  locale.list(parts)
 }

@@ -86,6 +86,9 @@ pub fn Record.correct(edit self, step: Size, correction: Correction) {
   }
 }
 
+// Whether a report has anything to say of units.
+pub fn Record.has_units(self) -> Bool { @entries.any(entry => entry.act == :next_unit) }
+
 // The time from the first step to this one.
 pub fn Record.elapsed(self, step: Size) -> Duration {
   require step < @entries.size

@@ -34,16 +34,19 @@ pub spec fn Status.is_true_to(self, findings: Findings, unit: Int) -> Bool {
   }
 }
 
+pub spec fn is_ascending(numbers: [Size]) -> Bool {
+  every later in 0..numbers.size {
+    every earlier in 0..later { numbers[earlier] < numbers[later] }
+  }
+}
+
 // Whether these are just the misses that hold a unit, each given once and in order.
 pub spec fn are_its_misses(findings: Findings, unit: Int, indexes: [Size]) -> Bool {
-  every later in 0..indexes.size {
-    every earlier in 0..later { indexes[earlier] < indexes[later] }
+  is_ascending(indexes) and every index: Size {
+    indexes.has(index)
+      == (index < findings.misses.size
+        and meaning.is_held_for(findings.rules, findings.acts, unit, findings.misses[index].step))
   }
-    and every index: Size {
-      indexes.has(index)
-        == (index < findings.misses.size
-          and meaning.is_held_for(findings.rules, findings.acts, unit, findings.misses[index].step))
-    }
 }
 
 pub fn all_units(findings: Findings) -> List<Unit> {
@@ -129,4 +132,56 @@ fn misses_of(findings: Findings, unit: Size) -> List<Size> {
 
 fn Touch.involves(self, miss: Miss) -> Bool {
   miss.step <= @step and miss.causes.any(trail => trail.is_on(:glove(@hand), @step + 1))
+}
+
+// What a report's sentence on units rests on. A unit of which no product was touched isn't counted.
+pub data Holds { held: List<Size>, out_of: Size }
+
+pub fn holds(units: [Unit]) -> Holds {
+  claim is_ascending(result.held) and every index: Size {
+    result.held.has(index) == (index < units.size and units[index].status is :hold(_))
+  }
+
+  claim result.out_of == units.count(unit => unit.status is :hold(_) | :not_reached)
+
+  var held = List<Size>()
+  for index, unit in units {
+    if unit.status is :hold(_) { held.push(index) }
+  }
+
+  Holds { held, out_of: units.count(unit => unit.status != :no_product_touched) }
+}
+
+pub fn held_for(units: [Unit], miss: Size) -> List<Size> {
+  claim is_ascending(result) and every index: Size {
+    result.has(index) == (index < units.size and units[index].misses.has(miss))
+  }
+
+  var held = List<Size>()
+  for index, unit in units {
+    if unit.misses.has(miss) { held.push(index) }
+  }
+
+  held
+}
+
+// Units that follow one another, as in "7 to 20".
+pub data Run { first: Size, last: Size }
+
+pub fn runs(units: [Size]) -> List<Run> {
+  // Writing units as runs leaves none out, and takes in no other.
+  claim every unit: Size {
+    units.has(unit) == any run in result { run.first <= unit <= run.last }
+  }
+
+  var found = List<Run>()
+  for unit in units {
+    if edit found.last() is some(run) and unit - 1 == run.last {
+      run.last = unit
+    } else {
+      found.push(Run { first: unit, last: unit })
+    }
+  }
+
+  found
 }

@@ -10,6 +10,8 @@
   print-color-adjust: exact;
 }
 
+.concern:has(.held) { grid-template: "title title" auto "story chains" auto "effect chains" auto "held chains" 1fr / minmax(0, 2fr) minmax(0, 3fr); }
+.held { grid-area: held; font-weight: 700; }
 .story { grid-area: story; }
 .effect { grid-area: effect; }
 .chains { grid-area: chains; display: grid; align-content: start; gap: 12px; }
@@ -52,6 +54,7 @@ h4 { margin: 0; padding-top: 10px; border-top: 1px solid var(--border); color: v
 
 @media (width < 66rem) {
   .concern { grid-template: "title" "story" "chains" "effect" / minmax(0, 1fr); }
+  .concern:has(.held) { grid-template: "title" "story" "chains" "effect" "held" / minmax(0, 1fr); }
 }
 
 @media (width < 46rem) {

@@ -5,10 +5,11 @@ import ../rules/chains { Chain }
 import ../rules/findings { Findings }
 import ../rules/observation { Record }
 import ../rules/site_rules { SiteRules }
+import ../rules/units { Unit, held_for }
 import ../wording
 import ./bench { GlovePicture, ThingPicture }
 
-pub view Concern(findings: Findings, record: Record, index: Size, on.replay: Size) {
+pub view Concern(findings: Findings, record: Record, units: [Unit], index: Size, on.replay: Size) {
   live miss = findings.misses[index]
   live reached = wording.thing_names(findings.rules, chains.reached(findings, index))
   live split = chains.split_by_missed_touch(findings, index)
@@ -36,6 +37,9 @@ pub view Concern(findings: Findings, record: Record, index: Size, on.replay: Siz
         count => "It affected {count.with_noun("later touch", "later touches")}, and is counted once."
       }
     </p>
+    if not units.is_empty() {
+      <p class="held">{wording.describe_held_for_miss(held_for(units, index))}</p>
+    }
     <div class="chains">
       (marked, others) = @split
       for i, chain in marked + others key i {

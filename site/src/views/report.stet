@@ -8,6 +8,7 @@ import ../rules/acts { Hand }
 import ../rules/findings { Findings }
 import ../rules/jobs { jobs_left }
 import ../rules/observation { Observation }
+import ../rules/units { Holds, Unit, all_units, holds }
 import ../saved
 import ../spreadsheet
 import ../wording
@@ -35,6 +36,11 @@ view Report(id: Text, observation: Observation) {
   live record = observation.record
   live findings = Findings(@rules, @record.acts())
 
+  // This is empty if the report says nothing of units.
+  live has_units = @record.has_units()
+  live units: List<Unit> = if @has_units { all_units(@findings) } else { [] }
+  live to_hold: Holds? = if @has_units { holds(@units) } else { none }
+
   // The replay opens on the first miss.
   var position: Size = @findings.misses.first()?.step else 0
 
@@ -44,7 +50,7 @@ view Report(id: Text, observation: Observation) {
   }
 
   <Heading id={id} observation={observation}/>
-  <Summary findings={@findings}/>
+  <Summary findings={@findings} to_hold={@to_hold}/>
   if not @findings.misses.is_empty() {
     <section>
       <h2>"Missed cleanings"</h2>
@@ -52,6 +58,7 @@ view Report(id: Text, observation: Observation) {
         <Concern
           findings={@findings}
           record={@record}
+          units={@units}
           index={index}
           on.replay={replay_from(value)}
         />
@@ -65,7 +72,7 @@ view Report(id: Text, observation: Observation) {
     </section>
   }
   <div class="columns">
-    <LeftOver findings={@findings}/>
+    <LeftOver findings={@findings} to_hold={@to_hold}/>
     <section>
       <h2>"Coaching notes"</h2>
       <textarea
@@ -119,7 +126,7 @@ fn particulars(observation: Observation) -> Text {
   parts.filter(part => not part.is_empty()).join(" · ")
 }
 
-view Summary(findings: Findings) {
+view Summary(findings: Findings, to_hold: Holds?) {
   live tally = findings.tally()
   live products = findings.products_reached()
 
@@ -139,6 +146,9 @@ view Summary(findings: Findings) {
           "Contamination may have reached product: {wording.thing_names(findings.rules, @products)}."
         </p>
       }
+      if to_hold is some(it) {
+        <p class="holds" class.danger={not it.held.is_empty()}>{wording.describe_holds(it)}</p>
+      }
       for hand in Hand.all if findings.due(hand, findings.acts.size) is not none {
         <p class="muted">
           "The {hand.name} glove was still due when the record ended, which isn't counted."
@@ -149,7 +159,7 @@ view Summary(findings: Findings) {
   </div>
 }
 
-view LeftOver(findings: Findings) {
+view LeftOver(findings: Findings, to_hold: Holds?) {
   live left = jobs_left(findings)
 
   <section>
@@ -158,6 +168,7 @@ view LeftOver(findings: Findings) {
       <p>"The record ends with the gloves and the bench clear."</p>
     } else {
       <ul class="jobs">
+        if to_hold is some(it) and not it.held.is_empty() { <li>{wording.describe_holds(it)}</li> }
         for i, job in @left key i { <li>{wording.describe_job(findings.rules, job)}</li> }
       </ul>
     }
