@@ -71,3 +71,20 @@ test "the pad shows that a unit is held, even after its product is replaced, unt
   tab.click("Next unit")
   expect unit_on_pad(tab) == ["Unit 3"]
 }
+
+test "the pad's serial is the current unit's, and typing it is no step for Undo" {
+  tab = open_tab("/")
+  tab.type("Serial", "A")
+  expect tab.is_disabled("Undo")
+  tab.press_in("Serial", "n")
+  expect logged(tab).is_empty()
+  tab.type("Serial", "A")
+  tab.click("Next unit")
+  expect tab.value("Serial") == "" and logged(tab) == ["Unit 2 began"]
+  tab.type("Serial", "B")
+  tab.click("Undo")
+  expect tab.value("Serial") == "A"
+  tab.click("Redo")
+  tab.reload()
+  expect tab.value("Serial") == "B"
+}

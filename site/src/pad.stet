@@ -17,10 +17,11 @@ pub type Refusal = no_hand(Spot) | no_glove | always_dirty(Spot)
 pub var choice = Choice.nothing
 pub var refusal: Refusal? = none
 
-// These two are apart, so that typing a name doesn't work the findings out again.
+// These are apart, so that typing a name or a serial doesn't work the findings out again.
 live rules = saved.on_pad?.rules else saved.rules
 pub live recorded = saved.on_pad?.record else Record()
-pub live findings = Findings(@rules, @recorded.acts())
+live acts_so_far = @recorded.acts()
+pub live findings = Findings(@rules, @acts_so_far)
 pub live unit = unit_after(@findings.acts)
 pub live is_unit_held = units.status(@findings, @unit) is :hold(_)
 
@@ -36,8 +37,7 @@ pub fn choose(next: Choice) {
 }
 
 pub fn record(acts: [Act]) {
-  now = Clock.now()
-  saved.change_record(it => for act in acts { it.add(act, now) })
+  saved.record(acts)
   choose(if @choice == :renewal { :nothing } else { @choice })
 }
 

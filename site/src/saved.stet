@@ -1,20 +1,18 @@
 // What the browser keeps: the site's rules, and every observation.
 import page
 import storage
-import extra/undo
 import ./archive
+import ./rules/acts { Act }
+import ./rules/edits { Edits }
 import ./rules/example { example }
-import ./rules/observation { Observation, Record }
+import ./rules/observation { Correction, Observation }
 import ./rules/site_rules { SiteRules, Spot, Thing }
 
 live site = storage.slot("site-rules", SiteRules())
 
-// All that an observation's findings rest on. It's only changed in ways that Undo can take back.
-data Basis { rules: SiteRules, record: Record }
-
-// The earlier versions of the basis on the pad. They're forgotten when another tab saves, so that
-// Undo can't erase that tab's work.
-var history = undo.History<Basis>.new(max_steps: 100)
+// What Undo can take back on the pad. It's forgotten when another tab saves, so that Undo can't
+// erase that tab's work.
+var history = Edits()
 
 pub live rules = @site.value
 pub live observations = archive.all
@@ -55,10 +53,14 @@ pub fn set_assembler(name: Str) { change_pad(it => it.assembler = name) }
 
 pub fn set_station(name: Str) { change_pad(it => it.station = name) }
 
+pub fn set_serial_on_pad(unit: Size, serial: Str) {
+  change_pad(it => it.record.set_serial(unit, serial))
+}
+
 pub fn set_notes(id: Str, notes: Str) { archive.change(id, it => it.notes = notes) }
 
 pub fn delete(id: Str) {
-  if @pad_id == id { @history.clear() }
+  if @pad_id == id { forget_changes() }
   archive.remove(id)
 }
 
@@ -78,7 +80,7 @@ pub fn finish() {
     }
   }
 
-  @history.clear()
+  forget_changes()
 }
 
 // Puts an observation back on the pad, and finishes the one that was there.
@@ -87,31 +89,28 @@ pub fn reopen(id: Str) {
   archive.change(id, it => it.is_finished = false)
 }
 
-fn change_basis(make_change: fn(edit Basis)) {
-  change_pad(it => {
-    var basis = Basis { rules: it.rules, record: it.record }
-    make_change(edit basis)
-    (it.rules, it.record) = (basis.rules, basis.record)
-  })
+// Undo takes these back as one.
+pub fn record(acts: [Act]) {
+  now = Clock.now()
+  change_pad(it => @history.add(edit it, acts, now))
 }
 
-// Makes a change that Undo takes back as one.
-pub fn change_record(make_change: fn(edit Record)) {
-  change_basis(basis => @history.change(edit basis, it => make_change(edit it.record)))
+pub fn correct(step: Size, correction: Correction) {
+  change_pad(it => @history.correct(edit it, step, correction))
 }
 
 // Has the observation on the pad go by the site's present rules.
 pub fn use_new_rules() {
   newest = @rules
-  change_basis(basis => @history.change(edit basis, it => it.rules = copy newest))
+  change_pad(it => @history.use_rules(edit it, newest))
 }
 
-pub fn forget_changes() { @history.clear() }
+pub fn forget_changes() { @history = Edits() }
 
 pub fn undo_change() {
-  if @can_undo { change_basis(basis => _ = @history.undo(edit basis)) }
+  if @can_undo { change_pad(it => @history.undo(edit it)) }
 }
 
 pub fn redo_change() {
-  if @can_redo { change_basis(basis => _ = @history.redo(edit basis)) }
+  if @can_redo { change_pad(it => @history.redo(edit it)) }
 }

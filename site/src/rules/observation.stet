@@ -1,7 +1,8 @@
 // One sitting in which a trainer watches an assembler, as it's saved.
 import json { Json }
-import ./acts { Act }
+import ./acts { Act, unit_after }
 import ./findings { Findings }
+import ./serials { are_joined, gives_way }
 import ./site_rules { SiteRules }
 
 must only panic explicitly
@@ -9,8 +10,11 @@ must only panic explicitly
 pub data Entry { at: Moment, act: Act }
 
 // The order of the entries is what counts, and the times only ever agree with it.
-pub type Record { pub readonly entries: List<Entry> = [] }
+pub type Record { pub readonly entries: List<Entry> = [], pub readonly serials: List<Text> = [""] }
   claim every step in 1..@entries.size { @entries[step - 1].at <= @entries[step].at }
+
+  // Each unit has a serial, which is blank until one is typed.
+  claim @serials.size == 1 + @entries.count(entry => entry.act == :next_unit)
 
 pub Record is Json
 
@@ -25,9 +29,21 @@ pub fn Record.acts(self) -> List<Act> {
 // If the device's clock has been put back, the entry gets the time of the one before it.
 pub fn Record.add(edit self, act: Act, now: Moment) {
   claim @acts() == old @acts() + [act]
+  claim @serials == if act == :next_unit { old @serials + [""] } else { old @serials }
 
   at = if @entries.last() is some(last) and last.at > now { last.at } else { now }
   @entries.push(Entry { at, act })
+  if act == :next_unit { @serials.push("") }
+}
+
+pub fn Record.set_serial(edit self, unit: Size, serial: Str) {
+  require unit < @serials.size
+  claim @entries == old @entries
+  claim every other, it in @serials {
+    it == if other == unit { serial } else { old @serials[other] }
+  }
+
+  @serials[unit] = serial
 }
 
 // The slips that a trainer makes: the wrong hand, two taps out of order, or a stray tap.
@@ -40,6 +56,13 @@ pub fn Record.can_correct(self, step: Size, correction: Correction) -> Bool {
     :earlier => step > 0 and not (entry.act == :next_unit and @entries[step - 1].act == :next_unit)
     :remove => true
   }
+}
+
+// The unit that a correction would join to the one before it.
+pub fn Record.joined_by(self, step: Size, correction: Correction) -> Size? {
+  entry = try @entries.get(step)
+  is_join = correction == :remove and entry.act == :next_unit
+  if is_join { unit_after(@acts()[..=step]) } else { none }
 }
 
 pub fn Record.correct(edit self, step: Size, correction: Correction) {
@@ -74,7 +97,15 @@ pub fn Record.correct(edit self, step: Size, correction: Correction) {
     @entries[0].at == before[0].at and @entries[before.size - 1].at <= before[before.size - 1].at
   }
 
+  // No correction puts a serial on another unit, except by joining two.
+  claim if correction == :remove and step < before.size and before[step].act == :next_unit {
+    are_joined(old @serials, before[..=step].count(entry => entry.act == :next_unit), @serials)
+  } else {
+    @serials == old @serials
+  }
+
   if not @can_correct(step, correction) { return }
+  if @joined_by(step, correction) is some(later) { serials.join(edit @serials, later) }
   match correction {
     :other_hand => @entries[step].act = @entries[step].act.mirrored()
     // The step may have been tapped long afterward, so it takes the time of the one that it passes.
@@ -86,8 +117,68 @@ pub fn Record.correct(edit self, step: Size, correction: Correction) {
   }
 }
 
+// Goes back to the record as it was before a change, but for what has been typed since. `joined` is
+// the unit that the change joined to the one before it, if it did.
+pub fn Record.undo_to(edit self, take earlier: Record, joined: Size?) {
+  require if joined is some(later) {
+    0 < later < earlier.serials.size and earlier.serials.size == @serials.size + 1
+  }
+
+  spec was = old earlier.serials
+  spec now = old @serials
+  claim @entries == old earlier.entries
+  claim every unit, serial in @serials {
+    match joined {
+      none => serial == if unit < now.size { now[unit] } else { was[unit] }
+      some(later) if unit == gives_way(was, later) => serial == was[unit]
+      some(later) => serial == now[if unit < later { unit } else { unit - 1 }]
+    }
+  }
+
+  var typed = @serials
+  if joined is some(later) {
+    unit = gives_way(earlier.serials, later)
+    typed.insert(unit, earlier.serials[unit])
+  }
+
+  self = earlier
+  @keep_serials(typed)
+}
+
+// Makes a change again. Two units are joined by their serials as they are now, and a unit that's
+// begun again gets back the serial that it had.
+pub fn Record.redo_to(edit self, take next: Record, joined: Size?) {
+  require if joined is some(later) {
+    0 < later < @serials.size and next.serials.size == @serials.size - 1
+  }
+
+  spec was = old next.serials
+  spec now = old @serials
+  claim @entries == old next.entries
+  claim match joined {
+    none => every unit, serial in @serials {
+      serial == if unit < now.size { now[unit] } else { was[unit] }
+    }
+    some(later) => are_joined(now, later, @serials)
+  }
+
+  var typed = @serials
+  if joined is some(later) { serials.join(edit typed, later) }
+  self = next
+  @keep_serials(typed)
+}
+
+fn Record.keep_serials(edit self, typed: [Text]) {
+  claim @entries == old @entries and @serials.size == old @serials.size
+  claim every unit, serial in @serials {
+    serial == if unit < typed.size { typed[unit] } else { old @serials[unit] }
+  }
+
+  for unit in 0..min(@serials.size, typed.size) { @serials[unit] = typed[unit] }
+}
+
 // Whether a report has anything to say of units.
-pub fn Record.has_units(self) -> Bool { @entries.any(entry => entry.act == :next_unit) }
+pub fn Record.has_units(self) -> Bool { @serials.size > 1 or not serials.is_blank(@serials[0]) }
 
 // The time from the first step to this one.
 pub fn Record.elapsed(self, step: Size) -> Duration {

@@ -44,3 +44,11 @@ test "a correction changes just its own step" {
   record.correct(9, :remove)
   expect record.acts() == [:touch(:left, :face), :change(:right)]
 }
+
+test "a saved record can't be read unless it has a serial for each unit" {
+  var record = Record()
+  record.add(:next_unit, second(1))
+  text = json.encode(record)
+  expect json.try_decode<Record>(text) == record
+  expect json.try_decode<Record>(text.replace(`["",""]`, `[""]`)) is none
+}

@@ -59,7 +59,7 @@ view LogRow(step: Size) {
     <menus.Menu class="ghost icon" aria-label="Correct step {step + 1}">
       view label() { <Icon name={icons.ellipsis_vertical}/> }
       for correction in Correction.all if pad.recorded.can_correct(step, correction) {
-        <menus.MenuItem on.click={saved.change_record(it => it.correct(step, correction))}>
+        <menus.MenuItem on.click={saved.correct(step, correction)}>
           {correction_label(correction)}
         </menus.MenuItem>
       }

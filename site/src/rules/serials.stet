@@ -1,0 +1,36 @@
+// The serials that a trainer types, in a list with one for each unit.
+import ./site_rules { name_key }
+
+must only panic explicitly
+
+pub fn is_blank(serial: Str) -> Bool { name_key(serial).is_empty() }
+
+// When unit `later` is joined to the one before it, this is the one whose serial goes.
+pub fn gives_way(serials: [Text], later: Size) -> Size {
+  require 0 < later < serials.size
+
+  if is_blank(serials[later - 1]) and not is_blank(serials[later]) { later - 1 } else { later }
+}
+
+// Whether `after` has unit `later` joined to the one before it, and every other serial on the unit
+// that it was on.
+pub spec fn are_joined(before: [Text], later: Int, after: [Text]) -> Bool {
+  0 < later < before.size and after.size == before.size - 1 and every unit, serial in after {
+    if unit < later - 1 {
+      serial == before[unit]
+    } else if unit >= later {
+      serial == before[unit + 1]
+    } else if not is_blank(before[unit]) {
+      serial == before[unit]
+    } else {
+      serial == before[later] or (is_blank(serial) and is_blank(before[later]))
+    }
+  }
+}
+
+pub fn join(edit serials: List<Text>, later: Size) {
+  require 0 < later < serials.size
+  claim are_joined(old serials, later, serials)
+
+  _ = serials.remove(gives_way(serials, later))
+}
