@@ -33,6 +33,11 @@
 
 .hold { padding: 1px 8px; border-radius: 1em; background: var(--change); color: white; font-weight: 700; print-color-adjust: exact; }
 
+/* The table of units fits a tablet and a sheet of paper, and only its long cells wrap. */
+.units table { width: 100%; min-width: 0; }
+.units :is(th, td) { min-width: 0; overflow-wrap: normal; }
+.units td.wrap { min-width: 5rem; overflow-wrap: anywhere; }
+
 .logo { width: 28px; height: 28px; }
 
 /* On a phone, the pad needs the height of the title bar too. The nav is at the bottom, and stays. */

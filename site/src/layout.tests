@@ -1,8 +1,9 @@
 import json
 import test_tabs { BoundingBox, BrowserTab, css, open_tab }
+import ./rules/acts { Act }
 import ./rules/observation { Observation }
 import ./rules/site_rules { SiteRules, Spot, Thing, longest_name }
-import ./steps { left }
+import ./steps { figures, left, report_of }
 
 with test_tabs
 
@@ -151,4 +152,42 @@ test "a far longer name that was saved before the limit doesn't push the others 
   expect tab.bounding_boxes(css(".name")).all(name => is_inside(name, bench))
   tab.click("Finish and see the report")
   expect tab.bounding_box(css(".labels")).height == 3.0 * 26.0
+}
+
+fn two_hundred_units() -> List<Act> {
+  var acts = List<Act>()
+  for unit in 1..=200 {
+    if unit > 1 { acts.push(:next_unit) }
+    if unit == 3 { acts.push(:touch(:right, :cart)) }
+    if unit == 7 { acts.push(:touch(:right, :phone)) }
+    acts.extend([:touch(:right, :driver), :touch(:right, :device)])
+    if unit == 4 { acts.extend([:renew(:driver), :clean(:right)]) }
+  }
+
+  acts
+}
+
+test "a report of 200 units fits each screen, and prints whole, with a long serial in full" {
+  set_time_limit(120s)
+  tab = report_of(two_hundred_units())
+  expect figures(tab)[2] == "2"
+  expect tab.texts(css(".holds")) == ["Hold 196 of 200 units: 3, 4, and 7 to 200."]
+  serial = "W".repeat(40)
+  tab.type("Serial of unit 7", serial)
+
+  // The field is as large as the copy of its text that's under it.
+  words = css(".units tr:nth-child(7) .serial span")
+  for (width, height) in [(390, 800), (820, 1180), (1180, 820)] {
+    tab.resize(width, height)
+    field = tab.bounding_box("Serial of unit 7")
+    expect field.height > 40.0 and is_inside(field, tab.bounding_box(css(".units")))
+    expect not tab.overflows_horizontally(css(".units, .units td, .units textarea, html"))
+  }
+
+  tab.resize(680, 1000)
+  tab.set_printing(true)
+  expect tab.texts(words) == [serial] and not tab.overflows_horizontally(words)
+  (rows, sheet) = (tab.bounding_boxes(css(".units tbody tr")), tab.bounding_box(css("main")))
+  expect rows.size == 200 and rows.all(row => is_inside(row, sheet))
+  expect is_inside(rows[199], tab.bounding_box(css(".units"))) and rows[199].height < 60.0
 }

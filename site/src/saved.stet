@@ -57,6 +57,10 @@ pub fn set_serial_on_pad(unit: Size, serial: Str) {
   change_pad(it => it.record.set_serial(unit, serial))
 }
 
+pub fn set_serial(id: Str, unit: Size, serial: Str) {
+  archive.change(id, it => it.record.set_serial(unit, serial))
+}
+
 pub fn set_notes(id: Str, notes: Str) { archive.change(id, it => it.notes = notes) }
 
 pub fn delete(id: Str) {

@@ -60,6 +60,16 @@ pub fn logged(tab: BrowserTab) -> List<Text> { tab.texts(css(".log .act")).rever
 // The times in the pad's log, from the oldest step.
 pub fn logged_times(tab: BrowserTab) -> List<Text> { tab.texts(css(".log .time")).reversed() }
 
+// One column of the open report's table of units.
+pub fn unit_column(tab: BrowserTab, heading: Str) -> List<Text> {
+  at = tab.texts(css(".units th")).find(heading) else panic("there's no such column")
+  tab.texts(css(".units td:nth-child({at + 1})"))
+}
+
+pub fn serials_in_report(tab: BrowserTab) -> List<Text> {
+  List.filled_by(tab.count(css(".serial")), unit => tab.value("Serial of unit {unit + 1}"))
+}
+
 // The fields in one column of the CSV that the open report downloads.
 pub fn downloaded(tab: BrowserTab, column: Str) -> List<Text> {
   tab.click("Download steps")

@@ -2,7 +2,7 @@
 import test_tabs { css }
 import ./rules/acts { Act }
 import ./rules/site_rules { SiteRules, Thing }
-import ./steps { figures, report_of }
+import ./steps { figures, report_of, serials_in_report, unit_column }
 
 with test_tabs
 
@@ -24,6 +24,17 @@ test "one miss holds each unit that its tool reaches, and counts once" {
   expect tab.texts(css(".jobs li"))
     == ["Hold 2 of 4 units: 2 and 3.", "Review the product that was reached: Device."]
   expect tab.texts(css(".held")) == ["Units to hold: 2 and 3."]
+
+  expect tab.texts(css("h2"))[..2] == ["Units", "Missed cleanings"]
+  expect unit_column(tab, "Unit") == ["1", "2", "3", "4", "5"]
+  expect unit_column(tab, "Start") == ["+0:00", "+0:10", "+1:00", "+1:50", "+2:20"]
+  expect unit_column(tab, "Status")
+    == ["Not reached", "Hold", "Hold", "Not reached", "No product touched"]
+  expect unit_column(tab, "Held by") == ["", "Device at +0:40", "Device at +1:20", "", ""]
+  expect unit_column(tab, "Misses") == ["", "1", "1", "", ""]
+  expect tab.count(css(".units button", text: "Replay")) == 2
+  tab.click("Replay unit 3")
+  expect tab.texts(css(".caption p"))[..2] == ["Step 9 of 15, at +1:20", "Right glove → Device"]
 }
 
 const by_the_tray: List<Act> = [
@@ -41,6 +52,7 @@ test "a dirty tray that stays on the bench holds each unit in which it's touched
   expect tab.count(css(".concern")) == 1
   expect tab.texts(css(".products")) == ["Contamination may have reached product: Parts tray."]
   expect tab.texts(css(".holds")) == ["Hold 2 of 4 units: 1 and 3."]
+  expect unit_column(tab, "Held by") == ["Parts tray at +0:10", "", "Parts tray at +1:00", ""]
 }
 
 test "a dirty tray that's part of each unit holds only its own" {
@@ -56,6 +68,7 @@ test "a unit of which no product was touched is left out of the totals" {
     :touch(:left, :pouch), :change(:left), :renew(:pouch), :touch(:left, :pouch),
   ])
   expect tab.texts(css(".holds")) == ["Hold 1 of 1 unit: 2."]
+  expect unit_column(tab, "Status") == ["No product touched", "Hold"]
 }
 
 const by_both_gloves: List<Act> = [
@@ -71,6 +84,18 @@ test "a miss holds no unit that ended before it, even with the same contaminatio
   expect figures(tab) == ["3", "0", "3"]
   expect tab.texts(css(".held"))
     == ["Units to hold: 1 and 2.", "Units to hold: 2.", "It holds no unit."]
+  expect unit_column(tab, "Misses") == ["1", "1, 2", ""]
+}
+
+test "units whose serials match are each marked, and keep their statuses" {
+  tab = report_of(by_both_gloves)
+  expect tab.count(css(".units .badge")) == 0
+  serials: List<Text> = ["SN 7, rework", "SN-8", " sn-8"]
+  for unit, serial in serials { tab.type("Serial of unit {unit + 1}", serial) }
+  tab.reload()
+  expect serials_in_report(tab) == serials
+  expect unit_column(tab, "Serial").map(it => it.contains("Repeated serial")) == [false, true, true]
+  expect unit_column(tab, "Status") == ["Hold", "Hold", "Not reached"]
 }
 
 test "a run of three or more units is written with “to”" {

@@ -34,3 +34,19 @@ pub fn join(edit serials: List<Text>, later: Size) {
 
   _ = serials.remove(gives_way(serials, later))
 }
+
+// For each unit, whether another's serial matches its own, as names do.
+pub fn repeats(serials: [Text]) -> List<Bool> {
+  claim result.size == serials.size and every unit, serial in serials {
+    result[unit]
+      == (not is_blank(serial) and any other in 0..serials.size {
+        other != unit and name_key(serials[other]) == name_key(serial)
+      })
+  }
+
+  keys = serials.map(serial => name_key(serial))
+  List.filled_by(keys.size, unit => {
+    key = keys[unit]
+    not key.is_empty() and (keys[..unit].has(key) or keys[unit + 1..].has(key))
+  })
+}

@@ -15,6 +15,7 @@ import ../wording
 import ./concern { Concern }
 import ./figures { Figures }
 import ./replay { Replay }
+import ./unit_table { UnitTable }
 
 pub view ReportScreen(id: Text) {
   <main class="flow report">
@@ -31,13 +32,17 @@ pub view ReportScreen(id: Text) {
 }
 
 view Report(id: Text, observation: Observation) {
-  // These are apart, so that typing a note doesn't work the findings out again.
+  // These are apart, so that typing a note or a serial doesn't work the findings out again.
   live rules = observation.rules
   live record = observation.record
-  live findings = Findings(@rules, @record.acts())
+  live recorded_acts = @record.acts()
+  live findings = Findings(@rules, @recorded_acts)
+
+  // A report's only serial may be erased to type another, and its field mustn't go meanwhile.
+  var is_in_table = false
+  live has_units = @record.has_units() or @is_in_table
 
   // This is empty if the report says nothing of units.
-  live has_units = @record.has_units()
   live units: List<Unit> = if @has_units { all_units(@findings) } else { [] }
   live to_hold: Holds? = if @has_units { holds(@units) } else { none }
 
@@ -51,6 +56,18 @@ view Report(id: Text, observation: Observation) {
 
   <Heading id={id} observation={observation}/>
   <Summary findings={@findings} to_hold={@to_hold}/>
+  if @has_units {
+    <section on.focusin={@is_in_table = true} on.focusout={@is_in_table = false}>
+      <h2>"Units"</h2>
+      <UnitTable
+        id={id}
+        rules={@rules}
+        record={@record}
+        units={@units}
+        on.replay={replay_from(value)}
+      />
+    </section>
+  }
   if not @findings.misses.is_empty() {
     <section>
       <h2>"Missed cleanings"</h2>
