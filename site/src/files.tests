@@ -1,3 +1,4 @@
+import csv
 import json
 import test_tabs { BrowserTab, css, open_tab, wait }
 import ./rules/example { example }
@@ -130,4 +131,13 @@ test "a file carries which products are part of each unit" {
   load(tablet, tab.downloads()[0].text())
   tablet.click("Replace the rules")
   expect tablet.texts(css(".home")) == ["Part of each unit: Device, Parts tray, and Pouch."]
+}
+
+test "a spreadsheet can't run a lot or a serial, or change it as a number" {
+  (typed, written) = each(("=1+1", "'=1+1"), ("007", "'007"), ("1E5", "'1E5"), ("12", "12"))
+  tab = open_tab("/")
+  for field in ["Lot", "Serial"] { tab.type(field, typed) }
+  left(tab, ["Device", "Finish and see the report", "Download units"])
+  row = csv.rows(tab.downloads()[0].text(), ',')[1]
+  expect row[3] == written and row[5] == written
 }

@@ -53,6 +53,10 @@ pub fn set_assembler(name: Str) { change_pad(it => it.assembler = name) }
 
 pub fn set_station(name: Str) { change_pad(it => it.station = name) }
 
+pub fn set_lot_on_pad(lot: Str) { change_pad(it => it.lot = lot) }
+
+pub fn set_lot(id: Str, lot: Str) { archive.change(id, it => it.lot = lot) }
+
 pub fn set_serial_on_pad(unit: Size, serial: Str) {
   change_pad(it => it.record.set_serial(unit, serial))
 }

@@ -89,3 +89,11 @@ test "one tab types serials in the report while another records and joins units"
   tab.click("Undo")
   expect serials_in_report(other) == ["", "B", "C"]
 }
+
+test "a lot is in the heading, and doesn't make a report speak of units" {
+  tab = open_tab("/")
+  tab.type("Lot", " L-7 ")
+  left(tab, ["Device", "Finish and see the report"])
+  expect tab.has_text(css("hgroup"), "Lot L-7 · ")
+  expect not tab.screen().lower_ascii().contains("unit")
+}

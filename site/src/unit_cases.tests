@@ -1,5 +1,6 @@
 // What a report says of units, for records that were worked out by hand.
-import test_tabs { css }
+import csv
+import test_tabs { becomes_true, css }
 import ./rules/acts { Act }
 import ./rules/site_rules { SiteRules, Thing }
 import ./steps { figures, report_of, serials_in_report, unit_column }
@@ -112,4 +113,32 @@ test "only the summary says that no unit needs holding" {
   tab = report_of([:touch(:left, :device), :next_unit, :touch(:left, :cart)])
   expect tab.texts(css(".holds")) == ["No unit needs holding."]
   expect tab.texts(css(".jobs li")) == ["Clean the left glove."]
+}
+
+test "the units download as a spreadsheet, and Reports finds their lot" {
+  tab = report_of(by_both_gloves)
+  tab.type("Lot", "L-2291")
+  for unit, serial in ["SN 7, rework", "SN-8", " sn-8"] {
+    tab.type("Serial of unit {unit + 1}", serial)
+  }
+
+  tab.click("Observe")
+  tab.type("Lot", "L-3000")
+  tab.click("Reports")
+  tab.reload()
+  expect tab.count(css(".row-link")) == 2
+  tab.type(css("input[type=search]"), "2291")
+  expect becomes_true(2s, () => tab.count(css(".row-link")) == 1)
+  tab.click("Unnamed assembler")
+  expect tab.has_text(css("hgroup"), "Lot L-2291 · ")
+
+  tab.click("Download units")
+  [file] = tab.downloads() else panic("one file")
+  expect file.name == "glove-units-2027-03-01.csv" and file.body.starts_with("\u{feff}")
+  expect csv.rows(file.body.utf8_lossy(), ',').map(row => row.join("|")) == [
+    "Assembler|Station|Date|Lot|Unit|Serial|Status|Misses",
+    "Unnamed assembler||2027-03-01|L-2291|1|SN 7, rework|Hold|1",
+    "Unnamed assembler||2027-03-01|L-2291|2|SN-8|Hold|1, 2",
+    "Unnamed assembler||2027-03-01|L-2291|3|sn-8|Not reached|",
+  ]
 }

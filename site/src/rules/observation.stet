@@ -198,6 +198,7 @@ pub data Observation {
   record: Record = Record(),
   assembler: Text = "",
   station: Text = "",
+  lot: Text = "",
   notes: Text = "",
   is_finished: Bool = false,
 }

@@ -13,6 +13,7 @@ data Row {
   id: Text,
   assembler: Text,
   station: Text,
+  lot: Text,
   started: Moment,
   steps: Int,
   needed: Int,
@@ -28,6 +29,7 @@ fn row_for(id: Str, observation: Observation) -> Row {
     id,
     assembler: wording.assembler_name(observation),
     station: observation.station.trim(),
+    lot: observation.lot.trim(),
     started: observation.started(),
     steps: observation.record.entries.size,
     needed: tally.needed(),
@@ -41,6 +43,7 @@ pub view HistoryScreen() {
   live columns = [
     data_table.column("assembler", "Assembler"),
     data_table.column("station", "Station"),
+    data_table.column("lot", "Lot"),
     data_table.column("started", "Started", searchable: false),
     data_table.column("steps", "Steps", searchable: false),
     data_table.column("needed", "Needed", searchable: false),

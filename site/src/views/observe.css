@@ -17,7 +17,7 @@
 .prompt.refused { color: var(--change-ink); }
 
 .side { display: flex; flex-direction: column; gap: 12px; min-height: 0; }
-.names { display: grid; grid-template-columns: 3fr 2fr; gap: 8px; }
+.names { display: grid; grid-template-columns: 4fr 3fr 3fr; gap: 8px; }
 .names input { width: 100%; }
 .older { display: grid; justify-items: start; gap: 6px; }
 .older p { margin: 0; }

@@ -83,6 +83,14 @@ view Names() {
         on.input={saved.set_station(value)}
       />
     </label>
+    <label>
+      "Lot"
+      <input
+        autocomplete="off"
+        value={saved.on_pad?.lot else ""}
+        on.input={saved.set_lot_on_pad(value)}
+      />
+    </label>
   </div>
 }
 

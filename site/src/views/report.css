@@ -12,6 +12,8 @@
 .summary p { margin: 0; }
 .summary .headline { margin-bottom: 6px; font-size: 1.4rem; font-weight: 700; line-height: 1.25; }
 .holds { font-weight: 700; }
+.lot { display: flex; align-items: center; gap: 8px; white-space: nowrap; }
+.lot input { width: 9rem; }
 .jobs { display: grid; gap: 4px; margin: 0; padding-inline-start: 1.2em; }
 textarea { width: 100%; min-height: 5.5rem; }
 

@@ -58,7 +58,7 @@ view Report(id: Text, observation: Observation) {
   <Summary findings={@findings} to_hold={@to_hold}/>
   if @has_units {
     <section on.focusin={@is_in_table = true} on.focusout={@is_in_table = false}>
-      <h2>"Units"</h2>
+      <UnitsHeading id={id} observation={observation}/>
       <UnitTable
         id={id}
         rules={@rules}
@@ -123,7 +123,7 @@ view Heading(id: Text, observation: Observation) {
       <button
         class="ghost"
         on.click={Files.download(
-          File([spreadsheet.steps_csv(observation)], spreadsheet.file_name(observation))
+          File([spreadsheet.steps_csv(observation)], spreadsheet.file_name("steps", observation))
         )}
       >
         <Icon name={icons.download}/>"Download steps"
@@ -133,10 +133,31 @@ view Heading(id: Text, observation: Observation) {
   </header>
 }
 
+view UnitsHeading(id: Text, observation: Observation) {
+  fn download() {
+    name = spreadsheet.file_name("units", observation)
+    Files.download(File([spreadsheet.units_csv(observation)], name))
+  }
+
+  <header>
+    <h2>"Units"</h2>
+    <div class="row screen-only">
+      <label class="lot">
+        "Lot"
+        <input autocomplete="off" value={observation.lot} on.input={saved.set_lot(id, value)}/>
+      </label>
+      <button class="ghost" on.click={download()}>
+        <Icon name={icons.download}/>"Download units"
+      </button>
+    </div>
+  </header>
+}
+
 fn particulars(observation: Observation) -> Text {
   steps = observation.record.entries.size.with_noun("step", "steps")
   parts: List<Text> = [
     observation.station.trim(),
+    if observation.lot.is_blank() { "" } else { "Lot {observation.lot.trim()}" },
     locale.date_time(observation.started()),
     "{steps} in {wording.length(observation.record)}",
   ]

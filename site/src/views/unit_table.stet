@@ -9,7 +9,15 @@ import ../rules/units { Unit }
 import ../saved
 import ../wording
 
-data Row { unit: Size, number: Text, start: Text, status: Text, held_at: Size?, held_by: Text = "", misses: Text }
+data Row {
+  unit: Size,
+  number: Text,
+  start: Text,
+  status: Text,
+  held_at: Size?,
+  held_by: Text = "",
+  misses: Text,
+}
 
 pub Row is fields.Fields
 
@@ -46,8 +54,7 @@ pub view UnitTable(id: Text, rules: SiteRules, record: Record, units: [Unit], on
   ]
 
   // One page has every row, so that the table prints whole.
-  live table =
-    data_table.table(@rows, row => row.number, @columns, Query { page_size: units.size })
+  live table = data_table.table(@rows, row => row.number, @columns, Query { page_size: units.size })
 
   <data_table.Table table={@table} label="Units" class="units">
     view cell(row, field) {
