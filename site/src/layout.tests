@@ -191,3 +191,18 @@ test "a report of 200 units fits each screen, and prints whole, with a long seri
   expect rows.size == 200 and rows.all(row => is_inside(row, sheet))
   expect is_inside(rows[199], tab.bounding_box(css(".units"))) and rows[199].height < 60.0
 }
+
+test "each unit's label is at its line and covers no other, however short the units are" {
+  set_time_limit(120s)
+  short: List<Act> = [:next_unit, :next_unit, :next_unit, :touch(:left, :device), :next_unit]
+  tab = report_of(short + List.filled(40, Act.touch(:left, :device)) + short + short)
+  for (width, is_printing) in [(390, false), (1180, false), (680, true)] {
+    tab.resize(width, 800)
+    tab.set_printing(is_printing)
+    expect_readable(tab, ".starts li", ".chart")
+    labels = tab.bounding_boxes(css(".starts li"))
+    for index, line in tab.bounding_boxes(css(".unit-start")) {
+      expect (labels[index + 1].x - line.x).abs() <= 1.5
+    }
+  }
+}

@@ -1,5 +1,5 @@
 import test_tabs { BrowserTab, css, open_tab, wait }
-import ./steps { contaminated, glove_states, left, pad_after_100_steps, right }
+import ./steps { contaminated, glove_states, left, pad_after_100_steps, report_of, right }
 
 with test_tabs
 
@@ -110,4 +110,15 @@ test "a long report opens at its top, with the first miss in view in the timelin
   tab.click("Reports")
   tab.click("Unnamed assembler")
   expect_top_and_first_miss(tab)
+}
+
+test "the timeline marks each unit's start, and the products that were replaced there" {
+  tab = report_of([
+    :touch(:left, :cart), :touch(:left, :device), :next_unit, :touch(:left, :parts), :join,
+  ])
+  expect tab.texts(css(".starts li")) == ["Unit 1 +0:00", "Unit 2 +0:20"]
+  expect tab.texts(css(".labels li"))[3..] == ["Device", "Parts tray"]
+  expect attributes(tab, ".unit-start", ["x1", "x2"]) == ["50%", "50%"]
+  expect attributes(tab, ".cleared", ["cx", "cy"]) == ["50%", "70%"]
+  expect attributes(tab, ".span[y1='70%']", ["x1", "x2"]) == ["30%", "50%"]
 }

@@ -3,6 +3,7 @@ import icons { Icon }
 import ../rules/acts { Hand }
 import ../rules/findings { Findings }
 import ../rules/observation { Record }
+import ../rules/units { Unit }
 import ../wording
 import ./bench { Bench, GlovePicture, Specks }
 import ./figures { VerdictText }
@@ -11,7 +12,7 @@ import ./timeline { Timeline }
 const time_on_each_step = 1200ms
 
 // The record has to have a step in it.
-pub view Replay(findings: Findings, record: Record, edit position: Size) {
+pub view Replay(findings: Findings, record: Record, units: [Unit], edit position: Size) {
   var is_playing = false
 
   // Another tab may shorten the record while this shows it.
@@ -85,7 +86,13 @@ pub view Replay(findings: Findings, record: Record, edit position: Size) {
       </div>
     </div>
   </div>
-  <Timeline findings={findings} current={@step} on.pick={go_to(value)}/>
+  <Timeline
+    findings={findings}
+    record={record}
+    units={units}
+    current={@step}
+    on.pick={go_to(value)}
+  />
 }
 
 view GloveState(findings: Findings, hand: Hand, moment: Size) {

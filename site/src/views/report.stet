@@ -85,7 +85,7 @@ view Report(id: Text, observation: Observation) {
   if not @findings.acts.is_empty() {
     <section id="replay">
       <h2>"Step by step"</h2>
-      <Replay findings={@findings} record={@record} position={edit @position}/>
+      <Replay findings={@findings} record={@record} units={@units} position={edit @position}/>
     </section>
   }
   <div class="columns">

@@ -13,7 +13,36 @@
 }
 
 .scroller { overflow: auto hidden; }
-.chart { display: flex; width: max-content; min-width: 100%; }
+.chart { display: grid; grid-template-columns: max-content 1fr; width: max-content; min-width: 100%; }
+
+/* The last unit's label may reach past the last step. */
+.chart.has-units { padding-right: 56px; }
+.corner { position: sticky; left: 0; background: var(--card); }
+
+.starts {
+  display: grid;
+  grid-template-columns: repeat(var(--halves), minmax(0, 1fr));
+  grid-auto-columns: 0;
+  grid-auto-flow: dense;
+  row-gap: 2px;
+  margin: 0;
+  padding: 0;
+  contain: inline-size;
+  list-style: none;
+}
+
+.starts li {
+  grid-column: var(--column) / span 6;
+  justify-self: start;
+  margin: 0;
+  padding-left: 3px;
+  border-left: 1px solid var(--foreground);
+  font-size: 11px;
+  line-height: 1.15;
+  white-space: nowrap;
+}
+
+.starts b { display: block; }
 
 /* Every lane is as tall as the tallest name, and the drawing stretches to match. */
 .labels {
@@ -31,13 +60,14 @@
 
 .labels li { margin: 0; padding-block: 4px; line-height: 1.05; text-align: end; text-wrap: balance; overflow-wrap: anywhere; }
 .labels .glove { font-weight: 700; }
-svg { flex: 1; contain: size; width: 0; max-width: none; cursor: pointer; }
+svg { contain: size; width: 100%; height: 100%; max-width: none; cursor: pointer; }
 
 .current { fill: var(--selected); stroke: var(--ring); }
 .lane { stroke: var(--border); }
 .lane.glove { stroke: var(--glove); stroke-opacity: 0.13; stroke-width: 22; }
 .span { stroke: var(--load); stroke-opacity: 0.5; stroke-width: 10; }
 .touch { fill: var(--load, var(--input)); stroke: var(--load, var(--input)); stroke-width: 1.5; }
+.unit-start { stroke: var(--foreground); stroke-dasharray: 3 3; }
 .cleared { fill: var(--card); stroke: var(--success-mark); stroke-width: 2.5; }
 .cleared.changed { fill: var(--success-mark); }
 .miss { fill: var(--foreground); stroke: var(--card); }
@@ -52,5 +82,7 @@ figcaption span { display: flex; align-items: center; gap: 6px; }
 
 @media print {
   svg { min-width: 0 !important; }
+  .chart { width: auto; }
+  .starts li { grid-column-end: span var(--halves-on-paper); }
   .current { display: none; }
 }

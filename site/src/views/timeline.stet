@@ -2,7 +2,9 @@
 import ../rules/acts { Place }
 import ../rules/findings { Findings }
 import ../rules/lanes
+import ../rules/observation { Record }
 import ../rules/site_rules { is_overlong }
+import ../rules/units { Unit }
 import ../wording
 
 const least_step_width = 20
@@ -10,7 +12,7 @@ const least_step_width = 20
 // With many more, the current step would be off the edge of a narrow phone.
 const earlier_steps_in_view = 6
 
-pub view Timeline(findings: Findings, current: Size, on.pick: Size) {
+pub view Timeline(findings: Findings, record: Record, units: [Unit], current: Size, on.pick: Size) {
   live places = lanes.lanes(findings)
   live count = findings.acts.size
 
@@ -27,7 +29,8 @@ pub view Timeline(findings: Findings, current: Size, on.pick: Size) {
       role="img"
       aria-label="Where contamination may have been at each step"
     >
-      <div class="chart">
+      <div class="chart" class.has-units={not units.is_empty()}>
+        if not units.is_empty() { <UnitStarts record={record} units={units}/> }
         <ul class="labels" aria-hidden="true">
           for i, place in @places key i {
             name = wording.place_name(findings.rules, place)
@@ -51,7 +54,11 @@ pub view Timeline(findings: Findings, current: Size, on.pick: Size) {
             <Lane findings={findings} place={place} y={middle(@places, place)}/>
           }
           for step in 0..@count {
-            <Mark findings={findings} places={@places} step={step}/>
+            if findings.acts[step] == :next_unit {
+              <UnitMark findings={findings} places={@places} step={step}/>
+            } else {
+              <Mark findings={findings} places={@places} step={step}/>
+            }
           }
         </svg>
       </div>
@@ -66,6 +73,22 @@ fn across(step: Int, count: Int) -> F64 { min(100.0, (F64(step) + 0.5) * 100.0 /
 // How far down the middle of a place's lane is, as a percentage.
 fn middle(places: [Place], place: Place) -> F64 {
   across(places.find(place) else panic("every place that's touched has a lane"), places.size)
+}
+
+// The grid has two columns for each step, so that a label can begin at its middle. A label that
+// has no room goes down a row. On paper the steps are squeezed together, so it takes up more of
+// them.
+view UnitStarts(record: Record, units: [Unit]) {
+  live halves = 2 * record.entries.size
+
+  <div class="corner"></div>
+  <ol class="starts" style.--halves={@halves} style.--halves-on-paper={max(6, @halves.ceil_div(8))}>
+    for index, unit in units key index {
+      <li style.--column={if index == 0 { 1 } else { 2 * unit.start + 2 }}>
+        <b>"Unit {index + 1}"</b>" {wording.start_time(record, unit)}"
+      </li>
+    }
+  </ol>
 }
 
 view Lane(findings: Findings, place: Place, y: F64) {
@@ -86,7 +109,7 @@ view Lane(findings: Findings, place: Place, y: F64) {
 
 view Mark(findings: Findings, places: [Place], step: Size) {
   act = findings.acts[step]
-  (from, to) = lanes.ends(act) else return
+  (from, to) = lanes.ends(act) else panic("a new unit has a mark of its own")
   (x, y1, y2) = (across(step, findings.acts.size), middle(places, from), middle(places, to))
 
   if from == to {
@@ -101,6 +124,17 @@ view Mark(findings: Findings, places: [Place], step: Size) {
         <text x="{x}%" y="{y2}%">{index + 1}</text>
       }
     </g>
+  }
+}
+
+view UnitMark(findings: Findings, places: [Place], step: Size) {
+  x = across(step, findings.acts.size)
+
+  <line class="unit-start" x1="{x}%" x2="{x}%" y1="0" y2="100%"/>
+  for i, place in places key i {
+    if place is :thing(spot) and findings.rules.is_part_of_unit(spot) {
+      <circle class="cleared" cx="{x}%" cy="{middle(places, place)}%" r="5.5"/>
+    }
   }
 }
 
