@@ -3,7 +3,7 @@ import test_tabs { BoundingBox, BrowserTab, css, open_tab }
 import ./rules/acts { Act }
 import ./rules/observation { Observation }
 import ./rules/site_rules { SiteRules, Spot, Thing, longest_name }
-import ./steps { figures, left, report_of }
+import ./steps { figures, hints, left, report_of }
 
 with test_tabs
 
@@ -174,6 +174,8 @@ test "a report of 200 units fits each screen, and prints whole, with a long seri
   expect tab.texts(css(".holds")) == ["Hold 196 of 200 units: 3, 4, and 7 to 200."]
   serial = "W".repeat(40)
   tab.type("Serial of unit 7", serial)
+  tab.type("Step", "299")
+  expect tab.has_text(css(".caption"), "Step 300 of")
 
   // The field is as large as the copy of its text that's under it.
   words = css(".units tr:nth-child(7) .serial span")
@@ -182,6 +184,7 @@ test "a report of 200 units fits each screen, and prints whole, with a long seri
     field = tab.bounding_box("Serial of unit 7")
     expect field.height > 40.0 and is_inside(field, tab.bounding_box(css(".units")))
     expect not tab.overflows_horizontally(css(".units, .units td, .units textarea, html"))
+    expect hints(tab) == ["earlier", "later"]
   }
 
   tab.resize(680, 1000)

@@ -1,5 +1,5 @@
 import test_tabs { BrowserTab, css, open_tab, wait }
-import ./steps { contaminated, glove_states, left, pad_after_100_steps, report_of, right }
+import ./steps { contaminated, glove_states, hints, left, pad_after_100_steps, report_of, right }
 
 with test_tabs
 
@@ -62,7 +62,7 @@ test "the timeline draws each span and miss in its own lane and columns" {
 test "a click on the timeline goes to that step" {
   tab = report_of_five_steps()
   tab.type("Step", "0")
-  tab.click(css(".scroller svg"))
+  tab.click(css(".chart > svg"))
   expect tab.value("Step") == "2"
 }
 
@@ -121,4 +121,19 @@ test "the timeline marks each unit's start, and the products that were replaced 
   expect attributes(tab, ".unit-start", ["x1", "x2"]) == ["50%", "50%"]
   expect attributes(tab, ".cleared", ["cx", "cy"]) == ["50%", "70%"]
   expect attributes(tab, ".span[y1='70%']", ["x1", "x2"]) == ["30%", "50%"]
+}
+
+test "the timeline shows on which sides it has more, and nothing if it all fits" {
+  set_time_limit(120s)
+  tab = report_of(List.filled(40, :touch(:left, :device)))
+  tab.resize(390, 800)
+  expect hints(tab) == ["later"]
+  tab.type("Step", "15")
+  expect hints(tab) == ["earlier", "later"]
+  tab.type("Step", "39")
+  expect hints(tab) == ["earlier"]
+  tab.scroll_by(css(".scroller"), -2000.0, 0.0)
+  expect hints(tab) == ["later"]
+  tab.resize(1180, 820)
+  expect hints(tab).is_empty()
 }

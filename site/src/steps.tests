@@ -1,7 +1,7 @@
 // Steps and questions that the page tests share.
 import csv
 import json
-import test_tabs { BrowserTab, css, open_tab }
+import test_tabs { BrowserTab, css, open_tab, wait }
 import ./rules/acts { Act }
 import ./rules/observation { Observation }
 import ./rules/site_rules { SiteRules }
@@ -59,6 +59,21 @@ pub fn logged(tab: BrowserTab) -> List<Text> { tab.texts(css(".log .act")).rever
 
 // The times in the pad's log, from the oldest step.
 pub fn logged_times(tab: BrowserTab) -> List<Text> { tab.texts(css(".log .time")).reversed() }
+
+// The sides on which the timeline shows that it has more, by an arrow in the frame and its words.
+pub fn hints(tab: BrowserTab) -> List<Text> {
+  wait(200ms)
+  (frame, covers) = (tab.bounding_box(css(".scroller")), tab.bounding_boxes(css(".cover")))
+  var sides = List<Text>()
+  for end, side in ["earlier", "later"] {
+    arrow = tab.bounding_box(css(".more .{side}"))
+    is_shown = arrow.overlaps(frame) and (arrow.x - covers[end].x).abs() > 1.0
+    expect tab.is_visible(css(".more .{side} b")) == is_shown
+    if is_shown { sides.push(side) }
+  }
+
+  sides
+}
 
 // One column of the open report's table of units.
 pub fn unit_column(tab: BrowserTab, heading: Str) -> List<Text> {

@@ -12,11 +12,11 @@
   print-color-adjust: exact;
 }
 
-.scroller { overflow: auto hidden; }
-.chart { display: grid; grid-template-columns: max-content 1fr; width: max-content; min-width: 100%; }
+.scroller { overflow: auto hidden; container-type: scroll-state; }
+.chart { --overhang: 0px; padding-right: var(--overhang); display: grid; grid-template-columns: max-content 1fr; width: max-content; min-width: 100%; }
 
 /* The last unit's label may reach past the last step. */
-.chart.has-units { padding-right: 56px; }
+.chart.has-units { --overhang: 56px; }
 .corner { position: sticky; left: 0; background: var(--card); }
 
 .starts {
@@ -60,7 +60,7 @@
 
 .labels li { margin: 0; padding-block: 4px; line-height: 1.05; text-align: end; text-wrap: balance; overflow-wrap: anywhere; }
 .labels .glove { font-weight: 700; }
-svg { contain: size; width: 100%; height: 100%; max-width: none; cursor: pointer; }
+.chart > svg { contain: size; width: 100%; height: 100%; max-width: none; cursor: pointer; }
 
 .current { fill: var(--selected); stroke: var(--ring); }
 .lane { stroke: var(--border); }
@@ -73,6 +73,18 @@ svg { contain: size; width: 100%; height: 100%; max-width: none; cursor: pointer
 .miss { fill: var(--foreground); stroke: var(--card); }
 text { fill: var(--background); stroke: none; font-size: 11px; font-weight: 700; text-anchor: middle; dominant-baseline: central; }
 
+.more { position: relative; grid-column: 1 / -1; display: flex; justify-content: space-between; margin: 4px calc(-1 * var(--overhang)) 0 0; color: var(--primary); font-size: 16px; }
+.more span { position: sticky; inset-inline: 0; display: grid; place-items: center; width: 20px; height: 20px; }
+.cover { position: absolute; z-index: 1; width: 20px; height: 20px; background: var(--card); }
+.cover:last-child { right: 0; }
+
+/* The words are only for browsers that can tell when there's more. */
+.more b { position: absolute; display: none; font-size: 0.8rem; white-space: nowrap; }
+.earlier b { left: 100%; }
+.later b { right: 100%; }
+@container scroll-state(scrollable: left) { .more .earlier b { display: block; } }
+@container scroll-state(scrollable: right) { .more .later b { display: block; } }
+
 figcaption { display: flex; flex-wrap: wrap; justify-content: center; gap: 4px 18px; color: var(--muted-foreground); }
 figcaption span { display: flex; align-items: center; gap: 6px; }
 .key.bar { width: 22px; height: 10px; background: var(--load); opacity: 0.6; }
@@ -81,7 +93,7 @@ figcaption span { display: flex; align-items: center; gap: 6px; }
 .key.number { width: 18px; border-radius: 50%; background: var(--foreground); color: var(--background); font: 700 11px/18px var(--font-sans); text-align: center; }
 
 @media print {
-  svg { min-width: 0 !important; }
+  .chart > svg { min-width: 0 !important; }
   .chart { width: auto; }
   .starts li { grid-column-end: span var(--halves-on-paper); }
   .current { display: none; }

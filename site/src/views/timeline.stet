@@ -1,4 +1,5 @@
 // A whole observation at a glance, with a lane for each place and a column for each step.
+import icons { Icon }
 import ../rules/acts { Place }
 import ../rules/findings { Findings }
 import ../rules/lanes
@@ -61,6 +62,7 @@ pub view Timeline(findings: Findings, record: Record, units: [Unit], current: Si
             }
           }
         </svg>
+        <MoreHints/>
       </div>
     </div>
     <Legend/>
@@ -136,6 +138,16 @@ view UnitMark(findings: Findings, places: [Place], step: Size) {
       <circle class="cleared" cx="{x}%" cy="{middle(places, place)}%" r="5.5"/>
     }
   }
+}
+
+// Each arrow sticks to its side of the frame, and slides under a cover at that end of the chart.
+view MoreHints() {
+  <div class="more screen-only">
+    <i class="cover"></i>
+    <span class="earlier"><Icon name={icons.chevrons_left}/><b>"Scroll for more"</b></span>
+    <span class="later"><Icon name={icons.chevrons_right}/><b>"Scroll for more"</b></span>
+    <i class="cover"></i>
+  </div>
 }
 
 view Legend() {
