@@ -1,9 +1,10 @@
 // Judges a whole record: what each step amounted to, and how many cleanings were needed.
-import ./acts { Act, Hand, Place }
+import ./acts { Act, Hand, Place, unit_after }
 import ./meaning
 import ./misses { Miss }
 import ./site_rules { Remedy, SiteRules, Spot }
 import ./trails { Trail }
+import ./units
 
 must only panic explicitly
 

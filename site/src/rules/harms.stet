@@ -13,7 +13,7 @@ pub spec fn Findings.is_neglected(self, hand: Hand, source: Spot, from: Int, to:
 }
 
 // A glove goes from a source to a product. Whatever happens to the other glove meanwhile, and even
-// if the product is then replaced, the report names that product and counts a miss.
+// if the product is then replaced, the report names that product, counts a miss and holds the unit.
 pub proof fn a_dirty_touch_is_never_hidden(
   findings: Findings,
   hand: Hand,
@@ -27,8 +27,10 @@ pub proof fn a_dirty_touch_is_never_hidden(
     and findings.acts[last] == :touch(hand, product)
   require findings.is_neglected(hand, source, first, last)
   claim findings.products_reached().has(product) and findings.tally().missed > 0
+  claim units.status(findings, unit_after(findings.acts[..=last])) is :hold(_)
 
   stays_on_a_glove(findings, first, source, hand, first, last)
+  prove meaning.holds(findings.rules, findings.acts, last, meaning.unit_of(findings.acts, last))
   a_product_is_reported(findings, first, product, last + 1)
 }
 
@@ -69,7 +71,8 @@ pub proof fn a_due_cleaning_is_never_dropped(findings: Findings, hand: Hand, ste
 }
 
 // A glove goes from a source to a tool or a surface, which isn't wiped. Either glove then goes from
-// there to a product. However many gloves were changed between, the report names that product.
+// there to a product. However many gloves were changed or units begun between, the report names
+// that product and holds the unit.
 pub proof fn a_dirty_tool_is_never_hidden(
   findings: Findings,
   hand: Hand,
@@ -92,10 +95,12 @@ pub proof fn a_dirty_tool_is_never_hidden(
     and findings.acts[last] == :touch(next_hand, product)
   require findings.is_neglected(next_hand, source, picked_up, last)
   claim findings.products_reached().has(product) and findings.tally().missed > 0
+  claim units.status(findings, unit_after(findings.acts[..=last])) is :hold(_)
 
   stays_on_a_glove(findings, first, source, hand, first, put_down)
   stays_on_a_thing(findings, first, tool, put_down, picked_up)
   stays_on_a_glove(findings, first, source, next_hand, picked_up, last)
+  prove meaning.holds(findings.rules, findings.acts, last, meaning.unit_of(findings.acts, last))
   a_product_is_reported(findings, first, product, last + 1)
 }
 

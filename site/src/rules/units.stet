@@ -1,11 +1,15 @@
 // Which units have to be held, and for which misses. Units are counted from 0, as steps are.
-import ./acts { Act, Hand }
+import ./acts { Act, Hand, Place, unit_after }
 import ./findings { Findings }
 import ./meaning
 import ./misses { Miss }
-import ./site_rules { Spot }
+import ./site_rules { SiteRules, Spot }
+import ./trails
 
 must only panic explicitly
+
+part proofs/units
+part unit_harms
 
 // A glove's touch of a product.
 pub data Touch { step: Size, hand: Hand, product: Spot }
@@ -111,6 +115,13 @@ pub fn status(findings: Findings, unit: Size) -> Status {
   claim result.is_true_to(findings, unit)
 
   touches = product_touches(findings, unit)
+  prove every touch in touches {
+    meaning.holds(findings.rules, findings.acts, touch.step, unit)
+      == meaning.is_dirty(findings.rules, findings.acts, :glove(touch.hand), touch.step + 1)
+  } by {
+    the_glove_shows_a_touch(findings, touch, unit)
+  }
+
   for touch in touches {
     if findings.load(:glove(touch.hand), touch.step + 1) is not none { return :hold(touch) }
   }
@@ -124,6 +135,13 @@ fn misses_of(findings: Findings, unit: Size) -> List<Size> {
   touches = product_touches(findings, unit)
   var found = List<Size>()
   for index, miss in findings.misses {
+    invariant is_ascending(found) and every it: Size {
+      found.has(it)
+        == (it < index
+          and meaning.is_held_for(findings.rules, findings.acts, unit, findings.misses[it].step))
+    }
+
+    proof the_touches_show_a_miss(findings, touches, unit, miss)
     if touches.any(touch => touch.involves(miss)) { found.push(index) }
   }
 
@@ -175,7 +193,12 @@ pub fn runs(units: [Size]) -> List<Run> {
   }
 
   var found = List<Run>()
-  for unit in units {
+  for done, unit in units {
+    invariant every run in found { run.first <= run.last }
+    invariant every it: Size {
+      units[..done].has(it) == any run in found { run.first <= it <= run.last }
+    }
+
     if edit found.last() is some(run) and unit - 1 == run.last {
       run.last = unit
     } else {

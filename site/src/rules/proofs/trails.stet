@@ -89,7 +89,7 @@ proof fn one_step(
   }
 }
 
-proof fn only_the_past_matters(
+pub proof fn only_the_past_matters(
   rules: SiteRules,
   acts: [Act],
   other_acts: [Act],
