@@ -1,5 +1,5 @@
 // Judges a whole record: what each step amounted to, and how many cleanings were needed.
-import ./acts { Act, Hand, Place, unit_after }
+import ./acts { Act, Exposure, Hand, Place, unit_after }
 import ./meaning
 import ./misses { Miss }
 import ./site_rules { Remedy, SiteRules, Spot }
@@ -9,7 +9,9 @@ import ./units
 must only panic explicitly
 
 part harms
+part replacing
 part proofs/findings
+part proofs/replacing
 
 pub type Verdict =
   | plain
