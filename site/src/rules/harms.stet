@@ -30,7 +30,6 @@ pub proof fn a_dirty_touch_is_never_hidden(
   claim units.status(findings, unit_after(findings.acts[..=last])) is :hold(_)
 
   stays_on_a_glove(findings, first, source, hand, first, last)
-  prove meaning.holds(findings.rules, findings.acts, last, meaning.unit_of(findings.acts, last))
   a_product_is_reported(findings, first, product, last + 1)
 }
 

@@ -119,6 +119,7 @@ pub fn status(findings: Findings, unit: Size) -> Status {
     meaning.holds(findings.rules, findings.acts, touch.step, unit)
       == meaning.is_dirty(findings.rules, findings.acts, :glove(touch.hand), touch.step + 1)
   } by {
+    // The prover can do without this lemma, but it's why one look at the glove is enough.
     the_glove_shows_a_touch(findings, touch, unit)
   }
 
@@ -135,12 +136,6 @@ fn misses_of(findings: Findings, unit: Size) -> List<Size> {
   touches = product_touches(findings, unit)
   var found = List<Size>()
   for index, miss in findings.misses {
-    invariant is_ascending(found) and every it: Size {
-      found.has(it)
-        == (it < index
-          and meaning.is_held_for(findings.rules, findings.acts, unit, findings.misses[it].step))
-    }
-
     proof the_touches_show_a_miss(findings, touches, unit, miss)
     if touches.any(touch => touch.involves(miss)) { found.push(index) }
   }
@@ -193,11 +188,8 @@ pub fn runs(units: [Size]) -> List<Run> {
   }
 
   var found = List<Run>()
-  for done, unit in units {
+  for unit in units {
     invariant every run in found { run.first <= run.last }
-    invariant every it: Size {
-      units[..done].has(it) == any run in found { run.first <= it <= run.last }
-    }
 
     if edit found.last() is some(run) and unit - 1 == run.last {
       run.last = unit

@@ -32,9 +32,6 @@ proof fn same_on(two: Two, origin: Size, picked_up: Exposure, moment: Size) {
   same_on(two, origin, picked_up, moment - 1)
   if moment == two.at + 1 {
     on_while_replacing(two, two.moved(origin), picked_up, two.at + two.n)
-  } else {
-    prove two.b[two.moved(moment - 1)] == two.a[moment - 1]
-      and two.moved(moment) == two.moved(moment - 1) + 1
   }
 }
 
@@ -44,8 +41,6 @@ proof fn same_carried(two: Two, origin: Size, moment: Size) {
     meaning.carries(two.rules, two.a, origin, place, moment)
       == meaning.carries(two.rules, two.b, two.moved(origin), place, two.moved(moment))
   }
-
-  prove two.b[two.moved(origin)] == two.a[origin]
 
   if meaning.exposure(two.rules, two.a[origin]) is some(picked_up) {
     same_on(two, origin, picked_up, moment)
@@ -70,8 +65,6 @@ proof fn still_while_replacing(two: Two, origin: Int, moment: Size) {
 
   if moment == two.at { return }
   still_while_replacing(two, origin, moment - 1)
-  prove two.b[moment - 1] is :renew(_)
-  still_across_a_step(two.rules, two.b, origin, moment - 1)
 }
 
 proof fn still_across_a_step(rules: SiteRules, acts: [Act], origin: Int, step: Size) {
@@ -106,10 +99,6 @@ proof fn same_pending(two: Two, origin: Size, moment: Size) {
     still_while_replacing(two, two.moved(origin), two.at + two.n)
   } else {
     same_carried(two, origin, moment)
-    prove two.b[two.moved(moment - 1)] == two.a[moment - 1]
-      and two.moved(moment) == two.moved(moment - 1) + 1
-    prove meaning.has_got_through(two.rules, two.a, origin, moment)
-      == meaning.has_got_through(two.rules, two.b, two.moved(origin), two.moved(moment))
   }
 }
 
@@ -142,14 +131,6 @@ proof fn same_due(two: Two, hand: Hand, moment: Size) {
   }
 }
 
-proof fn a_miss_is_work_when_due(rules: SiteRules, acts: [Act], step: Size) {
-  require step < acts.size
-  claim meaning.is_missed(rules, acts, step)
-    == (acts[step] is :touch(hand, spot)
-      and meaning.needs_clean_glove(rules, spot)
-      and meaning.due(rules, acts, hand, step) is not none)
-}
-
 proof fn same_verdict(two: Two, step: Size) {
   require step != two.at and step < two.a.size
   claim meaning.is_missed(two.rules, two.a, step)
@@ -157,10 +138,6 @@ proof fn same_verdict(two: Two, step: Size) {
   claim meaning.is_in_time(two.rules, two.a, step)
     == meaning.is_in_time(two.rules, two.b, two.moved(step))
 
-  prove two.b[two.moved(step)] == two.a[step]
-
-  a_miss_is_work_when_due(two.rules, two.a, step)
-  a_miss_is_work_when_due(two.rules, two.b, two.moved(step))
   if two.a[step] is :touch(hand, _) | :clean(hand) | :change(hand) { same_due(two, hand, step) }
 }
 
@@ -178,7 +155,6 @@ proof fn replacing_counts_for_nothing(two: Two, moment: Size) {
 
   if moment == two.at { return }
   replacing_counts_for_nothing(two, moment - 1)
-  prove two.b[moment - 1] is :renew(_)
 }
 
 proof fn same_counts(two: Two, moment: Size) {
@@ -199,12 +175,9 @@ proof fn carried_in_a(two: Two, origin: Size, spot: Spot, moment: Size) {
   require moment <= two.b.size and meaning.carries(two.rules, two.b, origin, :thing(spot), moment)
   claim meaning.was_reached(two.rules, two.a, spot)
 
-  prove not two.at <= origin < two.at + two.n
-
   in_a = if two.at <= moment <= two.at + two.n { two.at } else { two.moved_back(moment) }
   if two.at <= moment <= two.at + two.n { still_while_replacing(two, origin, moment) }
   same_carried(two, two.moved_back(origin), in_a)
-  prove meaning.carries(two.rules, two.a, two.moved_back(origin), :thing(spot), in_a)
 }
 
 proof fn carried_in_b(two: Two, origin: Size, spot: Spot, moment: Size) {
@@ -212,7 +185,6 @@ proof fn carried_in_b(two: Two, origin: Size, spot: Spot, moment: Size) {
   claim meaning.was_reached(two.rules, two.b, spot)
 
   same_carried(two, origin, moment)
-  prove meaning.carries(two.rules, two.b, two.moved(origin), :thing(spot), two.moved(moment))
 }
 
 proof fn same_reach(two: Two, spot: Spot) {

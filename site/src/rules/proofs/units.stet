@@ -69,9 +69,6 @@ proof fn brought_during_the_unit(findings: Findings, origin: Int, product: Spot,
 
   if meaning.carries(rules, acts, origin, :thing(product), moment - 1) {
     brought_during_the_unit(findings, origin, product, moment - 1)
-    prove meaning.unit_of(acts, moment - 2) == meaning.unit_of(acts, moment - 1)
-  } else {
-    prove meaning.holds(rules, acts, moment - 1, meaning.unit_of(acts, moment - 1))
   }
 }
 
@@ -103,8 +100,5 @@ proof fn only_its_past_holds_a_unit(
         trails.only_the_past_matters(rules, acts, longer, origin, exposure, step)
       }
     }
-  } else {
-    prove longer[..step + 1] == acts + [Act.next_unit] + longer[acts.size + 1..step + 1]
-    prove meaning.unit_of(longer, step) > unit
   }
 }
