@@ -3,9 +3,10 @@ import json
 import random
 import test_tabs { css, open_tab }
 import ./rules/acts { Act, Hand }
-import ./rules/observation { Observation }
+import ./rules/observation { Observation, Record }
+import ./rules/plain_model { model_of }
 import ./rules/site_rules { SiteRules, Spot }
-import ./steps { figures, left, logged }
+import ./steps { figures, left, logged, unit_column }
 
 with test_tabs
 
@@ -40,6 +41,27 @@ test "an hour's observation can be added to and reported on" {
   tab.click("Finish and see the report")
   expect figures(tab) == ["{tally.needed()}", "{tally.in_time}", "{tally.missed}"]
   expect tab.count(css(".concern")) == tally.missed
+}
+
+test "an hour's observation of 200 units can be added to and reported on" {
+  set_time_limit(120s)
+  var long = long_observation()
+  entries = long.record.entries
+  long.record = Record()
+  for step, entry in entries {
+    long.record.add(if step % 5 == 4 { :next_unit } else { entry.act }, entry.at)
+  }
+
+  model = model_of(long.rules, long.record.acts())
+
+  tab = open_tab("/")
+  tab.store_file("observations/long", json.encode(long).bytes)
+  tab.reload()
+  tab.type("Serial", "SN-201")
+  left(tab, ["Logbook", "Finish and see the report"])
+  expect unit_column(tab, "Misses")
+    == model.units.map(unit => unit.misses.map(miss => "{miss + 1}").join(", "))
+  expect tab.value("Serial of unit 201") == "SN-201"
 }
 
 test "random taps, typing and reloads never make the page panic" {

@@ -3,6 +3,7 @@ import storage
 import ./rules/acts { Act, Hand, unit_after }
 import ./rules/findings { Findings }
 import ./rules/observation { Record }
+import ./rules/serials
 import ./rules/site_rules { Spot }
 import ./rules/units
 import ./saved
@@ -24,6 +25,8 @@ live acts_so_far = @recorded.acts()
 pub live findings = Findings(@rules, @acts_so_far)
 pub live unit = unit_after(@findings.acts)
 pub live is_unit_held = units.status(@findings, @unit) is :hold(_)
+live typed_serials = @recorded.serials
+pub live is_serial_repeated = serials.repeats(@typed_serials)[@unit]
 
 // A trainer who faces the assembler sees the left hand on her right.
 live facing = storage.slot("is-facing", false)

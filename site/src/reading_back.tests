@@ -5,9 +5,9 @@ import ./rules/acts { Act, Hand }
 import ./rules/chains
 import ./rules/findings { Findings }
 import ./rules/observation { Observation }
-import ./rules/plain_model { FewSpots, Move, model_of, rules_with, with_dirty_gloves }
+import ./rules/plain_model { FewSpots, Model, Move, model_of, rules_with, with_dirty_gloves }
 import ./rules/site_rules { Role, SiteRules, Spot }
-import ./steps { figures }
+import ./steps { figures, unit_column }
 
 with test_tabs
 
@@ -106,6 +106,8 @@ test "each miss is drawn with its own story and chains" (moves: Moves) {
   (tab, model) = (open_report(rules, acts), model_of(rules, acts))
   expect tab.count(css(".concern")) == model.misses.size
 
+  if model.units.size > 1 { expect_units(tab, rules, model) }
+
   for index, miss in model.misses {
     :touch(_, spot) = acts[miss.step] else panic("a miss is a touch")
     need = if miss.remedy == :change { "changing" } else { "cleaning" }
@@ -126,6 +128,28 @@ test "each miss is drawn with its own story and chains" (moves: Moves) {
       == "It may have reached {names(rules, miss.reached)}. {affected}"
     expect tab.texts(css(".concern:nth-of-type({index + 1}) :is(.node, .arrow span, h4)"))
       == drawn_chains(Findings(rules, acts), index)
+  }
+}
+
+fn expect_units(tab: BrowserTab, rules: SiteRules, model: Model) {
+  units = model.units
+  expect unit_column(tab, "Start") == units.map(unit => time_of(unit.start))
+  expect unit_column(tab, "Misses") == units.map(unit => unit.misses.map(n => "{n + 1}").join(", "))
+  (statuses, held_by) = (unit_column(tab, "Status"), unit_column(tab, "Held by"))
+  for index, unit in units {
+    if unit.held_by is some((step, product)) {
+      expect statuses[index] == "Hold"
+      expect held_by[index] == "{names(rules, [product])} at {time_of(step)}"
+    } else {
+      expect statuses[index] == if unit.is_touched { "Not reached" } else { "No product touched" }
+      expect held_by[index] == ""
+    }
+  }
+
+  for miss, said in tab.texts(css(".held")) {
+    held = List.filled_by(units.size, index => index + 1).filter(n => units[n - 1].misses.has(miss))
+    expect said
+      == if held.is_empty() { "It holds no unit." } else { "Units to hold: {numbers(held)}." }
   }
 }
 

@@ -97,3 +97,14 @@ test "a lot is in the heading, and doesn't make a report speak of units" {
   expect tab.has_text(css("hgroup"), "Lot L-7 · ")
   expect not tab.screen().lower_ascii().contains("unit")
 }
+
+test "the pad says so while its serial is an earlier unit's" {
+  tab = open_tab("/")
+  tab.type("Serial", "SN-8")
+  tab.click("Next unit")
+  expect not tab.is_visible("Repeated serial")
+  tab.type("Serial", "sn-8 ")
+  expect tab.is_visible("Repeated serial")
+  tab.type("Serial", "sn-80")
+  expect not tab.is_visible("Repeated serial")
+}

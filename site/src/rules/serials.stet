@@ -50,3 +50,6 @@ pub fn repeats(serials: [Text]) -> List<Bool> {
     not key.is_empty() and (keys[..unit].has(key) or keys[unit + 1..].has(key))
   })
 }
+
+expect repeats(["", "A 1", " ", "a  1", "A1", "\u{200b}"])
+  == [false, true, false, true, false, false]
