@@ -33,8 +33,8 @@ test "the reports are listed newest first, each with its own figures" {
 
   expect tab.is_visible("They live only in this browser, and are never sent anywhere.")
   expect tab.texts(css(".row-link")) == ["Unnamed assembler", "Ann"]
-  expect tab.texts(css("tbody tr:has(.badge) td"))[4..8] == ["1", "0", "0", "–"]
-  expect tab.texts(css("tbody tr:not(:has(.badge)) td"))[4..8] == ["6", "3", "2", "33%"]
+  expect tab.texts(css("tbody tr:has(.badge) td"))[3..7] == ["1", "0", "0", "–"]
+  expect tab.texts(css("tbody tr:not(:has(.badge)) td"))[3..7] == ["6", "3", "2", "33%"]
   tab.click("Ann")
   expect tab.has_text(css("hgroup"), "Line 1")
 }
@@ -73,7 +73,7 @@ test "deleting one of an assembler's reports leaves her others, with their steps
   expect tab.has_text(role(:dialog), "Ann, Mar 1, 2027, 9:01")
   tab.click(role(:button, "Delete"))
   tab.reload()
-  expect tab.texts(css("tbody td:nth-child(5)")) == ["3", "1"]
+  expect tab.texts(css("tbody td:nth-child(4)")) == ["3", "1"]
   for (steps, heading) in [(3, "3 steps in"), (1, "1 step in")] {
     tab.click(in_row("{steps}", "Ann"))
     expect tab.has_text(css("hgroup"), heading) and tab.value("Coaching notes") == "Note {steps}"

@@ -129,6 +129,7 @@ test "the units download as a spreadsheet, and Reports finds their lot" {
   expect tab.count(css(".row-link")) == 2
   tab.type(css("input[type=search]"), "2291")
   expect becomes_true(2s, () => tab.count(css(".row-link")) == 1)
+  expect tab.texts(css("td .lot")) == ["Lot L-2291"]
   tab.click("Unnamed assembler")
   expect tab.has_text(css("hgroup"), "Lot L-2291 · ")
 

@@ -41,9 +41,8 @@ fn row_for(id: Str, observation: Observation) -> Row {
 pub view HistoryScreen() {
   live rows = saved.observations.map((id, observation) => row_for(id, observation))
   live columns = [
-    data_table.column("assembler", "Assembler"),
+    data_table.column("assembler", "Assembler", also_shows: ["lot"]),
     data_table.column("station", "Station"),
-    data_table.column("lot", "Lot"),
     data_table.column("started", "Started", searchable: false),
     data_table.column("steps", "Steps", searchable: false),
     data_table.column("needed", "Needed", searchable: false),
@@ -77,6 +76,7 @@ pub view HistoryScreen() {
             "assembler" => {
               <a class="row-link" href="/?screen=reports&report={row.id}">{row.assembler}</a>
               if saved.pad_id == row.id { " " <span class="badge primary">"On the pad"</span> }
+              if not row.lot.is_empty() { <div class="muted lot">"Lot {row.lot}"</div> }
             }
             "started" => "{locale.date_time(row.started)}"
             "percent" => if row.percent is some(percent) { "{percent}%" } else { "–" }

@@ -1,6 +1,6 @@
 .unit-bar { display: flex; align-items: center; gap: 8px; }
 /* There's room for "Hold" from the start, so that nothing moves when it appears. */
-.unit { flex: 1 0 7.5rem; display: flex; align-items: center; gap: 6px; margin: 0; white-space: nowrap; }
+.unit { flex: 1 0 8rem; display: flex; align-items: center; gap: 6px; margin: 0; white-space: nowrap; }
 strong { font-size: 1.2rem; }
 .field { position: relative; flex: 0 1 22rem; width: 0; }
 input { width: 100%; min-width: 0; height: 44px; }
