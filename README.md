@@ -2,7 +2,8 @@
 
 An observation pad for a trainer in a medical device cleanroom. She records what an assembler
 touches, and the page works out which glove cleanings were needed and which were missed, with the
-chain of touches behind each miss. It has no server, and keeps everything in the browser.
+chain of touches behind each miss and the units to hold. It has no server, and keeps everything in
+the browser.
 
 It's written in Stet, whose pages are experimental. It has only been tried in Chromium. It's a
 coaching aid that follows *possible* contamination, and isn't a validated quality record.
@@ -13,10 +14,12 @@ coaching aid that follows *possible* contamination, and isn't a validated qualit
    only an example. Save yours to a file to put them on another tablet.
 2. **Observe.** Tap Left or Right, and then the thing touched. The hand stays chosen until you tap
    the other, or record a wipe. Tap Clean or Change when that happens, and Wipe or replace when a
-   tool is wiped or the next product begins. For work done through a tool, tap the tool and then the
-   product. Undo takes back a tap, each step's menu corrects it, and `?` lists the keys.
+   tool is wiped or one product is replaced. Tap Next unit when the next device begins, and type its
+   serial if you want one. For work done through a tool, tap the tool and then the product. Undo
+   takes back a tap, each step's menu corrects it, and `?` lists the keys.
 3. **Reports.** Finishing gives a report with each miss and its chains, a replay, a timeline and room
-   for notes. It can be printed, and its steps downloaded as CSV. The empty pad offers an example.
+   for notes. If you recorded units, it lists them and says which to hold. It can be printed, and its
+   steps and its units downloaded as CSV. The empty pad offers an example.
 
 To run it, with Node 22.15 or later:
 
@@ -101,12 +104,26 @@ The brief leaves these open, and the owner has settled them:
 - **A report speaks of units only if it has a "Next unit" step or a serial.** A lot is shown in its
   heading either way, and Reports can be searched by it.
 
+The ticket on units left these open, and the owner hasn't seen them yet:
+
+- **Undoing a "Next unit" isn't a join.** That unit's serial goes with it, and comes back with Redo.
+- **A serial that's edited after a join stays edited when the join is undone,** on the unit whose
+  serial it replaced, or the earlier if both were blank. Redo joins them by their serials as they are
+  then. A serial with nothing that shows is blank.
+- **The lot is typed on the pad,** or above a report's table of units.
+- **In the units' CSV, a lot or a serial that a spreadsheet would change,** such as 007, has a `'`
+  before it.
+- **On a phone, the pad hides the title bar,** so that "Next unit" takes no room from the bench.
+- **The timeline has an arrow on each side where there's more.** The words "Scroll for more" are
+  beside it in browsers that have CSS's scroll-state queries, as Chromium does.
+
 ## What's proved
 
 These hold for every record and every set of site rules. site/src/rules/meaning.stet defines their
-terms: which touches count, which glove they dirty, how contamination moves, what clears it, and
-what's due, missed or in time. It calls no code but the lookup of a thing's role, so a slip in the
-code can't change it. Read it to see just what's promised.
+terms: which touches count, which glove they dirty, how contamination moves, what clears it, what
+holds a unit, and what's due, missed or in time.
+It calls no code but the lookup of a thing's rule, so a slip in the code can't change it. Read it to
+see just what's promised.
 
 **Where contamination goes** (trails.stet)
 
@@ -151,11 +168,25 @@ code can't change it. Read it to see just what's promised.
   at least one, and the others (`split_by_missed_touch`).
 - A timeline lane's spans give just what was on that place after each step (`spans`).
 
+**Units** (units.stet, unit_harms.stet and replacing.stet)
+
+- Each unit's start, status, first holding touch and misses are exact (`all_units`), and the pad's
+  "Hold" comes from the same `status`. So are the units to hold, their total, and each miss's units
+  (`holds` and `held_for`). Grouping them into runs neither drops nor adds one (`runs`).
+- If contamination is ever on a product that's part of a unit, that unit is held
+  (`a_reached_unit_is_held`). Once "Next unit" has ended a unit, no later step changes its status or
+  the touch that held it (`an_ended_unit_is_settled`).
+- A unit is held exactly when it has a miss, and the product that held it is named in the report
+  (`every_hold_is_explained` and `a_unit_with_a_miss_is_held`).
+- "Next unit" clears the products that are part of each unit, and nothing else (`Act.clears`). Writing
+  any one of those steps out as replacements, in any order, gives the same counts, the same missed
+  touches and the same products (`a_new_unit_scores_as_replacing_does`).
+
 **What must never happen** (harms.stet). These don't use the definitions, so they check those too.
 
 - A glove that goes from a source to a product without what the site asks for always gets that
-  product named and a miss counted. So does one that goes by way of an unwiped tool or surface,
-  whichever gloves are changed while the contamination waits there.
+  product named, a miss counted and the unit held. So does one that goes by way of an unwiped tool or
+  surface, whichever gloves are changed or units begun while the contamination waits there.
 - If a glove isn't cleaned or changed as its source asks, its next touch of a product or a tool is a
   miss of its own, whatever the other glove does.
 - A cleaning that's due stays due until that glove is cleaned or changed in time, or has a miss.
@@ -164,11 +195,15 @@ code can't change it. Read it to see just what's promised.
   named.
 - Cleaning or changing a glove twice in a row earns nothing the second time.
 
-**What's kept** (observation.stet, site_rules.stet, saved.stet and app.stet)
+**What's kept** (observation.stet, serials.stet, site_rules.stet, saved.stet and app.stet)
 
 - A record's times never run backward. A new step goes at the end, and a correction swaps one step's
   hand, moves it up by one or removes it, and changes nothing else. A step that's moved takes the time
-  of the one that it passes, and every other step keeps its own.
+  of the one that it passes, and every other step keeps its own. No "Next unit" passes another.
+- A record has one serial for each unit, and a new unit's is blank. A correction leaves every serial on
+  its unit, but for the two that it joins. So do Undo and Redo (`undo_to` and `redo_to`), if they're
+  told rightly which units the change joined. That edits.stet tells them so is only tested.
+- A serial is marked as repeated exactly when it isn't blank and another unit's matches (`repeats`).
 - `SiteRules.set`, which the form uses, refuses a name exactly when it's too long, is invisible, or
   is another thing's or a glove's. `saved.replace_rules` is never given rules with such a name. Under
   rules that have none, no thing is shown by another place's name (`places_are_told_apart`).
@@ -188,24 +223,32 @@ code can't change it. Read it to see just what's promised.
   question got the yes.
 - They take a site's roles and the trainer's taps as given.
 - The claims on names share `name_key` with the code, so which names count as the same is only tested.
+  The same goes for which serials match or are blank. The claim on Undo shares `gives_way` with the
+  code, though the claim on joining doesn't.
 
 ## What's checked as it runs
 
-- Whatever is read from storage or a file has a thing for every spot, no blank name, and times that
-  don't run backward. The page says so if saved rules or a report can't be read.
+- Whatever is read from storage or a file has a thing for every spot, no blank name, a serial for each
+  unit, and times that don't run backward. The page says so if saved rules or a report can't be read.
 - The starting rules' names are checked each time that those rules are made.
 
 ## What's only tested
 
 - The report's wording. Page tests open reports of generated records, and compare the figures, the
-  sentence on product, each miss's story and the jobs with a plain model (plain_model.tests). They
-  read each drawn chain back too.
+  sentences on product and on units, the table of units, each miss's story and the jobs with a plain
+  model (plain_model.tests). They read each drawn chain back too.
+- That a unit's list of misses is settled once it has ended, and that each miss has the same sources
+  and reach whether its products were replaced by "Next unit" or one by one.
+- That serials stay on their units through any run of corrections, typing, Undo and Redo. Generated
+  runs are compared with a model that follows each device (edits.tests).
 - The order in which sources and things are named, and that none is named twice. That a chain takes
   the earliest way to a thing, and that none is only the start of another. Which lanes a timeline has.
 - All else that's drawn, and the taps, keys, undo, saving and files. That an observation keeps its
   rules. Page tests also try two tabs, a phone's screen, random taps and a record of 1,000 steps. At
   that size, with 86 misses, a tap took about 0.1 s and the report about 3 s in headless Chromium.
-  At 3,000 steps a tap took over a second.
+  At 3,000 steps a tap took over a second. With 200 units in 600 steps, a tap took under 0.1 s, and a
+  letter of a serial in the report about 0.15 s.
+- That a report of 200 units prints whole. The test applies the print styles, but makes no sheets.
 - That names are whole and don't overlap. Page tests give every thing the longest name, on screens
   from 360 by 740 to 1180 by 820, in the fonts that Chromium has.
 
