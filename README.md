@@ -121,9 +121,8 @@ The ticket on units left these open, and the owner hasn't seen them yet:
 
 These hold for every record and every set of site rules. site/src/rules/meaning.stet defines their
 terms: which touches count, which glove they dirty, how contamination moves, what clears it, what
-holds a unit, and what's due, missed or in time.
-It calls no code but the lookup of a thing's rule, so a slip in the code can't change it. Read it to
-see just what's promised.
+holds a unit, and what's due, missed or in time. It calls no code but the lookup of a thing's rule,
+so a slip in the code can't change it. Read it to see just what's promised.
 
 **Where contamination goes** (trails.stet)
 
