@@ -40,6 +40,8 @@ To run it, with Node 22.15 or later:
   release it.
 - "Next unit" gives the same counts, misses and products as replacing its products one by one.
 - No correction, Undo or Redo puts a serial on another unit, except by joining two.
+- A record with a step put in has the same findings as one that was tapped in that order.
+- Putting a step in changes no other step's time or order, nor the observation's start or length.
 
 The brief leaves these open, and the owner has settled them:
 
@@ -103,9 +105,6 @@ The brief leaves these open, and the owner has settled them:
   units under the earlier serial, or the later if the earlier is blank, and Undo restores both.
 - **A report speaks of units only if it has a "Next unit" step or a serial.** A lot is shown in its
   heading either way, and Reports can be searched by it.
-
-The ticket on units left these open, and the owner hasn't seen them yet:
-
 - **Undoing a "Next unit" isn't a join.** That unit's serial goes with it, and comes back with Redo.
 - **A serial that's edited after a join stays edited when the join is undone,** on the unit whose
   serial it replaced, or the earlier if both were blank. Redo joins them by their serials as they are
@@ -116,6 +115,25 @@ The ticket on units left these open, and the owner hasn't seen them yet:
 - **On a phone, the pad hides the title bar,** so that "Next unit" takes no room from the bench.
 - **The timeline has an arrow on each side where there's more.** The words "Scroll for more" are
   beside it in browsers that have CSS's scroll-state queries, as Chromium does.
+
+### Putting a step in
+
+- **After "Add a step before this", whatever is recorded next goes just before that step,** and takes
+  its time. "Clean both" and "Change both" put both their steps there, and one Undo takes them back.
+  After that, steps go at the end again.
+- **While it waits, the pad says "Adding before",** and the log marks the place. Choosing a hand or
+  "Wipe or replace" doesn't end the wait, and nor does a refused tap. Cancel, Escape, Undo, Redo, any
+  other change to the steps, or leaving the pad ends it and adds nothing.
+
+That ticket left these open, and the owner hasn't seen them yet:
+
+- **A "Next unit" that's put in splits a unit, and the earlier part keeps the serial.** The new unit's
+  is blank, and each later unit keeps its own under its new number.
+- **What changes no step doesn't end the wait:** typing, swapping sides or taking the new rules. Another
+  tab ends it only by changing the steps, or which observation is on the pad. Escape in a menu or a
+  dialog only closes that. The keys for Undo and Redo end it even with nothing to take back or redo.
+- **While it waits, the bench, the gloves and the unit still show the end of the record.** The notice
+  takes its room from the bench, so the buttons below stay where they are.
 
 ## What's proved
 
