@@ -2,7 +2,7 @@
 import json { Json }
 import ./acts { Act, unit_after }
 import ./findings { Findings }
-import ./serials { are_joined, gives_way }
+import ./serials { are_joined, are_put_in, gives_way }
 import ./site_rules { SiteRules }
 
 must only panic explicitly
@@ -34,6 +34,36 @@ pub fn Record.add(edit self, act: Act, now: Moment) {
   at = if @entries.last() is some(last) and last.at > now { last.at } else { now }
   @entries.push(Entry { at, act })
   if act == :next_unit { @serials.push("") }
+}
+
+// Puts steps in just before this one, at its time. A "Next unit" splits the unit that it falls in,
+// and the earlier part keeps the serial.
+pub fn Record.put_in(edit self, step: Size, added: [Act]) {
+  require step < @entries.size
+
+  // Every other step keeps its time and its order, so the start and the length stay too.
+  spec before = old @entries
+  claim @entries.size == before.size + added.size
+  claim every other, entry in before {
+    @entries[if other < step { other } else { other + added.size }] == entry
+  }
+
+  claim every index, act in added { @entries[step + index] == Entry { at: before[step].at, act } }
+  claim @entries[0].at == before[0].at and @length() == old @length()
+
+  claim are_put_in(old @serials, old @next_unit_at(step), unit_after(added), @serials)
+
+  (at, first) = (@entries[step].at, @next_unit_at(step))
+  @entries = @entries[..step] + added.map(act => Entry { at, act }) + @entries[step..]
+  @serials = @serials[..first] + List<Text>.filled(unit_after(added), "") + @serials[first..]
+}
+
+// The unit that a "Next unit" would begin, if it were put in before this step.
+pub fn Record.next_unit_at(self, step: Size) -> Size {
+  require step < @entries.size
+  claim result == 1 + @entries[..step].count(entry => entry.act == :next_unit)
+
+  1 + unit_after(@acts()[..step])
 }
 
 pub fn Record.set_serial(edit self, unit: Size, serial: Str) {
