@@ -54,7 +54,27 @@ test "a serial doesn't pass to the unit before an undone one, or to a new one in
   expect it.record.serials == ["", ""]
 }
 
-type Deed = touch | next_unit | type_on(u8) | erase(u8) | correct(u8, Correction) | undo | redo
+test "Undo takes a unit that was put in away with its serial, and Redo brings both back" {
+  var (edits, it) = with_units(["", "C", "D"])
+  edits.put_in(edit it, 0, [:next_unit])
+  it.record.set_serial(1, "B")
+  it.record.set_serial(2, "C2")
+  edits.undo(edit it)
+  expect it.record.serials == ["", "C2", "D"]
+  it.record.set_serial(2, "D2")
+  edits.redo(edit it)
+  expect it.record.serials == ["", "B", "C2", "D2"]
+}
+
+type Deed =
+  | touch
+  | next_unit
+  | put_in(u8, is_unit: Bool)
+  | type_on(u8)
+  | erase(u8)
+  | correct(u8, Correction)
+  | undo
+  | redo
 
 // In this model, each unit is the list of the devices that were joined to make it, and a device is
 // named by the deed that began it.
@@ -68,7 +88,7 @@ fn Devices.change(edit self, take units: List<List<Int>>) {
 
 type Deeds = List<Deed> where it.size <= 80
 
-test "no correction, Undo or Redo puts a serial on a unit that it wasn't typed for" (deeds: Deeds) {
+test "no change, Undo or Redo puts a serial on a unit that it wasn't typed for" (deeds: Deeds) {
   var (edits, it) = begin()
   var model = Devices {}, typed_for = Map<Text, List<Int>>()
   for now, deed in [Deed.next_unit, Deed.next_unit] + deeds {
@@ -82,6 +102,14 @@ test "no correction, Undo or Redo puts a serial on a unit that it wasn't typed f
       :next_unit => {
         edits.add(edit it, [:next_unit], it.created)
         units.push([now])
+        model.change(units)
+      }
+      :put_in(_, _) if before.entries.is_empty() => {}
+      :put_in(n, is_unit) => {
+        step = n % before.entries.size
+        edits.put_in(edit it, step, [if is_unit { :next_unit } else { :join }])
+        split = before.acts()[..step].count(act => act == :next_unit)
+        if is_unit { units.insert(split + 1, [now]) }
         model.change(units)
       }
       :type_on(n) => {

@@ -147,28 +147,40 @@ pub fn Record.correct(edit self, step: Size, correction: Correction) {
   }
 }
 
-// Goes back to the record as it was before a change, but for what has been typed since. `joined` is
-// the unit that the change joined to the one before it, if it did.
-pub fn Record.undo_to(edit self, take earlier: Record, joined: Size?) {
-  require if joined is some(later) {
-    0 < later < earlier.serials.size and earlier.serials.size == @serials.size + 1
+// What a change did to the numbers of the units that were there already.
+pub type Renumbering =
+  | unmoved
+  | joined(later: Size)  // This unit was joined to the one before it.
+  | put_in(first: Size)  // Any new units were put in from here on, and the later ones moved up.
+
+// Goes back to the record as it was before a change, but for what has been typed since.
+pub fn Record.undo_to(edit self, take earlier: Record, renumbering: Renumbering) {
+  require match renumbering {
+    :unmoved => true
+    :joined(later) => 0 < later < earlier.serials.size and earlier.serials.size == @serials.size + 1
+    :put_in(first) => first <= earlier.serials.size <= @serials.size
   }
 
   spec was = old earlier.serials
   spec now = old @serials
   claim @entries == old earlier.entries
   claim every unit, serial in @serials {
-    match joined {
-      none => serial == if unit < now.size { now[unit] } else { was[unit] }
-      some(later) if unit == gives_way(was, later) => serial == was[unit]
-      some(later) => serial == now[if unit < later { unit } else { unit - 1 }]
+    match renumbering {
+      :unmoved => serial == if unit < now.size { now[unit] } else { was[unit] }
+      :joined(later) if unit == gives_way(was, later) => serial == was[unit]
+      :joined(later) => serial == now[if unit < later { unit } else { unit - 1 }]
+      :put_in(first) => serial == now[if unit < first { unit } else { unit + now.size - was.size }]
     }
   }
 
   var typed = @serials
-  if joined is some(later) {
-    unit = gives_way(earlier.serials, later)
-    typed.insert(unit, earlier.serials[unit])
+  match renumbering {
+    :unmoved => {}
+    :joined(later) => {
+      unit = gives_way(earlier.serials, later)
+      typed.insert(unit, earlier.serials[unit])
+    }
+    :put_in(first) => typed.remove_range(first, first + typed.size - earlier.serials.size)
   }
 
   self = earlier
@@ -177,23 +189,35 @@ pub fn Record.undo_to(edit self, take earlier: Record, joined: Size?) {
 
 // Makes a change again. Two units are joined by their serials as they are now, and a unit that's
 // begun again gets back the serial that it had.
-pub fn Record.redo_to(edit self, take next: Record, joined: Size?) {
-  require if joined is some(later) {
-    0 < later < @serials.size and next.serials.size == @serials.size - 1
+pub fn Record.redo_to(edit self, take next: Record, renumbering: Renumbering) {
+  require match renumbering {
+    :unmoved => true
+    :joined(later) => 0 < later < @serials.size and next.serials.size == @serials.size - 1
+    :put_in(first) => first <= @serials.size <= next.serials.size
   }
 
   spec was = old next.serials
   spec now = old @serials
+  spec added = was.size - now.size
   claim @entries == old next.entries
-  claim match joined {
-    none => every unit, serial in @serials {
+  claim match renumbering {
+    :unmoved => every unit, serial in @serials {
       serial == if unit < now.size { now[unit] } else { was[unit] }
     }
-    some(later) => are_joined(now, later, @serials)
+    :joined(later) => are_joined(now, later, @serials)
+    :put_in(first) => @serials == now[..first] + was[first..first + added] + now[first..]
   }
 
   var typed = @serials
-  if joined is some(later) { serials.join(edit typed, later) }
+  match renumbering {
+    :unmoved => {}
+    :joined(later) => serials.join(edit typed, later)
+    :put_in(first) => {
+      begun_again = next.serials[first..first + next.serials.size - typed.size]
+      typed = typed[..first] + begun_again + typed[first..]
+    }
+  }
+
   self = next
   @keep_serials(typed)
 }
