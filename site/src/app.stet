@@ -24,6 +24,12 @@ type Screen = observe | reports | rules
 
 // The screen is in the query and not the path, so that any static host can serve the page.
 view Page(screen: Screen = :observe, report: Text = "") at "/" {
+  task stop_adding_on_leaving {
+    restart on screen
+
+    saved.stop_adding()
+  }
+
   <div
     class="shell"
     on.keydown={if screen == :observe and not saved.is_loading { keys.press(event) }}

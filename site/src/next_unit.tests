@@ -48,7 +48,7 @@ test "a new unit can be moved, but not past another, and units stay numbered in 
   correct(tab, 3, "It came one step earlier")
   expect logged(tab) == ["Unit 2 began", "Unit 3 began", "Left glove → Device"]
   tab.click("Correct step 2")
-  expect tab.texts(css("[role=menuitem]")) == ["Remove this step"]
+  expect tab.texts(css("[role=menuitem]")) == ["Add a step before this", "Remove this step"]
   tab.press("escape")
   correct(tab, 1, "Remove this step")
   expect logged(tab) == ["Unit 2 began", "Left glove → Device"] and unit_on_pad(tab) == ["Unit 2"]

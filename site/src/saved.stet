@@ -14,6 +14,9 @@ live site = storage.slot("site-rules", SiteRules())
 // erase that tab's work.
 var history = Edits()
 
+// The step that whatever is recorded next goes before, while the pad waits to put one in.
+pub var adding_before: Size? = none
+
 pub live rules = @site.value
 pub live observations = archive.all
 pub live are_rules_unreadable = @site.is_unreadable
@@ -99,11 +102,20 @@ pub fn reopen(id: Str) {
 
 // Undo takes these back as one.
 pub fn record(acts: [Act]) {
-  now = Clock.now()
-  change_pad(it => @history.add(edit it, acts, now))
+  if @adding_before.take() is some(step) {
+    change_pad(it => @history.put_in(edit it, step, acts))
+  } else {
+    now = Clock.now()
+    change_pad(it => @history.add(edit it, acts, now))
+  }
 }
 
+pub fn add_before(step: Size) { @adding_before = step }
+
+pub fn stop_adding() { @adding_before = none }
+
 pub fn correct(step: Size, correction: Correction) {
+  stop_adding()
   change_pad(it => @history.correct(edit it, step, correction))
 }
 
@@ -113,12 +125,17 @@ pub fn use_new_rules() {
   change_pad(it => @history.use_rules(edit it, newest))
 }
 
-pub fn forget_changes() { @history = Edits() }
+pub fn forget_changes() {
+  stop_adding()
+  @history = Edits()
+}
 
 pub fn undo_change() {
+  stop_adding()
   if @can_undo { change_pad(it => @history.undo(edit it)) }
 }
 
 pub fn redo_change() {
+  stop_adding()
   if @can_redo { change_pad(it => @history.redo(edit it)) }
 }

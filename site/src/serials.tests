@@ -38,7 +38,7 @@ test "each serial stays with its unit through Undo, Redo and corrections" {
   expect units(tab) == ["A: Not reached", "B: No product touched", "C: Hold"]
   correct(tab, 4, "It came one step earlier")
   tab.click("Correct step 3")
-  expect tab.texts(css("[role=menuitem]")) == ["Remove this step"]
+  expect tab.texts(css("[role=menuitem]")) == ["Add a step before this", "Remove this step"]
 }
 
 test "a report with no new unit speaks of units only while it has a serial" {

@@ -4,7 +4,7 @@ import widgets/shortcuts { Command }
 import ../pad
 import ../saved
 
-type Deed = left | right | clean | change | clean_both | renew | next_unit | undo | redo | help
+type Deed = left | right | clean | change | clean_both | renew | next_unit | cancel | undo | redo | help
 
 const commands: List<Command<Deed>> = [
   Command { id: :left, label: "Left hand", keys: "l" },
@@ -14,6 +14,7 @@ const commands: List<Command<Deed>> = [
   Command { id: :clean_both, label: "Clean both gloves", keys: "b" },
   Command { id: :renew, label: "Wipe or replace something", keys: "w" },
   Command { id: :next_unit, label: "Next unit", keys: "n" },
+  Command { id: :cancel, label: "Cancel adding a step", keys: "escape" },
   Command { id: :undo, label: "Undo", keys: "mod+z" },
   Command { id: :redo, label: "Redo", keys: "mod+shift+z" },
   Command { id: :help, label: "Show these keys", keys: "?" },
@@ -36,6 +37,7 @@ pub fn press(key: KeyEvent) {
     :clean_both => pad.record([:clean(:left), :clean(:right)])
     :renew => pad.choose(:renewal)
     :next_unit => pad.record([:next_unit])
+    :cancel => saved.stop_adding()
     :undo => saved.undo_change()
     :redo => saved.redo_change()
     :help => show_help()

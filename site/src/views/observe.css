@@ -16,6 +16,19 @@
 .prompt { flex: 1; margin: 0; font-weight: 600; line-height: 1.15; overflow-wrap: anywhere; }
 .prompt.refused { color: var(--change-ink); }
 
+.adding {
+  display: flex;
+  align-items: center;
+  gap: 8px;
+  padding-inline-start: 12px;
+  border-radius: var(--radius);
+  background: var(--glove);
+  color: white;
+}
+
+.adding p { flex: 1; margin: 0; line-height: 1.15; overflow-wrap: anywhere; }
+.adding button { flex: none; margin: 3px; touch-action: manipulation; }
+
 .side { display: flex; flex-direction: column; gap: 12px; min-height: 0; }
 .names { display: grid; grid-template-columns: 4fr 3fr 3fr; gap: 8px; }
 .names input { width: 100%; }
@@ -24,7 +37,7 @@
 .finish { min-height: 44px; }
 
 @container (width < 37rem) {
-  .prompt { font-size: 0.8rem; }
+  .prompt, .adding p { font-size: 0.8rem; }
 }
 
 @media (width < 62rem) {

@@ -3,6 +3,7 @@ import icons { Icon }
 import router
 import ../pad
 import ../saved
+import ../wording
 import ./bench { Bench }
 import ./figures { Figures }
 import ./gloves { Gloves }
@@ -16,7 +17,12 @@ pub view ObserveScreen() {
   <main class="observe">
     <h1 class="sr-only">"Observe"</h1>
     <div class="pad">
-      <Bar/>
+      <div>
+        <Bar/>
+        <div aria-live="polite">
+          if saved.adding_before is some(step) { <AddingBefore step={step}/> }
+        </div>
+      </div>
       <div class="stage">
         <Bench findings={pad.findings} moment={pad.findings.acts.size} on.pick={pad.tap(value)}/>
       </div>
@@ -58,6 +64,16 @@ view Bar() {
         <Icon name={icons.keyboard}/>
       </IconButton>
     </span>
+  </div>
+}
+
+view AddingBefore(step: Size) {
+  <div class="adding">
+    <p>
+      <strong>"Adding before"</strong>
+      " {wording.describe_step(pad.findings, step)}, at {wording.step_time(pad.recorded, step)}"
+    </p>
+    <button on.click={saved.stop_adding()}>"Cancel"</button>
   </div>
 }
 

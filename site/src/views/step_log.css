@@ -32,3 +32,4 @@ dt { padding: 3px 10px; border-radius: 1em; font-weight: 600; text-align: center
 
 .act { margin: 0; overflow-wrap: anywhere; }
 .time { color: var(--muted-foreground); font-size: 0.8rem; font-variant-numeric: tabular-nums; }
+.place { grid-column: 1 / -1; margin: 0 8px 4px 0; padding: 4px; border: 2px dashed var(--glove); border-radius: var(--radius); font-size: 0.85rem; font-weight: 600; text-align: center; }

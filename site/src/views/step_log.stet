@@ -58,12 +58,15 @@ view LogRow(step: Size) {
     </div>
     <menus.Menu class="ghost icon" aria-label="Correct step {step + 1}">
       view label() { <Icon name={icons.ellipsis_vertical}/> }
+      <menus.MenuItem on.click={saved.add_before(step)}>"Add a step before this"</menus.MenuItem>
       for correction in Correction.all if pad.recorded.can_correct(step, correction) {
         <menus.MenuItem on.click={saved.correct(step, correction)}>
           {correction_label(correction)}
         </menus.MenuItem>
       }
     </menus.Menu>
+    // The newest step is first, so the place before this one is below it.
+    if saved.adding_before == step { <p class="place">"The next step goes here"</p> }
   </li>
 }
 
