@@ -212,3 +212,35 @@ test "what changes no step leaves the pad waiting" {
 
   expect clean_left(tab) == 2
 }
+
+test "taking the new rules leaves the pad waiting" {
+  tab = waiting_pad()
+  other = open_tab("/?screen=rules")
+  for target in ["Gown", "Shared surface", "Save"] { other.click(target) }
+  tab.click("Use the new rules for it")
+  expect clean_left(tab) == 2
+}
+
+test "another tab's typing leaves the pad waiting" {
+  tab = waiting_pad()
+  open_tab("/").type("Serial", "A")
+  expect tab.value("Serial") == "A" and clean_left(tab) == 2
+}
+
+test "when two tabs wait, the first to put a step in ends the other's wait" {
+  (tab, other) = (waiting_pad(), open_tab("/"))
+  add_before(other, 1)
+  other.click("Gloves touch")
+  expect notice(tab).is_empty() and clean_left(tab) == 5
+  expect logged(tab)[0] == "Gloves touched each other" and logged(other) == logged(tab)
+}
+
+test "the wait ends when another tab removes that step, or finishes the observation" {
+  (tab, other) = (waiting_pad(), open_tab("/"))
+  add_before(tab, 3)
+  correct(other, 3, "Remove this step")
+  expect notice(tab).is_empty() and clean_left(tab) == 3
+  add_before(tab, 3)
+  other.click("Finish and see the report")
+  expect notice(tab).is_empty() and clean_left(tab) == 1
+}

@@ -5,7 +5,7 @@ import ./archive
 import ./rules/acts { Act }
 import ./rules/edits { Edits }
 import ./rules/example { example }
-import ./rules/observation { Correction, Observation }
+import ./rules/observation { Correction, Entry, Observation }
 import ./rules/site_rules { SiteRules, Spot, Thing }
 
 live site = storage.slot("site-rules", SiteRules())
@@ -14,8 +14,10 @@ live site = storage.slot("site-rules", SiteRules())
 // erase that tab's work.
 var history = Edits()
 
-// The step that whatever is recorded next goes before, while the pad waits to put one in.
-pub var adding_before: Size? = none
+// While the pad waits to put a step in: which step it goes before, and in what record.
+data Wait { step: Size, pad_id: Text?, entries: List<Entry>? }
+
+var wait: Wait? = none
 
 pub live rules = @site.value
 pub live observations = archive.all
@@ -24,6 +26,7 @@ pub live unreadable_ids = archive.unreadable_ids
 pub live is_loading = archive.is_loading
 pub live can_undo = @history.can_undo()
 pub live can_redo = @history.can_redo()
+pub live adding_before = @wait?.step
 
 // The observation that's in progress. Two tabs could each begin one at once, so take the latest.
 pub live pad_id: Text? = @observations.keys()
@@ -102,7 +105,7 @@ pub fn reopen(id: Str) {
 
 // Undo takes these back as one.
 pub fn record(acts: [Act]) {
-  if @adding_before.take() is some(step) {
+  if @wait.take()?.step is some(step) {
     change_pad(it => @history.put_in(edit it, step, acts))
   } else {
     now = Clock.now()
@@ -110,9 +113,11 @@ pub fn record(acts: [Act]) {
   }
 }
 
-pub fn add_before(step: Size) { @adding_before = step }
+pub fn add_before(step: Size) { @wait = wait_before(step) }
 
-pub fn stop_adding() { @adding_before = none }
+fn wait_before(step: Size) -> Wait { Wait { step, pad_id: @pad_id, entries: @on_pad?.record.entries } }
+
+pub fn stop_adding() { @wait = none }
 
 pub fn correct(step: Size, correction: Correction) {
   stop_adding()
@@ -125,7 +130,13 @@ pub fn use_new_rules() {
   change_pad(it => @history.use_rules(edit it, newest))
 }
 
-pub fn forget_changes() {
+// Another tab may only have typed something, which leaves the pad waiting.
+pub fn take_outside_change() {
+  @history = Edits()
+  if @wait is some(wait) and wait != wait_before(wait.step) { stop_adding() }
+}
+
+fn forget_changes() {
   stop_adding()
   @history = Edits()
 }
