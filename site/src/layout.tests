@@ -3,7 +3,7 @@ import test_tabs { BoundingBox, BrowserTab, css, open_tab }
 import ./rules/acts { Act }
 import ./rules/observation { Observation }
 import ./rules/site_rules { SiteRules, Spot, Thing, longest_name }
-import ./steps { figures, hints, left, report_of }
+import ./steps { add_before, figures, hints, left, pad_with, report_of }
 
 with test_tabs
 
@@ -207,5 +207,49 @@ test "each unit's label is at its line and covers no other, however short the un
     for index, line in tab.bounding_boxes(css(".unit-start")) {
       expect (labels[index + 1].x - line.x).abs() <= 1.5
     }
+  }
+}
+
+// The whole pad is in the window, with its notice, and the nav covers none of it.
+fn expect_waiting_in_view(tab: BrowserTab, width: Int, height: Int) {
+  window = BoundingBox { x: 0.0, y: 0.0, width: F64(width), height: F64(height) }
+  nav = tab.bounding_box(css("nav"))
+  for target in [css(".scene"), css(".gloves"), css(".adding p"), "Cancel", "Undo", "Next unit"] {
+    box = tab.bounding_box(target)
+    expect is_inside(box, window) and not box.overlaps(nav)
+  }
+}
+
+test "on a phone, adding before a step far down the log brings the bench into view" {
+  set_time_limit(120s)
+  tab = pad_with([Act.touch(:left, :cart)] + List.filled(199, Act.touch(:right, :device)))
+  tab.resize(390, 800)
+  tab.click("Show earlier steps")
+  expect tab.bounding_box(css(".scene")).y < 0.0
+  add_before(tab, 150)
+  expect_waiting_in_view(tab, 390, 800)
+
+  tab.click("Gloves touch")
+  expect tab.texts(css(`.step:has([aria-label="Correct step 150"]) :is(.time, .act)`))
+    == ["+24:50", "Gloves touched each other"]
+  expect tab.texts(css(`.step:has([aria-label="Correct step 151"]) .verdict`))
+    == ["Miss 1: not cleaned first"]
+  tab.click("Finish and see the report")
+  expect figures(tab) == ["1", "0", "1"] and tab.has_text(css("hgroup"), " 201 steps in 33:10")
+  expect tab.has_text(css(".concern"), " 50 later touches")
+}
+
+test "the notice has room for the longest name, and moves no button below the bench" {
+  set_time_limit(120s)
+  tab = pad_with([:touch(:right, :device)], rules: rules_with_longest_names("W"))
+  tab.set_reduced_motion(true)
+  for (width, height) in [(360, 740), (390, 900), (700, 800), (820, 1180), (1024, 700)] {
+    tab.resize(width, height)
+    add_before(tab, 1)
+    expect_waiting_in_view(tab, width, height)
+    expect_readable(tab, ".adding > *", ".adding")
+    gloves = tab.bounding_box(css(".gloves"))
+    tab.click("Cancel")
+    expect tab.bounding_box(css(".gloves")) == gloves
   }
 }

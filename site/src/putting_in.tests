@@ -1,7 +1,9 @@
 // Putting in a step that the trainer didn't catch.
 import test_tabs { BrowserTab, css, open_tab, wait }
+import ./rules/acts { Act }
 import ./steps {
-  correct, figures, glove_states, left, logged, logged_times, right, serials_in_report, unit_on_pad,
+  add_before, correct, figures, glove_states, left, logged, logged_times, pad_with, right,
+  serials_in_report, unit_on_pad,
 }
 
 with test_tabs
@@ -19,8 +21,6 @@ fn pad_after(taps: [Str]) -> BrowserTab {
 
   tab
 }
-
-fn add_before(tab: BrowserTab, step: Int) { correct(tab, step, "Add a step before this") }
 
 fn notice(tab: BrowserTab) -> List<Text> { tab.texts(css(".adding p")) }
 
@@ -243,4 +243,12 @@ test "the wait ends when another tab removes that step, or finishes the observat
   add_before(tab, 3)
   other.click("Finish and see the report")
   expect notice(tab).is_empty() and clean_left(tab) == 1
+}
+
+test "steps that are put in before the oldest that the log shows are shown too" {
+  tab = pad_with(List.filled(50, Act.join))
+  expect logged(tab).size == 40
+  add_before(tab, 11)
+  tab.click("Clean both")
+  expect logged(tab)[..2] == ["Left glove cleaned", "Right glove cleaned"]
 }

@@ -19,13 +19,22 @@ pub fn pad_after_100_steps(ending: [Act]) -> BrowserTab {
   tab
 }
 
+// Opens the pad with these acts, which are 10 s apart.
+pub fn pad_with(acts: [Act], rules: SiteRules = SiteRules()) -> BrowserTab {
+  open_stored("/", acts, Observation { created: Clock.now(), rules })
+}
+
 // Opens the report of these acts, which are 10 s apart.
 pub fn report_of(acts: [Act], rules: SiteRules = SiteRules()) -> BrowserTab {
-  var made = Observation { created: Clock.now(), rules, is_finished: true }
+  made = Observation { created: Clock.now(), rules, is_finished: true }
+  open_stored("/?screen=reports&report=made", acts, made)
+}
+
+fn open_stored(address: Str, acts: [Act], take made: Observation) -> BrowserTab {
   for step, act in acts { made.record.add(act, made.created + 10s * step) }
   tab = open_tab("/")
   tab.store_file("observations/made", json.encode(made).bytes)
-  tab.visit("/?screen=reports&report=made")
+  tab.visit(address)
   tab
 }
 
@@ -43,6 +52,8 @@ pub fn correct(tab: BrowserTab, step: Int, how: Str) {
   tab.click("Correct step {step}")
   tab.click(how)
 }
+
+pub fn add_before(tab: BrowserTab, step: Int) { correct(tab, step, "Add a step before this") }
 
 // What the pad says of the current unit.
 pub fn unit_on_pad(tab: BrowserTab) -> List<Text> { tab.texts(css(".unit > *")) }

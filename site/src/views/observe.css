@@ -20,14 +20,14 @@
   display: flex;
   align-items: center;
   gap: 8px;
-  padding-inline-start: 12px;
+  padding: 3px 3px 3px 12px;
   border-radius: var(--radius);
   background: var(--glove);
   color: white;
 }
 
 .adding p { flex: 1; margin: 0; line-height: 1.15; overflow-wrap: anywhere; }
-.adding button { flex: none; margin: 3px; touch-action: manipulation; }
+.adding button { flex: none; touch-action: manipulation; }
 
 .side { display: flex; flex-direction: column; gap: 12px; min-height: 0; }
 .names { display: grid; grid-template-columns: 4fr 3fr 3fr; gap: 8px; }

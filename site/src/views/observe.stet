@@ -14,7 +14,7 @@ import ./unit_bar { UnitBar }
 
 pub view ObserveScreen() {
   <title>"Glove Touch Observer"</title>
-  <main class="observe">
+  <main class="observe" id="observe">
     <h1 class="sr-only">"Observe"</h1>
     <div class="pad">
       <div>

@@ -14,13 +14,23 @@ pub view StepLog() {
   var most_shown = steps_at_a_time
   live count = pad.findings.acts.size
 
+  fn add_before(step: Size) {
+    saved.add_before(step)
+
+    // One tap adds up to two steps, which mustn't go out of sight behind "Show earlier steps".
+    @most_shown = max(@most_shown, @count - step + 2)
+
+    // On a phone, the log is below the pad.
+    Window.scroll_to("observe")
+  }
+
   <div class="log">
     if @count == 0 {
       <Introduction/>
     } else {
       <ol aria-label="Steps, newest first" tabindex="-1">
         for step in List.filled_by(min(@count, @most_shown), back => @count - 1 - back) {
-          <LogRow step={step}/>
+          <LogRow step={step} on.add={add_before(step)}/>
         }
       </ol>
       if @count > @most_shown {
@@ -49,7 +59,7 @@ view Introduction() {
   </div>
 }
 
-view LogRow(step: Size) {
+view LogRow(step: Size, on.add) {
   <li class="step">
     <span class="time">{wording.step_time(pad.recorded, step)}</span>
     <div>
@@ -58,7 +68,7 @@ view LogRow(step: Size) {
     </div>
     <menus.Menu class="ghost icon" aria-label="Correct step {step + 1}">
       view label() { <Icon name={icons.ellipsis_vertical}/> }
-      <menus.MenuItem on.click={saved.add_before(step)}>"Add a step before this"</menus.MenuItem>
+      <menus.MenuItem on.click={on.add()}>"Add a step before this"</menus.MenuItem>
       for correction in Correction.all if pad.recorded.can_correct(step, correction) {
         <menus.MenuItem on.click={saved.correct(step, correction)}>
           {correction_label(correction)}
