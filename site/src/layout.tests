@@ -253,3 +253,32 @@ test "the notice has room for the longest name, and moves no button below the be
     expect tab.bounding_box(css(".gloves")) == gloves
   }
 }
+
+test "the Clean and Change buttons have room on each side of their icon and word" {
+  tab = open_tab("/")
+  for (width, height) in [(360, 740), (390, 800), (1024, 700)] {
+    tab.resize(width, height)
+    buttons = tab.bounding_boxes(css(".glove > :not(.pick)"))
+    parts = tab.bounding_boxes(css(".glove > :not(.pick) > *"))
+    expect buttons.size == 4 and parts.size == 8
+    for index, part in parts {
+      button = buttons[index / 2]
+      expect is_inside(part, BoundingBox {
+        ..button,
+        x: button.x + 8.0,
+        width: button.width - 16.0,
+      })
+    }
+  }
+}
+
+test "a unit is headed with the word Unit just where its row is a card" {
+  tab = report_of([:next_unit, :next_unit])
+  for (width, is_card) in [(390, true), (768, true), (769, false), (1180, false)] {
+    tab.resize(width, 800)
+    cells = tab.bounding_boxes(css(".units td"))
+    expect (cells[2].y > cells[0].y) == is_card
+    expect tab.texts(css(".units td:first-child")).join(", ")
+      == if is_card { "Unit 1, Unit 2, Unit 3" } else { "1, 2, 3" }
+  }
+}

@@ -23,14 +23,16 @@ button { min-height: 44px; touch-action: manipulation; }
 
 @container (width < 50rem) {
   .gloves { gap: 8px; }
-  .glove > button { padding-inline: 4px; }
+  .glove > button { gap: 4px; padding-inline: 4px; }
   .both button { padding-inline: 6px; font-size: 0.8rem; line-height: 1.1; white-space: normal; }
-  .pick { gap: 2px; }
+  .glove > .pick { gap: 2px; }
   .pick .state { width: 6.6rem; font-size: 0.75rem; }
   .art { width: 48px; height: 48px; }
 }
 
 @container (width < 37rem) {
   .gloves { grid-template-columns: 1fr 1fr; }
+  .glove { grid-template-columns: 6fr 7fr; }
+  .glove > button:not(.pick) { font-size: 0.8rem; }
   .both { order: 1; grid-column: 1 / -1; grid-template-columns: repeat(4, 1fr); }
 }

@@ -48,10 +48,10 @@ view Glove(hand: Hand) {
       </span>
     </button>
     <button aria-label="Clean {hand.name} glove" on.click={pad.record([:clean(hand)])}>
-      <Icon name={icons.spray_can}/>"Clean"
+      <Icon name={icons.spray_can}/><span>"Clean"</span>
     </button>
     <button aria-label="Change {hand.name} glove" on.click={pad.record([:change(hand)])}>
-      <Icon name={icons.refresh_cw}/>"Change"
+      <Icon name={icons.refresh_cw}/><span>"Change"</span>
     </button>
   </div>
 }

@@ -59,6 +59,7 @@ pub view UnitTable(id: Text, rules: SiteRules, record: Record, units: [Unit], on
   <data_table.Table table={@table} label="Units" class="units">
     view cell(row, field) {
       match field {
+        "number" => <span><span class="card-only">"Unit "</span>{row.number}</span>
         "serial" => {
           <div>
             <SerialField id={id} unit={row.unit} serial={@typed[row.unit]}/>
