@@ -4,7 +4,8 @@ import storage
 import ./rules/observation { Observation }
 import ./saved
 
-live store = storage.records<Observation>("observations", on.outside_change: saved.take_outside_change())
+live store =
+  storage.records<Observation>("observations", on.outside_change: saved.take_outside_change())
 
 pub live all = @store.all
 pub live unreadable_ids = @store.unreadable

@@ -115,7 +115,9 @@ pub fn record(acts: [Act]) {
 
 pub fn add_before(step: Size) { @wait = wait_before(step) }
 
-fn wait_before(step: Size) -> Wait { Wait { step, pad_id: @pad_id, entries: @on_pad?.record.entries } }
+fn wait_before(step: Size) -> Wait {
+  Wait { step, pad_id: @pad_id, entries: @on_pad?.record.entries }
+}
 
 pub fn stop_adding() { @wait = none }
 

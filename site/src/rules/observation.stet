@@ -266,3 +266,29 @@ pub fn Observation.findings(self) -> Findings {
 
   Findings(@rules, @record.acts())
 }
+
+// A record with steps put in has the same findings as one that was tapped in that order, at
+// whatever times.
+pub proof fn putting_in_is_as_tapping(
+  it: Observation,
+  step: Size,
+  added: [Act],
+  tapped: Observation,
+) {
+  spec acts = it.record.acts()
+
+  require step < acts.size
+  require identical(tapped.rules, it.rules)
+  require tapped.record.acts() == acts[..step] + added + acts[step..]
+
+  claim with_put_in(it, step, added).findings() == tapped.findings()
+
+  prove with_put_in(it, step, added).record.acts() == tapped.record.acts()
+}
+
+fn with_put_in(take it: Observation, step: Size, added: [Act]) -> Observation {
+  require step < it.record.entries.size
+
+  it.record.put_in(step, added)
+  it
+}

@@ -38,15 +38,18 @@ pub fn join(edit serials: List<Text>, later: Size) {
 // Whether `after` has `count` new units from `first` on, with blank serials, and every other serial
 // on the unit that it was on.
 pub spec fn are_put_in(before: [Text], first: Int, count: Int, after: [Text]) -> Bool {
-  0 < first <= before.size and count >= 0 and after.size == before.size + count and every unit, serial in after {
-    if unit < first {
-      serial == before[unit]
-    } else if unit < first + count {
-      serial == ""
-    } else {
-      serial == before[unit - count]
+  0 < first <= before.size
+    and count >= 0
+    and after.size == before.size + count
+    and every unit, serial in after {
+      if unit < first {
+        serial == before[unit]
+      } else if unit < first + count {
+        serial == ""
+      } else {
+        serial == before[unit - count]
+      }
     }
-  }
 }
 
 // For each unit, whether another's serial matches its own, as names do.

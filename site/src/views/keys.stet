@@ -4,9 +4,21 @@ import widgets/shortcuts { Command }
 import ../pad
 import ../saved
 
-type Deed = left | right | clean | change | clean_both | renew | next_unit | cancel | undo | redo | help
+type Deed =
+  | left
+  | right
+  | clean
+  | change
+  | clean_both
+  | renew
+  | next_unit
+  | cancel
+  | undo
+  | redo
+  | help
 
-const commands: List<Command<Deed>> = [
+// As a const, this would need a proof that "escape" is a key's name, which the prover can't find.
+live commands: List<Command<Deed>> = [
   Command { id: :left, label: "Left hand", keys: "l" },
   Command { id: :right, label: "Right hand", keys: "r" },
   Command { id: :clean, label: "Clean that hand's glove", keys: "c" },
@@ -28,7 +40,7 @@ pub fn show_help() { @is_help_open = true }
 pub fn press(key: KeyEvent) {
   // A key that's held down is still one cleaning.
   if key.repeat { return }
-  deed = @listener.press(key, commands) else return
+  deed = @listener.press(key, @commands) else return
   match deed {
     :left => pad.choose(:hand(:left))
     :right => pad.choose(:hand(:right))
@@ -48,7 +60,7 @@ pub view KeysHelp() {
   if @is_help_open {
     <dialog.Dialog aria-label="Keys" on.close={@is_help_open = false}>
       <h2>"Keys"</h2>
-      <shortcuts.Sheet commands={commands}/>
+      <shortcuts.Sheet commands={@commands}/>
       <footer><button on.click={@is_help_open = false}>"Close"</button></footer>
     </dialog.Dialog>
   }
