@@ -1,5 +1,7 @@
 import test_tabs { BrowserTab, css, open_tab, wait }
-import ./steps { contaminated, correct, downloaded, figures, left, logged, logged_times, right }
+import ./steps {
+  add_before, contaminated, correct, downloaded, figures, left, logged, logged_times, right,
+}
 
 with test_tabs
 
@@ -121,13 +123,17 @@ test "Undo takes back a tap on the new rules, and not the step before it" {
 }
 
 // Each way in which the pad can change what an observation finds.
-type Edit = touch | clean_both | wipe | other_hand | remove | new_rules
+type Edit = touch | clean_both | wipe | put_in | other_hand | remove | new_rules
 
 fn make(tab: BrowserTab, change: Edit, fresh_name: Str) {
   match change {
     :touch => right(tab, ["Device"])
     :clean_both => tab.click("Clean both")
     :wipe => for target in ["Wipe or replace", "Device"] { tab.click(target) }
+    :put_in => {
+      add_before(tab, 2)
+      tab.click("Next unit")
+    }
     :other_hand => correct(tab, 1, "It was the other hand")
     :remove => correct(tab, logged(tab).size, "Remove this step")
     :new_rules => {

@@ -3,10 +3,11 @@ import json
 import random
 import test_tabs { css, open_tab }
 import ./rules/acts { Act, Hand }
+import ./rules/findings { Findings }
 import ./rules/observation { Observation, Record }
 import ./rules/plain_model { model_of }
 import ./rules/site_rules { SiteRules, Spot }
-import ./steps { figures, left, logged, unit_column }
+import ./steps { add_before, figures, left, logged, pad_with, unit_column }
 
 with test_tabs
 
@@ -41,6 +42,18 @@ test "an hour's observation can be added to and reported on" {
   tab.click("Finish and see the report")
   expect figures(tab) == ["{tally.needed()}", "{tally.in_time}", "{tally.missed}"]
   expect tab.count(css(".concern")) == tally.missed
+}
+
+test "a step put into an hour's observation scores as it would have if tapped in order" {
+  set_time_limit(120s)
+  acts = long_observation().record.acts()
+  tally = Findings(SiteRules(), acts[..969] + [Act.touch(:left, :face)] + acts[969..]).tally()
+  tab = pad_with(acts)
+  at_first = figures(tab)
+  add_before(tab, 970)
+  left(tab, ["Face"])
+  expect figures(tab) == ["{tally.needed()}", "{tally.in_time}", "{tally.missed}"]
+  expect figures(tab) != at_first
 }
 
 test "an hour's observation of 200 units can be added to and reported on" {
