@@ -16,7 +16,7 @@ coaching aid that follows *possible* contamination, and isn't a validated qualit
    the other, or record a wipe. Tap Clean or Change when that happens, and Wipe or replace when a
    tool is wiped or one product is replaced. Tap Next unit when the next device begins, and type its
    serial if you want one. For work done through a tool, tap the tool and then the product. Undo
-   takes back a tap, each step's menu corrects it, and `?` lists the keys.
+   takes back a tap, each step's menu corrects it or adds a step before it, and `?` lists the keys.
 3. **Reports.** Finishing gives a report with each miss and its chains, a replay, a timeline and room
    for notes. If you recorded units, it lists them and says which to hold. It can be printed, and its
    steps and its units downloaded as CSV. The empty pad offers an example.
@@ -134,6 +134,8 @@ That ticket left these open, and the owner hasn't seen them yet:
   dialog only closes that. The keys for Undo and Redo end it even with nothing to take back or redo.
 - **While it waits, the bench, the gloves and the unit still show the end of the record.** The notice
   takes its room from the bench, so the buttons below stay where they are.
+- **A unit is headed "Unit 3" wherever the report shows units as cards.** In the table, and on paper,
+  it's still "3" under the heading "Unit".
 
 ## What's proved
 
@@ -214,12 +216,17 @@ so a slip in the code can't change it. Read it to see just what's promised.
 
 **What's kept** (observation.stet, serials.stet, site_rules.stet, saved.stet and app.stet)
 
-- A record's times never run backward. A new step goes at the end, and a correction swaps one step's
-  hand, moves it up by one or removes it, and changes nothing else. A step that's moved takes the time
-  of the one that it passes, and every other step keeps its own. No "Next unit" passes another.
-- A record has one serial for each unit, and a new unit's is blank. A correction leaves every serial on
-  its unit, but for the two that it joins. So do Undo and Redo (`undo_to` and `redo_to`), if they're
-  told rightly which units the change joined. That edits.stet tells them so is only tested.
+- A record's times never run backward. A new step goes at the end, unless it's put in. A correction
+  swaps one step's hand, moves it up by one or removes it, and changes nothing else. A step that's
+  moved takes the time of the one that it passes, and every other step keeps its own. No "Next unit"
+  passes another.
+- Steps that are put in go just before the step that's given, at its time. Every other step keeps its
+  time and order, and the record keeps its start and length (`Record.put_in`). Its findings are those
+  of a record that was tapped in that order (`putting_in_is_as_tapping`).
+- A record has one serial for each unit, and a new unit's is blank. Putting a step in leaves every
+  serial on its unit, and so does a correction, but for the two that it joins. So do Undo and Redo
+  (`undo_to` and `redo_to`), if they're told rightly which units the change joined or put in. That
+  edits.stet tells them so is only tested.
 - A serial is marked as repeated exactly when it isn't blank and another unit's matches (`repeats`).
 - `SiteRules.set`, which the form uses, refuses a name exactly when it's too long, is invisible, or
   is another thing's or a glove's. `saved.replace_rules` is never given rules with such a name. Under
@@ -256,8 +263,9 @@ so a slip in the code can't change it. Read it to see just what's promised.
   model (plain_model.tests). They read each drawn chain back too.
 - That a unit's list of misses is settled once it has ended, and that each miss has the same sources
   and reach whether its products were replaced by "Next unit" or one by one.
-- That serials stay on their units through any run of corrections, typing, Undo and Redo. Generated
-  runs are compared with a model that follows each device (edits.tests).
+- That serials stay on their units through any run of additions, corrections, typing, Undo and Redo.
+  Generated runs are compared with a model that follows each device (edits.tests).
+- That the pad puts a step before the one that was chosen, and what ends its wait (putting_in.tests).
 - The order in which sources and things are named, and that none is named twice. That a chain takes
   the earliest way to a thing, and that none is only the start of another. Which lanes a timeline has.
 - All else that's drawn, and the taps, keys, undo, saving and files. That an observation keeps its
@@ -279,7 +287,7 @@ It uses Stet's look, icons, data table, undo, dialogs, menus, toasts, tooltips, 
 button. These parts were left out:
 
 - **sortable,** because a finger that rests on the log shouldn't reorder evidence. A step's menu
-  moves it.
+  moves it, or adds one before it.
 - **tree_view,** because a chain is read from end to end and printed, and never folded.
 - **zoomable** and **panes,** because the bench has to stay put under a quick finger.
 - **tabs,** because the screens are links, so that Back works.
