@@ -189,14 +189,15 @@ so a slip in the code can't change it. Read it to see just what's promised.
 
 **Units** (units.stet, unit_harms.stet and replacing.stet)
 
-- Each unit's start, status, first holding touch and misses are exact (`all_units`), and the pad's
-  "Hold" comes from the same `status`. So are the units to hold, their total, and each miss's units
-  (`holds` and `held_for`). Grouping them into runs neither drops nor adds one (`runs`).
+- Each unit's start, status, misses and the touch that first held it are exact (`all_units`). So are
+  the units to hold, their total, and each miss's units (`holds` and `held_for`). Writing them as
+  "7 to 20" neither drops nor adds one (`runs`). The pad's "Hold" comes from the same `status`.
 - If contamination is ever on a product that's part of a unit, that unit is held
-  (`a_reached_unit_is_held`). Once "Next unit" has ended a unit, no later step changes its status or
-  the touch that held it (`an_ended_unit_is_settled`).
-- A unit is held exactly when it has a miss, and the product that held it is named in the report
-  (`every_hold_is_explained` and `a_unit_with_a_miss_is_held`).
+  (`a_reached_unit_is_held`). No step after the "Next unit" that ended a unit changes its status or
+  the touch that held it (`an_ended_unit_is_settled`). A step that's put in before that one can.
+- A unit is held exactly when the report lists a miss against it, and the product that held it is named
+  (`every_hold_is_explained` and `a_unit_with_a_miss_is_held`). That miss may have happened during an
+  earlier unit, and a miss that reaches only a tool holds none.
 - "Next unit" clears the products that are part of each unit, and nothing else (`Act.clears`). Writing
   any one of those steps out as replacements, in any order, gives the same counts, the same missed
   touches and the same products (`a_new_unit_scores_as_replacing_does`).
@@ -210,8 +211,8 @@ so a slip in the code can't change it. Read it to see just what's promised.
   miss of its own, whatever the other glove does.
 - A cleaning that's due stays due until that glove is cleaned or changed in time, or has a miss.
 - A product is never named beside a perfect score.
-- Someone who always does what's asked, straight after touching a source, has no miss and no product
-  named.
+- Someone whose very next step after touching a source is always the cleaning or change that it asks
+  for has no miss and no product named.
 - Cleaning or changing a glove twice in a row earns nothing the second time.
 
 **What's kept** (observation.stet, serials.stet, site_rules.stet, saved.stet and app.stet)
@@ -223,32 +224,33 @@ so a slip in the code can't change it. Read it to see just what's promised.
 - Steps that are put in go just before the step that's given, at its time. Every other step keeps its
   time and order, and the record keeps its start and length (`Record.put_in`). Its findings are those
   of a record that was tapped in that order (`putting_in_is_as_tapping`).
-- A record has one serial for each unit, and a new unit's is blank. Putting a step in leaves every
-  serial on its unit, and so does a correction, but for the two that it joins. So do Undo and Redo
-  (`undo_to` and `redo_to`), if they're told rightly which units the change joined or put in. That
-  edits.stet tells them so is only tested.
+- A record has one serial for each unit, and a new unit's is blank. Putting a step in or correcting one
+  leaves each serial on its unit, with two exceptions. Two units that are joined keep only one serial.
+  A unit that's split keeps its serial on the earlier part, even if it was typed for the later device.
+- Undo and Redo leave each serial on its unit, once they know which units the change joined or put in
+  (`undo_to` and `redo_to`). Keeping track of that, in edits.stet, is only tested.
 - A serial is marked as repeated exactly when it isn't blank and another unit's matches (`repeats`).
-- `SiteRules.set`, which the form uses, refuses a name exactly when it's too long, is invisible, or
-  is another thing's or a glove's. `saved.replace_rules` is never given rules with such a name. Under
-  rules that have none, no thing is shown by another place's name (`places_are_told_apart`).
-- A report is removed (`archive.remove`) only after a yes to the question on deleting that very report,
-  whichever code removes it. `saved.replace_rules` is called only after a yes to a question. These
-  claims about calls rely on Stet's experimental model of a page.
+- The form refuses a name exactly when it's too long, is blank, or is another thing's or a glove's
+  (`SiteRules.set`). A rules file with such a name is never taken on (`saved.replace_rules`). Under rules
+  that have none, no thing shares a name with another or with a glove (`places_are_told_apart`).
+- The page deletes a report only after a yes to deleting that very report (`archive.remove`). It
+  replaces all of a site's rules only after a yes to some question (`saved.replace_rules`). Both
+  claims rely on Stet's experimental model of a page.
 
 ### Where the proofs stop
 
-- But for "needs a change", they're about the values that the rules give, and not about the words or
-  pictures that show them, or about a view passing in the right observation.
-- No index in the rules is out of range, and nothing divides by zero, if a view asks about a step or a
-  miss that exists. That the views do is only tested. Nothing bounds time, or the depth of a chain.
-- A claim can't name the store's own functions, so archive.stet has to be read, and nothing stops new
-  code from opening that storage a second time. That the question names the report, and that no report
-  is overwritten or emptied, is only tested. The claim on replacing the rules doesn't say which
-  question got the yes.
-- They take a site's roles and the trainer's taps as given.
-- The claims on names share `name_key` with the code, so which names count as the same is only tested.
-  The same goes for which serials match or are blank. The claim on Undo shares `gives_way` with the
-  code, though the claim on joining doesn't.
+- They cover the answers that the rules work out. That the screen, the printout and the CSV show those
+  answers, for the right observation, is only tested. The one wording that's proved is "needs a change".
+- They take a site's rules and the trainer's taps as given. Contamination on a tool reaches a product
+  only if she taps a touch that takes it there.
+- Of "No report is lost", only the asking before a delete is proved. That the question names the
+  report, and that no report is overwritten or emptied, is only tested. No claim covers the browser's
+  storage, or code that reaches it other than through archive.stet.
+- Which names and serials count as the same, or as blank, is only tested, since the claims share
+  `name_key` with the code. So is which serial comes back when a join is undone (`gives_way`).
+- Working out the findings never goes out of range or divides by zero, if the page asks about a step or
+  a miss that exists. That it does, and that Undo and Redo never crash, is only tested. Nothing bounds
+  the time taken, or the length of a chain.
 
 ## What's checked as it runs
 
@@ -261,6 +263,8 @@ so a slip in the code can't change it. Read it to see just what's promised.
 - The report's wording. Page tests open reports of generated records, and compare the figures, the
   sentences on product and on units, the table of units, each miss's story and the jobs with a plain
   model (plain_model.tests). They read each drawn chain back too.
+- That a report that was saved earlier opens with the same counts, misses and products
+  (older_reports.tests).
 - That a unit's list of misses is settled once it has ended, and that each miss has the same sources
   and reach whether its products were replaced by "Next unit" or one by one.
 - That serials stay on their units through any run of additions, corrections, typing, Undo and Redo.
