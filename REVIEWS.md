@@ -61,3 +61,59 @@ Each of these is as README.md says, or is left open by it, but could hurt someon
   Only README.md says to tap the product after the tool.
 - **Should the CSV protect the assembler and the station too?** A badge number `0042` and a station `3-1`
   have no `'`, so a spreadsheet would change them.
+
+## 2027-01-09, of commit 86cdcf1
+
+I found one bug, which loses typed text. I found no wrong miss, chain or hold. The code hasn't changed
+since the last review, so I didn't try its three bugs again.
+
+### What I tried
+
+All of it was on the built page, in headless Chromium, and where the last review didn't look.
+
+- The reports of 400 random records, half with random site rules. Their 1,065 misses and 2,127 chains
+  matched a model that I wrote apart from the project's: each miss's sources, time, reach and later
+  touches, each link of each chain, and the things to wipe down.
+- Keys that are held down, keys in a menu or a dialog, Caps Lock, a barcode scanner's keystrokes, Chinese
+  input, and typing in the middle of a field. The replay, and clicks on a scrolled timeline.
+- Printing 8 and 200 units to sheets in a PDF. Touch screens from 320 by 568 up, and a phone on its side.
+- Four languages and time zones around New Year, and CSVs with formulas, quotes and 19-digit serials.
+  Rules files with a byte-order mark, CR LF or another encoding. Odd addresses, and plain HTTP.
+- Killing the browser just after a tap, and clearing the site's data while the pad is open.
+- Records in which a dirty surface or tray is never wiped. A tap took up to 0.25 s at 1,600 steps, and
+  1.6 s at 3,000.
+
+### Bugs
+
+1. **Holding down Ctrl+Z on the pad erases the serial, the lot and the assembler's name.**
+   - Input: type the assembler `Dana`, the lot `L77` and the serial `SN1`. With the mouse, record Left
+     touching Cart, Device and Pouch. Then hold Ctrl+Z until the key repeats, as one would to take back
+     several taps.
+   - Right: only steps are taken back, as with separate presses. README.md says that Undo takes back a
+     tap, and that "typing isn't a step for Undo".
+   - Seen: the touch of Pouch goes. Then the first repeat empties the serial, the second the lot, and the
+     third the assembler. That's saved, with no warning. The Redo button brings back the step, but none of
+     the text. The report is headed "Unnamed assembler", has no lot, and no longer lists a unit to hold.
+     Ctrl+Shift+Z restores the text only with the cursor in a field, and not after finishing.
+
+### For the owner to decide
+
+Each of these is as README.md says, or is left open by it, but could hurt someone.
+
+- **Should "Next unit" put the cursor in Serial?** README.md says to tap it and type the serial, but the
+  field needs a tap too. Without that, a scanner's `20417` and Enter lose the serial and begin another
+  unit. Worse, after Left touches Cart and N is pressed, typing `b204` records "Clean both". Left's next
+  touch of Device is then no miss, the score is 1 of 1 in time, and the unit isn't held.
+- **Should a long timeline print in several strips?** It's squeezed into one. At 204 steps, the marks run
+  together, and the next ones cover a miss's number. At 200 units, 195 of them held, Device's lane is a
+  solid green bar. The sentences and the chains are still right.
+- **Should the pad fit a phone on its side?** At 844 by 390, it runs 158 pixels below the screen. While it
+  waits to add a step, the glove buttons are out of view, and so is most of the bench's last row.
+- **Should a report keep its table of units once its only serial is erased?** Erase that serial, and then
+  tap Lot or "Download units". The table goes and the tap does nothing. Typing the right serial then
+  takes reopening the report, which finishes whichever observation is on the pad.
+- **Should Undo go back more than 100 changes?** After 105 steps, the first five can only be removed from
+  their menus. Neither the pad nor README.md gives the limit.
+- **Should a rule that's just been saved outlast a killed browser, as steps do?** README.md says that it
+  may not. I set Cart to "Change gloves after", recorded three steps and killed it. The steps were kept,
+  but the site's rule was lost, and the pad offered the earlier rules as "the new rules".
