@@ -48,6 +48,19 @@ fn touch(tab: BrowserTab, glove: Str, things: [Str]) {
   for thing in things { tab.click(thing) }
 }
 
+// Presses each letter's key, wherever the cursor is.
+pub fn press_each(tab: BrowserTab, letters: Str) {
+  for letter in letters.chars { tab.press("{letter}") }
+}
+
+// Holds down a key, such as "n" or "ctrl+z", until it has repeated six times.
+pub fn hold(tab: BrowserTab, chord: Str) {
+  keys = chord.split('+').list()
+  for key in keys { tab.key_down(key) }
+  for _ in 0..6 { tab.key_repeat(keys[keys.size - 1]) }
+  for key in reverse keys { tab.key_up(key) }
+}
+
 pub fn correct(tab: BrowserTab, step: Int, how: Str) {
   tab.click("Correct step {step}")
   tab.click(how)
