@@ -101,3 +101,86 @@ test "the pad stops asking for a serial when the field goes from under the curso
 
   expect not tab.is_focused("Serial") and prompt(tab) != serial_prompt
 }
+
+type Field = assembler | station | lot | serial
+
+table label(field: Field) -> Str {
+  :assembler => "Assembler"
+  :station   => "Station"
+  :lot       => "Lot"
+  :serial    => "Serial"
+}
+
+type Letter = b | n | q
+
+type Deed =
+  | press(Letter)
+  | hold_n
+  | press_enter
+  | tap_field(Field)
+  | tap_next_unit
+  | tap_gloves_touch
+
+type Deeds = List<Deed> where it.size <= 12
+
+// What the trainer takes the pad to have. `cursor` is none while the keys are the pad's.
+data Belief { steps: Int, cursor: Field?, texts: List<Text> }
+
+fn Belief.begin_unit(edit self) {
+  @steps += 1
+  @cursor = if @texts[Int(Field.serial)].is_empty() { none } else { :serial }
+  @texts[Int(Field.serial)] = ""
+}
+
+test "each key either records a step or edits the field that she's in, and never both" (
+  deeds: Deeds,
+) {
+  set_time_limit(120s)
+  tab = open_tab("/")
+  tab.type("Serial", "7")
+  var belief = Belief { steps: 0, cursor: :serial, texts: ["", "", "", "7"] }
+  for deed in deeds {
+    match (deed, copy belief.cursor) {
+      (:press(letter), cursor) => {
+        tab.press(letter.name)
+        match (cursor, letter) {
+          (some(field), _) => belief.texts[Int(field)].add(letter.name)
+          (none, :b) => belief.steps += 2
+          (none, :n) => belief.begin_unit()
+          (none, :q) => {}
+        }
+      }
+      (:hold_n, cursor) => {
+        hold(tab, "n")
+        if cursor is some(field) {
+          belief.texts[Int(field)].add("nnnnnnn")
+        } else {
+          belief.begin_unit()
+        }
+      }
+      // On a button, Enter is a tap of that button.
+      (:press_enter, none) => {}
+      (:press_enter, some(_)) => {
+        for _ in 0..2 { tab.press("enter") }
+        belief.cursor = none
+      }
+      (:tap_field(field), _) => {
+        tab.click(label(field))
+        tab.press("end")
+        belief.cursor = field
+      }
+      (:tap_next_unit, _) => {
+        tab.click("Next unit")
+        belief.begin_unit()
+      }
+      (:tap_gloves_touch, _) => {
+        tab.click("Gloves touch")
+        (belief.steps, belief.cursor) = (belief.steps + 1, none)
+      }
+    }
+
+    expect logged(tab).size == belief.steps
+    expect Field.all.map(field => tab.value(label(field))) == belief.texts
+    expect Field.all.first_where(field => tab.is_focused(label(field))) == belief.cursor
+  }
+}
