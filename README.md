@@ -14,9 +14,10 @@ coaching aid that follows *possible* contamination, and isn't a validated qualit
    only an example. Save yours to a file to put them on another tablet.
 2. **Observe.** Tap Left or Right, and then the thing touched. The hand stays chosen until you tap
    the other, or record a wipe. Tap Clean or Change when that happens, and Wipe or replace when a
-   tool is wiped or one product is replaced. Tap Next unit when the next device begins, and type its
-   serial if you want one. For work done through a tool, tap the tool and then the product. Undo
-   takes back a tap, each step's menu corrects it or adds a step before it, and `?` lists the keys.
+   tool is wiped or one product is replaced. Tap Next unit when the next device begins. For a
+   serial, type or scan it and press Enter, but **tap the Serial field first unless the unit before
+   had one.** For work done through a tool, tap the tool and then the product. Undo takes back a
+   tap, each step's menu corrects it or adds a step before it, and `?` lists the keys.
 3. **Reports.** Finishing gives a report with each miss and its chains, a replay, a timeline and room
    for notes. If you recorded units, it lists them and says which to hold. It can be printed, and its
    steps and its units downloaded as CSV. The empty pad offers an example.
@@ -42,6 +43,8 @@ To run it, with Node 22.15 or later:
 - No correction, Undo or Redo puts a serial on another unit, except by joining two.
 - A record with a step put in has the same findings as one that was tapped in that order.
 - Putting a step in changes no other step's time or order, nor the observation's start or length.
+- Keys that are pressed in a field never record a step, and keys that are pressed outside one never
+  edit its text.
 
 The brief leaves these open, and the owner has settled them:
 
@@ -115,6 +118,17 @@ The brief leaves these open, and the owner has settled them:
 - **On a phone, the pad hides the title bar,** so that "Next unit" takes no room from the bench.
 - **The timeline has an arrow on each side where there's more.** The words "Scroll for more" are
   beside it in browsers that have CSS's scroll-state queries, as Chromium does.
+
+### Keys and fields
+
+- **"Next unit" or N at the record's end puts the cursor in Serial exactly if the unit that it ends
+  has a serial.** So the first serial, and any after a unit that has none, needs a tap on the field.
+  Without that tap, what's typed or scanned is taken as the pad's keys, and Enter presses whichever
+  button was last tapped.
+- **While the cursor is in Serial,** the pad says "Type or scan the serial, then press Enter." Straight
+  after "Next unit", and until something is typed, Ctrl+Z there takes back that step. A key that's
+  still held down when the cursor gets there types nothing.
+- **Enter in any of the pad's fields** keeps the text, records nothing and gives the keys back.
 
 ### Putting a step in
 
@@ -270,6 +284,8 @@ so a slip in the code can't change it. Read it to see just what's promised.
 - That serials stay on their units through any run of additions, corrections, typing, Undo and Redo.
   Generated runs are compared with a model that follows each device (edits.tests).
 - That the pad puts a step before the one that was chosen, and what ends its wait (putting_in.tests).
+- Whether a key goes to a field or to the pad. Generated runs of keys and taps are compared with a
+  model of the steps, the fields and the cursor (typing.tests).
 - The order in which sources and things are named, and that none is named twice. That a chain takes
   the earliest way to a thing, and that none is only the start of another. Which lanes a timeline has.
 - All else that's drawn, and the taps, keys, undo, saving and files. That an observation keeps its

@@ -44,6 +44,13 @@ pub fn record(acts: [Act]) {
   choose(if @choice == :renewal { :nothing } else { @choice })
 }
 
+// After a unit that has a serial, the next keys are taken to be the new unit's.
+pub fn next_unit() {
+  wants_serial = saved.adding_before is none and not serials.is_blank(@typed_serials[@unit])
+  record([:next_unit])
+  if wants_serial { Window.focus("serial") }
+}
+
 // Records something that's done to the chosen hand's glove.
 pub fn record_for_glove(act_for: fn(Hand) -> Act) {
   if @choice is :hand(hand) { record([act_for(hand)]) } else { @refusal = :no_glove }

@@ -19,6 +19,9 @@ data Wait { step: Size, pad_id: Text?, entries: List<Entry>? }
 
 var wait: Wait? = none
 
+// Whether the latest change on the pad, counting typing, was a "Next unit" at the record's end.
+pub var is_unit_just_begun = false
+
 pub live rules = @site.value
 pub live observations = archive.all
 pub live are_rules_unreadable = @site.is_unreadable
@@ -46,6 +49,7 @@ pub fn replace_rules(next: SiteRules) {
 
 // There's no step for beginning an observation. The first thing that's entered begins one.
 fn change_pad(make_change: fn(edit Observation)) {
+  @is_unit_just_begun = false
   if @pad_id is some(id) {
     archive.change(id, make_change)
   } else {
@@ -110,6 +114,7 @@ pub fn record(acts: [Act]) {
   } else {
     now = Clock.now()
     change_pad(it => @history.add(edit it, acts, now))
+    @is_unit_just_begun = acts.last() == :next_unit
   }
 }
 

@@ -113,13 +113,7 @@ table label(field: Field) -> Str {
 
 type Letter = b | n | q
 
-type Deed =
-  | press(Letter)
-  | hold_n
-  | press_enter
-  | tap_field(Field)
-  | tap_next_unit
-  | tap_gloves_touch
+type Deed = press(Letter) | hold_n | press_enter | go_to(Field) | tap_next_unit | tap_gloves_touch
 
 type Deeds = List<Deed> where it.size <= 12
 
@@ -164,9 +158,8 @@ test "each key either records a step or edits the field that she's in, and never
         for _ in 0..2 { tab.press("enter") }
         belief.cursor = none
       }
-      (:tap_field(field), _) => {
-        tab.click(label(field))
-        tab.press("end")
+      (:go_to(field), _) => {
+        tab.press_in(label(field), "end")
         belief.cursor = field
       }
       (:tap_next_unit, _) => {
@@ -182,5 +175,6 @@ test "each key either records a step or edits the field that she's in, and never
     expect logged(tab).size == belief.steps
     expect Field.all.map(field => tab.value(label(field))) == belief.texts
     expect Field.all.first_where(field => tab.is_focused(label(field))) == belief.cursor
+    expect (prompt(tab) == serial_prompt) == (belief.cursor == :serial)
   }
 }

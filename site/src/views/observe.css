@@ -8,6 +8,7 @@
   height: max(calc(100dvh - var(--look-bars)), 34rem);
   margin-inline: auto;
   padding: 12px 20px 16px;
+  outline: none;
 }
 
 .pad { container-type: inline-size; display: grid; grid-template: auto minmax(0, 1fr) auto auto / minmax(0, 1fr); gap: 10px; }

@@ -13,12 +13,15 @@ import ./step_log { StepLog }
 import ./unit_bar { UnitBar }
 
 pub view ObserveScreen() {
+  var is_in_serial = false
+
   <title>"Glove Touch Observer"</title>
-  <main class="observe" id="observe">
+  // This takes the focus from a field after Enter, and from one that's removed, which gets no blur.
+  <main class="observe" id="observe" tabindex="-1" on.focus={@is_in_serial = false}>
     <h1 class="sr-only">"Observe"</h1>
     <div class="pad">
       <div>
-        <Bar/>
+        <Bar is_in_serial={@is_in_serial}/>
         <div aria-live="polite">
           if saved.adding_before is some(step) { <AddingBefore step={step}/> }
         </div>
@@ -27,7 +30,7 @@ pub view ObserveScreen() {
         <Bench findings={pad.findings} moment={pad.findings.acts.size} on.pick={pad.tap(value)}/>
       </div>
       <Gloves/>
-      <UnitBar/>
+      <UnitBar is_in_serial={edit @is_in_serial}/>
     </div>
     <aside class="side" aria-label="This observation">
       <Names/>
@@ -43,9 +46,11 @@ pub view ObserveScreen() {
   </main>
 }
 
-view Bar() {
+view Bar(is_in_serial: Bool) {
   <div class="bar">
-    <p class="prompt" class.refused={pad.refusal is not none} role="status">{prompt()}</p>
+    <p class="prompt" class.refused={pad.refusal is not none and not is_in_serial} role="status">
+      if is_in_serial { "Type or scan the serial, then press Enter." } else { "{prompt()}" }
+    </p>
     <button class="ghost" disabled={not saved.can_undo} on.click={saved.undo_change()}>
       <Icon name={icons.undo_2}/>"Undo"
     </button>
@@ -87,6 +92,7 @@ view Names() {
       "Assembler"
       <input
         autocomplete="off"
+        enterkeyhint="done"
         value={saved.on_pad?.assembler else ""}
         on.input={saved.set_assembler(value)}
       />
@@ -95,6 +101,7 @@ view Names() {
       "Station"
       <input
         autocomplete="off"
+        enterkeyhint="done"
         value={saved.on_pad?.station else ""}
         on.input={saved.set_station(value)}
       />
@@ -103,6 +110,7 @@ view Names() {
       "Lot"
       <input
         autocomplete="off"
+        enterkeyhint="done"
         value={saved.on_pad?.lot else ""}
         on.input={saved.set_lot_on_pad(value)}
       />

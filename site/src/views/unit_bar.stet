@@ -2,8 +2,9 @@
 import icons { Icon }
 import ../pad
 import ../saved
+import ./keys
 
-pub view UnitBar() {
+pub view UnitBar(edit is_in_serial: Bool) {
   <div class="unit-bar">
     <p class="unit" aria-live="polite">
       <strong>"Unit {pad.unit + 1}"</strong>
@@ -13,16 +14,21 @@ pub view UnitBar() {
       // With a new field for each unit, the browser's own undo can't bring back another's serial.
       <input
         key={pad.unit}
+        id="serial"
         aria-label="Serial"
         placeholder="Serial"
         autocomplete="off"
         autocapitalize="off"
         spellcheck="false"
+        enterkeyhint="done"
         value={pad.recorded.serials[pad.unit]}
         on.input={saved.set_serial_on_pad(pad.unit, value)}
+        on.keydown={keys.press_in_serial(event)}
+        on.focus={@is_in_serial = true}
+        on.blur={@is_in_serial = false}
       />
       if pad.is_serial_repeated { <span class="badge warning">"Repeated serial"</span> }
     </div>
-    <button on.click={pad.record([:next_unit])}>"Next unit"<Icon name={icons.arrow_right}/></button>
+    <button on.click={pad.next_unit()}>"Next unit"<Icon name={icons.arrow_right}/></button>
   </div>
 }
