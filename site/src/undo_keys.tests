@@ -39,3 +39,57 @@ test "a held Ctrl+Z in a new unit's Serial takes back only that step" {
   hold(tab, "ctrl+z")
   expect logged(tab).size == 3 and typed(tab) == ["Dana", "L77", "SN1"]
 }
+
+// Leaves the browser with some typing to undo in a field, and some to redo.
+fn type_twice_and_undo(tab: BrowserTab, field: Str) {
+  tab.type(field, "ab")
+  for key in ["left", "c", "ctrl+z"] { tab.press(key) }
+  expect tab.value(field) == "ab"
+}
+
+type Elsewhere = button | after_enter | other_field | menu | keys_dialog | report | rule_form
+
+test "no Undo or Redo key changes a field that the cursor isn't in" {
+  set_time_limit(120s)
+  tab = pad_with_text()
+  place = each(Elsewhere.all)
+  field = match place {
+    :report => {
+      tab.click("Finish and see the report")
+      "Coaching notes"
+    }
+    :rule_form => {
+      for target in ["Site rules", "Cart"] { tab.click(target) }
+      "Name"
+    }
+    else => "Station"
+  }
+
+  type_twice_and_undo(tab, field)
+  match place {
+    :button => tab.click("Right glove")
+    :after_enter => tab.press("enter")
+    :other_field => tab.focus("Assembler")
+    :menu => tab.click("Correct step 1")
+    :keys_dialog => tab.click("Keys")
+    :report => tab.click("Download steps")
+    :rule_form => tab.focus("Save")
+  }
+
+  for chord in ["ctrl+y", "ctrl+z", "ctrl+shift+z"] {
+    hold(tab, chord)
+    expect tab.value(field) == "ab"
+  }
+}
+
+test "in a field, a held Undo or Redo key takes one piece of typing, and no step" {
+  tab = pad_with_text()
+  tab.type("Station", "a")
+  for key in ["left", "b", "left", "c"] { tab.press(key) }
+  for (chord, text) in [("ctrl+z", "ba"), ("ctrl+z", "a"), (each("ctrl+y", "ctrl+shift+z"), "ba")] {
+    hold(tab, chord)
+    expect tab.value("Station") == text
+  }
+
+  expect logged(tab).size == 3 and typed(tab) == ["Dana", "L77", "SN1"]
+}
