@@ -129,6 +129,9 @@ The brief leaves these open, and the owner has settled them:
   after "Next unit", and until something is typed, Ctrl+Z there takes back that step. A key that's
   still held down when the cursor gets there types nothing.
 - **Enter in any of the pad's fields** keeps the text, records nothing and gives the keys back.
+- **A held Undo or Redo key counts as one press,** on every screen. Outside a field it changes no text.
+  In a field, a press is the browser's own undo of the latest typing, but only if that was in this field.
+- **Undo goes back 100 changes.** An earlier step can still be removed from its menu.
 
 ### Putting a step in
 
@@ -285,7 +288,8 @@ so a slip in the code can't change it. Read it to see just what's promised.
   Generated runs are compared with a model that follows each device (edits.tests).
 - That the pad puts a step before the one that was chosen, and what ends its wait (putting_in.tests).
 - Whether a key goes to a field or to the pad. Generated runs of keys and taps are compared with a
-  model of the steps, the fields and the cursor (typing.tests).
+  model of the steps, the fields and the cursor (typing.tests). That no Undo or Redo key changes a
+  field that the cursor isn't in (undo_keys.tests).
 - The order in which sources and things are named, and that none is named twice. That a chain takes
   the earliest way to a thing, and that none is only the start of another. Which lanes a timeline has.
 - All else that's drawn, and the taps, keys, undo, saving and files. That an observation keeps its

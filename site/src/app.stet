@@ -11,6 +11,7 @@ import ./views/keys
 import ./views/observe { ObserveScreen }
 import ./views/report { ReportScreen }
 import ./views/rules_screen { RulesScreen }
+import ./views/stray_edits
 
 // Nothing removes an observation without a yes to deleting that very one.
 claim before archive.remove(id) {
@@ -32,7 +33,11 @@ view Page(screen: Screen = :observe, report: Text = "") at "/" {
 
   <div
     class="shell"
-    on.keydown={if screen == :observe and not saved.is_loading { keys.press(event) }}
+    on.keydown={
+      stray_edits.stop_repeats(event)
+      if screen == :observe and not saved.is_loading { keys.press(event) }
+    }
+    on.beforeinput={stray_edits.stop_undo_elsewhere(event)}
   >
     <header>
       <a class="brand" href="/">

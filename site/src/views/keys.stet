@@ -35,14 +35,9 @@ live commands: List<Command<Deed>> = [
 var listener = shortcuts.Listener()
 var is_help_open = false
 
-// The codes of the keys whose latest press was outside a field.
-var pressed_outside = Set<Text>()
-
 pub fn show_help() { @is_help_open = true }
 
 pub fn press(key: KeyEvent) {
-  keep_from_text(key)
-
   // A key that's held down is still one cleaning.
   if key.repeat { return }
   if key.in_text_field and key.key == "Enter" { Window.focus("observe") }
@@ -67,17 +62,6 @@ pub fn press_in_serial(key: KeyEvent) {
   if saved.is_unit_just_begun and not key.repeat and shortcuts.keys_of(key) == "mod+z" {
     key.prevent_default()
     saved.undo_change()
-  }
-}
-
-// A key that's still down when the cursor comes to a field, as N can be, types nothing there.
-fn keep_from_text(key: KeyEvent) {
-  if not key.in_text_field {
-    @pressed_outside.add(key.code)
-  } else if not key.repeat {
-    @pressed_outside.swap_remove(key.code)
-  } else if @pressed_outside.has(key.code) and key.key != "Tab" {
-    key.prevent_default()
   }
 }
 

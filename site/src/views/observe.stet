@@ -16,6 +16,7 @@ pub view ObserveScreen() {
   var is_in_serial = false
 
   <title>"Glove Touch Observer"</title>
+
   // This takes the focus from a field after Enter, and from one that's removed, which gets no blur.
   <main class="observe" id="observe" tabindex="-1" on.focus={@is_in_serial = false}>
     <h1 class="sr-only">"Observe"</h1>
