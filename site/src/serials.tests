@@ -1,16 +1,7 @@
-import test_tabs { BrowserTab, css, open_tab }
-import ./steps { correct, left, logged, serials_in_report, unit_column, unit_on_pad }
+import test_tabs { css, open_tab }
+import ./steps { correct, left, logged, serials_in_report, unit_column, unit_on_pad, units }
 
 with test_tabs
-
-// Each unit's serial and status. Looking at the report this way leaves the pad's Undo as it is.
-fn units(tab: BrowserTab) -> List<Text> {
-  tab.click("Reports")
-  tab.click("Unnamed assembler")
-  (serials, statuses) = (serials_in_report(tab), unit_column(tab, "Status"))
-  tab.click("Observe")
-  List.filled_by(serials.size, unit => "{serials[unit]}: {statuses[unit]}")
-}
 
 test "each serial stays with its unit through Undo, Redo and corrections" {
   tab = open_tab("/")

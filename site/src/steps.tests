@@ -109,6 +109,15 @@ pub fn serials_in_report(tab: BrowserTab) -> List<Text> {
   List.filled_by(tab.count(css(".serial")), unit => tab.value("Serial of unit {unit + 1}"))
 }
 
+// Each unit's serial and status. Looking at the report this way leaves the pad's Undo as it is.
+pub fn units(tab: BrowserTab) -> List<Text> {
+  tab.click("Reports")
+  tab.click("Unnamed assembler")
+  (serials, statuses) = (serials_in_report(tab), unit_column(tab, "Status"))
+  tab.click("Observe")
+  List.filled_by(serials.size, unit => "{serials[unit]}: {statuses[unit]}")
+}
+
 // The fields in one column of the CSV that the open report downloads.
 pub fn downloaded(tab: BrowserTab, column: Str) -> List<Text> {
   tab.click("Download steps")

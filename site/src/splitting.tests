@@ -1,0 +1,91 @@
+// Putting a "Next unit" into a unit that has a serial.
+import test_tabs { BrowserTab, css, open_tab, role }
+import ./steps { add_before, correct, left, logged, unit_on_pad, units }
+
+with test_tabs
+
+// The question that's being asked, and then its answers.
+fn question(tab: BrowserTab) -> List<Text> { tab.texts(css("dialog :is(h2, button)")) }
+
+fn answer(tab: BrowserTab, unit: Int) { tab.click(role(:button, "Unit {unit}")) }
+
+// The second device has the serial SN-2, and its "Next unit" is being put in.
+fn asking_pad() -> BrowserTab {
+  tab = open_tab("/")
+  left(tab, ["Device", "Cart", "Device"])
+  tab.type("Serial", "SN-2")
+  add_before(tab, 2)
+  if each(false, true) { tab.click("Next unit") } else { tab.press("n") }
+  expect question(tab) == ["Which unit is SN-2?", "Unit 1", "Unit 2", "Cancel"]
+  tab
+}
+
+test "the serial goes to the later part if she says so, and stays there through Undo and Redo" {
+  tab = asking_pad()
+  answer(tab, 2)
+  expect tab.value("Serial") == "SN-2" and not tab.is_focused("Serial")
+  tab.type("Serial", "SN-9")
+  tab.click("Undo")
+  expect unit_on_pad(tab) == ["Unit 1", "Hold"] and tab.value("Serial") == "SN-9"
+  tab.click("Redo")
+  expect question(tab).is_empty() and units(tab) == [": Not reached", "SN-9: Hold"]
+  tab.click("Finish and see the report")
+  expect tab.texts(css(".holds")) == ["Hold 1 of 2 units: 2."]
+}
+
+test "the serial stays on the earlier part if she says so" {
+  tab = asking_pad()
+  answer(tab, 1)
+  expect units(tab) == ["SN-2: Not reached", ": Hold"]
+}
+
+test "Cancel or Escape adds nothing, and the pad keeps waiting" {
+  tab = asking_pad()
+  if each(false, true) {
+    tab.click(css("dialog button", text: "Cancel"))
+  } else {
+    tab.press("escape")
+  }
+
+  expect question(tab).is_empty() and logged(tab).size == 3 and tab.is_visible("Adding before")
+  tab.click("Next unit")
+  answer(tab, 2)
+  expect logged(tab)[1] == "Unit 2 began" and not tab.is_visible("Adding before")
+}
+
+test "a Next unit that was tapped too early is put right without losing a serial" {
+  tab = open_tab("/")
+  tab.type("Serial", "SN-1")
+  left(tab, ["Device", "Next unit"])
+  tab.type("Serial", "SN-2")
+  left(tab, ["Pouch", "Cart", "Device"])
+  at_first = logged(tab)
+  add_before(tab, 4)
+  tab.click("Next unit")
+  expect question(tab) == ["Which unit is SN-2?", "Unit 2", "Unit 3", "Cancel"]
+  answer(tab, 3)
+  correct(tab, 2, "Remove this step")
+  expect units(tab) == ["SN-1: Not reached", "SN-2: Hold"]
+  for _ in 0..2 { tab.click("Undo") }
+  expect logged(tab) == at_first and units(tab) == ["SN-1: Not reached", "SN-2: Hold"]
+}
+
+test "nothing is asked of a unit that has no serial" {
+  tab = open_tab("/")
+  if each(false, true) { tab.type("Serial", " ") }
+  left(tab, ["Cart"])
+  for key in ["n", "b"] { tab.press(key) }
+  add_before(tab, 1)
+  tab.click("Next unit")
+  expect question(tab).is_empty() and unit_on_pad(tab) == ["Unit 3"]
+}
+
+test "the question follows another tab's typing, and goes when that tab changes the steps" {
+  (tab, other) = (asking_pad(), open_tab("/"))
+  other.type("Serial", "SN-3")
+  expect question(tab)[0] == "Which unit is SN-3?"
+  correct(other, 1, "Remove this step")
+  expect question(tab).is_empty() and not tab.is_visible("Adding before") and logged(tab).size == 2
+  add_before(tab, 1)
+  expect question(tab).is_empty()
+}
