@@ -1,6 +1,8 @@
 // Putting a "Next unit" into a unit that has a serial.
 import test_tabs { BrowserTab, css, open_tab, role }
-import ./steps { add_before, correct, left, logged, unit_on_pad, units }
+import ./steps {
+  add_before, correct, left, logged, pad_with, serials_in_report, unit_on_pad, units,
+}
 
 with test_tabs
 
@@ -88,4 +90,36 @@ test "the question follows another tab's typing, and goes when that tab changes 
   expect question(tab).is_empty() and not tab.is_visible("Adding before") and logged(tab).size == 2
   add_before(tab, 1)
   expect question(tab).is_empty()
+}
+
+// Types over any of the serials that are given, and then reads them all.
+fn serials(tab: BrowserTab, typed: [(Int, Str)] = []) -> List<Text> {
+  for link in ["Reports", "Unnamed assembler"] { tab.click(link) }
+  for (unit, serial) in typed { tab.type("Serial of unit {unit}", serial) }
+  found = serials_in_report(tab)
+  tab.click("Observe")
+  found
+}
+
+test "wherever a unit is split, its serial is on the part that she means and on no other" {
+  tab = pad_with([:join, :join, :next_unit, :next_unit, :join])
+  at_first = serials(tab, typed: [(1, "A"), (2, "B"), (3, "C")])
+  (step, unit) = each((1, 1), (2, 1), (3, 1), (4, 2), (5, 3))
+  (meant, other) = each((unit, unit + 1), (unit + 1, unit))
+  add_before(tab, step)
+  tab.click("Next unit")
+  if not question(tab).is_empty() { answer(tab, meant) }
+  var split = copy at_first
+  split.insert(other - 1, "")
+  expect serials(tab) == split
+
+  retyped = serials(tab, typed: [(meant, "Meant"), (other, "Other")])
+  var whole = copy at_first
+  whole[unit - 1] = "Meant"
+  for _ in 0..2 {
+    tab.click("Undo")
+    expect serials(tab) == whole
+    tab.click("Redo")
+    expect serials(tab) == retyped
+  }
 }
