@@ -41,6 +41,7 @@ To run it, with Node 22.15 or later:
   release it.
 - "Next unit" gives the same counts, misses and products as replacing its products one by one.
 - No correction, Undo or Redo puts a serial on another unit, except by joining two.
+- When a unit is split, its serial stays with the part that was chosen, through any Undo and Redo.
 - A record with a step put in has the same findings as one that was tapped in that order.
 - Putting a step in changes no other step's time or order, nor the observation's start or length.
 - Keys that are pressed in a field never record a step, and keys that are pressed outside one never
@@ -141,11 +142,13 @@ The brief leaves these open, and the owner has settled them:
 - **While it waits, the pad says "Adding before",** and the log marks the place. Choosing a hand or
   "Wipe or replace" doesn't end the wait, and nor does a refused tap. Cancel, Escape, Undo, Redo, any
   other change to the steps, or leaving the pad ends it and adds nothing.
-
-That ticket left these open, and the owner hasn't seen them yet:
-
-- **A "Next unit" that's put in splits a unit, and the earlier part keeps the serial.** The new unit's
-  is blank, and each later unit keeps its own under its new number.
+- **A "Next unit" that's put in splits a unit.** If that has a serial, the pad asks "Which unit is
+  SN-2?", and offers the two parts by their new numbers. The other part's serial is blank, and each
+  later unit keeps its own under its new number. Cancel or Escape adds nothing, and the pad keeps
+  waiting. The question opens on Cancel, so that a stray Enter doesn't answer it.
+- **One Undo gives back the one unit,** with the chosen part's serial as it then reads. The other
+  part's comes back with Redo, which doesn't ask again. Where nothing was asked, the earlier part
+  counts as chosen, even for a serial that's typed between the Undo and the Redo.
 - **What changes no step doesn't end the wait:** typing, swapping sides or taking the new rules. Another
   tab ends it only by changing the steps, or which observation is on the pad. Escape in a menu or a
   dialog only closes that. The keys for Undo and Redo end it even with nothing to take back or redo.
@@ -243,7 +246,7 @@ so a slip in the code can't change it. Read it to see just what's promised.
   of a record that was tapped in that order (`putting_in_is_as_tapping`).
 - A record has one serial for each unit, and a new unit's is blank. Putting a step in or correcting one
   leaves each serial on its unit, with two exceptions. Two units that are joined keep only one serial.
-  A unit that's split keeps its serial on the earlier part, even if it was typed for the later device.
+  A unit that's split has its serial on the part that was chosen, and a blank one on the other.
 - Undo and Redo leave each serial on its unit, once they know which units the change joined or put in
   (`undo_to` and `redo_to`). Keeping track of that, in edits.stet, is only tested.
 - A serial is marked as repeated exactly when it isn't blank and another unit's matches (`repeats`).
@@ -287,6 +290,7 @@ so a slip in the code can't change it. Read it to see just what's promised.
 - That serials stay on their units through any run of additions, corrections, typing, Undo and Redo.
   Generated runs are compared with a model that follows each device (edits.tests).
 - That the pad puts a step before the one that was chosen, and what ends its wait (putting_in.tests).
+  That it asks before splitting a unit that has a serial, and acts on the answer (splitting.tests).
 - Whether a key goes to a field or to the pad. Generated runs of keys and taps are compared with a
   model of the steps, the fields and the cursor (typing.tests). That no Undo or Redo key changes a
   field that the cursor isn't in (undo_keys.tests).

@@ -2,7 +2,7 @@
 import storage
 import ./rules/acts { Act, Hand, unit_after }
 import ./rules/findings { Findings }
-import ./rules/observation { Record }
+import ./rules/observation { Part, Record }
 import ./rules/serials
 import ./rules/site_rules { Spot }
 import ./rules/units
@@ -39,8 +39,8 @@ pub fn choose(next: Choice) {
   @refusal = none
 }
 
-pub fn record(acts: [Act]) {
-  saved.record(acts)
+pub fn record(acts: [Act], keeper: Part? = none) {
+  saved.record(acts, keeper: keeper)
   choose(if @choice == :renewal { :nothing } else { @choice })
 }
 

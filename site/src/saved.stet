@@ -5,7 +5,8 @@ import ./archive
 import ./rules/acts { Act }
 import ./rules/edits { Edits }
 import ./rules/example { example }
-import ./rules/observation { Correction, Entry, Observation }
+import ./rules/observation { Correction, Entry, Observation, Part }
+import ./rules/serials
 import ./rules/site_rules { SiteRules, Spot, Thing }
 
 live site = storage.slot("site-rules", SiteRules())
@@ -18,6 +19,9 @@ var history = Edits()
 data Wait { step: Size, pad_id: Text?, entries: List<Entry>? }
 
 var wait: Wait? = none
+
+// Whether, in that wait, a "Next unit" is held back until she says which part keeps the serial.
+var is_asking = false
 
 // Whether the latest change on the pad, counting typing, was a "Next unit" at the record's end.
 pub var is_unit_just_begun = false
@@ -37,6 +41,18 @@ pub live pad_id: Text? = @observations.keys()
   .max_by(id => @observations.get(id)?.created.ms() else 0)
 
 pub live on_pad: Observation? = if @pad_id is some(id) { @observations.get(id) } else { none }
+
+pub data Split { unit: Size, serial: Text }
+
+pub live split_in_question: Split? = if @is_asking { serial_to_split() } else { none }
+
+// The unit in which the pad is waiting to put a step, if it has a serial.
+fn serial_to_split() -> Split? {
+  (step, observation) = (try @adding_before, try @on_pad)
+  unit = observation.record.unit_before(step)
+  serial = observation.record.serials[unit]
+  if serials.is_blank(serial) { none } else { Split { unit, serial } }
+}
 
 // Fails with a BadName, which is judged against the newest rules that any tab has saved.
 pub fn set_thing(spot: Spot, thing: Thing) { @site.change(it => it.set(spot, copy thing)) }
@@ -107,10 +123,14 @@ pub fn reopen(id: Str) {
   archive.change(id, it => it.is_finished = false)
 }
 
-// Undo takes these back as one.
-pub fn record(acts: [Act]) {
+// Undo takes these back as one. If they would split a unit that has a serial, nothing is recorded
+// without a `keeper`, and the pad asks for one.
+pub fn record(acts: [Act], keeper: Part? = none) {
+  @is_asking = keeper is none and acts.has(:next_unit) and serial_to_split() is not none
+  if @is_asking { return }
+
   if @wait.take()?.step is some(step) {
-    change_pad(it => @history.put_in(edit it, step, acts))
+    change_pad(it => @history.put_in(edit it, step, acts, keeper else :earlier))
   } else {
     now = Clock.now()
     change_pad(it => @history.add(edit it, acts, now))
@@ -118,7 +138,9 @@ pub fn record(acts: [Act]) {
   }
 }
 
-pub fn add_before(step: Size) { @wait = wait_before(step) }
+pub fn stop_asking() { @is_asking = false }
+
+pub fn add_before(step: Size) { (@wait, @is_asking) = (wait_before(step), false) }
 
 fn wait_before(step: Size) -> Wait {
   Wait { step, pad_id: @pad_id, entries: @on_pad?.record.entries }

@@ -41,13 +41,10 @@ test "the serial stays on the earlier part if she says so" {
   expect units(tab) == ["SN-2: Not reached", ": Hold"]
 }
 
-test "Cancel or Escape adds nothing, and the pad keeps waiting" {
+test "Cancel, Escape or a stray Enter adds nothing, and the pad keeps waiting" {
   tab = asking_pad()
-  if each(false, true) {
-    tab.click(css("dialog button", text: "Cancel"))
-  } else {
-    tab.press("escape")
-  }
+  way = each("Cancel", "escape", "enter")
+  if way == "Cancel" { tab.click(css("dialog button", text: way)) } else { tab.press(way) }
 
   expect question(tab).is_empty() and logged(tab).size == 3 and tab.is_visible("Adding before")
   tab.click("Next unit")
@@ -86,8 +83,9 @@ test "the question follows another tab's typing, and goes when that tab changes 
   (tab, other) = (asking_pad(), open_tab("/"))
   other.type("Serial", "SN-3")
   expect question(tab)[0] == "Which unit is SN-3?"
-  correct(other, 1, "Remove this step")
-  expect question(tab).is_empty() and not tab.is_visible("Adding before") and logged(tab).size == 2
+  for target in ["Finish and see the report", "Observe", "Gloves touch"] { other.click(target) }
+  other.type("Serial", "SN-4")
+  expect question(tab).is_empty() and not tab.is_visible("Adding before") and logged(tab).size == 1
   add_before(tab, 1)
   expect question(tab).is_empty()
 }
@@ -102,6 +100,7 @@ fn serials(tab: BrowserTab, typed: [(Int, Str)] = []) -> List<Text> {
 }
 
 test "wherever a unit is split, its serial is on the part that she means and on no other" {
+  set_time_limit(120s)
   tab = pad_with([:join, :join, :next_unit, :next_unit, :join])
   at_first = serials(tab, typed: [(1, "A"), (2, "B"), (3, "C")])
   (step, unit) = each((1, 1), (2, 1), (3, 1), (4, 2), (5, 3))

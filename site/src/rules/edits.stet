@@ -1,7 +1,7 @@
 // The changes to an observation that Undo can take back. Typing a serial isn't one of them.
 import extra/undo
 import ./acts { Act }
-import ./observation { Correction, Observation, Record, Renumbering }
+import ./observation { Correction, Observation, Part, Record, Renumbering }
 import ./site_rules { SiteRules }
 
 // All that an observation's findings rest on. `renumbering` is from the change that made this
@@ -22,9 +22,15 @@ pub fn Edits.add(edit self, edit observation: Observation, acts: [Act], now: Mom
 }
 
 // Undo takes these back as one too.
-pub fn Edits.put_in(edit self, edit observation: Observation, step: Size, acts: [Act]) {
-  first = observation.record.next_unit_at(step)
-  @change(edit observation, :put_in(first), it => it.record.put_in(step, acts))
+pub fn Edits.put_in(
+  edit self,
+  edit observation: Observation,
+  step: Size,
+  acts: [Act],
+  keeper: Part,
+) {
+  first = observation.record.first_new_unit(step, keeper)
+  @change(edit observation, :put_in(first), it => it.record.put_in(step, acts, keeper))
 }
 
 pub fn Edits.correct(edit self, edit observation: Observation, step: Size, correction: Correction) {

@@ -56,7 +56,7 @@ test "a serial doesn't pass to the unit before an undone one, or to a new one in
 
 test "Undo takes a unit that was put in away with its serial, and Redo brings both back" {
   var (edits, it) = with_units(["", "C", "D"])
-  edits.put_in(edit it, 0, [:next_unit])
+  edits.put_in(edit it, 0, [:next_unit], :earlier)
   it.record.set_serial(1, "B")
   it.record.set_serial(2, "C2")
   edits.undo(edit it)
@@ -69,7 +69,7 @@ test "Undo takes a unit that was put in away with its serial, and Redo brings bo
 type Deed =
   | touch
   | next_unit
-  | put_in(u8, is_unit: Bool)
+  | put_in(u8, is_unit: Bool, keeper: Part)
   | type_on(u8)
   | erase(u8)
   | correct(u8, Correction)
@@ -104,12 +104,15 @@ test "no change, Undo or Redo puts a serial on a unit that it wasn't typed for" 
         units.push([now])
         model.change(units)
       }
-      :put_in(_, _) if before.entries.is_empty() => {}
-      :put_in(n, is_unit) => {
+      :put_in(_, _, _) if before.entries.is_empty() => {}
+      :put_in(n, is_unit, keeper) => {
         step = n % before.entries.size
-        edits.put_in(edit it, step, [if is_unit { :next_unit } else { :join }])
+        edits.put_in(edit it, step, [if is_unit { :next_unit } else { :join }], keeper)
         split = before.acts()[..step].count(act => act == :next_unit)
-        if is_unit { units.insert(split + 1, [now]) }
+        if is_unit {
+          units.insert(if keeper == :earlier { split + 1 } else { split }, [now])
+        }
+
         model.change(units)
       }
       :type_on(n) => {

@@ -36,9 +36,12 @@ pub fn Record.add(edit self, act: Act, now: Moment) {
   if act == :next_unit { @serials.push("") }
 }
 
+// One side of a unit that has been split.
+pub type Part = earlier | later
+
 // Puts steps in just before this one, at its time. A "Next unit" splits the unit that it falls in,
-// and the earlier part keeps the serial.
-pub fn Record.put_in(edit self, step: Size, added: [Act]) {
+// and `keeper` is the part that keeps the serial.
+pub fn Record.put_in(edit self, step: Size, added: [Act], keeper: Part) {
   require step < @entries.size
 
   // Every other step keeps its time and its order, so the start and the length stay too.
@@ -51,19 +54,39 @@ pub fn Record.put_in(edit self, step: Size, added: [Act]) {
   claim every index, act in added { @entries[step + index] == Entry { at: before[step].at, act } }
   claim @entries[0].at == before[0].at and @length() == old @length()
 
-  claim are_put_in(old @serials, old @next_unit_at(step), unit_after(added), @serials)
+  // The part that was chosen has the serial, the other's is blank, and every other unit keeps its
+  // own.
+  spec split = before[..step].count(entry => entry.act == :next_unit)
+  spec count = unit_after(added)
+  claim @serials[if keeper == :earlier { split } else { split + count }] == old @serials[split]
+  claim are_put_in(
+    old @serials,
+    if keeper == :earlier { split + 1 } else { split },
+    count,
+    @serials,
+  )
 
-  (at, first) = (@entries[step].at, @next_unit_at(step))
+  (at, first) = (@entries[step].at, @first_new_unit(step, keeper))
   @entries = @entries[..step] + added.map(act => Entry { at, act }) + @entries[step..]
   @serials = @serials[..first] + List<Text>.filled(unit_after(added), "") + @serials[first..]
 }
 
-// The unit that a "Next unit" would begin, if it were put in before this step.
-pub fn Record.next_unit_at(self, step: Size) -> Size {
+// The unit that a "Next unit" would split, if it were put in before this step.
+pub fn Record.unit_before(self, step: Size) -> Size {
   require step < @entries.size
-  claim result == 1 + @entries[..step].count(entry => entry.act == :next_unit)
+  claim result == @entries[..step].count(entry => entry.act == :next_unit)
 
-  1 + unit_after(@acts()[..step])
+  unit_after(@acts()[..step])
+}
+
+// The part that keeps the serial counts as the unit that was there, and the other as new.
+pub fn Record.first_new_unit(self, step: Size, keeper: Part) -> Size {
+  require step < @entries.size
+
+  match keeper {
+    :earlier => @unit_before(step) + 1
+    :later => @unit_before(step)
+  }
 }
 
 pub fn Record.set_serial(edit self, unit: Size, serial: Str) {
@@ -273,6 +296,7 @@ pub proof fn putting_in_is_as_tapping(
   it: Observation,
   step: Size,
   added: [Act],
+  keeper: Part,
   tapped: Observation,
 ) {
   spec acts = it.record.acts()
@@ -281,14 +305,14 @@ pub proof fn putting_in_is_as_tapping(
   require identical(tapped.rules, it.rules)
   require tapped.record.acts() == acts[..step] + added + acts[step..]
 
-  claim with_put_in(it, step, added).findings() == tapped.findings()
+  claim with_put_in(it, step, added, keeper).findings() == tapped.findings()
 
-  prove with_put_in(it, step, added).record.acts() == tapped.record.acts()
+  prove with_put_in(it, step, added, keeper).record.acts() == tapped.record.acts()
 }
 
-fn with_put_in(take it: Observation, step: Size, added: [Act]) -> Observation {
+fn with_put_in(take it: Observation, step: Size, added: [Act], keeper: Part) -> Observation {
   require step < it.record.entries.size
 
-  it.record.put_in(step, added)
+  it.record.put_in(step, added, keeper)
   it
 }

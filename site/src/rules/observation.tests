@@ -56,18 +56,24 @@ test "a saved record can't be read unless it has a serial for each unit" {
 test "steps that are put in take the time of the one that they go before" {
   var record = Record()
   for step, act in [Act.touch(:left, :cart), Act.join] { record.add(act, second(10 * step)) }
-  record.put_in(1, [:clean(:left), :clean(:right)])
-  record.put_in(0, [:renew(:driver)])
+  record.put_in(1, [:clean(:left), :clean(:right)], :earlier)
+  record.put_in(0, [:renew(:driver)], :earlier)
   expect record.acts()
     == [:renew(:driver), :touch(:left, :cart), :clean(:left), :clean(:right), :join]
   expect record.entries.map(entry => entry.at) == [0, 0, 10, 10, 10].map(n => second(n))
 }
 
-test "a unit that's put in has a blank serial, and every other unit keeps its own" {
-  (step, expected) = each((0, "A,,B,C"), (1, "A,,B,C"), (2, "A,B,,C"), (3, "A,B,C,"))
+test "a split unit's serial is on the chosen part alone, and every other unit keeps its own" {
+  (step, if_earlier, if_later) = each(
+    (0, "A,,B,C", ",A,B,C"),
+    (1, "A,,B,C", ",A,B,C"),
+    (2, "A,B,,C", "A,,B,C"),
+    (3, "A,B,C,", "A,B,,C"),
+  )
+  (keeper, expected) = each((Part.earlier, if_earlier), (Part.later, if_later))
   var record = Record()
   for act in [Act.join, Act.next_unit, Act.next_unit, Act.join] { record.add(act, second(0)) }
   for unit, serial in ["A", "B", "C"] { record.set_serial(unit, serial) }
-  record.put_in(step, [:next_unit])
+  record.put_in(step, [:next_unit], keeper)
   expect record.serials.join(",") == expected
 }

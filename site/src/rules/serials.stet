@@ -38,7 +38,7 @@ pub fn join(edit serials: List<Text>, later: Size) {
 // Whether `after` has `count` new units from `first` on, with blank serials, and every other serial
 // on the unit that it was on.
 pub spec fn are_put_in(before: [Text], first: Int, count: Int, after: [Text]) -> Bool {
-  0 < first <= before.size
+  0 <= first <= before.size
     and count >= 0
     and after.size == before.size + count
     and every unit, serial in after {

@@ -9,6 +9,7 @@ import ./figures { Figures }
 import ./gloves { Gloves }
 import ./keys
 import ./rules_screen { UnreadableRules }
+import ./split_dialog { SplitDialog }
 import ./step_log { StepLog }
 import ./unit_bar { UnitBar }
 
@@ -44,6 +45,7 @@ pub view ObserveScreen() {
       </button>
     </aside>
     <keys.KeysHelp/>
+    if saved.split_in_question is some(split) { <SplitDialog split={split}/> }
   </main>
 }
 

@@ -1,0 +1,2 @@
+h2 { overflow-wrap: anywhere; }
+button { min-height: 44px; }
