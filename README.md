@@ -248,7 +248,9 @@ so a slip in the code can't change it. Read it to see just what's promised.
   leaves each serial on its unit, with two exceptions. Two units that are joined keep only one serial.
   A unit that's split has its serial on the part that was chosen, and a blank one on the other.
 - Undo and Redo leave each serial on its unit, once they know which units the change joined or put in
-  (`undo_to` and `redo_to`). Keeping track of that, in edits.stet, is only tested.
+  (`undo_to` and `redo_to`). For a split, they pass the serial between the whole unit and the part that
+  was chosen (`a_serial_stays_with_its_part`). Keeping track of the changes, in edits.stet, is only
+  tested.
 - A serial is marked as repeated exactly when it isn't blank and another unit's matches (`repeats`).
 - The form refuses a name exactly when it's too long, is blank, or is another thing's or a glove's
   (`SiteRules.set`). A rules file with such a name is never taken on (`saved.replace_rules`). Under rules

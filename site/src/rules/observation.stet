@@ -316,3 +316,29 @@ fn with_put_in(take it: Observation, step: Size, added: [Act], keeper: Part) -> 
   it.record.put_in(step, added, keeper)
   it
 }
+
+// Undo gives the whole unit the chosen part's serial, and Redo gives that part the whole unit's,
+// whatever has been typed on either record meanwhile.
+pub proof fn a_serial_stays_with_its_part(whole: Record, step: Size, keeper: Part, parted: Record) {
+  require step < whole.entries.size and parted.serials.size == whole.serials.size + 1
+
+  spec unit = whole.unit_before(step)
+  spec chosen = if keeper == :earlier { unit } else { unit + 1 }
+  spec first = whole.first_new_unit(step, keeper)
+  claim split_undone(parted, whole, first).serials[unit] == parted.serials[chosen]
+  claim split_redone(whole, parted, first).serials[chosen] == whole.serials[unit]
+}
+
+fn split_undone(take parted: Record, whole: Record, first: Size) -> Record {
+  require first <= whole.serials.size <= parted.serials.size
+
+  parted.undo_to(whole, :put_in(first))
+  parted
+}
+
+fn split_redone(take whole: Record, parted: Record, first: Size) -> Record {
+  require first <= whole.serials.size <= parted.serials.size
+
+  whole.redo_to(parted, :put_in(first))
+  whole
+}
