@@ -27,6 +27,7 @@ test "a report that can't be read isn't said to be gone" {
   tab.click("Reports")
   expect tab.texts(css(".alert")) == ["1 report is saved in this browser, but can't be read."]
   expect not tab.has_text(css("main"), "There are no reports yet")
+  expect not tab.has_text(css("main"), "Nothing here")
 }
 
 test "the example doesn't take the place of one that can't be read" {
