@@ -25,7 +25,7 @@ coaching aid that follows *possible* contamination, and isn't a validated qualit
 To run it, with Node 22.15 or later:
 
     stet run --watch    # serves it at http://127.0.0.1:8080
-    stet test
+    stet test --scripts # needs Chromium
     stet prove
     stet release        # writes site/dist, to serve at the top of any static site
 
@@ -36,6 +36,7 @@ To run it, with Node 22.15 or later:
 - Each missed cleaning is counted once, however many later touches it affects.
 - Moving a step never changes another step's time, and times never run backward.
 - No report is lost unless the trainer says yes to deleting that very report.
+- The page never says that there are no reports, or that one was deleted, when it couldn't read them.
 - A saved report opens with the same counts, misses and products as before.
 - A unit that contamination may have reached is always held, and no step after its end can hold or
   release it.
@@ -79,6 +80,8 @@ The brief leaves these open, and the owner has settled them:
 - **Reports live only in this browser.** There's no backup for now: the browser may clear them, and a
   CSV can't be loaded back. A browser that's killed can also lose the last minute of edits to the
   site's rules.
+- **If the browser's storage won't open,** the pad, Reports and a report's address say "Your saved
+  reports can't be read just now. Try reloading." The pad still takes steps, but they may not be saved.
 - **An observation keeps the rules that it began with,** until the trainer asks for the new ones on
   the pad, which Undo can take back. Reopening one finishes whichever was on the pad.
 - **Each thing has its own name,** of at most 24 characters as a browser counts them. It has to
@@ -303,6 +306,8 @@ so a slip in the code can't change it. Read it to see just what's promised.
   that size, with 86 misses, a tap took about 0.1 s and the report about 3 s in headless Chromium.
   At 3,000 steps a tap took over a second. With 200 units in 600 steps, a tap took under 0.1 s, and a
   letter of a serial in the report about 0.15 s.
+- What the page says while the browser's storage refuses, and that it overwrites no report then. A
+  page test can't make it refuse, so a script drives the built page (test/refused_storage.mjs).
 - That a report of 200 units prints whole. The test applies the print styles, but makes no sheets.
 - That names are whole and don't overlap. Page tests give every thing the longest name, on screens
   from 360 by 740 to 1180 by 820, in the fonts that Chromium has.

@@ -11,7 +11,10 @@ pub live all = @store.all
 pub live unreadable_ids = @store.unreadable
 pub live is_loading = @store.is_loading
 
-// If there's an observation with this id already, even one that can't be read, it's left as it is.
+// Whether the browser refused to be read, so that it may have observations that aren't known here.
+pub live is_unavailable = @store.is_unavailable
+
+// If an observation is known to have this id, even one that can't be read, it's left as it is.
 pub fn add(id: Str, take observation: Observation) {
   if not @all.has(id) and not @unreadable_ids.has(id) { @store.set(id, observation) }
 }

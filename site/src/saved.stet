@@ -30,6 +30,7 @@ pub live rules = @site.value
 pub live observations = archive.all
 pub live are_rules_unreadable = @site.is_unreadable
 pub live unreadable_ids = archive.unreadable_ids
+pub live are_reports_unavailable = archive.is_unavailable
 pub live is_loading = archive.is_loading
 pub live can_undo = @history.can_undo()
 pub live can_redo = @history.can_redo()
@@ -98,9 +99,10 @@ pub fn delete(id: Str) {
   archive.remove(id)
 }
 
-// Gives the example's id. If it's there already, it's left as it is, with any notes.
+// Gives the example's id. If it's there already, it's left as it is, with any notes. While that
+// can't be known, it gets an id of its own.
 pub fn add_example() -> Text {
-  var id = "example"
+  var id: Text = if @are_reports_unavailable { page.uuid() } else { "example" }
   while @unreadable_ids.has(id) { id.add("-again") }
   archive.add(id, example(Clock.now()))
   id

@@ -59,17 +59,13 @@ pub view HistoryScreen() {
         <h1>"Reports"</h1><p>"They live only in this browser, and are never sent anywhere."</p>
       </hgroup>
     </header>
+    <UnavailableReports/>
     if not saved.unreadable_ids.is_empty() {
       <p class="alert warning">
         "{saved.unreadable_ids.size.with_noun("report is", "reports are")} saved in this browser, but can't be read."
       </p>
     }
-    if @rows.is_empty() and saved.unreadable_ids.is_empty() {
-      <div class="empty">
-        <p>"There are no reports yet. Each observation that you make is listed here."</p>
-        <ExampleButton/>
-      </div>
-    } else {
+    if not @rows.is_empty() {
       <DataTable table={@table} label="Reports">
         view cell(row, field) {
           match field {
@@ -85,8 +81,21 @@ pub view HistoryScreen() {
           }
         }
       </DataTable>
+    } else if saved.unreadable_ids.is_empty() and not saved.are_reports_unavailable {
+      <div class="empty">
+        <p>"There are no reports yet. Each observation that you make is listed here."</p>
+        <ExampleButton/>
+      </div>
     }
   </main>
+}
+
+pub view UnavailableReports() {
+  if saved.are_reports_unavailable {
+    <p class="alert warning" role="alert">
+      "Your saved reports can't be read just now. Try reloading."
+    </p>
+  }
 }
 
 view DeleteButton(row: Row) {

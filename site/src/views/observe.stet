@@ -7,6 +7,7 @@ import ../wording
 import ./bench { Bench }
 import ./figures { Figures }
 import ./gloves { Gloves }
+import ./history { UnavailableReports }
 import ./keys
 import ./rules_screen { UnreadableRules }
 import ./split_dialog { SplitDialog }
@@ -23,6 +24,7 @@ pub view ObserveScreen() {
     <h1 class="sr-only">"Observe"</h1>
     <div class="pad">
       <div>
+        <UnavailableReports/>
         <Bar is_in_serial={@is_in_serial}/>
         <div aria-live="polite">
           if saved.adding_before is some(step) { <AddingBefore step={step}/> }

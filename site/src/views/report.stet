@@ -14,6 +14,7 @@ import ../spreadsheet
 import ../wording
 import ./concern { Concern }
 import ./figures { Figures }
+import ./history { UnavailableReports }
 import ./replay { Replay }
 import ./unit_table { UnitTable }
 
@@ -21,6 +22,9 @@ pub view ReportScreen(id: Text) {
   <main class="flow report">
     if saved.observations.get(id) is some(observation) {
       <Report id={id} observation={observation}/>
+    } else if saved.are_reports_unavailable {
+      <h1>"This report can't be read"</h1>
+      <UnavailableReports/>
     } else if saved.unreadable_ids.has(id) {
       <h1>"This report can't be read"</h1>
       <p>"It's damaged, or another version of the page saved it. It has been left as it is."</p>
