@@ -117,8 +117,11 @@ The brief leaves these open, and the owner has settled them:
   serial it replaced, or the earlier if both were blank. Redo joins them by their serials as they are
   then. A serial with nothing that shows is blank.
 - **The lot is typed on the pad,** or above a report's table of units.
-- **In the units' CSV, a lot or a serial that a spreadsheet would change,** such as 007, has a `'`
-  before it.
+- **In both CSVs, an assembler, station, lot or serial has a `'` before it** if a spreadsheet would run
+  it or change it as a number, such as 007 or 3-1. So does one that's just an English month and a
+  number, in either order and any case, such as JAN27 or 12 March. The month has to be in full or three
+  letters, with one space, hyphen or slash between, or nothing. Other words that a spreadsheet may take
+  for a date, such as SEPT27, 12-Mar-27 or a month in another language, get no `'`.
 - **On a phone, the pad hides the title bar,** so that "Next unit" takes no room from the bench.
 - **The timeline has an arrow on each side where there's more.** The words "Scroll for more" are
   beside it in browsers that have CSS's scroll-state queries, as Chromium does.
@@ -308,6 +311,7 @@ so a slip in the code can't change it. Read it to see just what's promised.
   letter of a serial in the report about 0.15 s.
 - What the page says while the browser's storage refuses, and that it overwrites no report then. A
   page test can't make it refuse, so a script drives the built page (test/refused_storage.mjs).
+- Which cells of a CSV get a `'` (spreadsheet.tests). No test opens one in a spreadsheet.
 - That a report of 200 units prints whole. The test applies the print styles, but makes no sheets.
 - That names are whole and don't overlap. Page tests give every thing the longest name, on screens
   from 360 by 740 to 1180 by 820, in the fonts that Chromium has.

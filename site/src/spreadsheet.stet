@@ -12,12 +12,13 @@ const byte_order_mark = "\u{feff}"
 pub fn steps_csv(observation: Observation) -> Text {
   findings = observation.findings()
   date = local_date(observation)
-  var out = csv.Writer.for_people(',')
+  (assembler, station) = (wording.assembler_name(observation), observation.station.trim())
+  var out = csv.Writer.for_people(',', columns: [format_for(assembler), format_for(station)])
   out.write_row(["Assembler", "Station", "Date", "Step", "Seconds", "Act", "Finding"])
   for step in 0..findings.acts.size {
     out.write_row([
-      wording.assembler_name(observation),
-      observation.station.trim(),
+      assembler,
+      station,
       "{date}",
       "{step + 1}",
       "{observation.record.elapsed(step).ms() / 1000}",
@@ -31,25 +32,60 @@ pub fn steps_csv(observation: Observation) -> Text {
 
 pub fn units_csv(observation: Observation) -> Text {
   date = local_date(observation)
-
-  // The lot and the serial are words, so that a spreadsheet doesn't turn 007 into 7.
-  var out =
-    csv.Writer.for_people(',', columns: [:general, :general, :general, :words, :general, :words])
-  out.write_row(["Assembler", "Station", "Date", "Lot", "Unit", "Serial", "Status", "Misses"])
+  (assembler, station) = (wording.assembler_name(observation), observation.station.trim())
+  lot = observation.lot.trim()
+  var out = row(["Assembler", "Station", "Date", "Lot", "Unit", "Serial", "Status", "Misses"], [])
   for index, unit in all_units(observation.findings()) {
-    out.write_row([
-      wording.assembler_name(observation),
-      observation.station.trim(),
-      "{date}",
-      observation.lot.trim(),
-      "{index + 1}",
-      observation.record.serials[index].trim(),
-      wording.status_title(unit.status),
-      wording.miss_numbers(unit.misses),
-    ])
+    serial = observation.record.serials[index].trim()
+    out.add(
+      row(
+        [
+          assembler,
+          station,
+          "{date}",
+          lot,
+          "{index + 1}",
+          serial,
+          wording.status_title(unit.status),
+          wording.miss_numbers(unit.misses),
+        ],
+        [
+          format_for(assembler),
+          format_for(station),
+          :general,
+          format_for(lot),
+          :general,
+          format_for(serial),
+        ],
+      )
+    )
   }
 
-  byte_order_mark + out.take_text()
+  byte_order_mark + out
+}
+
+// A writer's formats are fixed, and each serial needs its own.
+fn row(cells: [Text], take formats: List<csv.ColumnFormat>) -> Text {
+  var out = csv.Writer.for_people(',', columns: formats)
+  out.write_row(cells)
+  out.take_text()
+}
+
+// As words, 007 gets a ' and SN-8 doesn't, but MAR12 would be left to become a date.
+fn format_for(typed: Str) -> csv.ColumnFormat {
+  if is_month_and_number(typed.lower_ascii()) { :codes } else { :words }
+}
+
+const month_spellings =
+  time.month_names.flat_map(name => [name.lower_ascii(), name.first_bytes(3).lower_ascii()])
+
+fn is_month_and_number(text: Str) -> Bool {
+  month_spellings.any(month => ["", " ", "-", "/"].any(between => {
+    rest = text.strip_prefix("{month}{between}")
+      else text.strip_suffix("{between}{month}")
+      else return false
+    not rest.is_empty() and rest.bytes.all(byte => byte.is_digit())
+  }))
 }
 
 pub fn file_name(kind: Str, observation: Observation) -> Text {

@@ -42,7 +42,7 @@ test "a number that a spreadsheet would change, or a formula, gets one ' in all 
 test "nothing gets a ' for only being near a month and a number" {
   for typed in [
     "12", "May", "Mar-", "MARK12", "SEPT27", "AMAR12", "MAR12A", "A12MAR", "Mar.12", "Mar--12",
-    "Mar  12", "Ma12", "Mar 1 2", "May Li", "März 12", "é1", "Line 2",
+    "Mar  12", "Ma12", "Mar 1 2", "12-Mar-27", "May Li", "März 12", "é1", "Line 2",
   ] {
     expect cells_for(typed) == List.filled(6, "{typed}")
   }
