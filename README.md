@@ -301,7 +301,8 @@ so a slip in the code can't change it. Read it to see just what's promised.
   That it asks before splitting a unit that has a serial, and acts on the answer (splitting.tests).
 - Whether a key goes to a field or to the pad. Generated runs of keys and taps are compared with a
   model of the steps, the fields and the cursor (typing.tests). That no Undo or Redo key changes a
-  field that the cursor isn't in (undo_keys.tests).
+  field that the cursor isn't in (undo_keys.tests). That keys sent as fast as a scanner's all reach
+  Serial (test/scanner.mjs). No real scanner or on-screen keyboard has been tried.
 - The order in which sources and things are named, and that none is named twice. That a chain takes
   the earliest way to a thing, and that none is only the start of another. Which lanes a timeline has.
 - All else that's drawn, and the taps, keys, undo, saving and files. That an observation keeps its
