@@ -138,7 +138,6 @@ The brief leaves these open, and the owner has settled them:
 - **Enter in any of the pad's fields** keeps the text, records nothing and gives the keys back.
 - **A held Undo or Redo key counts as one press,** on every screen. Outside a field it changes no text.
   In a field, a press is the browser's own undo of the latest typing, but only if that was in this field.
-- **Undo goes back 100 changes.** An earlier step can still be removed from its menu.
 
 ### Putting a step in
 
@@ -162,6 +161,16 @@ The brief leaves these open, and the owner has settled them:
   takes its room from the bench, so the buttons below stay where they are.
 - **A unit is headed "Unit 3" wherever the report shows units as cards.** In the table, and on paper,
   it's still "3" under the heading "Unit".
+
+## Limits
+
+- **Undo goes back 100 changes.** An earlier step can still be removed from its menu.
+- **A long timeline prints in one strip,** so its marks can run together.
+- **The pad doesn't fit a phone on its side.**
+- **Erasing a report's only serial can hide its units until it's reopened** on the pad, and given one.
+- **New rules rescore a reopened report without asking,** at a tap on "Use the new rules for it". Once
+  it's finished again, Undo can't take that back.
+- **A blank Braille character (U+2800) passes as a name,** though it doesn't show.
 
 ## What's proved
 
