@@ -137,7 +137,8 @@ The brief leaves these open, and the owner has settled them:
   still held down when the cursor gets there types nothing.
 - **Enter in any of the pad's fields** keeps the text, records nothing and gives the keys back.
 - **A held Undo or Redo key counts as one press,** on every screen. Outside a field it changes no text.
-  In a field, a press is the browser's own undo of the latest typing, but only if that was in this field.
+  In a field, a press is the browser's own undo of the latest typing, but only if that was in the same
+  field.
 
 ### Putting a step in
 
@@ -319,8 +320,8 @@ so a slip in the code can't change it. Read it to see just what's promised.
   that size, with 86 misses, a tap took about 0.1 s and the report about 3 s in headless Chromium.
   At 3,000 steps a tap took over a second. With 200 units in 600 steps, a tap took under 0.1 s, and a
   letter of a serial in the report about 0.15 s.
-- What the page says while the browser's storage refuses, and that it overwrites no report then. A
-  page test can't make it refuse, so a script drives the built page (test/refused_storage.mjs).
+- What the page says while the browser's storage refuses, and that a saved example isn't overwritten
+  then. A page test can't make it refuse, so a script drives the built page (test/refused_storage.mjs).
 - Which cells of a CSV get a `'` (spreadsheet.tests). No test opens one in a spreadsheet.
 - That a report of 200 units prints whole. The test applies the print styles, but makes no sheets.
 - That names are whole and don't overlap. Page tests give every thing the longest name, on screens
