@@ -103,6 +103,27 @@ test "a step can be removed, and brought back" {
   expect logged(tab) == ["Left glove → Face"]
 }
 
+// Gives the number of clicks.
+fn click_until_disabled(tab: BrowserTab, button: Str) -> Int {
+  var clicks = 0
+  while not tab.is_disabled(button) {
+    tab.click(button)
+    clicks += 1
+  }
+
+  clicks
+}
+
+test "Undo goes back just 100 changes, and Redo brings them all back" {
+  set_time_limit(120s)
+  tab = open_tab("/")
+  left(tab, List.filled(105, "Device"))
+  expect click_until_disabled(tab, "Undo") == 100 and logged(tab).size == 5
+  expect click_until_disabled(tab, "Redo") == 100
+  tab.click("Finish and see the report")
+  expect tab.has_text(css("hgroup"), " 105 steps in ")
+}
+
 test "Undo can't erase what another tab recorded" {
   tab = open_tab("/")
   left(tab, ["Face"])

@@ -2,8 +2,8 @@
 import test_tabs { BrowserTab, css, open_tab, wait }
 import ./rules/acts { Act }
 import ./steps {
-  add_before, correct, figures, glove_states, left, logged, logged_times, pad_with, right,
-  serials_in_report, unit_on_pad,
+  add_before, contaminated, correct, figures, glove_states, left, logged, logged_times, pad_with,
+  right, serials_in_report, unit_on_pad,
 }
 
 with test_tabs
@@ -121,6 +121,15 @@ test "a unit that's put in renumbers the later ones, which keep their serials" {
   expect unit_on_pad(tab) == ["Unit 2"] and tab.value("Serial") == "SN-9"
   for target in ["Redo", "Finish and see the report"] { tab.click(target) }
   expect serials_in_report(tab) == ["", "", "SN-9"]
+}
+
+test "while the pad waits, the unit, the gloves and the bench still show the record's end" {
+  tab = pad_after(["Left glove", "Device", "Next unit", "Face", "Driver", "Device"])
+  add_before(tab, 1)
+  expect notice(tab) == ["Adding before Left glove → Device, at +0:00"]
+  expect unit_on_pad(tab) == ["Unit 2", "Hold"]
+  expect glove_states(tab) == ["Needs changing", "Clear"]
+  expect contaminated(tab) == ["Driver", "Device"]
 }
 
 fn waiting_pad() -> BrowserTab {

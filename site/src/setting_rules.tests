@@ -99,6 +99,19 @@ test "an observation in progress takes new rules only when it's asked to" {
   expect figures(tab) == ["0", "0", "0"] and not tab.is_visible("Use the new rules for it")
 }
 
+test "a touch still counts after its thing is taken off the pad" {
+  tab = open_tab("/")
+  left(tab, ["Phone", "Device"])
+  set_rule(tab, "Phone", "Show it on the pad")
+  tab.click("Observe")
+  expect tab.texts(css(".thing .name")).has("Phone")
+  tab.click("Use the new rules for it")
+  expect not tab.texts(css(".thing .name")).has("Phone")
+  expect logged(tab)[0] == "Left glove → Phone" and figures(tab) == ["1", "0", "1"]
+  tab.click("Finish and see the report")
+  expect tab.texts(css(".concern .node")) == ["Phone", "Left glove", "Device"]
+}
+
 test "starting over asks first" {
   tab = open_tab("/")
   set_rule(tab, "Face", "Clean gloves after")

@@ -1,7 +1,7 @@
 // Putting a "Next unit" into a unit that has a serial.
 import test_tabs { BrowserTab, css, open_tab, role }
 import ./steps {
-  add_before, correct, left, logged, pad_with, serials_in_report, unit_on_pad, units,
+  add_before, correct, figures, left, logged, pad_with, serials_in_report, unit_on_pad, units,
 }
 
 with test_tabs
@@ -77,6 +77,47 @@ test "nothing is asked of a unit that has no serial" {
   add_before(tab, 1)
   tab.click("Next unit")
   expect question(tab).is_empty() and unit_on_pad(tab) == ["Unit 3"]
+}
+
+test "Redo never asks, so a serial that's typed after the Undo goes to the earlier part" {
+  tab = open_tab("/")
+  left(tab, ["Device", "Cart", "Device"])
+  add_before(tab, 2)
+  for target in ["Next unit", "Undo"] { tab.click(target) }
+  tab.type("Serial", "SN-2")
+  tab.press("enter")
+  tab.click("Redo")
+  expect question(tab).is_empty() and units(tab) == ["SN-2: Not reached", ": Hold"]
+  tab.click("Finish and see the report")
+  expect tab.texts(css(".holds")) == ["Hold 1 of 2 units: 2."]
+}
+
+test "a question that's canceled doesn't come back for another step, or for a unit at the end" {
+  tab = open_tab("/")
+  left(tab, ["Cart", "Device"])
+  tab.type("Serial", "SN-2")
+  add_before(tab, 2)
+  for target in ["Next unit", css("dialog button", text: "Cancel"), "Clean left glove"] {
+    tab.click(target)
+  }
+
+  expect question(tab).is_empty() and not tab.is_visible("Adding before")
+  expect logged(tab)[1] == "Left glove cleaned" and figures(tab) == ["1", "1", "0"]
+  tab.click("Next unit")
+  expect question(tab).is_empty() and logged(tab)[3..] == ["Unit 2 began"]
+  expect tab.is_focused("Serial")
+  expect units(tab) == ["SN-2: Not reached", ": No product touched"]
+}
+
+test "asking the question ends a wipe and its refusal, as recording a step does" {
+  tab = pad_with([:join])
+  tab.type("Serial", "SN-2")
+  add_before(tab, 1)
+  for target in ["Wipe or replace", "Cart", "Next unit", css("dialog button", text: "Cancel")] {
+    tab.click(target)
+  }
+
+  expect tab.texts(css(".prompt")) == ["Tap a hand, and then the thing that it touches."]
 }
 
 test "the question follows another tab's typing, and goes when that tab changes the steps" {

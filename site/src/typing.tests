@@ -34,6 +34,21 @@ test "a serial that's typed or scanned straight after Next unit is the new unit'
   expect unit_column(tab, "Status") == ["Not reached", "Hold"]
 }
 
+test "a serial that was typed in the report also sends the cursor to the next unit's" {
+  tab = open_tab("/")
+  left(tab, ["Device", "Next unit", "Device", "Finish and see the report"])
+  tab.type("Serial of unit 2", "B2")
+  tab.click("Reopen on the pad")
+  tab.reload()
+  tab.press("n")
+  expect tab.is_focused("Serial") and prompt(tab) == serial_prompt
+  press_each(tab, "b3")
+  tab.press("enter")
+  expect logged(tab).size == 4
+  tab.click("Finish and see the report")
+  expect serials_in_report(tab) == ["", "B2", "b3"]
+}
+
 test "Enter in any field keeps the text, records nothing and gives the keys back" {
   tab = open_tab("/")
   right(tab, ["Cart"])

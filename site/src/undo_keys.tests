@@ -1,6 +1,6 @@
 // The browser has an Undo of its own, which takes back the latest typing in any field.
 import test_tabs { BrowserTab, css, open_tab }
-import ./steps { hold, left, logged, serials_in_report, unit_column }
+import ./steps { hold, left, logged, press_each, serials_in_report, unit_column }
 
 with test_tabs
 
@@ -38,6 +38,29 @@ test "a held Ctrl+Z in a new unit's Serial takes back only that step" {
   tab.press("n")
   hold(tab, "ctrl+z")
   expect logged(tab).size == 3 and typed(tab) == ["Dana", "L77", "SN1"]
+}
+
+test "once she has typed in another field, Ctrl+Z in a new unit's Serial does nothing" {
+  tab = open_tab("/")
+  tab.type("Serial", "A1")
+  tab.press("enter")
+  left(tab, ["Device"])
+  tab.press("n")
+  tab.click("Lot")
+  press_each(tab, "L7")
+  tab.click("Serial")
+  tab.press("ctrl+z")
+  expect logged(tab).size == 2 and typed(tab) == ["", "L7", ""]
+  for key in ["enter", "ctrl+z"] { tab.press(key) }
+  expect logged(tab).size == 1 and typed(tab) == ["", "L7", "A1"]
+}
+
+test "straight after Next unit, Ctrl+Z takes it back in Serial and in no other field" {
+  tab = open_tab("/")
+  tab.click("Next unit")
+  field = each("Assembler", "Station", "Lot", "Serial")
+  tab.press_in(field, "ctrl+z")
+  expect logged(tab).is_empty() == (field == "Serial")
 }
 
 // Leaves the browser with some typing to undo in a field, and some to redo.
