@@ -1,15 +1,8 @@
 // Codes that a spreadsheet would turn into numbers or dates.
-import csv
-import test_tabs { BrowserTab, open_tab }
+import test_tabs { open_tab }
+import ./helpers { download }
 
 with test_tabs
-
-// The rows below the heading.
-fn download(tab: BrowserTab, button: Str) -> List<List<Text>> {
-  tab.click(button)
-  file = tab.downloads().last() else panic("nothing was downloaded")
-  csv.rows(file.text(), ',')[1..]
-}
 
 test "both CSVs put a ' before the codes that need one, and before no others" {
   (assembler, station, lot, mark) =
@@ -25,7 +18,7 @@ test "both CSVs put a ' before the codes that need one, and before no others" {
   }
 
   tab.click("Finish and see the report")
-  (units, steps) = (download(tab, "Download units"), download(tab, "Download steps"))
+  (units, steps) = (download(tab, "units").rows[1..], download(tab, "steps").rows[1..])
   expect units.map(row => row[5])
     == ["'MAR12", "'sep-27", "'12 March", "'007", "12", "SN-8", "MARK12"]
   expect steps.size == 6 and units.all(row => row[3] == mark + lot)

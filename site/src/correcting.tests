@@ -1,6 +1,6 @@
 import test_tabs { BrowserTab, css, open_tab, wait }
-import ./steps {
-  add_before, contaminated, correct, downloaded, figures, left, logged, logged_times, right,
+import ./helpers {
+  add_before, contaminated, correct, download, figures, left, logged, logged_times, right,
 }
 
 with test_tabs
@@ -66,7 +66,7 @@ test "a forgotten step that's moved up leaves the real times as they were" {
   expect tab.has_text(css("hgroup"), "4 steps in 0:20") and figures(tab) == ["1", "0", "1"]
   expect tab.has_text(css("hgroup"), "Times are from the first step.")
   expect tab.texts(css(".arrow.missed span")) == ["+0:20", "missed"]
-  expect downloaded(tab, "Seconds") == ["0", "10", "20", "20"]
+  expect download(tab, "steps").column("Seconds") == ["0", "10", "20", "20"]
 }
 
 test "a forgotten step that's moved to the front leaves the start as it was, and can be undone" {

@@ -1,42 +1,36 @@
 // The page at its largest and its least expected.
-import json
 import random
 import test_tabs { css, open_tab }
 import ./rules/acts { Act, Hand }
 import ./rules/findings { Findings }
-import ./rules/observation { Observation, Record }
 import ./rules/plain_model { model_of }
 import ./rules/site_rules { SiteRules, Spot }
-import ./steps { add_before, figures, left, logged, pad_with, unit_column }
+import ./helpers { add_before, figures, left, logged, pad_with, unit_column }
 
 with test_tabs
 
 // About an hour of a careless assembler's work, in which nothing on the bench is ever wiped.
-fn long_observation() -> Observation {
+fn an_hours_work() -> List<Act> {
   var rng = random.new(7)
-  var made = Observation { created: Clock.now(), rules: SiteRules() }
-  for step in 0..1000 {
+  var acts = List<Act>()
+  for _ in 0..1000 {
     hand = Hand.all[rng.below(2)]
-    act: Act = match rng.below(20) {
+    acts.push(match rng.below(20) {
       0 => :change(hand)
       1 => :clean(hand)
       2 | 3 => :touch(hand, Spot.all[rng.below(6)])
       else => :touch(hand, Spot.all[6 + rng.below(10)])
-    }
-
-    made.record.add(act, made.created + 3s * step)
+    })
   }
 
-  made
+  acts
 }
 
 test "an hour's observation can be added to and reported on" {
   set_time_limit(120s)
-  long = long_observation()
-  tally = long.findings().tally()
-  tab = open_tab("/")
-  tab.store_file("observations/long", json.encode(long).bytes)
-  tab.reload()
+  acts = an_hours_work()
+  tally = Findings(SiteRules(), acts).tally()
+  tab = pad_with(acts, apart: 3s)
   left(tab, ["Logbook"])
   expect logged(tab).last() == "Left glove → Logbook"
   tab.click("Finish and see the report")
@@ -46,7 +40,7 @@ test "an hour's observation can be added to and reported on" {
 
 test "a step put into an hour's observation scores as it would have if tapped in order" {
   set_time_limit(120s)
-  acts = long_observation().record.acts()
+  acts = an_hours_work()
   tally = Findings(SiteRules(), acts[..969] + [Act.touch(:left, :face)] + acts[969..]).tally()
   tab = pad_with(acts)
   at_first = figures(tab)
@@ -58,18 +52,11 @@ test "a step put into an hour's observation scores as it would have if tapped in
 
 test "an hour's observation of 200 units can be added to and reported on" {
   set_time_limit(120s)
-  var long = long_observation()
-  entries = long.record.entries
-  long.record = Record()
-  for step, entry in entries {
-    long.record.add(if step % 5 == 4 { :next_unit } else { entry.act }, entry.at)
-  }
+  var acts = an_hours_work()
+  for step in 4..acts.size by 5 { acts[step] = :next_unit }
+  model = model_of(SiteRules(), acts)
 
-  model = model_of(long.rules, long.record.acts())
-
-  tab = open_tab("/")
-  tab.store_file("observations/long", json.encode(long).bytes)
-  tab.reload()
+  tab = pad_with(acts, apart: 3s)
   tab.type("Serial", "SN-201")
   left(tab, ["Logbook", "Finish and see the report"])
   expect unit_column(tab, "Misses")

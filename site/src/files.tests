@@ -1,9 +1,8 @@
-import csv
 import json
 import test_tabs { BrowserTab, css, open_tab, wait }
 import ./rules/example { example }
 import ./rules/site_rules { SiteRules }
-import ./steps { figures, left, rules_before_units }
+import ./helpers { download, figures, left, rules_before_units, stored_report }
 
 with test_tabs
 
@@ -21,15 +20,13 @@ test "a report's steps download as a spreadsheet, in which no name can run as a 
   wait(75s)
   left(tab, ["Device"])
   tab.click("Finish and see the report")
-  tab.click("Download steps")
 
-  [file] = tab.downloads() else panic("one file")
+  file = download(tab, "steps")
   expect file.name == "glove-steps-2027-03-01.csv"
-  expect file.body.starts_with("\u{feff}")
-  expect file.body.utf8_lossy().replace("\"", "").lines() == [
-    "Assembler,Station,Date,Step,Seconds,Act,Finding",
-    "'=Mara,Line 1,2027-03-01,1,0,Left glove → Cart,Calls for a cleaning",
-    "'=Mara,Line 1,2027-03-01,2,75,Left glove → Device,Miss 1: not cleaned first",
+  expect file.rows.map(row => row.join("|")) == [
+    "Assembler|Station|Date|Step|Seconds|Act|Finding",
+    "'=Mara|Line 1|2027-03-01|1|0|Left glove → Cart|Calls for a cleaning",
+    "'=Mara|Line 1|2027-03-01|2|75|Left glove → Device|Miss 1: not cleaned first",
   ]
 }
 
@@ -85,13 +82,9 @@ test "rules and reports that were saved with a bad name still open, and the form
     ("Left glove", "That's what a glove is called."),
   )
 
-  tab = open_tab("/")
+  tab = stored_report(with_cart_called(name, json.encode(example(Clock.now()))))
   tab.store(:local, "site-rules", with_cart_called(name, json.encode(SiteRules())))
-  tab.store_file(
-    "observations/old",
-    with_cart_called(name, json.encode(example(Clock.now()))).bytes,
-  )
-  tab.visit("/?screen=reports&report=old")
+  tab.reload()
   expect figures(tab) == ["5", "3", "2"]
 
   tab.click("Site rules")
@@ -137,7 +130,7 @@ test "a spreadsheet can't run a lot or a serial, or change it as a number" {
   (typed, written) = each(("=1+1", "'=1+1"), ("007", "'007"), ("1E5", "'1E5"), ("12", "12"))
   tab = open_tab("/")
   for field in ["Lot", "Serial"] { tab.type(field, typed) }
-  left(tab, ["Device", "Finish and see the report", "Download units"])
-  row = csv.rows(tab.downloads()[0].text(), ',')[1]
+  left(tab, ["Device", "Finish and see the report"])
+  row = download(tab, "units").rows[1]
   expect row[3] == written and row[5] == written
 }

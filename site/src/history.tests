@@ -1,5 +1,5 @@
 import test_tabs { BrowserTab, css, in_row, open_tab, role, wait }
-import ./steps { figures, left, logged, right }
+import ./helpers { figures, left, logged, right }
 
 with test_tabs
 

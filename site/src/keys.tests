@@ -1,5 +1,5 @@
 import test_tabs { css, open_tab }
-import ./steps { glove_states, left, logged }
+import ./helpers { glove_states, left, logged }
 
 with test_tabs
 

@@ -1,9 +1,8 @@
 import json
 import test_tabs { BoundingBox, BrowserTab, css, open_tab }
 import ./rules/acts { Act }
-import ./rules/observation { Observation }
 import ./rules/site_rules { SiteRules, Spot, Thing, longest_name }
-import ./steps { add_before, figures, hints, left, pad_with, report_of }
+import ./helpers { add_before, figures, hints, left, pad_with, report_address, report_of }
 
 with test_tabs
 
@@ -103,15 +102,11 @@ test "the longest names fit everywhere at once, and leave the gloves on the scre
 
   // These are wide letters with no space to break at, words that leave lines short, and Chinese.
   rules = rules_with_longest_names(each("W", "W WWWWWW ", "W WWWWWWW ", "滅"))
-  var made = Observation { created: Clock.now(), rules }
-  for spot in Spot.all { made.record.add(:touch(:left, spot), made.created) }
-  made.record.add(:touch(:left, :cart), made.created)
-  made.record.add(:touch(:right, :gown), made.created)
-
-  tab = open_tab("/")
+  touches = Spot.all.map(spot => Act.touch(:left, spot))
+  acts = touches + [Act.touch(:left, :cart), Act.touch(:right, :gown)]
+  tab = pad_with(acts, rules: rules, apart: 0s)
   tab.set_reduced_motion(true)
   tab.store(:local, "site-rules", json.encode(rules))
-  tab.store_file("observations/made", json.encode(made).bytes)
   for (width, height) in [(360, 740), (390, 800), (820, 1180), (1024, 700), (1180, 820)] {
     tab.resize(width, height)
     tab.visit("/")
@@ -129,7 +124,7 @@ test "the longest names fit everywhere at once, and leave the gloves on the scre
     tab.visit("/?screen=rules")
     expect_readable_bench(tab)
 
-    tab.visit("/?screen=reports&report=made")
+    tab.visit(report_address)
     expect_readable_bench(tab)
     expect_readable(tab, ".labels li", ".timeline")
     lanes = tab.bounding_boxes(css(".lane"))

@@ -1,5 +1,5 @@
 import test_tabs { css, open_tab }
-import ./steps { contaminated, correct, downloaded, glove_states, left, logged, unit_on_pad }
+import ./helpers { contaminated, correct, download, glove_states, left, logged, unit_on_pad }
 
 with test_tabs
 
@@ -15,7 +15,8 @@ test "a new unit is one step, which replaces its own products and leaves the han
   tab.press("n")
   expect logged(tab)[7..] == ["Left glove → Device", "Unit 3 began"]
   tab.click("Finish and see the report")
-  expect downloaded(tab, "Act")[6..] == ["Unit 2 began", "Left glove → Device", "Unit 3 began"]
+  expect download(tab, "steps").column("Act")[6..]
+    == ["Unit 2 began", "Left glove → Device", "Unit 3 began"]
 }
 
 test "a new unit goes by the observation's rules, and not by the site's newer ones" {

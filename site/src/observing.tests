@@ -1,5 +1,5 @@
 import test_tabs { css, open_tab, wait }
-import ./steps { contaminated, figures, glove_states, left, logged, logged_times, right }
+import ./helpers { contaminated, figures, glove_states, left, logged, logged_times, right }
 
 with test_tabs
 

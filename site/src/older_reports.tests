@@ -1,9 +1,9 @@
 // A report's steps are written out here as they're stored, so that no later change can rescore
 // them.
 import json
-import test_tabs { css, open_tab }
+import test_tabs { css }
 import ./rules/site_rules { SiteRules }
-import ./steps { downloaded, figures, rules_before_units }
+import ./helpers { download, figures, rules_before_units, stored_report }
 
 with test_tabs
 
@@ -23,14 +23,12 @@ test "a report that was saved earlier opens with the same counts, misses, produc
     + `,"record":{"entries":[`
     + entries.join(",")
     + "]}}"
-  tab = open_tab("/")
-  tab.store_file("observations/old", text.bytes)
-  tab.visit("/?screen=reports&report=old")
+  tab = stored_report(text)
   expect figures(tab) == ["3", "1", "2"]
   expect tab.texts(css(".concern h3"))
     == ["Left glove wasn't changed", "Right glove wasn't cleaned"]
   expect tab.is_visible("Contamination may have reached product: Pouch.")
-  expect downloaded(tab, "Seconds") == ["0", "5", "10", "15", "20", "86400"]
+  expect download(tab, "steps").column("Seconds") == ["0", "5", "10", "15", "20", "86400"]
 }
 
 test "a report from before there were units says nothing of them, even if a product was replaced" {
@@ -45,9 +43,7 @@ test "a report from before there were units says nothing of them, even if a prod
     + `,"record":{"entries":[`
     + steps.join(",")
     + "]}}"
-  tab = open_tab("/")
-  tab.store_file("observations/old", text.bytes)
-  tab.visit("/?screen=reports&report=old")
+  tab = stored_report(text)
   expect figures(tab) == ["1", "0", "1"]
   expect tab.is_visible("Contamination may have reached product: Device.")
   expect not tab.screen().lower_ascii().contains("unit")

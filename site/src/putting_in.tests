@@ -1,9 +1,9 @@
 // Putting in a step that the trainer didn't catch.
 import test_tabs { BrowserTab, css, open_tab, wait }
 import ./rules/acts { Act }
-import ./steps {
-  add_before, contaminated, correct, figures, glove_states, left, logged, logged_times, pad_with,
-  right, serials_in_report, unit_on_pad,
+import ./helpers {
+  add_before, contaminated, correct, figures, glove_states, in_report, left, logged, logged_times,
+  pad_with, right, serials_in_report, unit_on_pad,
 }
 
 with test_tabs
@@ -29,14 +29,6 @@ fn row(tab: BrowserTab, step: Int) -> List<Text> {
   tab.texts(css(".step:nth-last-child({step}) > div > *"))
 }
 
-// Looking at the report this way leaves the pad's Undo as it is.
-fn in_report(tab: BrowserTab, selector: Str) -> List<Text> {
-  for link in ["Reports", "Unnamed assembler"] { tab.click(link) }
-  found = tab.texts(css(selector))
-  tab.click("Observe")
-  found
-}
-
 test "a cleaning that's put in clears the miss, and later steps go at the end again" {
   tab = pad_after(["Left glove", "Cart", "Device", "Right glove", "Device"])
   at_first = tab.texts(css(".step"))
@@ -50,7 +42,8 @@ test "a cleaning that's put in clears the miss, and later steps go at the end ag
   expect notice(tab).is_empty() and tab.count(css(".place")) == 0
   expect row(tab, 2) == ["Left glove cleaned", "In time"]
   expect logged_times(tab) == ["+0:00", "+0:10", "+0:10", "+0:20"]
-  expect figures(tab) == ["1", "1", "0"] and in_report(tab, ".products") == [no_product]
+  expect figures(tab) == ["1", "1", "0"]
+    and in_report(tab, () => tab.texts(css(".products"))) == [no_product]
 
   tab.click("Undo")
   expect tab.texts(css(".step")) == at_first and figures(tab) == ["1", "0", "1"]
@@ -101,7 +94,7 @@ test "a wipe is put in after a refused tap" {
   expect logged(tab).size == 6 and logged(tab)[3] == "Driver wiped down"
   expect logged_times(tab)[3] == "+0:30"
   expect figures(tab)[2] == "1" and glove_states(tab) == ["Clear", "Clear"]
-  expect in_report(tab, ".products") == [no_product]
+  expect in_report(tab, () => tab.texts(css(".products"))) == [no_product]
 }
 
 test "a unit that's put in renumbers the later ones, which keep their serials" {
@@ -109,13 +102,14 @@ test "a unit that's put in renumbers the later ones, which keep their serials" {
     "Left glove", "Device", "Cart", "Device", "Clean left glove", "Next unit", "Device",
   ])
   tab.type("Serial", "SN-9")
-  expect in_report(tab, ".holds") == ["Hold 1 of 2 units: 1."]
+  expect in_report(tab, () => tab.texts(css(".holds"))) == ["Hold 1 of 2 units: 1."]
   add_before(tab, 2)
   tab.click("Next unit")
   (words, times) = (logged(tab), logged_times(tab))
   expect [words[1], times[1], words[5], times[5]]
     == ["Unit 2 began", "+0:10", "Unit 3 began", "+0:40"]
-  expect unit_on_pad(tab) == ["Unit 3"] and in_report(tab, ".holds") == ["Hold 1 of 3 units: 2."]
+  expect unit_on_pad(tab) == ["Unit 3"]
+    and in_report(tab, () => tab.texts(css(".holds"))) == ["Hold 1 of 3 units: 2."]
 
   tab.click("Undo")
   expect unit_on_pad(tab) == ["Unit 2"] and tab.value("Serial") == "SN-9"

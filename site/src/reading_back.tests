@@ -1,27 +1,16 @@
 // No claim says what a view draws, so these read reports of generated records back from the page.
-import json
-import test_tabs { BrowserTab, css, open_tab }
+import test_tabs { BrowserTab, css }
 import ./rules/acts { Act, Hand }
 import ./rules/chains
 import ./rules/findings { Findings }
-import ./rules/observation { Observation }
 import ./rules/plain_model { FewSpots, Model, Move, model_of, rules_with, with_dirty_gloves }
 import ./rules/site_rules { Role, SiteRules, Spot }
-import ./steps { figures, unit_column }
+import ./helpers { figures, report_of, unit_column }
 
 with test_tabs
 
 // The steps are a second apart, so a record this short has them all in its first minute.
 type Moves = List<Move> where it.size <= 40
-
-fn open_report(rules: SiteRules, acts: [Act]) -> BrowserTab {
-  var made = Observation { created: Clock.now(), rules, is_finished: true }
-  for step, act in acts { made.record.add(act, made.created + 1s * step) }
-  tab = open_tab("/")
-  tab.store_file("observations/made", json.encode(made).bytes)
-  tab.visit("/?screen=reports&report=made")
-  tab
-}
 
 fn names(rules: SiteRules, spots: [Spot]) -> Text {
   listed(spots.map(spot => rules.thing(spot).name))
@@ -51,7 +40,7 @@ fn time_of(step: Int) -> Text { "+0:{step.zero_pad(2)}" }
 test "a report's summary and jobs match a plain model" (moves: Moves, roles: [(FewSpots, Role)]) {
   set_time_limit(120s)
   (rules, acts) = (rules_with(roles), with_dirty_gloves(moves))
-  (tab, model) = (open_report(rules, acts), model_of(rules, acts))
+  (tab, model) = (report_of(acts, rules: rules, apart: 1s), model_of(rules, acts))
   (in_time, missed) = (model.in_time, model.misses.size)
   expect figures(tab) == ["{in_time + missed}", "{in_time}", "{missed}"]
 
@@ -103,7 +92,7 @@ test "each miss is drawn with its own story and chains" (moves: Moves) {
   set_time_limit(120s)
   rules = SiteRules()
   acts = with_dirty_gloves(moves) + [Act.touch(:right, :driver), Act.touch(:left, :pouch)]
-  (tab, model) = (open_report(rules, acts), model_of(rules, acts))
+  (tab, model) = (report_of(acts, rules: rules, apart: 1s), model_of(rules, acts))
   expect tab.count(css(".concern")) == model.misses.size
 
   if model.units.size > 1 { expect_units(tab, rules, model) }

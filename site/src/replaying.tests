@@ -1,5 +1,5 @@
 import test_tabs { BrowserTab, css, open_tab, wait }
-import ./steps { contaminated, glove_states, hints, left, pad_after_100_steps, report_of, right }
+import ./helpers { contaminated, glove_states, hints, left, pad_after_100_steps, report_of, right }
 
 with test_tabs
 

@@ -1,5 +1,5 @@
 import test_tabs { BrowserTab, css, open_tab, wait }
-import ./steps { downloaded, figures, left, logged, pad_after_100_steps, right }
+import ./helpers { download, figures, left, logged, pad_after_100_steps, right }
 
 with test_tabs
 
@@ -165,7 +165,7 @@ test "a cleaning in time says so if the glove still needs a change, and keeps it
   finish(tab)
   tab.type("Step", "3")
   expect tab.texts(css(".caption .verdict")) == [still_unfit]
-  expect downloaded(tab, "Finding").last() == still_unfit
+  expect download(tab, "steps").column("Finding").last() == still_unfit
 
   tab.click("Reopen on the pad")
   right(tab, ["Cart"])

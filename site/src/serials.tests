@@ -1,5 +1,7 @@
 import test_tabs { css, open_tab }
-import ./steps { correct, left, logged, serials_in_report, unit_column, unit_on_pad, units }
+import ./helpers {
+  correct, in_report, left, logged, serials_in_report, unit_column, unit_on_pad, units,
+}
 
 with test_tabs
 
@@ -59,10 +61,12 @@ test "a serial can be typed before any step, and its report opens" {
 test "Undo keeps a serial that was typed in the report" {
   tab = open_tab("/")
   left(tab, ["Device", "Next unit", "Device"])
-  for link in ["Reports", "Unnamed assembler"] { tab.click(link) }
-  tab.type("Serial of unit 1", "A")
-  tab.press_in("Serial of unit 1", "enter")
-  for target in ["Observe", "Undo", "Undo"] { tab.click(target) }
+  in_report(tab, () => {
+    tab.type("Serial of unit 1", "A")
+    tab.press_in("Serial of unit 1", "enter")
+  })
+
+  for _ in 0..2 { tab.click("Undo") }
   expect tab.value("Serial") == "A"
 }
 

@@ -1,5 +1,5 @@
 import test_tabs { BrowserTab, css, open_tab }
-import ./steps { figures, glove_states, left, logged }
+import ./helpers { download, figures, glove_states, left, logged }
 
 with test_tabs
 
@@ -83,10 +83,8 @@ test "the list of reports and the spreadsheet go by the rules that an observatio
   tab.click("Reports")
   expect tab.count(css("td", text: "0%")) == 1
   tab.click("Unnamed assembler")
-  tab.click("Download steps")
-  lines = tab.downloads()[0].body.utf8_lossy().replace("\"", "").lines()
-  expect lines.map(line => line.cut_last(',').1 else "")
-    == ["Finding", "Calls for a change", "Miss 1: not changed first"]
+  expect download(tab, "steps").column("Finding")
+    == ["Calls for a change", "Miss 1: not changed first"]
 }
 
 test "an observation in progress takes new rules only when it's asked to" {

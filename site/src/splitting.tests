@@ -1,7 +1,8 @@
 // Putting a "Next unit" into a unit that has a serial.
 import test_tabs { BrowserTab, css, open_tab, role }
-import ./steps {
-  add_before, correct, figures, left, logged, pad_with, serials_in_report, unit_on_pad, units,
+import ./helpers {
+  add_before, correct, figures, in_report, left, logged, pad_with, serials_in_report, unit_on_pad,
+  units,
 }
 
 with test_tabs
@@ -133,11 +134,10 @@ test "the question follows another tab's typing, and goes when that tab changes 
 
 // Types over any of the serials that are given, and then reads them all.
 fn serials(tab: BrowserTab, typed: [(Int, Str)] = []) -> List<Text> {
-  for link in ["Reports", "Unnamed assembler"] { tab.click(link) }
-  for (unit, serial) in typed { tab.type("Serial of unit {unit}", serial) }
-  found = serials_in_report(tab)
-  tab.click("Observe")
-  found
+  in_report(tab, () => {
+    for (unit, serial) in typed { tab.type("Serial of unit {unit}", serial) }
+    serials_in_report(tab)
+  })
 }
 
 test "wherever a unit is split, its serial is on the part that she means and on no other" {

@@ -1,6 +1,6 @@
 // Whether a key goes to a field or to the pad.
 import test_tabs { BrowserTab, css, open_tab }
-import ./steps {
+import ./helpers {
   add_before, figures, hold, left, logged, press_each, right, serials_in_report, unit_column,
   unit_on_pad,
 }

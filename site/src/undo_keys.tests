@@ -1,6 +1,6 @@
 // The browser has an Undo of its own, which takes back the latest typing in any field.
 import test_tabs { BrowserTab, css, open_tab }
-import ./steps { hold, left, logged, press_each, serials_in_report, unit_column }
+import ./helpers { hold, left, logged, press_each, serials_in_report, unit_column }
 
 with test_tabs
 

@@ -1,9 +1,8 @@
 // What a report says of units, for records that were worked out by hand.
-import csv
 import test_tabs { becomes_true, css }
 import ./rules/acts { Act }
 import ./rules/site_rules { SiteRules, Thing }
-import ./steps { figures, report_of, serials_in_report, unit_column }
+import ./helpers { download, figures, report_of, serials_in_report, unit_column }
 
 with test_tabs
 
@@ -133,10 +132,9 @@ test "the units download as a spreadsheet, and Reports finds their lot" {
   tab.click("Unnamed assembler")
   expect tab.has_text(css("hgroup"), "Lot L-2291 · ")
 
-  tab.click("Download units")
-  [file] = tab.downloads() else panic("one file")
-  expect file.name == "glove-units-2027-03-01.csv" and file.body.starts_with("\u{feff}")
-  expect csv.rows(file.body.utf8_lossy(), ',').map(row => row.join("|")) == [
+  file = download(tab, "units")
+  expect file.name == "glove-units-2027-03-01.csv"
+  expect file.rows.map(row => row.join("|")) == [
     "Assembler|Station|Date|Lot|Unit|Serial|Status|Misses",
     "Unnamed assembler||2027-03-01|L-2291|1|SN 7, rework|Hold|1",
     "Unnamed assembler||2027-03-01|L-2291|2|SN-8|Hold|1, 2",

@@ -1,5 +1,6 @@
 // What's saved may have been damaged, or written by another version of the page.
 import test_tabs { css, open_tab, role }
+import ./helpers { stored_report }
 
 with test_tabs
 
@@ -20,9 +21,7 @@ test "the example rules never stand in for a site's own without a warning" {
 }
 
 test "a report that can't be read isn't said to be gone" {
-  tab = open_tab("/")
-  tab.store_file("observations/old", "damaged".bytes)
-  tab.visit("/?screen=reports&report=old")
+  tab = stored_report("damaged")
   expect tab.texts(css("h1")) == ["This report can't be read"]
   tab.click("Reports")
   expect tab.texts(css(".alert")) == ["1 report is saved in this browser, but can't be read."]

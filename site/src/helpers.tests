@@ -1,4 +1,4 @@
-// Steps and questions that the page tests share.
+// The helpers that the page tests share. This file has no tests.
 import csv
 import json
 import test_tabs { BrowserTab, css, open_tab, wait }
@@ -6,34 +6,39 @@ import ./rules/acts { Act }
 import ./rules/observation { Observation }
 import ./rules/site_rules { SiteRules }
 
-// Opens the pad ten minutes into some clean work, which ends with these acts. They're 6 s apart.
+// Opens the pad with these acts on it.
+pub fn pad_with(acts: [Act], rules: SiteRules = SiteRules(), apart: Duration = 10s) -> BrowserTab {
+  open_stored("/", json.encode(observation_of(acts, rules, apart)))
+}
+
+// Opens the pad ten minutes into some clean work, which ends with these acts.
 pub fn pad_after_100_steps(ending: [Act]) -> BrowserTab {
-  var made = Observation { created: Clock.now(), rules: SiteRules() }
-  for step, act in List.filled(100, Act.touch(:left, :device)) + ending {
-    made.record.add(act, made.created + 6s * step)
-  }
+  pad_with(List.filled(100, Act.touch(:left, :device)) + ending, apart: 6s)
+}
 
+// Opens the finished report of these acts.
+pub fn report_of(acts: [Act], rules: SiteRules = SiteRules(), apart: Duration = 10s) -> BrowserTab {
+  stored_report(json.encode(Observation {
+    ..observation_of(acts, rules, apart),
+    is_finished: true,
+  }))
+}
+
+// Opens the report that's stored as this text.
+pub fn stored_report(text: Str) -> BrowserTab { open_stored(report_address, text) }
+
+// Where the report is for the observation that these helpers store.
+pub const report_address = "/?screen=reports&report=made"
+
+fn observation_of(acts: [Act], rules: SiteRules, apart: Duration) -> Observation {
+  var made = Observation { created: Clock.now(), rules }
+  for step, act in acts { made.record.add(act, made.created + apart * step) }
+  made
+}
+
+fn open_stored(address: Str, text: Str) -> BrowserTab {
   tab = open_tab("/")
-  tab.store_file("observations/made", json.encode(made).bytes)
-  tab.reload()
-  tab
-}
-
-// Opens the pad with these acts, which are 10 s apart.
-pub fn pad_with(acts: [Act], rules: SiteRules = SiteRules()) -> BrowserTab {
-  open_stored("/", acts, Observation { created: Clock.now(), rules })
-}
-
-// Opens the report of these acts, which are 10 s apart.
-pub fn report_of(acts: [Act], rules: SiteRules = SiteRules()) -> BrowserTab {
-  made = Observation { created: Clock.now(), rules, is_finished: true }
-  open_stored("/?screen=reports&report=made", acts, made)
-}
-
-fn open_stored(address: Str, acts: [Act], take made: Observation) -> BrowserTab {
-  for step, act in acts { made.record.add(act, made.created + 10s * step) }
-  tab = open_tab("/")
-  tab.store_file("observations/made", json.encode(made).bytes)
+  tab.store_file("observations/made", text.bytes)
   tab.visit(address)
   tab
 }
@@ -109,22 +114,37 @@ pub fn serials_in_report(tab: BrowserTab) -> List<Text> {
   List.filled_by(tab.count(css(".serial")), unit => tab.value("Serial of unit {unit + 1}"))
 }
 
-// Each unit's serial and status. Looking at the report this way leaves the pad's Undo as it is.
-pub fn units(tab: BrowserTab) -> List<Text> {
-  tab.click("Reports")
-  tab.click("Unnamed assembler")
-  (serials, statuses) = (serials_in_report(tab), unit_column(tab, "Status"))
+// Goes from the pad to its report, looks, and comes back. That leaves the pad's Undo as it is.
+pub fn in_report<T>(tab: BrowserTab, look: fn() -> T) -> T {
+  for link in ["Reports", "Unnamed assembler"] { tab.click(link) }
+  found = look()
   tab.click("Observe")
+  found
+}
+
+// The serial and status of each unit on the pad.
+pub fn units(tab: BrowserTab) -> List<Text> {
+  (serials, statuses) = in_report(tab, () => (serials_in_report(tab), unit_column(tab, "Status")))
   List.filled_by(serials.size, unit => "{serials[unit]}: {statuses[unit]}")
 }
 
-// The fields in one column of the CSV that the open report downloads.
-pub fn downloaded(tab: BrowserTab, column: Str) -> List<Text> {
-  tab.click("Download steps")
-  file = tab.downloads().last() else panic("nothing was downloaded")
-  rows = csv.rows(file.body.utf8_lossy(), ',')
-  at = rows[0].find(column) else panic("there's no such column")
-  rows[1..].map(row => row[at])
+// A CSV file. Its first row has the headings.
+pub data Download { name: Text, rows: List<List<Text>> }
+
+// The cells under one heading.
+pub fn Download.column(self, heading: Str) -> List<Text> {
+  at = @rows[0].find(heading) else panic("there's no such column")
+  @rows[1..].map(row => row[at])
+}
+
+// Downloads the open report's "steps" or "units", which has to give one file that Excel can read.
+pub fn download(tab: BrowserTab, kind: Str) -> Download {
+  earlier = tab.downloads().size
+  tab.click("Download {kind}")
+  files = tab.downloads()
+  [file] = files[earlier..] else panic("a tap downloads one file")
+  expect file.body.starts_with("\u{feff}")
+  Download { name: file.name, rows: csv.rows(file.text(), ',') }
 }
 
 // The starting rules, as they were saved before there were units.
