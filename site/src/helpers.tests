@@ -172,3 +172,6 @@ pub fn rules_before_units() -> Text {
 
   `{"things":[` + things.join(",") + "]}"
 }
+
+// Renames Cart in the text of some saved rules, or of a report.
+pub fn with_cart_called(name: Str, text: Str) -> Text { text.replace(`"Cart"`, "\"{name}\"") }

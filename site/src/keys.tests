@@ -1,5 +1,6 @@
+// The keys that record steps on the pad.
 import test_tabs { css, open_tab }
-import ./helpers { glove_states, left, logged }
+import ./helpers { left, logged }
 
 with test_tabs
 
@@ -31,15 +32,6 @@ test "keys record nothing in a field, in a menu or on another screen" {
   tab.press("b")
   tab.click("Observe")
   expect logged(tab) == ["Left glove → Cart"]
-}
-
-test "swapping sides moves the gloves, and each still records its own hand" {
-  tab = open_tab("/")
-  tab.click("Swap sides, to face the assembler")
-  tab.reload()
-  expect tab.texts(css(".glove strong")) == ["Right", "Left"]
-  left(tab, ["Cart"])
-  expect glove_states(tab) == ["Clear", "Needs cleaning"] and logged(tab) == ["Left glove → Cart"]
 }
 
 test "a cleaning's key says so when no hand is chosen, as after a wipe" {

@@ -1,3 +1,4 @@
+// What has to fit on each size of screen, and on paper.
 import json
 import test_tabs { BoundingBox, BrowserTab, css, open_tab }
 import ./rules/acts { Act }

@@ -1,3 +1,4 @@
+// What "Next unit" does to the pad.
 import test_tabs { css, open_tab }
 import ./helpers { contaminated, correct, download, glove_states, left, logged, unit_on_pad }
 
@@ -71,21 +72,4 @@ test "the pad shows that a unit is held, even after its product is replaced, unt
   expect unit_on_pad(tab) == ["Unit 2", "Hold"]
   tab.click("Next unit")
   expect unit_on_pad(tab) == ["Unit 3"]
-}
-
-test "the pad's serial is the current unit's, and typing it is no step for Undo" {
-  tab = open_tab("/")
-  tab.type("Serial", "A")
-  expect tab.is_disabled("Undo")
-  tab.press_in("Serial", "n")
-  expect logged(tab).is_empty()
-  tab.type("Serial", "A")
-  tab.click("Next unit")
-  expect tab.value("Serial") == "" and logged(tab) == ["Unit 2 began"]
-  tab.type("Serial", "B")
-  tab.click("Undo")
-  expect tab.value("Serial") == "A"
-  tab.click("Redo")
-  tab.reload()
-  expect tab.value("Serial") == "B"
 }

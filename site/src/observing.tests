@@ -1,3 +1,4 @@
+// Recording taps on the pad, and what it then shows.
 import test_tabs { css, open_tab, wait }
 import ./helpers { contaminated, figures, glove_states, left, logged, logged_times, right }
 
@@ -127,6 +128,15 @@ test "a hand's marker leaves the bench when its own glove is cleaned" {
   right(tab, ["Device"])
   tab.click("Clean left glove")
   expect tab.texts(css(".thing .hand")) == ["R"]
+}
+
+test "swapping sides moves the gloves, and each still records its own hand" {
+  tab = open_tab("/")
+  tab.click("Swap sides, to face the assembler")
+  tab.reload()
+  expect tab.texts(css(".glove strong")) == ["Right", "Left"]
+  left(tab, ["Cart"])
+  expect glove_states(tab) == ["Clear", "Needs cleaning"] and logged(tab) == ["Left glove → Cart"]
 }
 
 test "any other address leads to the pad" {

@@ -1,9 +1,10 @@
-// A report's steps are written out here as they're stored, so that no later change can rescore
-// them.
+// What earlier versions of the page saved. A report's steps are written out here as they're stored,
+// so that no later change can rescore them.
 import json
 import test_tabs { css }
+import ./rules/example { example }
 import ./rules/site_rules { SiteRules }
-import ./helpers { download, figures, rules_before_units, stored_report }
+import ./helpers { download, figures, rules_before_units, stored_report, with_cart_called }
 
 with test_tabs
 
@@ -47,4 +48,26 @@ test "a report from before there were units says nothing of them, even if a prod
   expect figures(tab) == ["1", "0", "1"]
   expect tab.is_visible("Contamination may have reached product: Device.")
   expect not tab.screen().lower_ascii().contains("unit")
+}
+
+test "rules and reports that were saved with a bad name still open, and the form mends the name" {
+  (name, refusal) = each(
+    ("Device", "Something else is already called that."),
+    ("x".repeat(1000), "Keep the name to 24 characters."),
+    ("Left glove", "That's what a glove is called."),
+  )
+
+  tab = stored_report(with_cart_called(name, json.encode(example(Clock.now()))))
+  tab.store(:local, "site-rules", with_cart_called(name, json.encode(SiteRules())))
+  tab.reload()
+  expect figures(tab) == ["5", "3", "2"]
+
+  tab.click("Site rules")
+  expect tab.texts(css(".at-cart .name")) == [name]
+  tab.click(css(".at-cart"))
+  tab.click("Save")
+  expect tab.is_visible(refusal)
+  tab.type("Name", "Trolley")
+  tab.click("Save")
+  expect tab.texts(css(".at-cart .name")) == ["Trolley"]
 }

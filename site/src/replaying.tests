@@ -1,3 +1,4 @@
+// A report's replay and timeline.
 import test_tabs { BrowserTab, css, open_tab, wait }
 import ./helpers { contaminated, glove_states, hints, left, pad_after_100_steps, report_of, right }
 

@@ -1,3 +1,4 @@
+// What a report says of the misses, and finishing and reopening one.
 import test_tabs { BrowserTab, css, open_tab, wait }
 import ./helpers { download, figures, left, logged, pad_after_100_steps, right }
 

@@ -1,9 +1,27 @@
+// Typing a unit's serial, and keeping it on that unit.
 import test_tabs { css, open_tab }
 import ./helpers {
   correct, in_report, left, logged, serials_in_report, unit_column, unit_on_pad, units,
 }
 
 with test_tabs
+
+test "the pad's serial is the current unit's, and typing it is no step for Undo" {
+  tab = open_tab("/")
+  tab.type("Serial", "A")
+  expect tab.is_disabled("Undo")
+  tab.press_in("Serial", "n")
+  expect logged(tab).is_empty()
+  tab.type("Serial", "A")
+  tab.click("Next unit")
+  expect tab.value("Serial") == "" and logged(tab) == ["Unit 2 began"]
+  tab.type("Serial", "B")
+  tab.click("Undo")
+  expect tab.value("Serial") == "A"
+  tab.click("Redo")
+  tab.reload()
+  expect tab.value("Serial") == "B"
+}
 
 test "each serial stays with its unit through Undo, Redo and corrections" {
   tab = open_tab("/")
@@ -83,14 +101,6 @@ test "one tab types serials in the report while another records and joins units"
   expect serials_in_report(other) == ["B", "C"]
   tab.click("Undo")
   expect serials_in_report(other) == ["", "B", "C"]
-}
-
-test "a lot is in the heading, and doesn't make a report speak of units" {
-  tab = open_tab("/")
-  tab.type("Lot", " L-7 ")
-  left(tab, ["Device", "Finish and see the report"])
-  expect tab.has_text(css("hgroup"), "Lot L-7 · ")
-  expect not tab.screen().lower_ascii().contains("unit")
 }
 
 test "the pad says so while its serial is an earlier unit's" {

@@ -1,3 +1,4 @@
+// Editing the site's rules, and which observations go by the new ones.
 import test_tabs { BrowserTab, css, open_tab }
 import ./helpers { download, figures, glove_states, left, logged }
 

@@ -72,19 +72,6 @@ test "a held N begins one unit and types nothing, and Ctrl+Z takes it back" {
   expect prompt(tab) == "Now tap whatever the right hand touches."
 }
 
-test "Ctrl+Z in Serial takes back Next unit only until she types there" {
-  tab = open_tab("/")
-  tab.click("Next unit")
-  tab.click("Serial")
-  has_typed = each(false, true)
-  if has_typed {
-    for key in ["8", "backspace"] { tab.press(key) }
-  }
-
-  tab.press("ctrl+z")
-  expect unit_on_pad(tab) == [if has_typed { "Unit 2" } else { "Unit 1" }]
-}
-
 test "the keys stay with the pad after a unit that has no serial" {
   tab = open_tab("/")
   if each(false, true) { tab.type("Serial", " ") }

@@ -1,6 +1,6 @@
 // The browser has an Undo of its own, which takes back the latest typing in any field.
 import test_tabs { BrowserTab, css, open_tab }
-import ./helpers { hold, left, logged, press_each, serials_in_report, unit_column }
+import ./helpers { hold, left, logged, press_each, serials_in_report, unit_column, unit_on_pad }
 
 with test_tabs
 
@@ -38,6 +38,19 @@ test "a held Ctrl+Z in a new unit's Serial takes back only that step" {
   tab.press("n")
   hold(tab, "ctrl+z")
   expect logged(tab).size == 3 and typed(tab) == ["Dana", "L77", "SN1"]
+}
+
+test "Ctrl+Z in Serial takes back Next unit only until she types there" {
+  tab = open_tab("/")
+  tab.click("Next unit")
+  tab.click("Serial")
+  has_typed = each(false, true)
+  if has_typed {
+    for key in ["8", "backspace"] { tab.press(key) }
+  }
+
+  tab.press("ctrl+z")
+  expect unit_on_pad(tab) == [if has_typed { "Unit 2" } else { "Unit 1" }]
 }
 
 test "once she has typed in another field, Ctrl+Z in a new unit's Serial does nothing" {

@@ -1,8 +1,8 @@
+// Saving a site's rules to a file, and loading one.
 import json
-import test_tabs { BrowserTab, css, open_tab, wait }
-import ./rules/example { example }
+import test_tabs { BrowserTab, css, open_tab }
 import ./rules/site_rules { SiteRules }
-import ./helpers { download, figures, left, rules_before_units, stored_report }
+import ./helpers { rules_before_units, with_cart_called }
 
 with test_tabs
 
@@ -10,24 +10,6 @@ fn load(tab: BrowserTab, text: Str) {
   tab.add_file("rules.json", "application/json", text.bytes)
   tab.click("Load a file")
   tab.type(css("input[type=file]"), "rules.json")
-}
-
-test "a report's steps download as a spreadsheet, in which no name can run as a formula" {
-  tab = open_tab("/")
-  tab.type("Assembler", "=Mara")
-  tab.type("Station", "Line 1")
-  left(tab, ["Cart"])
-  wait(75s)
-  left(tab, ["Device"])
-  tab.click("Finish and see the report")
-
-  file = download(tab, "steps")
-  expect file.name == "glove-steps-2027-03-01.csv"
-  expect file.rows.map(row => row.join("|")) == [
-    "Assembler|Station|Date|Step|Seconds|Act|Finding",
-    "'=Mara|Line 1|2027-03-01|1|0|Left glove → Cart|Calls for a cleaning",
-    "'=Mara|Line 1|2027-03-01|2|75|Left glove → Device|Miss 1: not cleaned first",
-  ]
 }
 
 test "a site's rules go to another tablet in a file" {
@@ -52,8 +34,6 @@ test "a file that isn't a whole set of rules changes nothing" {
   expect tab.is_disabled("Start over")
 }
 
-fn with_cart_called(name: Str, text: Str) -> Text { text.replace(`"Cart"`, "\"{name}\"") }
-
 test "a file that gives two things one name changes nothing" {
   tab = open_tab("/?screen=rules")
   load(tab, with_cart_called("Device", json.encode(SiteRules())))
@@ -73,28 +53,6 @@ test "a file's names may be as long as the form's, and no longer" {
   tab.click("Replace the rules")
   tab.click("x".repeat(24))
   expect tab.attribute(css("input[maxlength]"), "maxlength") == "24"
-}
-
-test "rules and reports that were saved with a bad name still open, and the form mends the name" {
-  (name, refusal) = each(
-    ("Device", "Something else is already called that."),
-    ("x".repeat(1000), "Keep the name to 24 characters."),
-    ("Left glove", "That's what a glove is called."),
-  )
-
-  tab = stored_report(with_cart_called(name, json.encode(example(Clock.now()))))
-  tab.store(:local, "site-rules", with_cart_called(name, json.encode(SiteRules())))
-  tab.reload()
-  expect figures(tab) == ["5", "3", "2"]
-
-  tab.click("Site rules")
-  expect tab.texts(css(".at-cart .name")) == [name]
-  tab.click(css(".at-cart"))
-  tab.click("Save")
-  expect tab.is_visible(refusal)
-  tab.type("Name", "Trolley")
-  tab.click("Save")
-  expect tab.texts(css(".at-cart .name")) == ["Trolley"]
 }
 
 test "a file can't name a thing as a glove is, or with nothing that shows" {
@@ -124,13 +82,4 @@ test "a file carries which products are part of each unit" {
   load(tablet, tab.downloads()[0].text())
   tablet.click("Replace the rules")
   expect tablet.texts(css(".home")) == ["Part of each unit: Device, Parts tray, and Pouch."]
-}
-
-test "a spreadsheet can't run a lot or a serial, or change it as a number" {
-  (typed, written) = each(("=1+1", "'=1+1"), ("007", "'007"), ("1E5", "'1E5"), ("12", "12"))
-  tab = open_tab("/")
-  for field in ["Lot", "Serial"] { tab.type(field, typed) }
-  left(tab, ["Device", "Finish and see the report"])
-  row = download(tab, "units").rows[1]
-  expect row[3] == written and row[5] == written
 }

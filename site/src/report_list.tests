@@ -1,5 +1,6 @@
-import test_tabs { BrowserTab, css, in_row, open_tab, role, wait }
-import ./helpers { figures, left, logged, right }
+// The Reports screen, which lists, finds and deletes reports.
+import test_tabs { BrowserTab, becomes_true, css, in_row, open_tab, role, wait }
+import ./helpers { figures, left, logged, report_of, right }
 
 with test_tabs
 
@@ -95,4 +96,19 @@ test "no report makes way for a newer one" {
   tab.click("Assembler 1")
   tab.click("Reopen on the pad")
   expect logged(tab) == ["Left glove → Device", "Left glove → Device"]
+}
+
+test "Reports finds a report by its lot" {
+  tab = report_of([:next_unit])
+  tab.type("Lot", "L-2291")
+  tab.click("Observe")
+  tab.type("Lot", "L-3000")
+  tab.click("Reports")
+  tab.reload()
+  expect tab.count(css(".row-link")) == 2
+  tab.type(css("input[type=search]"), "2291")
+  expect becomes_true(2s, () => tab.count(css(".row-link")) == 1)
+  expect tab.texts(css("td .lot")) == ["Lot L-2291"]
+  tab.click("Unnamed assembler")
+  expect tab.has_text(css("hgroup"), "Lot L-2291 · ")
 }

@@ -1,8 +1,8 @@
 // What a report says of units, for records that were worked out by hand.
-import test_tabs { becomes_true, css }
+import test_tabs { css, open_tab }
 import ./rules/acts { Act }
 import ./rules/site_rules { SiteRules, Thing }
-import ./helpers { download, figures, report_of, serials_in_report, unit_column }
+import ./helpers { figures, left, report_of, serials_in_report, unit_column }
 
 with test_tabs
 
@@ -71,7 +71,7 @@ test "a unit of which no product was touched is left out of the totals" {
   expect unit_column(tab, "Status") == ["No product touched", "Hold"]
 }
 
-const by_both_gloves: List<Act> = [
+pub const by_both_gloves: List<Act> = [
   :touch(:left, :cart), :join, :touch(:left, :device),
   :next_unit,
   :touch(:right, :device), :clean(:left), :clean(:right),
@@ -114,30 +114,10 @@ test "only the summary says that no unit needs holding" {
   expect tab.texts(css(".jobs li")) == ["Clean the left glove."]
 }
 
-test "the units download as a spreadsheet, and Reports finds their lot" {
-  tab = report_of(by_both_gloves)
-  tab.type("Lot", "L-2291")
-  for unit, serial in ["SN 7, rework", "SN-8", " sn-8"] {
-    tab.type("Serial of unit {unit + 1}", serial)
-  }
-
-  tab.click("Observe")
-  tab.type("Lot", "L-3000")
-  tab.click("Reports")
-  tab.reload()
-  expect tab.count(css(".row-link")) == 2
-  tab.type(css("input[type=search]"), "2291")
-  expect becomes_true(2s, () => tab.count(css(".row-link")) == 1)
-  expect tab.texts(css("td .lot")) == ["Lot L-2291"]
-  tab.click("Unnamed assembler")
-  expect tab.has_text(css("hgroup"), "Lot L-2291 · ")
-
-  file = download(tab, "units")
-  expect file.name == "glove-units-2027-03-01.csv"
-  expect file.rows.map(row => row.join("|")) == [
-    "Assembler|Station|Date|Lot|Unit|Serial|Status|Misses",
-    "Unnamed assembler||2027-03-01|L-2291|1|SN 7, rework|Hold|1",
-    "Unnamed assembler||2027-03-01|L-2291|2|SN-8|Hold|1, 2",
-    "Unnamed assembler||2027-03-01|L-2291|3|sn-8|Not reached|",
-  ]
+test "a lot is in the heading, and doesn't make a report speak of units" {
+  tab = open_tab("/")
+  tab.type("Lot", " L-7 ")
+  left(tab, ["Device", "Finish and see the report"])
+  expect tab.has_text(css("hgroup"), "Lot L-7 · ")
+  expect not tab.screen().lower_ascii().contains("unit")
 }
