@@ -12,6 +12,7 @@ import ./views/observe { ObserveScreen }
 import ./views/report { ReportScreen }
 import ./views/rules_screen { RulesScreen }
 import ./views/stray_edits
+import ./waiting
 
 // Nothing removes an observation without a yes to deleting that very one.
 claim before archive.remove(id) {
@@ -25,10 +26,10 @@ type Screen = observe | reports | rules
 
 // The screen is in the query and not the path, so that any static host can serve the page.
 view Page(screen: Screen = :observe, report: Text = "") at "/" {
-  task stop_adding_on_leaving {
+  task stop_waiting_on_leaving {
     restart on screen
 
-    saved.stop_adding()
+    waiting.stop()
   }
 
   <div

@@ -7,6 +7,7 @@ import ./rules/serials
 import ./rules/site_rules { Spot }
 import ./rules/units
 import ./saved
+import ./waiting
 
 // What the next tap on the bench records. A hand stays chosen, since it often touches several
 // things in a row.
@@ -39,16 +40,12 @@ pub fn choose(next: Choice) {
   @refusal = none
 }
 
-pub fn record(acts: [Act], keeper: Part? = none) {
-  saved.record(acts, keeper: keeper)
-  choose(if @choice == :renewal { :nothing } else { @choice })
-}
+// Records any acts but "Next unit", at the record's end or where the pad is waiting.
+pub fn record(acts: [Act]) {
+  require not acts.has(:next_unit)
 
-// After a unit that has a serial, the next keys are taken to be the new unit's.
-pub fn next_unit() {
-  wants_serial = saved.adding_before is none and not serials.is_blank(@typed_serials[@unit])
-  record([:next_unit])
-  if wants_serial { Window.focus("serial") }
+  if waiting.step is some(step) { saved.put_in(step, acts) } else { saved.add(acts) }
+  end_tap()
 }
 
 // Records something that's done to the chosen hand's glove.
@@ -64,3 +61,34 @@ pub fn tap(spot: Spot) {
     :renewal => record([:renew(spot)])
   }
 }
+
+// At the record's end, "Next unit" begins a unit. Anywhere else it splits one, and if that has a
+// serial, the pad first asks which part keeps it.
+pub fn next_unit() {
+  if waiting.step is none {
+    begin_unit()
+  } else if waiting.split() is none {
+    split_unit(:earlier)
+  } else {
+    waiting.set_asking(true)
+    end_tap()
+  }
+}
+
+// After a unit that has a serial, the next keys are taken to be the new unit's.
+fn begin_unit() {
+  wants_serial = not serials.is_blank(@typed_serials[@unit])
+  saved.begin_unit()
+  end_tap()
+  if wants_serial { Window.focus("serial") }
+}
+
+// Puts a "Next unit" where the pad is waiting. `keeper` is the part that keeps the serial.
+pub fn split_unit(keeper: Part) {
+  step = waiting.step else return
+  saved.split_unit(step, keeper)
+  end_tap()
+}
+
+// A hand stays chosen, but "Wipe or replace" is for one tap.
+fn end_tap() { choose(if @choice == :renewal { :nothing } else { @choice }) }

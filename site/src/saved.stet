@@ -5,23 +5,15 @@ import ./archive
 import ./rules/acts { Act }
 import ./rules/edits { Edits }
 import ./rules/example { example }
-import ./rules/observation { Correction, Entry, Observation, Part }
-import ./rules/serials
+import ./rules/observation { Correction, Observation, Part }
 import ./rules/site_rules { SiteRules, Spot, Thing }
+import ./waiting
 
 live site = storage.slot("site-rules", SiteRules())
 
 // What Undo can take back on the pad. It's forgotten when another tab saves, so that Undo can't
 // erase that tab's work.
 var history = Edits()
-
-// While the pad waits to put a step in: which step it goes before, and in what record.
-data Wait { step: Size, pad_id: Text?, entries: List<Entry>? }
-
-var wait: Wait? = none
-
-// Whether, in that wait, a "Next unit" is held back until she says which part keeps the serial.
-var is_asking = false
 
 // Whether the latest change on the pad, counting typing, was a "Next unit" at the record's end.
 pub var is_unit_just_begun = false
@@ -34,7 +26,6 @@ pub live are_reports_unavailable = archive.is_unavailable
 pub live is_loading = archive.is_loading
 pub live can_undo = @history.can_undo()
 pub live can_redo = @history.can_redo()
-pub live adding_before = @wait?.step
 
 // The observation that's in progress. Two tabs could each begin one at once, so take the latest.
 pub live pad_id: Text? = @observations.keys()
@@ -42,18 +33,6 @@ pub live pad_id: Text? = @observations.keys()
   .max_by(id => @observations.get(id)?.created.ms() else 0)
 
 pub live on_pad: Observation? = if @pad_id is some(id) { @observations.get(id) } else { none }
-
-pub data Split { unit: Size, serial: Text }
-
-pub live split_in_question: Split? = if @is_asking { serial_to_split() } else { none }
-
-// The unit in which the pad is waiting to put a step, if it has a serial.
-fn serial_to_split() -> Split? {
-  (step, observation) = (try @adding_before, try @on_pad)
-  unit = observation.record.unit_before(step)
-  serial = observation.record.serials[unit]
-  if serials.is_blank(serial) { none } else { Split { unit, serial } }
-}
 
 // Fails with a BadName, which is judged against the newest rules that any tab has saved.
 pub fn set_thing(spot: Spot, thing: Thing) { @site.change(it => it.set(spot, copy thing)) }
@@ -125,33 +104,30 @@ pub fn reopen(id: Str) {
   archive.change(id, it => it.is_finished = false)
 }
 
-// Undo takes these back as one. If they would split a unit that has a serial, nothing is recorded
-// without a `keeper`, and the pad asks for one.
-pub fn record(acts: [Act], keeper: Part? = none) {
-  @is_asking = keeper is none and acts.has(:next_unit) and serial_to_split() is not none
-  if @is_asking { return }
-
-  if @wait.take()?.step is some(step) {
-    change_pad(it => @history.put_in(edit it, step, acts, keeper else :earlier))
-  } else {
-    now = Clock.now()
-    change_pad(it => @history.add(edit it, acts, now))
-    @is_unit_just_begun = acts.last() == :next_unit
-  }
+// Undo takes these back as one.
+pub fn add(acts: [Act]) {
+  now = Clock.now()
+  change_pad(it => @history.add(edit it, acts, now))
 }
 
-pub fn stop_asking() { @is_asking = false }
-
-pub fn add_before(step: Size) { (@wait, @is_asking) = (wait_before(step), false) }
-
-fn wait_before(step: Size) -> Wait {
-  Wait { step, pad_id: @pad_id, entries: @on_pad?.record.entries }
+pub fn begin_unit() {
+  add([:next_unit])
+  @is_unit_just_begun = true
 }
 
-pub fn stop_adding() { @wait = none }
+// These split no unit, so it doesn't matter which part is named.
+pub fn put_in(step: Size, acts: [Act]) {
+  waiting.stop()
+  change_pad(it => @history.put_in(edit it, step, acts, :earlier))
+}
+
+pub fn split_unit(step: Size, keeper: Part) {
+  waiting.stop()
+  change_pad(it => @history.put_in(edit it, step, [:next_unit], keeper))
+}
 
 pub fn correct(step: Size, correction: Correction) {
-  stop_adding()
+  waiting.stop()
   change_pad(it => @history.correct(edit it, step, correction))
 }
 
@@ -161,23 +137,22 @@ pub fn use_new_rules() {
   change_pad(it => @history.use_rules(edit it, newest))
 }
 
-// Another tab may only have typed something, which leaves the pad waiting.
 pub fn take_outside_change() {
   @history = Edits()
-  if @wait is some(wait) and wait != wait_before(wait.step) { stop_adding() }
+  waiting.stop_if_steps_changed()
 }
 
 fn forget_changes() {
-  stop_adding()
+  waiting.stop()
   @history = Edits()
 }
 
 pub fn undo_change() {
-  stop_adding()
+  waiting.stop()
   if @can_undo { change_pad(it => @history.undo(edit it)) }
 }
 
 pub fn redo_change() {
-  stop_adding()
+  waiting.stop()
   if @can_redo { change_pad(it => @history.redo(edit it)) }
 }

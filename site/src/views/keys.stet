@@ -3,6 +3,7 @@ import widgets/dialog
 import widgets/shortcuts { Command }
 import ../pad
 import ../saved
+import ../waiting
 
 type Deed =
   | left
@@ -50,7 +51,7 @@ pub fn press(key: KeyEvent) {
     :clean_both => pad.record([:clean(:left), :clean(:right)])
     :renew => pad.choose(:renewal)
     :next_unit => pad.next_unit()
-    :cancel => saved.stop_adding()
+    :cancel => waiting.stop()
     :undo => saved.undo_change()
     :redo => saved.redo_change()
     :help => show_help()

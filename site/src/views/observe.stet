@@ -3,6 +3,7 @@ import icons { Icon }
 import router
 import ../pad
 import ../saved
+import ../waiting
 import ../wording
 import ./bench { Bench }
 import ./figures { Figures }
@@ -27,7 +28,7 @@ pub view ObserveScreen() {
         <UnavailableReports/>
         <Bar is_in_serial={@is_in_serial}/>
         <div aria-live="polite">
-          if saved.adding_before is some(step) { <AddingBefore step={step}/> }
+          if waiting.step is some(step) { <AddingBefore step={step}/> }
         </div>
       </div>
       <div class="stage">
@@ -47,7 +48,7 @@ pub view ObserveScreen() {
       </button>
     </aside>
     <keys.KeysHelp/>
-    if saved.split_in_question is some(split) { <SplitDialog split={split}/> }
+    if waiting.split_in_question is some(split) { <SplitDialog split={split}/> }
   </main>
 }
 
@@ -83,7 +84,7 @@ view AddingBefore(step: Size) {
       <strong>"Adding before"</strong>
       " {wording.describe_step(pad.findings, step)}, at {wording.step_time(pad.recorded, step)}"
     </p>
-    <button on.click={saved.stop_adding()}>"Cancel"</button>
+    <button on.click={waiting.stop()}>"Cancel"</button>
   </div>
 }
 

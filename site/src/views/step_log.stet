@@ -4,6 +4,7 @@ import widgets/menus
 import ../pad
 import ../rules/observation { Correction }
 import ../saved
+import ../waiting
 import ../wording
 import ./figures { VerdictText }
 import ./history { ExampleButton }
@@ -15,7 +16,7 @@ pub view StepLog() {
   live count = pad.findings.acts.size
 
   fn add_before(step: Size) {
-    saved.add_before(step)
+    waiting.begin(step)
 
     // One tap adds up to two steps, which mustn't go out of sight behind "Show earlier steps".
     @most_shown = max(@most_shown, @count - step + 2)
@@ -76,7 +77,7 @@ view LogRow(step: Size, on.add) {
       }
     </menus.Menu>
     // The newest step is first, so the place before this one is below it.
-    if saved.adding_before == step { <p class="place">"The next step goes here"</p> }
+    if waiting.step == step { <p class="place">"The next step goes here"</p> }
   </li>
 }
 
