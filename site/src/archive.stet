@@ -1,11 +1,11 @@
 // The stored observations. A claim can't name the store's own functions, so they're only called
 // from here, and app.stet says when `remove` may be. Keep this file to plain reads and writes.
 import storage
+import ./changes
 import ./rules/observation { Observation }
-import ./saved
 
 live store =
-  storage.records<Observation>("observations", on.outside_change: saved.take_outside_change())
+  storage.records<Observation>("observations", on.outside_change: changes.take_outside_change())
 
 pub live all = @store.all
 pub live unreadable_ids = @store.unreadable

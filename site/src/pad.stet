@@ -1,5 +1,6 @@
-// The two taps that record a touch: a hand, and then a thing.
+// What the pad shows, and what each tap on it records. A touch takes two: a hand, and then a thing.
 import storage
+import ./changes
 import ./rules/acts { Act, Hand, unit_after }
 import ./rules/findings { Findings }
 import ./rules/observation { Part, Record }
@@ -44,7 +45,7 @@ pub fn choose(next: Choice) {
 pub fn record(acts: [Act]) {
   require not acts.has(:next_unit)
 
-  if waiting.step is some(step) { saved.put_in(step, acts) } else { saved.add(acts) }
+  if waiting.step is some(step) { changes.put_in(step, acts) } else { changes.add(acts) }
   end_tap()
 }
 
@@ -78,7 +79,7 @@ pub fn next_unit() {
 // After a unit that has a serial, the next keys are taken to be the new unit's.
 fn begin_unit() {
   wants_serial = not serials.is_blank(@typed_serials[@unit])
-  saved.begin_unit()
+  changes.begin_unit()
   end_tap()
   if wants_serial { Window.focus("serial") }
 }
@@ -86,9 +87,30 @@ fn begin_unit() {
 // Puts a "Next unit" where the pad is waiting. `keeper` is the part that keeps the serial.
 pub fn split_unit(keeper: Part) {
   step = waiting.step else return
-  saved.split_unit(step, keeper)
+  changes.split_unit(step, keeper)
   end_tap()
 }
 
 // A hand stays chosen, but "Wipe or replace" is for one tap.
 fn end_tap() { choose(if @choice == :renewal { :nothing } else { @choice }) }
+
+pub fn finish() {
+  saved.finish()
+  start_afresh()
+}
+
+pub fn reopen(id: Str) {
+  saved.reopen(id)
+  start_afresh()
+}
+
+fn start_afresh() {
+  changes.forget()
+  choose(:nothing)
+}
+
+// Any observation can be deleted, even the one that's on the pad.
+pub fn delete(id: Str) {
+  if saved.pad_id == id { changes.forget() }
+  saved.delete(id)
+}

@@ -5,6 +5,7 @@ import locale
 import router
 import extra/data_table { DataTable }
 import widgets/dialog
+import ../pad
 import ../rules/observation { Observation }
 import ../saved
 import ../wording
@@ -107,7 +108,7 @@ view DeleteButton(row: Row) {
 action ask_to_delete(row: Row) {
   skip if running
 
-  if await confirm_deleting(row) { saved.delete(row.id) }
+  if await confirm_deleting(row) { pad.delete(row.id) }
 }
 
 fn confirm_deleting(row: Row) -> Bool {

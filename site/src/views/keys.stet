@@ -1,8 +1,8 @@
 // The keys for the pad, so that at a laptop one hand picks the glove while the other points.
 import widgets/dialog
 import widgets/shortcuts { Command }
+import ../changes
 import ../pad
-import ../saved
 import ../waiting
 
 type Deed =
@@ -52,17 +52,17 @@ pub fn press(key: KeyEvent) {
     :renew => pad.choose(:renewal)
     :next_unit => pad.next_unit()
     :cancel => waiting.stop()
-    :undo => saved.undo_change()
-    :redo => saved.redo_change()
+    :undo => changes.undo()
+    :redo => changes.redo()
     :help => show_help()
   }
 }
 
 // Until she types in a new unit's Serial, there's only the step to take back.
 pub fn press_in_serial(key: KeyEvent) {
-  if saved.is_unit_just_begun and not key.repeat and shortcuts.keys_of(key) == "mod+z" {
+  if changes.is_unit_just_begun and not key.repeat and shortcuts.keys_of(key) == "mod+z" {
     key.prevent_default()
-    saved.undo_change()
+    changes.undo()
   }
 }
 

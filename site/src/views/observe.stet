@@ -1,6 +1,7 @@
 // The screen that a trainer taps while she watches.
 import icons { Icon }
 import router
+import ../changes
 import ../pad
 import ../saved
 import ../waiting
@@ -57,10 +58,10 @@ view Bar(is_in_serial: Bool) {
     <p class="prompt" class.refused={pad.refusal is not none and not is_in_serial} role="status">
       if is_in_serial { "Type or scan the serial, then press Enter." } else { "{prompt()}" }
     </p>
-    <button class="ghost" disabled={not saved.can_undo} on.click={saved.undo_change()}>
+    <button class="ghost" disabled={not changes.can_undo} on.click={changes.undo()}>
       <Icon name={icons.undo_2}/>"Undo"
     </button>
-    <IconButton label="Redo" disabled={not saved.can_redo} on.click={saved.redo_change()}>
+    <IconButton label="Redo" disabled={not changes.can_redo} on.click={changes.redo()}>
       <Icon name={icons.redo_2}/>
     </IconButton>
     <IconButton
@@ -100,7 +101,7 @@ view Names() {
         autocomplete="off"
         enterkeyhint="done"
         value={saved.on_pad?.assembler else ""}
-        on.input={saved.set_assembler(value)}
+        on.input={changes.set_assembler(value)}
       />
     </label>
     <label>
@@ -109,7 +110,7 @@ view Names() {
         autocomplete="off"
         enterkeyhint="done"
         value={saved.on_pad?.station else ""}
-        on.input={saved.set_station(value)}
+        on.input={changes.set_station(value)}
       />
     </label>
     <label>
@@ -118,7 +119,7 @@ view Names() {
         autocomplete="off"
         enterkeyhint="done"
         value={saved.on_pad?.lot else ""}
-        on.input={saved.set_lot_on_pad(value)}
+        on.input={changes.set_lot(value)}
       />
     </label>
   </div>
@@ -127,14 +128,13 @@ view Names() {
 view OlderRules() {
   <div class="alert warning older">
     <p>"The site's rules have changed since this observation began."</p>
-    <button class="small" on.click={saved.use_new_rules()}>"Use the new rules for it"</button>
+    <button class="small" on.click={changes.use_new_rules()}>"Use the new rules for it"</button>
   </div>
 }
 
 fn finish() {
   id = saved.pad_id else return
-  saved.finish()
-  pad.choose(:nothing)
+  pad.finish()
   router.push("/?screen=reports&report={id}")
 }
 

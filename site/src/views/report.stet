@@ -108,8 +108,7 @@ view Report(id: Text, observation: Observation) {
 
 view Heading(id: Text, observation: Observation) {
   fn reopen() {
-    saved.reopen(id)
-    pad.choose(:nothing)
+    pad.reopen(id)
     router.push("/")
   }
 

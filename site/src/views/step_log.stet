@@ -1,9 +1,9 @@
 // What has been recorded on the pad, with the newest step first.
 import icons { Icon }
 import widgets/menus
+import ../changes
 import ../pad
 import ../rules/observation { Correction }
-import ../saved
 import ../waiting
 import ../wording
 import ./figures { VerdictText }
@@ -71,7 +71,7 @@ view LogRow(step: Size, on.add) {
       view label() { <Icon name={icons.ellipsis_vertical}/> }
       <menus.MenuItem on.click={on.add()}>"Add a step before this"</menus.MenuItem>
       for correction in Correction.all if pad.recorded.can_correct(step, correction) {
-        <menus.MenuItem on.click={saved.correct(step, correction)}>
+        <menus.MenuItem on.click={changes.correct(step, correction)}>
           {correction_label(correction)}
         </menus.MenuItem>
       }

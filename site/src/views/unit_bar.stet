@@ -1,7 +1,7 @@
 // The unit that's on the bench, and the button that begins the next.
 import icons { Icon }
+import ../changes
 import ../pad
-import ../saved
 import ./keys
 
 pub view UnitBar(edit is_in_serial: Bool) {
@@ -22,7 +22,7 @@ pub view UnitBar(edit is_in_serial: Bool) {
         spellcheck="false"
         enterkeyhint="done"
         value={pad.recorded.serials[pad.unit]}
-        on.input={saved.set_serial_on_pad(pad.unit, value)}
+        on.input={changes.set_serial(pad.unit, value)}
         on.keydown={keys.press_in_serial(event)}
         on.focus={@is_in_serial = true}
         on.blur={@is_in_serial = false}
