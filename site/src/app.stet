@@ -11,7 +11,6 @@ import ./views/keys
 import ./views/observe { ObserveScreen }
 import ./views/report { ReportScreen }
 import ./views/rules_screen { RulesScreen }
-import ./views/stray_edits
 import ./waiting
 
 // Nothing removes an observation without a yes to deleting that very one.
@@ -34,11 +33,8 @@ view Page(screen: Screen = :observe, report: Text = "") at "/" {
 
   <div
     class="shell"
-    on.keydown={
-      stray_edits.stop_repeats(event)
-      if screen == :observe and not saved.is_loading { keys.press(event) }
-    }
-    on.beforeinput={stray_edits.stop_undo_elsewhere(event)}
+    on.keydown={keys.press(event, is_on_pad: screen == :observe and not saved.is_loading)}
+    on.beforeinput={keys.stop_undo_elsewhere(event)}
   >
     <header>
       <a class="brand" href="/">

@@ -1,6 +1,7 @@
 // What the pad shows, and what each tap on it records. A touch takes two: a hand, and then a thing.
 import storage
 import ./changes
+import ./ids
 import ./rules/acts { Act, Hand, unit_after }
 import ./rules/findings { Findings }
 import ./rules/observation { Part, Record }
@@ -81,7 +82,7 @@ fn begin_unit() {
   wants_serial = not serials.is_blank(@typed_serials[@unit])
   changes.begin_unit()
   end_tap()
-  if wants_serial { Window.focus("serial") }
+  if wants_serial { Window.focus(ids.serial) }
 }
 
 // Puts a "Next unit" where the pad is waiting. `keeper` is the part that keeps the serial.

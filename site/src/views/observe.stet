@@ -2,6 +2,7 @@
 import icons { Icon }
 import router
 import ../changes
+import ../ids
 import ../pad
 import ../saved
 import ../waiting
@@ -22,7 +23,7 @@ pub view ObserveScreen() {
   <title>"Glove Touch Observer"</title>
 
   // This takes the focus from a field after Enter, and from one that's removed, which gets no blur.
-  <main class="observe" id="observe" tabindex="-1" on.focus={@is_in_serial = false}>
+  <main class="observe" id={ids.pad} tabindex="-1" on.focus={@is_in_serial = false}>
     <h1 class="sr-only">"Observe"</h1>
     <div class="pad">
       <div>
@@ -95,34 +96,22 @@ view IconButton(label: Str, children: view(), ...button) {
 
 view Names() {
   <div class="names">
-    <label>
-      "Assembler"
-      <input
-        autocomplete="off"
-        enterkeyhint="done"
-        value={saved.on_pad?.assembler else ""}
-        on.input={changes.set_assembler(value)}
-      />
-    </label>
-    <label>
-      "Station"
-      <input
-        autocomplete="off"
-        enterkeyhint="done"
-        value={saved.on_pad?.station else ""}
-        on.input={changes.set_station(value)}
-      />
-    </label>
-    <label>
-      "Lot"
-      <input
-        autocomplete="off"
-        enterkeyhint="done"
-        value={saved.on_pad?.lot else ""}
-        on.input={changes.set_lot(value)}
-      />
-    </label>
+    <NameField
+      label="Assembler"
+      text={saved.on_pad?.assembler}
+      on.type={changes.set_assembler(value)}
+    />
+    <NameField label="Station" text={saved.on_pad?.station} on.type={changes.set_station(value)}/>
+    <NameField label="Lot" text={saved.on_pad?.lot} on.type={changes.set_lot(value)}/>
   </div>
+}
+
+// There's no text until an observation has begun.
+view NameField(label: Str, text: Text?, on.type: Text) {
+  <label>
+    {label}
+    <input autocomplete="off" enterkeyhint="done" value={text else ""} on.input={on.type(value)}/>
+  </label>
 }
 
 view OlderRules() {

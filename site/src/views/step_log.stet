@@ -2,6 +2,7 @@
 import icons { Icon }
 import widgets/menus
 import ../changes
+import ../ids
 import ../pad
 import ../rules/observation { Correction }
 import ../waiting
@@ -22,7 +23,7 @@ pub view StepLog() {
     @most_shown = max(@most_shown, @count - step + 2)
 
     // On a phone, the log is below the pad.
-    Window.scroll_to("observe")
+    Window.scroll_to(ids.pad)
   }
 
   <div class="log">

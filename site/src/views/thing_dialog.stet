@@ -4,7 +4,7 @@ import ../rules/site_rules { Home, Name, Picture, Role, Spot, Thing, longest_nam
 import ../saved
 import ../wording
 import ./bench { ThingPicture }
-import ./stray_edits
+import ./keys
 
 pub view ThingDialog(spot: Spot, on.close) {
   var name: Text = saved.rules.thing(spot).name
@@ -46,7 +46,7 @@ pub view ThingDialog(spot: Spot, on.close) {
 
   <dialog.Dialog aria-label="Edit {saved.rules.thing(spot).name}" on.close={on.close()}>
     // A key never leaves a dialog for the page's handler.
-    <form class="thing-form" on.submit={save()} on.keydown={stray_edits.stop_repeats(event)}>
+    <form class="thing-form" on.submit={save()} on.keydown={keys.press(event)}>
       <div class="top">
         <span class="picture"><ThingPicture picture={@picture}/></span>
         <label>

@@ -1,8 +1,8 @@
 // The unit that's on the bench, and the button that begins the next.
 import icons { Icon }
 import ../changes
+import ../ids
 import ../pad
-import ./keys
 
 pub view UnitBar(edit is_in_serial: Bool) {
   <div class="unit-bar">
@@ -14,7 +14,7 @@ pub view UnitBar(edit is_in_serial: Bool) {
       // With a new field for each unit, the browser's own undo can't bring back another's serial.
       <input
         key={pad.unit}
-        id="serial"
+        id={ids.serial}
         aria-label="Serial"
         placeholder="Serial"
         autocomplete="off"
@@ -23,7 +23,6 @@ pub view UnitBar(edit is_in_serial: Bool) {
         enterkeyhint="done"
         value={pad.recorded.serials[pad.unit]}
         on.input={changes.set_serial(pad.unit, value)}
-        on.keydown={keys.press_in_serial(event)}
         on.focus={@is_in_serial = true}
         on.blur={@is_in_serial = false}
       />
