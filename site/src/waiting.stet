@@ -26,7 +26,7 @@ pub live split_in_question: Split? = if @wait?.is_asking == true { split() } els
 // The unit in which the pad is waiting to put a step, if it has a serial.
 pub fn split() -> Split? {
   (before, observation) = (try @step, try saved.on_pad)
-  unit = observation.record.unit_before(before)
+  unit = observation.record.unit_split_at(before)
   serial = observation.record.serials[unit]
   if serials.is_blank(serial) { none } else { Split { unit, serial } }
 }
