@@ -18,7 +18,8 @@ pub fn Edits.can_redo(self) -> Bool { @history.can_redo() }
 
 // Undo takes these back as one.
 pub fn Edits.add(edit self, edit observation: Observation, acts: [Act], now: Moment) {
-  @change(edit observation, :unmoved, it => for act in acts { it.record.add(act, now) })
+  first = observation.record.serials.size
+  @change(edit observation, :added(first), it => for act in acts { it.record.add(act, now) })
 }
 
 // Undo takes these back as one too.
@@ -30,7 +31,7 @@ pub fn Edits.put_in(
   keeper: Part,
 ) {
   first = observation.record.first_new_unit(step, keeper)
-  @change(edit observation, :put_in(first), it => it.record.put_in(step, acts, keeper))
+  @change(edit observation, :added(first), it => it.record.put_in(step, acts, keeper))
 }
 
 pub fn Edits.correct(edit self, edit observation: Observation, step: Size, correction: Correction) {

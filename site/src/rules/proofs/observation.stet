@@ -45,13 +45,13 @@ fn with_put_in(take it: Observation, step: Size, added: [Act], keeper: Part) -> 
 fn split_undone(take parted: Record, whole: Record, first: Size) -> Record {
   require first <= whole.serials.size <= parted.serials.size
 
-  parted.undo_to(whole, :put_in(first))
+  parted.undo_to(whole, :added(first))
   parted
 }
 
 fn split_redone(take whole: Record, parted: Record, first: Size) -> Record {
   require first <= whole.serials.size <= parted.serials.size
 
-  whole.redo_to(parted, :put_in(first))
+  whole.redo_to(parted, :added(first))
   whole
 }
