@@ -9,71 +9,65 @@ import ./wording
 // Without this at the start, Excel garbles every letter that isn't ASCII.
 const byte_order_mark = "\u{feff}"
 
-pub fn steps_csv(observation: Observation) -> Text {
+// The two CSVs of a report.
+pub type Sheet = steps | units
+
+data Cell { text: Text, format: csv.ColumnFormat }
+
+pub fn to_csv(sheet: Sheet, observation: Observation) -> Text {
+  match sheet {
+    :steps => write(observation, ["Step", "Seconds", "Act", "Finding"], step_rows(observation))
+    :units =>
+      write(observation, ["Lot", "Unit", "Serial", "Status", "Misses"], unit_rows(observation))
+  }
+}
+
+fn step_rows(observation: Observation) -> List<List<Cell>> {
   findings = observation.findings()
-  date = local_date(observation)
-  (assembler, station) = (wording.assembler_name(observation), observation.station.trim())
-  var out = csv.Writer.for_people(',', columns: [format_for(assembler), format_for(station)])
-  out.write_row(["Assembler", "Station", "Date", "Step", "Seconds", "Act", "Finding"])
-  for step in 0..findings.acts.size {
-    out.write_row([
-      assembler,
-      station,
-      "{date}",
-      "{step + 1}",
-      "{observation.record.elapsed(step).ms() / 1000}",
-      wording.describe_step(findings, step),
-      wording.describe_verdict(findings, findings.verdict(step)),
-    ])
+  List.filled_by(findings.acts.size, step => [
+    plain("{step + 1}"),
+    plain("{observation.record.elapsed(step).ms() / 1000}"),
+    plain(wording.describe_step(findings, step)),
+    plain(wording.describe_verdict(findings, findings.verdict(step))),
+  ])
+}
+
+fn unit_rows(observation: Observation) -> List<List<Cell>> {
+  (units, lot) = (all_units(observation.findings()), typed(observation.lot))
+  List.filled_by(units.size, index => [
+    lot,
+    plain("{index + 1}"),
+    typed(observation.record.serials[index]),
+    plain(wording.status_title(units[index].status)),
+    plain(wording.miss_numbers(units[index].misses)),
+  ])
+}
+
+// Every row begins with who was observed, where and when.
+fn write(observation: Observation, headings: [Text], rows: [List<Cell>]) -> Text {
+  start: List<Cell> = [
+    typed(wording.assembler_name(observation)),
+    typed(observation.station),
+    plain("{local_date(observation)}"),
+  ]
+  var out = csv.Writer.for_people(',')
+  out.write_row(["Assembler", "Station", "Date"] + headings)
+  for row in rows {
+    // Unlike `write_row`, this takes a format for each cell, as the serials need.
+    cells = (copy start) + row
+    out.write_row_with_nulls(cells.map(it => it.text), [], kinds: cells.map(it => it.format))
   }
 
   byte_order_mark + out.take_text()
 }
 
-pub fn units_csv(observation: Observation) -> Text {
-  date = local_date(observation)
-  (assembler, station) = (wording.assembler_name(observation), observation.station.trim())
-  lot = observation.lot.trim()
-  var out = row(["Assembler", "Station", "Date", "Lot", "Unit", "Serial", "Status", "Misses"], [])
-  for index, unit in all_units(observation.findings()) {
-    serial = observation.record.serials[index].trim()
-    out.add(
-      row(
-        [
-          assembler,
-          station,
-          "{date}",
-          lot,
-          "{index + 1}",
-          serial,
-          wording.status_title(unit.status),
-          wording.miss_numbers(unit.misses),
-        ],
-        [
-          format_for(assembler),
-          format_for(station),
-          :general,
-          format_for(lot),
-          :general,
-          format_for(serial),
-        ],
-      )
-    )
-  }
+fn plain(take text: Text) -> Cell { Cell { text, format: :general } }
 
-  byte_order_mark + out
-}
-
-// A writer's formats are fixed, and each serial needs its own.
-fn row(cells: [Text], take formats: List<csv.ColumnFormat>) -> Text {
-  var out = csv.Writer.for_people(',', columns: formats)
-  out.write_row(cells)
-  out.take_text()
-}
-
-// As words, 007 gets a ' and SN-8 doesn't, but MAR12 would be left to become a date.
-fn format_for(typed: Str) -> csv.ColumnFormat {
-  if is_month_and_number(typed.lower_ascii()) { :codes } else { :words }
+// A cell that the trainer typed. As words, 007 gets a ' and SN-8 doesn't, but MAR12 would be left
+// to become a date.
+fn typed(as_typed: Str) -> Cell {
+  text = as_typed.trim()
+  Cell { text, format: if is_month_and_number(text.lower_ascii()) { :codes } else { :words } }
 }
 
 const month_spellings =
@@ -88,8 +82,8 @@ fn is_month_and_number(text: Str) -> Bool {
   }))
 }
 
-pub fn file_name(kind: Str, observation: Observation) -> Text {
-  "glove-{kind}-{local_date(observation)}.csv"
+pub fn file_name(sheet: Sheet, observation: Observation) -> Text {
+  "glove-{sheet.name}-{local_date(observation)}.csv"
 }
 
 fn local_date(observation: Observation) -> time.Date {

@@ -57,7 +57,8 @@ fn cells_for(typed: Str) -> List<Text> {
 
   made.record.add(:join, made.created)
   made.record.set_serial(0, typed)
-  (step, unit) = (csv.rows(steps_csv(made), ',')[1], csv.rows(units_csv(made), ',')[1])
+  (steps, units) = (to_csv(:steps, made), to_csv(:units, made))
+  (step, unit) = (csv.rows(steps, ',')[1], csv.rows(units, ',')[1])
   [step[0], step[1], unit[0], unit[1], unit[3], unit[5]]
 }
 

@@ -10,7 +10,7 @@ import ../rules/jobs { jobs_left }
 import ../rules/observation { Observation }
 import ../rules/units { Holds, Unit, all_units, holds }
 import ../saved
-import ../spreadsheet
+import ../spreadsheet { Sheet }
 import ../wording
 import ./concern { Concern }
 import ./figures { Figures }
@@ -123,25 +123,13 @@ view Heading(id: Text, observation: Observation) {
       <button class="ghost" on.click={reopen()}>
         <Icon name={icons.pencil}/>"Reopen on the pad"
       </button>
-      <button
-        class="ghost"
-        on.click={Files.download(
-          File([spreadsheet.steps_csv(observation)], spreadsheet.file_name("steps", observation))
-        )}
-      >
-        <Icon name={icons.download}/>"Download steps"
-      </button>
+      <DownloadButton sheet={:steps} observation={observation}/>
       <button class="primary" on.click={Window.print()}><Icon name={icons.printer}/>"Print"</button>
     </div>
   </header>
 }
 
 view UnitsHeading(id: Text, observation: Observation) {
-  fn download() {
-    name = spreadsheet.file_name("units", observation)
-    Files.download(File([spreadsheet.units_csv(observation)], name))
-  }
-
   <header>
     <h2>"Units"</h2>
     <div class="row screen-only">
@@ -149,11 +137,20 @@ view UnitsHeading(id: Text, observation: Observation) {
         "Lot"
         <input autocomplete="off" value={observation.lot} on.input={saved.set_lot(id, value)}/>
       </label>
-      <button class="ghost" on.click={download()}>
-        <Icon name={icons.download}/>"Download units"
-      </button>
+      <DownloadButton sheet={:units} observation={observation}/>
     </div>
   </header>
+}
+
+view DownloadButton(sheet: Sheet, observation: Observation) {
+  fn download() {
+    name = spreadsheet.file_name(sheet, observation)
+    Files.download(File([spreadsheet.to_csv(sheet, observation)], name))
+  }
+
+  <button class="ghost" on.click={download()}>
+    <Icon name={icons.download}/>"Download {sheet.name}"
+  </button>
 }
 
 fn particulars(observation: Observation) -> Text {
