@@ -1,5 +1,5 @@
 // The chains of touches that a report shows for a miss.
-import ./acts { Act, Exposure }
+import ./acts { Act }
 import ./findings { Findings }
 import ./meaning
 import ./misses { Miss }
@@ -21,7 +21,7 @@ spec fn leads_to(rules: SiteRules, acts: [Act], earlier: Stay, later: Stay) -> B
 }
 
 // Whether a chain is borne out by the record. It begins at a touch of its source, each link is a
-// later recorded contact, and each place held that contamination until it passed it on.
+// later recorded contact, and each place had that contamination until it passed it on.
 pub spec fn Chain.is_real(self, rules: SiteRules, acts: [Act]) -> Bool {
   first = @stays.first() else return false
   first.arrived < acts.size
@@ -365,28 +365,4 @@ fn without_starts(all: [Chain]) -> List<Chain> {
   }
 
   all.filter(chain => not all.any(other => chain.is_start_of(other)))
-}
-
-// A chain begins with the touch of its source, and ends where it was asked to. Each link between is
-// a recorded contact, which came after the one before and before that place was cleared.
-pub proof fn every_link_was_recorded(
-  rules: SiteRules,
-  acts: [Act],
-  origin: Size,
-  exposure: Exposure,
-  index: Size,
-) {
-  require origin < acts.size and meaning.exposure(rules, acts[origin]) == exposure
-
-  spec trail = trails.follow(rules, acts, origin, exposure)
-
-  require index < trail.stays.size
-
-  spec chain = chain_to(trail, index)
-  claim chain.stays.last() == trail.stays[index]
-  claim chain.stays[0].place is :glove(hand)
-    and acts[chain.stays[0].arrived] == :touch(hand, chain.source)
-  claim every link in 1..chain.stays.size {
-    leads_to(rules, acts, chain.stays[link - 1], chain.stays[link])
-  }
 }

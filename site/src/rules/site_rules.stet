@@ -10,7 +10,7 @@ must only panic explicitly
 pub type Remedy = clean | change
 
 // A source is always dirty, and its role says what a glove needs after touching it. Everything else
-// starts out clean, and holds whatever is left on it. Only a clean glove may touch a product or a
+// starts out clean, and keeps whatever is left on it. Only a clean glove may touch a product or a
 // tool, but any glove may touch a shared surface.
 pub table Role | remedy: Remedy? | is_protected: Bool {
   change_after | :change         | false

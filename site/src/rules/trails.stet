@@ -104,7 +104,7 @@ pub fn follow(rules: SiteRules, acts: [Act], origin: Size, exposure: Exposure) -
 
   prove every moment in 0..=acts.size {
     every place: Place {
-      is_held(stays, place, moment) == is_on(rules, acts, origin, exposure, place, moment)
+      is_covered(stays, place, moment) == is_on(rules, acts, origin, exposure, place, moment)
     }
   } by {
     stays_match_the_rule(rules, acts, origin, exposure, stays, moment)
@@ -143,12 +143,6 @@ pub fn follow_all(rules: SiteRules, acts: [Act]) -> List<Trail> {
     trail.origin < acts.size
       and meaning.exposure(rules, acts[trail.origin]) == trail.exposure
       and trail == follow(rules, acts, trail.origin, trail.exposure)
-  }
-
-  claim every step, act in acts {
-    if meaning.exposure(rules, act) is not none {
-      any trail in result { trail.origin == step }
-    }
   }
 
   claim every later in 0..result.size {

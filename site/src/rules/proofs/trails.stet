@@ -1,7 +1,8 @@
 // Why the stays that `follow` finds are just those that `is_on` describes.
 part of trails
 
-spec fn is_held(stays: [Stay], place: Place, moment: Int) -> Bool {
+// Whether, by these stays, a place has the contamination at a moment.
+spec fn is_covered(stays: [Stay], place: Place, moment: Int) -> Bool {
   stays.any(stay => stay.covers(place, moment))
 }
 
@@ -35,8 +36,8 @@ spec fn is_sound(
 // No stay is left out: after a contact, both places have what either had.
 spec fn is_shared(rules: SiteRules, acts: [Act], stays: [Stay], step: Int) -> Bool {
   (a, b) = acts[step].contact(rules) else return true
-  if is_held(stays, a, step) or is_held(stays, b, step) {
-    is_held(stays, a, step + 1) and is_held(stays, b, step + 1)
+  if is_covered(stays, a, step) or is_covered(stays, b, step) {
+    is_covered(stays, a, step + 1) and is_covered(stays, b, step + 1)
   } else {
     true
   }
@@ -53,7 +54,7 @@ proof fn stays_match_the_rule(
   require 0 <= moment <= acts.size and is_sound(rules, acts, origin, exposure, stays)
   require every step in origin + 1..acts.size { is_shared(rules, acts, stays, step) }
   claim every place: Place {
-    is_held(stays, place, moment) == is_on(rules, acts, origin, exposure, place, moment)
+    is_covered(stays, place, moment) == is_on(rules, acts, origin, exposure, place, moment)
   }
 
   if moment > origin + 1 {
@@ -62,7 +63,7 @@ proof fn stays_match_the_rule(
 
     // The prover can do without this step, but it's the heart of the induction.
     prove every place: Place {
-      is_held(stays, place, moment) == is_on(rules, acts, origin, exposure, place, moment)
+      is_covered(stays, place, moment) == is_on(rules, acts, origin, exposure, place, moment)
     } by {
       // This lemma says what one step does to the stays.
       one_step(rules, acts, origin, exposure, stays, step, place)
@@ -83,9 +84,10 @@ proof fn one_step(
 ) {
   require origin < step < acts.size and is_sound(rules, acts, origin, exposure, stays)
   require is_shared(rules, acts, stays, step)
-  claim is_held(stays, place, step + 1) == match acts[step].contact(rules) {
-    some((a, b)) if place == a or place == b => is_held(stays, a, step) or is_held(stays, b, step)
-    else => is_held(stays, place, step) and not acts[step].clears(rules, place, exposure.remedy)
+  claim is_covered(stays, place, step + 1) == match acts[step].contact(rules) {
+    some((a, b)) if place == a or place == b =>
+      is_covered(stays, a, step) or is_covered(stays, b, step)
+    else => is_covered(stays, place, step) and not acts[step].clears(rules, place, exposure.remedy)
   }
 }
 
