@@ -6,16 +6,16 @@ import widgets/tooltips
 import ./archive
 import ./saved
 import ./views/bench { GlovePicture }
-import ./views/history { HistoryScreen }
 import ./views/keys
 import ./views/observe { ObserveScreen }
 import ./views/report { ReportScreen }
+import ./views/report_list { ReportListScreen }
 import ./views/rules_screen { RulesScreen }
 import ./waiting
 
 // Nothing removes an observation without a yes to deleting that very one.
 claim before archive.remove(id) {
-  dialog.confirm returned true and any history.confirm_deleting(row) returned true { row.id == id }
+  dialog.confirm returned true and any report_list.confirm_deleting(row) returned true { row.id == id }
 }
 
 // Nor does anything replace all of a site's rules without asking.
@@ -56,7 +56,7 @@ view Page(screen: Screen = :observe, report: Text = "") at "/" {
     if not saved.is_loading {
       match screen {
         :observe => <ObserveScreen/>
-        :reports if report.is_empty() => <HistoryScreen/>
+        :reports if report.is_empty() => <ReportListScreen/>
         :reports => <ReportScreen key={report} id={report}/>
         :rules => <RulesScreen/>
       }

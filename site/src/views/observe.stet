@@ -10,12 +10,11 @@ import ../wording
 import ./bench { Bench }
 import ./figures { Figures }
 import ./gloves { Gloves }
-import ./history { UnavailableReports }
 import ./keys
-import ./rules_screen { UnreadableRules }
 import ./split_dialog { SplitDialog }
 import ./step_log { StepLog }
 import ./unit_bar { UnitBar }
+import ./warnings { UnavailableReports, UnreadableRules }
 
 pub view ObserveScreen() {
   var is_in_serial = false

@@ -14,9 +14,9 @@ import ../spreadsheet { Sheet }
 import ../wording
 import ./concern { Concern }
 import ./figures { Figures }
-import ./history { UnavailableReports }
 import ./replay { Replay }
 import ./unit_table { UnitTable }
+import ./warnings { UnavailableReports }
 
 pub view ReportScreen(id: Text) {
   <main class="flow report">

@@ -12,6 +12,7 @@ import ../saved
 import ../wording
 import ./bench { Bench }
 import ./thing_dialog { ThingDialog }
+import ./warnings { UnreadableRules }
 
 pub view RulesScreen() {
   var editing: Spot? = none
@@ -59,14 +60,6 @@ pub view RulesScreen() {
       <ThingDialog key={spot} spot={spot} on.close={@editing = none}/>
     }
   </main>
-}
-
-pub view UnreadableRules() {
-  if saved.are_rules_unreadable {
-    <p class="alert warning">
-      "The site's saved rules couldn't be read, so the example rules stand in for them. Load or enter yours again."
-    </p>
-  }
 }
 
 view RoleSummary(role: Role) {

@@ -7,8 +7,8 @@ import ../pad
 import ../rules/observation { Correction }
 import ../waiting
 import ../wording
+import ./example_button { ExampleButton }
 import ./figures { VerdictText }
-import ./history { ExampleButton }
 
 const steps_at_a_time = 40
 

@@ -1,14 +1,15 @@
-// Every observation that this browser has kept.
+// The Reports screen, which lists every observation that this browser has kept.
 import fields
 import icons { Icon }
 import locale
-import router
 import extra/data_table { DataTable }
 import widgets/dialog
 import ../pad
 import ../rules/observation { Observation }
 import ../saved
 import ../wording
+import ./example_button { ExampleButton }
+import ./warnings { UnavailableReports }
 
 data Row {
   id: Text,
@@ -39,7 +40,7 @@ fn row_for(id: Str, observation: Observation) -> Row {
   }
 }
 
-pub view HistoryScreen() {
+pub view ReportListScreen() {
   live rows = saved.observations.map((id, observation) => row_for(id, observation))
   live columns = [
     data_table.column("assembler", "Assembler", also_shows: ["lot"]),
@@ -91,14 +92,6 @@ pub view HistoryScreen() {
   </main>
 }
 
-pub view UnavailableReports() {
-  if saved.are_reports_unavailable {
-    <p class="alert warning" role="alert">
-      "Your saved reports can't be read just now. Try reloading."
-    </p>
-  }
-}
-
 view DeleteButton(row: Row) {
   <button class="ghost icon" aria-label="Delete {row.assembler}" on.click={ask_to_delete(row)}>
     <Icon name={icons.trash}/>
@@ -121,10 +114,4 @@ fn confirm_deleting(row: Row) -> Bool {
     accept: "Delete",
     is_destructive: true,
   )
-}
-
-pub view ExampleButton() {
-  <button on.click={router.push("/?screen=reports&report={saved.add_example()}")}>
-    "See an example report"
-  </button>
 }
