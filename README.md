@@ -1,177 +1,238 @@
 # Glove Touch Observer
 
-An observation pad for a trainer in a medical device cleanroom. She records what an assembler
-touches, and the page works out which glove cleanings were needed and which were missed, with the
-chain of touches behind each miss and the units to hold. It has no server, and keeps everything in
-the browser.
+This page is for a trainer in a medical device cleanroom. She watches an assembler, and taps what each
+hand touches on a picture of the bench. The page works out which glove cleanings were needed and which
+were missed. Its report gives the chain of touches behind each miss, and says which units to hold. A
+unit is one device that's being built.
 
-It's written in Stet, whose pages are experimental. It has only been tried in Chromium. It's a
-coaching aid that follows *possible* contamination, and isn't a validated quality record.
+It's a coaching aid that follows *possible* contamination, and isn't a validated quality record. It has
+no server, and keeps everything in the browser.
 
-## Using it
+## Starting it
 
-1. **Site rules.** Tap each thing on the bench to name it and give it a rule. The starting rules are
-   only an example. Save yours to a file to put them on another tablet.
-2. **Observe.** Tap Left or Right, and then the thing touched. The hand stays chosen until you tap
-   the other, or record a wipe. Tap Clean or Change when that happens, and Wipe or replace when a
-   tool is wiped or one product is replaced. Tap Next unit when the next device begins. For a
-   serial, type or scan it and press Enter, but **tap the Serial field first unless the unit before
-   had one.** For work done through a tool, tap the tool and then the product. Undo takes back a
-   tap, each step's menu corrects it or adds a step before it, and `?` lists the keys.
-3. **Reports.** Finishing gives a report with each miss and its chains, a replay, a timeline and room
-   for notes. If you recorded units, it lists them and says which to hold. It can be printed, and its
-   steps and its units downloaded as CSV. The empty pad offers an example.
+You need Stet, and Node 22.15 or later. Run `stet run --watch` in this folder, and open
+http://127.0.0.1:8080. To put the page on a tablet, run `stet release`, and serve site/dist at the top
+of any static site.
 
-To run it, with Node 22.15 or later:
+## Recording an observation
 
-    stet run --watch    # serves it at http://127.0.0.1:8080
-    stet test --scripts # needs Chromium
-    stet prove
-    stet release        # writes site/dist, to serve at the top of any static site
+The page opens on the pad, under Observe. Tap Left or Right, and then the thing that was touched. The
+hand stays chosen until you tap the other, or record a wipe. Tap Clean or Change under a glove when that
+happens, and Next unit when the next device begins.
 
-## The rules that it keeps
+Try this on an empty pad. Under the starting rules, a glove has to be cleaned after Cart, and changed
+after Face.
+
+| Step | You tap | The log says | Its finding |
+|-|-|-|-|
+| 1 | Left, and then Cart | Left glove → Cart | Calls for a cleaning |
+| 2 | Clean, under Left | Left glove cleaned | In time |
+| 3 | Device | Left glove → Device | |
+| 4 | Next unit | Unit 2 began | |
+| 5 | Face | Left glove → Face | Calls for a change |
+| 6 | Device | Left glove → Device | Miss 1: not changed first |
+
+Now tap "Finish and see the report". Under its heading, the report says:
+
+> 50% of the needed cleanings were done in time.
+>
+> Contamination may have reached product: Device.
+>
+> Hold 1 of 2 units: 2.
+
+Needed is 2, In time is 1 and Missed is 1. Unit 1 is "Not reached", and unit 2 is "Hold". The miss is
+headed "Left glove wasn't changed", and its chain goes from Face to Left glove to Device.
+
+There's a little more to know before you watch real work:
+
+- **Check Site rules first,** since the starting rules are only an example. Tap each thing on the bench
+  to name it and give it a rule. You can save your rules to a file, and load them on another tablet.
+- **For work that's done through a tool,** tap the tool and then the product.
+- **When a tool is wiped or one product is replaced,** tap "Wipe or replace", and then that thing.
+- **To give a unit a serial,** type or scan it and press Enter. **Tap the Serial field first, unless the
+  unit before had one.**
+- **If you slip,** Undo takes back a tap, and each step's menu corrects it or adds a step before it.
+  Press `?` for a list of the keys.
+- **Each report is kept under Reports.** It has a replay, a timeline and room for notes. You can print
+  it, and download its steps and its units as CSV. The empty pad offers a longer example.
+
+## How far to trust it
+
+**The working out is proved,** for every record and every set of site rules. That covers where
+contamination may have gone, which cleanings were in time or missed, the chains, the products that were
+reached and the units to hold. It's also proved that a correction neither loses nor retimes another
+step, and that the page asks before it deletes a report.
+
+**The rest is only tested.** That includes whether the screen, the printout and the CSVs show those
+answers, what each tap and key records, Undo's history, and saving. Stet's pages are experimental, and
+this one has only been tried in Chromium. Nothing can make up for a touch that wasn't tapped.
+
+[What's proved](#whats-proved) and [What's only tested](#whats-only-tested) have the detail.
+
+## Rules that must always hold
 
 - Contamination passes only forward in time, and only through recorded contact.
 - Changing one glove clears neither the other glove nor any tool.
 - Each missed cleaning is counted once, however many later touches it affects.
-- Moving a step never changes another step's time, and times never run backward.
-- No report is lost unless the trainer says yes to deleting that very report.
-- The page never says that there are no reports, or that one was deleted, when it couldn't read them.
-- A saved report opens with the same counts, misses and products as before.
 - A unit that contamination may have reached is always held, and no step after its end can hold or
   release it.
 - "Next unit" gives the same counts, misses and products as replacing its products one by one.
-- No correction, Undo or Redo puts a serial on another unit, except by joining two.
-- When a unit is split, its serial stays with the part that was chosen, through any Undo and Redo.
-- A record with a step put in has the same findings as one that was tapped in that order.
-- Putting a step in changes no other step's time or order, nor the observation's start or length.
+- A serial stays on its unit through any correction, Undo or Redo, unless two units are joined. In a
+  unit that's split, it stays on the part that was chosen.
+- Times never run backward, and moving a step or putting one in changes no other step's time.
+- A record with a step put in has the same findings as one that was tapped in that order. Its other
+  steps keep their order, and it keeps its start and its length.
 - Keys that are pressed in a field never record a step, and keys that are pressed outside one never
   edit its text.
+- No report is lost unless the trainer says yes to deleting that very report.
+- A saved report opens with the counts, misses and products that it had when it was saved.
+- The page never says that there are no reports, or that one was deleted, when it couldn't read them.
 
-The brief leaves these open, and the owner has settled them:
+## The other rules
 
-- **A source,** such as the face or the cart, is always dirty. Its rule says whether a cleaning will
-  do, or the glove has to be changed. It doesn't pass on what another source left on it. The site's
-  rule says what's enough after it, and a site that wants more sets it to "Change gloves after".
+### Contamination and misses
+
+- **A source, such as the face or the cart, is always dirty.** Its rule alone says whether a cleaning
+  will do after it, since it doesn't pass on what another source left on it. A site that wants more
+  sets it to "Change gloves after".
 - **Any other contact goes both ways,** and a thing stays contaminated until it's wiped or replaced.
   Nothing wears off with time, and there's no rule such as "change every 30 minutes".
-- **A cleaning is missed** at the touch that first takes some contamination to a product or a tool.
-  All that follows belongs to that miss, even after a fresh glove picks it up again. A shared
-  surface passes contamination on, but touching one isn't a miss.
-- **Each cleaning after a dirty shared surface counts,** until that contamination causes a miss.
-  Later trips to the surface earn neither credit nor blame.
+- **A cleaning is missed at the touch that first takes some contamination to a product or a tool.** All
+  that follows belongs to that miss, even after a fresh glove picks it up again.
+- **A shared surface passes contamination on, but touching one isn't a miss.** Each cleaning after a
+  dirty one counts, until that contamination causes a miss. Later trips to the surface earn neither
+  credit nor blame.
 - **Each glove counts by itself.** Several sources on one glove make one miss, since one cleaning or
   change would have done. Going back to a source after a miss calls for another cleaning. Two gloves
   that are both due need two cleanings, even for the same contamination, so they can make two misses.
-  "Counted once" means once for each glove. Each of those misses lists all that the contamination
-  reached from then on.
-- **A cleaning is in time** if it removes all that the glove could still have caused a miss with.
-  Needed is in time plus missed. One that's still due when the record ends is shown, but not counted.
-  If the glove still needs a change for an earlier miss, the cleaning keeps its credit, and reads
-  "In time, but it still needs a change".
-- **A step that's moved earlier takes the time of the step that it passes.** A step that's left at the
-  end keeps the time of its tap. So one that's added to a report the next day, and isn't moved, makes
-  the observation a day long.
-- **A step's time is from the first step,** and is written as "+11:06". An observation's length and
-  the CSV's seconds have no plus sign.
-- **A report opens at its top,** with the replay and the timeline on the first miss, if there is one.
-  A miss's chains that have the "missed" mark come first, and any others are under "How else it
-  spread".
-- **Reports live only in this browser.** There's no backup for now: the browser may clear them, and a
-  CSV can't be loaded back. A browser that's killed can also lose the last minute of edits to the
-  site's rules.
-- **If the browser's storage won't open,** the pad, Reports and a report's address say "Your saved
-  reports can't be read just now. Try reloading." The pad still takes steps, but they may not be saved.
-- **An observation keeps the rules that it began with,** until the trainer asks for the new ones on
-  the pad, which Undo can take back. Reopening one finishes whichever was on the pad.
-- **Each thing has its own name,** of at most 24 characters as a browser counts them. It has to
-  show, and can't be a glove's. Case, extra spaces and invisible characters don't make two names
-  different. The form refuses any other name, and a rules file that has one isn't loaded. Rules and
-  reports that were saved with such a name before it was checked still open as they were, and the
-  form asks for a better name when that thing is next edited.
-- **A name is shown in full** on the bench and in the timeline. It wraps, within a word if it must,
-  and the pictures shrink to leave it room. On a screen that's too small for all the names even then,
-  the bench scrolls. Only a saved name that's over the limit is cut short.
+  Each of those lists all that the contamination reached from then on.
+- **A cleaning is in time if it removes all that the glove could still have caused a miss with.** If the
+  glove still needs a change for an earlier miss, the cleaning keeps its credit, and reads "In time, but
+  it still needs a change".
+- **Needed is in time plus missed.** A cleaning that's still due when the record ends is shown, but not
+  counted.
+
+### A site's rules
+
+- **An observation keeps the rules that it began with,** until the trainer taps "Use the new rules for
+  it" on the pad. Undo can take that back.
+- **A thing that's taken off the pad keeps its name and its rule,** so a recorded touch of it still
+  counts.
+- **Each product is "Part of each unit" or "Stays on the bench".** Unless a site says otherwise, only
+  those in Device's and Pouch's places are part of each unit, in older rules, files and reports too.
+- **Each thing has its own name,** of at most 24 characters as a browser counts them. It has to show,
+  and can't be a glove's. Case, extra spaces and invisible characters don't make two names different.
+  The form refuses any other name, and a rules file that has one isn't loaded. Saved rules and reports
+  that already have such a name open with it, and the form asks for a better one when that thing is
+  next edited.
 
 ### Units
 
-- **Each product is "Part of each unit" or "Stays on the bench".** Unless a site says otherwise, only
-  those in Device's and Pouch's places are part of each unit, in older rules, files and reports too.
-- **An observation begins on unit 1, and only "Next unit" begins another.** That one step replaces
-  the products that are part of each unit, by the observation's own rules, and clears nothing else.
-  It can be undone, removed or moved, but never past another like it. Units are numbered in order.
-- **A unit that returns to the bench is taken for a new one.** It starts clean, and its earlier row
-  keeps its status. Units whose serials match, as names do, are each marked "Repeated serial", but
-  judged separately.
+- **An observation begins on unit 1, and only "Next unit" begins another.** That one step replaces the
+  products that are part of each unit, by the observation's own rules, and clears nothing else. It can
+  be undone, removed or moved, but never past another like it. Removing one joins two units, and putting
+  one in splits a unit. Units are numbered in order.
 - **A unit is "Hold" exactly when, during it, a glove touched any product while either had
-  contamination on it.** That includes a tray that stays on the bench, and replacing the product
-  doesn't release the unit. Its misses are all those whose contamination was in such a touch, at or
-  after that miss. Any other unit is "Not reached", or "No product touched" if none was. Those last
-  are listed, but left out of the totals.
-- **A serial is only ever typed,** and typing isn't a step for Undo. Removing a "Next unit" joins two
-  units under the earlier serial, or the later if the earlier is blank, and Undo restores both.
-- **A report speaks of units only if it has a "Next unit" step or a serial.** A lot is shown in its
-  heading either way, and Reports can be searched by it.
-- **Undoing a "Next unit" isn't a join.** That unit's serial goes with it, and comes back with Redo.
-- **A serial that's edited after a join stays edited when the join is undone,** on the unit whose
-  serial it replaced, or the earlier if both were blank. Redo joins them by their serials as they are
-  then. A serial with nothing that shows is blank.
-- **The lot is typed on the pad,** or above a report's table of units.
-- **In both CSVs, an assembler, station, lot or serial has a `'` before it** if a spreadsheet would run
-  it or change it as a number, such as 007 or 3-1. So does one that's just an English month and a
-  number, in either order and any case, such as JAN27 or 12 March. The month has to be in full or three
-  letters, with one space, hyphen or slash between, or nothing. Other words that a spreadsheet may take
-  for a date, such as SEPT27, 12-Mar-27 or a month in another language, get no `'`.
-- **On a phone, the pad hides the title bar,** so that "Next unit" takes no room from the bench.
-- **The timeline has an arrow on each side where there's more.** The words "Scroll for more" are
-  beside it in browsers that have CSS's scroll-state queries, as Chromium does.
+  contamination on it.** That includes a tray that stays on the bench, and replacing the product doesn't
+  release the unit. Its misses are all those whose contamination was in such a touch, at or after that
+  miss.
+- **Any other unit is "Not reached",** or "No product touched" if none was. Those last are listed, but
+  left out of the totals.
+- **A unit that returns to the bench is taken for a new one.** It starts clean, and its earlier row
+  keeps its status.
 
-### Keys and fields
+### Serials
 
-- **"Next unit" or N at the record's end puts the cursor in Serial exactly if the unit that it ends
-  has a serial.** So the first serial, and any after a unit that has none, needs a tap on the field.
-  Without that tap, what's typed or scanned is taken as the pad's keys, and Enter presses whichever
-  button was last tapped.
-- **While the cursor is in Serial,** the pad says "Type or scan the serial, then press Enter." Straight
-  after "Next unit", and until something is typed, Ctrl+Z there takes back that step. A key that's
-  still held down when the cursor gets there types nothing.
-- **Enter in any of the pad's fields** keeps the text, records nothing and gives the keys back.
-- **A held Undo or Redo key counts as one press,** on every screen. Outside a field it changes no text.
-  In a field, a press is the browser's own undo of the latest typing, but only if that was in the same
-  field.
+- **A serial is only ever typed or scanned,** on the pad or in a report, and that isn't a step for Undo.
+  One with nothing that shows is blank. Units whose serials match, as names do, are each marked
+  "Repeated serial", but are judged separately.
+- **"Next unit" or N at the record's end puts the cursor in Serial exactly if the unit that it ends has
+  a serial.** Otherwise the field needs a tap. Without that tap, what's typed or scanned is taken as the
+  pad's keys, and Enter presses whichever button was last tapped. While the cursor is there, the pad
+  says "Type or scan the serial, then press Enter."
+- **Undoing a "Next unit" takes the new unit's serial away with it,** and Redo brings it back.
+- **Two units that are joined keep the earlier serial,** or the later if the earlier is blank. Undo
+  restores both. If the serial was edited after the join, the edit stays, on the unit whose serial it
+  replaced, or on the earlier if both were blank. Redo joins them by their serials as they are then.
+- **Before it splits a unit that has a serial, the pad asks "Which unit is SN-2?",** and offers the two
+  parts by their new numbers. The other part's serial is blank, and each later unit keeps its own under
+  its new number. The question opens on Cancel, so that a stray Enter doesn't answer it. Cancel or Escape
+  adds nothing, and the pad keeps waiting.
+- **One Undo of a split gives back the one unit,** with the chosen part's serial as it then reads. The
+  other part's comes back with Redo, which never asks. Where nothing was asked, the earlier part counts
+  as chosen, even for a serial that's typed between the Undo and the Redo.
 
-### Putting a step in
+### Times, corrections and putting a step in
 
+- **A step's time is from the first step,** and is written as "+11:06". An observation's length and the
+  CSV's seconds have no plus sign.
+- **A step that's moved earlier takes the time of the step that it passes.** One that's left at the end
+  keeps the time of its tap. So a step that's added to a report the next day, and isn't moved, makes the
+  observation a day long.
 - **After "Add a step before this", whatever is recorded next goes just before that step,** and takes
   its time. "Clean both" and "Change both" put both their steps there, and one Undo takes them back.
   After that, steps go at the end again.
-- **While it waits, the pad says "Adding before",** and the log marks the place. Choosing a hand or
-  "Wipe or replace" doesn't end the wait, and nor does a refused tap. Cancel, Escape, Undo, Redo, any
-  other change to the steps, or leaving the pad ends it and adds nothing.
-- **A "Next unit" that's put in splits a unit.** If that has a serial, the pad asks "Which unit is
-  SN-2?", and offers the two parts by their new numbers. The other part's serial is blank, and each
-  later unit keeps its own under its new number. Cancel or Escape adds nothing, and the pad keeps
-  waiting. The question opens on Cancel, so that a stray Enter doesn't answer it.
-- **One Undo gives back the one unit,** with the chosen part's serial as it then reads. The other
-  part's comes back with Redo, which doesn't ask again. Where nothing was asked, the earlier part
-  counts as chosen, even for a serial that's typed between the Undo and the Redo.
-- **What changes no step doesn't end the wait:** typing, swapping sides or taking the new rules. Another
-  tab ends it only by changing the steps, or which observation is on the pad. Escape in a menu or a
-  dialog only closes that. The keys for Undo and Redo end it even with nothing to take back or redo.
-- **While it waits, the bench, the gloves and the unit still show the end of the record.** The notice
-  takes its room from the bench, so the buttons below stay where they are.
+- **While it waits, the pad says "Adding before",** and the log marks the place. The bench, the gloves
+  and the unit still show the end of the record.
+- **The wait ends, with nothing added,** on Cancel, Escape, Undo, Redo, any other change to the steps,
+  or leaving the pad. The keys for Undo and Redo end it even with nothing to take back or redo. Another
+  tab ends it only by changing the steps, or which observation is on the pad.
+- **The wait goes on through whatever changes no step,** such as choosing a hand or "Wipe or replace", a
+  refused tap, typing, swapping sides or taking the new rules. Escape in a menu or a dialog only closes
+  that.
+
+### Keys
+
+- **Enter in any of the pad's fields** keeps the text, records nothing and gives the keys back.
+- **In a field, an Undo or Redo key is the browser's own,** and works on the latest typing only if that
+  was in the same field. But straight after "Next unit", and until something is typed, Ctrl+Z in Serial
+  takes back that step.
+- **A held Undo or Redo key counts as one press,** on every screen. A key that's still held down when
+  the cursor gets to Serial types nothing.
+
+### Reports and their CSVs
+
+- **A report opens at its top,** with the replay and the timeline on the first miss, if there is one. A
+  miss's chains that have the "missed" mark come first, and any others are under "How else it spread".
+- **A report speaks of units only if it has a "Next unit" step or a serial.**
+- **The lot is typed on the pad, or above a report's table of units.** It's shown in the report's
+  heading, with or without units, and Reports can be searched by it.
+- **Reopening a report finishes whichever observation was on the pad.**
+- **If the browser's storage won't open,** the pad, Reports and a report's address say "Your saved
+  reports can't be read just now. Try reloading." The pad still takes steps, but they may not be saved.
+- **In both CSVs, an assembler, station, lot or serial has a `'` before it** if a spreadsheet would run
+  it or change it as a number, such as 007 or 3-1. So does one that's just an English month and a
+  number, in either order and any case, such as JAN27 or 12 March. The month has to be in full or three
+  letters, with one space, hyphen or slash between, or nothing.
+
+### Fitting the screen
+
+- **A name is shown in full** on the bench and in the timeline. It wraps, within a word if it must, and
+  the pictures shrink to leave it room. On a screen that's too small for all the names even then, the
+  bench scrolls. Only a saved name that's over the limit is cut short.
+- **On a phone, the pad hides the title bar,** so that "Next unit" takes no room from the bench.
+- **"Adding before" takes its room from the bench,** so the buttons below stay where they are.
+- **The timeline has an arrow on each side where there's more.** The words "Scroll for more" are beside
+  it in browsers that have CSS's scroll-state queries, as Chromium does.
 - **A unit is headed "Unit 3" wherever the report shows units as cards.** In the table, and on paper,
-  it's still "3" under the heading "Unit".
+  it's "3" under the heading "Unit".
 
 ## Limits
 
+- **Reports live only in this browser, and have no backup.** The browser may clear them, and a CSV can't
+  be loaded back. A browser that's killed can also lose the last minute of edits to the site's rules.
 - **Undo goes back 100 changes.** An earlier step can still be removed from its menu.
-- **A long timeline prints in one strip,** so its marks can run together.
-- **The pad doesn't fit a phone on its side.**
-- **Erasing a report's only serial can hide its units until it's reopened** on the pad, and given one.
 - **New rules rescore a reopened report without asking,** at a tap on "Use the new rules for it". Once
   it's finished again, Undo can't take that back.
+- **Erasing a report's only serial can hide its units** until it's reopened on the pad, and given one.
+- **A spreadsheet may still take some words for dates.** SEPT27, 12-Mar-27 and a month in another
+  language get no `'`.
+- **A long timeline prints in one strip,** so its marks can run together.
+- **The pad doesn't fit a phone on its side.**
 - **A blank Braille character (U+2800) passes as a name,** though it doesn't show.
+- **A very long record is slow.** In headless Chromium, with 1,000 steps and 86 misses, a tap took about
+  0.1 s and the report about 3 s. At 3,000 steps, a tap took over a second. With 200 units in 600 steps,
+  a tap took under 0.1 s, and a letter of a serial in the report about 0.15 s.
 
 ## What's proved
 
@@ -251,7 +312,7 @@ so a slip in the code can't change it. Read it to see just what's promised.
   for has no miss and no product named.
 - Cleaning or changing a glove twice in a row earns nothing the second time.
 
-**What's kept** (observation.stet, serials.stet, site_rules.stet, saved.stet and app.stet)
+**The record** (observation.stet and its parts, and serials.stet)
 
 - A record's times never run backward. A new step goes at the end, unless it's put in. A correction
   swaps one step's hand, moves it up by one or removes it, and changes nothing else. A step that's
@@ -263,11 +324,14 @@ so a slip in the code can't change it. Read it to see just what's promised.
 - A record has one serial for each unit, and a new unit's is blank. Putting a step in or correcting one
   leaves each serial on its unit, with two exceptions. Two units that are joined keep only one serial.
   A unit that's split has its serial on the part that was chosen, and a blank one on the other.
-- Undo and Redo leave each serial on its unit, once they know which units the change joined or put in
+- Undo and Redo leave each serial on its unit, once they know which units the change joined or added
   (`undo_to` and `redo_to`). For a split, they pass the serial between the whole unit and the part that
-  was chosen (`a_serial_stays_with_its_part`). Keeping track of the changes, in edits.stet, is only
-  tested.
+  was chosen (`a_serial_stays_with_its_part`). Keeping track of the changes, in edits.stet and
+  changes.stet, is only tested.
 - A serial is marked as repeated exactly when it isn't blank and another unit's matches (`repeats`).
+
+**Names, and asking first** (site_rules.stet, wording.stet, saved.stet and app.stet)
+
 - The form refuses a name exactly when it's too long, is blank, or is another thing's or a glove's
   (`SiteRules.set`). A rules file with such a name is never taken on (`saved.replace_rules`). Under rules
   that have none, no thing shares a name with another or with a glove (`places_are_told_apart`).
@@ -290,7 +354,7 @@ so a slip in the code can't change it. Read it to see just what's promised.
   a miss that exists. That it does, and that Undo and Redo never crash, is only tested. Nothing bounds
   the time taken, or the length of a chain.
 
-## What's checked as it runs
+### What's checked as it runs
 
 - Whatever is read from storage or a file has a thing for every spot, no blank name, a serial for each
   unit, and times that don't run backward. The page says so if saved rules or a report can't be read.
@@ -298,43 +362,82 @@ so a slip in the code can't change it. Read it to see just what's promised.
 
 ## What's only tested
 
-- The report's wording. Page tests open reports of generated records, and compare the figures, the
-  sentences on product and on units, the table of units, each miss's story and the jobs with a plain
-  model (plain_model.tests). They read each drawn chain back too.
-- That a report that was saved earlier opens with the same counts, misses and products
+- **The report's wording is tested against a plain model** (plain_model.tests). Page tests open reports
+  of generated records, and compare the figures, the sentences on product and on units, the table of
+  units, each miss's story and the jobs. They read each drawn chain back too (reading_back.tests).
+- **Reports that earlier versions saved** are opened, and their counts, misses and products are checked
   (older_reports.tests).
-- That a unit's list of misses is settled once it has ended, and that each miss has the same sources
-  and reach whether its products were replaced by "Next unit" or one by one.
-- That serials stay on their units through any run of additions, corrections, typing, Undo and Redo.
-  Generated runs are compared with a model that follows each device (edits.tests).
-- That the pad puts a step before the one that was chosen, and what ends its wait (putting_in.tests).
-  That it asks before splitting a unit that has a serial, and acts on the answer (splitting.tests).
-- Whether a key goes to a field or to the pad. Generated runs of keys and taps are compared with a
-  model of the steps, the fields and the cursor (typing.tests). That no Undo or Redo key changes a
-  field that the cursor isn't in (undo_keys.tests). That keys sent as fast as a scanner's all reach
-  Serial (test/scanner.mjs). No real scanner or on-screen keyboard has been tried.
-- The order in which sources and things are named, and that none is named twice. That a chain takes
-  the earliest way to a thing, and that none is only the start of another. Which lanes a timeline has.
-- All else that's drawn, and the taps, keys, undo, saving and files. That an observation keeps its
-  rules. Page tests also try two tabs, a phone's screen, random taps and a record of 1,000 steps. At
-  that size, with 86 misses, a tap took about 0.1 s and the report about 3 s in headless Chromium.
-  At 3,000 steps a tap took over a second. With 200 units in 600 steps, a tap took under 0.1 s, and a
-  letter of a serial in the report about 0.15 s.
-- What the page says while the browser's storage refuses, and that a saved example isn't overwritten
-  then. A page test can't make it refuse, so a script drives the built page (test/refused_storage.mjs).
-- Which cells of a CSV get a `'` (spreadsheet.tests). No test opens one in a spreadsheet.
-- That a report of 200 units prints whole. The test applies the print styles, but makes no sheets.
-- That names are whole and don't overlap. Page tests give every thing the longest name, on screens
-  from 360 by 740 to 1180 by 820, in the fonts that Chromium has.
+- **Two rules on units are only tested.** A unit's list of misses is settled once it has ended, and each
+  miss has the same sources and reach whether its products were replaced by "Next unit" or one by one.
+- **Serials are followed through generated runs** of additions, corrections, typing, Undo and Redo, and
+  compared with a model that follows each device (edits.tests).
+- **The pad's wait is tested by taps.** Those check where a step goes and what ends the wait
+  (putting_in.tests), and that the pad asks before a split and acts on the answer (splitting.tests).
+- **Generated runs of keys and taps** are compared with a model of the steps, the fields and the cursor
+  (typing.tests). Other tests check that no Undo or Redo key changes a field that the cursor isn't in
+  (undo_keys.tests), and that keys sent as fast as a scanner's all reach Serial (test/scanner.mjs). No
+  real scanner or on-screen keyboard has been tried.
+- **The order of things in a report is only tested.** So is that no source or thing is named twice, that
+  a chain takes the earliest way to a thing and isn't just the start of another, and which lanes a
+  timeline has.
+- **A script makes the browser's storage refuse,** which a page test can't do. It checks what the page
+  then says, and that a saved example isn't overwritten (test/refused_storage.mjs).
+- **Both CSVs are read back,** to check which cells get a `'` (spreadsheet.tests). No test opens one in a
+  spreadsheet.
+- **The layout is measured in Chromium, with its fonts** (layout.tests). With the longest name on every
+  thing, the names are whole and don't overlap, on screens from 360 by 740 to 1180 by 820. A report of
+  200 units is whole under the print styles, but no test makes sheets.
+- **Page tests cover the rest,** which is all else that's drawn, the taps, Undo, saving, rules files, and
+  that an observation keeps its rules. They also try two tabs, random taps, a record of 1,000 steps and
+  the example above (readme.tests).
 
 ## The code
 
-site/src/rules has the rules, with no page in them, and the steps of their proofs are in its proofs
-folder. archive.stet, saved.stet and pad.stet hold the state, and site/src/views draws it. The drawings
-are in site/public/things.
+The page is written in Stet. Check a change with `stet prove --thorough`, and then
+`stet test --thorough --scripts`, which needs Chromium.
 
-It uses Stet's look, icons, data table, undo, dialogs, menus, toasts, tooltips, shortcuts and file
-button. These parts were left out:
+**site/src/rules has the rules,** with no page in them. Its proofs folder has the longer proofs, and the
+two claims on a record that has had steps put in.
+
+| File | What it has |
+|-|-|
+| site_rules.stet, acts.stet | The things on a bench, and what can be recorded |
+| observation.stet | An observation and its record, as they're saved |
+| corrections.stet | Putting a step in, and correcting one |
+| edits.stet | Undo's history |
+| serials.stet, renumbering.stet | Joining and matching serials, and keeping them on their units through Undo and Redo |
+| trails.stet, misses.stet, findings.stet | Where contamination went, the misses, and each step's verdict |
+| chains.stet, units.stet, jobs.stet, lanes.stet | A report's chains, holds, jobs and timeline |
+| example.stet | The example report |
+| meaning.stet | The definitions that the claims use |
+| harms.stet, unit_harms.stet, replacing.stet | Further claims, none of which runs |
+
+meaning.stet, the other spec functions, plain_model.tests and the tests' own models and wording look
+like copies of the code. They're what checks it, so keep them apart from it.
+
+**site/src has the page's state,** and the words that it writes.
+
+| File | What it has |
+|-|-|
+| app.stet | The frame, which screen shows, and the claims on deleting and replacing |
+| pad.stet | What each tap on the pad does, including "Next unit" |
+| waiting.stet | The wait to put a step in, with its question |
+| changes.stet | Every change that the pad makes to its observation, and Undo |
+| saved.stet, archive.stet | What the browser keeps, and the store of observations under that |
+| wording.stet, spreadsheet.stet | The page's sentences, and both CSVs |
+| ids.stet | The ids of the two elements that other files send the focus to |
+
+A tap goes from a view through pad.stet and changes.stet to saved.stet.
+
+**site/src/views draws it.** The screens are observe.stet, report_list.stet, report.stet and
+rules_screen.stet. keys.stet says what each key does, and the other files are parts of the screens. A
+view's styles are beside it, and the drawings are in site/public/things.
+
+**The tests are filed by subject.** The rules' tests are beside them, and the page's are in site/src,
+where they share helpers.tests. The scripts in test/ drive the built page.
+
+The page uses Stet's look, icons, data table, undo, dialogs, menus, toasts, tooltips, shortcuts and file
+button. It leaves out these parts:
 
 - **sortable,** because a finger that rests on the log shouldn't reorder evidence. A step's menu
   moves it, or adds one before it.

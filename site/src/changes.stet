@@ -1,4 +1,4 @@
-// Every change to the observation on the pad, and what Undo can take back. A reload forgets that.
+// Every change that the pad makes to its observation, and what Undo can take back until a reload.
 import ./rules/acts { Act }
 import ./rules/edits { Edits }
 import ./rules/observation { Correction, Observation, Part }

@@ -86,6 +86,11 @@ pub fn figures(tab: BrowserTab) -> List<Text> { tab.texts(css(".figures dd")) }
 // The pad's log, from the oldest step.
 pub fn logged(tab: BrowserTab) -> List<Text> { tab.texts(css(".log .act")).reversed() }
 
+// A step's words in the log, and its finding if it has one.
+pub fn log_row(tab: BrowserTab, step: Int) -> List<Text> {
+  tab.texts(css(".step:nth-last-child({step}) > div > *"))
+}
+
 // The times in the pad's log, from the oldest step.
 pub fn logged_times(tab: BrowserTab) -> List<Text> { tab.texts(css(".log .time")).reversed() }
 

@@ -2,8 +2,8 @@
 import test_tabs { BrowserTab, css, open_tab, wait }
 import ./rules/acts { Act }
 import ./helpers {
-  add_before, contaminated, correct, figures, glove_states, in_report, left, logged, logged_times,
-  pad_with, right, serials_in_report, unit_on_pad,
+  add_before, contaminated, correct, figures, glove_states, in_report, left, log_row, logged,
+  logged_times, pad_with, right, serials_in_report, unit_on_pad,
 }
 
 with test_tabs
@@ -24,11 +24,6 @@ fn pad_after(taps: [Str]) -> BrowserTab {
 
 fn notice(tab: BrowserTab) -> List<Text> { tab.texts(css(".adding p")) }
 
-// A step's words in the log, and its finding if it has one.
-fn row(tab: BrowserTab, step: Int) -> List<Text> {
-  tab.texts(css(".step:nth-last-child({step}) > div > *"))
-}
-
 test "a cleaning that's put in clears the miss, and later steps go at the end again" {
   tab = pad_after(["Left glove", "Cart", "Device", "Right glove", "Device"])
   at_first = tab.texts(css(".step"))
@@ -40,7 +35,7 @@ test "a cleaning that's put in clears the miss, and later steps go at the end ag
   tab.click("Clean left glove")
   added = tab.texts(css(".step"))
   expect notice(tab).is_empty() and tab.count(css(".place")) == 0
-  expect row(tab, 2) == ["Left glove cleaned", "In time"]
+  expect log_row(tab, 2) == ["Left glove cleaned", "In time"]
   expect logged_times(tab) == ["+0:00", "+0:10", "+0:10", "+0:20"]
   expect figures(tab) == ["1", "1", "0"]
     and in_report(tab, () => tab.texts(css(".products"))) == [no_product]
@@ -50,7 +45,7 @@ test "a cleaning that's put in clears the miss, and later steps go at the end ag
   tab.click("Redo")
   expect tab.texts(css(".step")) == added
   right(tab, ["Pouch"])
-  expect row(tab, 5) == ["Right glove → Pouch"]
+  expect log_row(tab, 5) == ["Right glove → Pouch"]
 }
 
 test "a step that's put first on the next day leaves the report's date and length" {
@@ -62,7 +57,7 @@ test "a step that's put first on the next day leaves the report's date and lengt
   add_before(tab, 1)
   right(tab, ["Face"])
   expect logged_times(tab) == ["+0:00", "+0:00", "+0:10"]
-  expect row(tab, 2) == ["Right glove → Tweezers", "Miss 1: not changed first"]
+  expect log_row(tab, 2) == ["Right glove → Tweezers", "Miss 1: not changed first"]
   tab.click("Finish and see the report")
   expect tab.texts(css(".products")) == [device_named]
   expect tab.texts(css("hgroup p"))[0] == heading.replace("2 steps", "3 steps")
@@ -183,7 +178,7 @@ test "a correction ends the wait" {
     (3, "It came one step earlier", 4, "Clears what a miss left"),
   )
   correct(tab, step, how)
-  expect clean_left(tab) == cleaning and row(tab, cleaning)[1] == finding
+  expect clean_left(tab) == cleaning and log_row(tab, cleaning)[1] == finding
 }
 
 test "the wait doesn't carry over to the next observation" {
