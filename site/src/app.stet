@@ -15,7 +15,8 @@ import ./waiting
 
 // Nothing removes an observation without a yes to deleting that very one.
 claim before archive.remove(id) {
-  dialog.confirm returned true and any report_list.confirm_deleting(row) returned true { row.id == id }
+  dialog.confirm returned true
+    and any report_list.confirm_deleting(row) returned true { row.id == id }
 }
 
 // Nor does anything replace all of a site's rules without asking.

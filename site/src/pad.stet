@@ -93,7 +93,9 @@ pub fn split_unit(keeper: Part) {
 }
 
 // A hand stays chosen, but "Wipe or replace" is for one tap.
-fn end_tap() { choose(if @choice == :renewal { :nothing } else { @choice }) }
+fn end_tap() {
+  choose(if @choice == :renewal { :nothing } else { @choice })
+}
 
 pub fn finish() {
   saved.finish()

@@ -44,5 +44,7 @@ pub fn stop() { @wait = none }
 // Another tab may only have typed something, which leaves the pad waiting.
 pub fn stop_if_steps_changed() {
   if @wait is some(wait)
-    and (wait.pad_id != saved.pad_id or wait.entries != saved.on_pad?.record.entries) { stop() }
+      and (wait.pad_id != saved.pad_id or wait.entries != saved.on_pad?.record.entries) {
+    stop()
+  }
 }
